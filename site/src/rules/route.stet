@@ -1,0 +1,80 @@
+// The drive around the island, and the hours of the places on the way.
+import json { Json }
+import time
+import ./clock { IslandTime }
+
+pub type Minutes = Int where 0 <= it <= 480, "Enter from 0 to 480 minutes."
+
+pub table Weekday | label: Str {
+  monday          | "Monday"
+  tuesday         | "Tuesday"
+  wednesday       | "Wednesday"
+  thursday        | "Thursday"
+  friday          | "Friday"
+  saturday        | "Saturday"
+  sunday          | "Sunday"
+}
+
+pub fn weekday_of(date: time.Date) -> Weekday {
+  Weekday.all[time.days_between(date.monday(), date)]
+}
+
+// A place whose `closes` isn't after its `opens` admits nobody.
+pub data Hours { opens: IslandTime, closes: IslandTime, closed_on: List<Weekday> = [] }
+  where opens.is_within_day(), closes.is_within_day()
+
+// `drive` is from the stop before, or from the pier. A stop with no hours is always open.
+pub data Stop { key id: Int, name: Text, drive: Minutes, stay: Minutes, hours: Hours? = none }
+
+pub data Route { stops: List<Stop> = [], drive_back: Minutes = 0 }
+pub Route is Json
+
+// Why a stop can't take a group.
+pub type Closure = closed_all_day | not_yet_open | closes_too_soon
+
+// The minutes from leaving the pier to leaving the last of these stops.
+fn time_taken(stops: [Stop]) -> Int { stops.sum(stop => stop.drive + stop.stay) }
+
+// The minutes from leaving the pier to being back at it.
+pub fn Route.duration(self) -> Int { time_taken(@stops) + @drive_back }
+
+// When a tour that leaves the pier at `start` reaches the stop at this position.
+pub fn Route.arrival(self, start: IslandTime, position: Int) -> IslandTime {
+  require 0 <= position < @stops.size
+
+  start.plus(time_taken(@stops[..position]) + @stops[position].drive)
+}
+
+// A tour never waits at a gate, so the whole stay has to fall within the stop's hours.
+pub fn Stop.closure(self, weekday: Weekday, arrival: IslandTime) -> Closure? {
+  hours = try @hours
+  if hours.closed_on.has(weekday) { return :closed_all_day }
+  if arrival < hours.opens { return :not_yet_open }
+  if hours.closes < arrival.plus(@stay) { return :closes_too_soon }
+  none
+}
+
+// The position of the first stop that can't take the group, and why it can't.
+pub fn Route.first_closure(self, weekday: Weekday, start: IslandTime) -> (Int, Closure)? {
+  claim (result is none) == @is_open(weekday, start)
+
+  for position, stop in @stops {
+    if stop.closure(weekday, @arrival(start, position)) is some(closure) {
+      return (position, closure)
+    }
+  }
+
+  none
+}
+
+// Every stop is open from the group's arrival until it leaves.
+pub spec fn Route.is_open(self, weekday: Weekday, start: IslandTime) -> Bool {
+  every position, stop in @stops {
+    leaves = start.minutes + @stops[..position + 1].sum(it => it.drive + it.stay)
+    if stop.hours is some(hours) {
+      not hours.closed_on.has(weekday)
+        and hours.opens.minutes <= leaves - stop.stay
+        and leaves <= hours.closes.minutes
+    }
+  }
+}
