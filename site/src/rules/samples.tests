@@ -1,6 +1,8 @@
 // Small visits and tours that the tests of the rules share.
-import ./clock { Offset, ship_time }
-import ./visit { Landing, Shuttle, Visit }
+import ./clock { IslandTime, Offset, ship_time }
+import ./route { Route, Stop }
+import ./trip { Run }
+import ./visit { Landing, Seats, Shuttle, Visit }
 
 // Its boats leave the ship every 15 minutes, with 20 seats, and take 10 minutes to cross.
 pub const at_anchor = Landing.anchor(Shuttle { seats: 20, interval: 15, crossing: 10 })
@@ -15,4 +17,15 @@ pub fn visit_of(landing: Landing, offset: Offset = 0, id: Int = 1) -> Visit {
     all_aboard: ship_time(16, 0),
     landing,
   }
+}
+
+// It takes three hours, and is always open.
+pub const beach_route = Route {
+  stops: [Stop { id: 0, name: "Beach", drive: 30, stay: 120 }],
+  drive_back: 30,
+}
+
+// Its vehicle needs 15 minutes between tours.
+pub fn run_of(departure: Int, start: IslandTime, vehicle: Int = 0, seats: Seats = 20) -> Run {
+  Run { departure, start, vehicle, seats, turnaround: 15 }
 }

@@ -1,0 +1,47 @@
+// What the port is promised about each offer. These definitions are only for proofs. They follow
+// each passenger, on the ship's own clock and with the port's figures written out, and share no
+// arithmetic with the code that they judge.
+import ./trip { Trip }
+
+// Every passenger in a full vehicle has landed, and has had 10 minutes to reach it, when it leaves.
+pub spec fn nobody_is_left_at_the_pier(trip: Trip) -> Bool {
+  visit = trip.visit
+  must_land_by = trip.run.start.minutes + visit.offset - 10
+  match visit.landing {
+    :berth => visit.first_off.reading <= must_land_by
+    :anchor(boats) => every seat in trip.out.first_seat..trip.out.first_seat + trip.run.seats {
+      visit.first_off.reading + seat / boats.seats * boats.interval + boats.crossing <= must_land_by
+    }
+  }
+}
+
+// Every passenger in a full vehicle has 10 minutes to reach their boat, or the gangway, and is on
+// the ship 45 minutes before all aboard.
+pub spec fn everyone_is_back_in_time(trip: Trip) -> Bool {
+  visit = trip.visit
+  ready = trip.end.minutes + visit.offset + 10
+  deadline = visit.all_aboard.reading - 45
+  match visit.landing {
+    :berth => ready <= deadline
+    :anchor(boats) => every seat in trip.back.first_seat..trip.back.first_seat + trip.run.seats {
+      leaves = visit.first_off.reading + boats.crossing + seat / boats.seats * boats.interval
+      ready <= leaves and leaves + boats.crossing <= deadline
+    }
+  }
+}
+
+// Two departures have different vehicles, or one is back and turned round before the other leaves.
+pub spec fn vehicle_is_not_shared(a: Trip, b: Trip) -> Bool {
+  a.run == b.run
+    or a.run.vehicle != b.run.vehicle
+    or a.end.minutes + a.run.turnaround <= b.run.start.minutes
+    or b.end.minutes + b.run.turnaround <= a.run.start.minutes
+}
+
+// Two groups from one ship never count on the same seat in a boat.
+pub spec fn seats_are_not_shared(earlier: Trip, later: Trip) -> Bool {
+  if earlier.visit == later.visit {
+    earlier.out.first_seat + earlier.run.seats <= later.out.first_seat
+      and earlier.back.first_seat + earlier.run.seats <= later.back.first_seat
+  }
+}

@@ -1,0 +1,59 @@
+// One departure tried against one ship's visit.
+import ./clock { IslandTime }
+import ./ferry { Passage }
+import ./promises
+import ./route { Route }
+import ./visit { Seats, Visit, pier_walk }
+
+pub type Turnaround = Int where 0 <= it <= 90, "Enter from 0 to 90 minutes."
+
+// A departure, with what the rules need to know of its vehicle. It's always planned as if full.
+pub data Run {
+  departure: Int,
+  start: IslandTime,
+  vehicle: Int,
+  seats: Seats,
+  turnaround: Turnaround,
+}
+
+// `end` is when the vehicle is back at the pier.
+pub data Trip { run: Run, visit: Visit, end: IslandTime, out: Passage, back: Passage }
+
+// The first shuttle seat in each direction that no earlier group has been given.
+pub data FreeSeats { out: Int = 0, back: Int = 0 } where out >= 0, back >= 0
+
+pub fn plan_trip(route: Route, run: Run, visit: Visit, free: FreeSeats) -> Trip {
+  claim result.run == run and result.visit == visit
+  claim result.end.minutes
+    == run.start.minutes + route.stops.sum(it => it.drive + it.stay) + route.drive_back
+  claim result.out.passengers == run.seats and result.back.passengers == run.seats
+  claim result.out.first_seat == free.out and result.back.first_seat >= free.back
+
+  // The minutes in hand are negative just when some passenger would be let down.
+  claim (result.spare_at_start() >= 0) == promises.nobody_is_left_at_the_pier(result)
+  claim (result.spare_at_end() >= 0) == promises.everyone_is_back_in_time(result)
+
+  end = run.start.plus(route.duration())
+  out = ferry.bring_ashore(visit, run.seats, free.out)
+  back = ferry.bring_aboard(visit, run.seats, free.back, end.plus(pier_walk))
+  Trip { run, visit, end, out, back }
+}
+
+// When the last passenger reaches the vehicle.
+pub fn Trip.gathered(self) -> IslandTime { @out.done.plus(pier_walk) }
+
+// The minutes in hand at the start. It's negative if the vehicle would leave people behind.
+pub fn Trip.spare_at_start(self) -> Int { @gathered().minutes_until(@run.start) }
+
+// The minutes in hand beyond the safety margin. It's negative if the trip cuts into the margin.
+pub fn Trip.spare_at_end(self) -> Int { @back.done.minutes_until(@visit.deadline()) }
+
+pub fn Trip.vehicle_free(self) -> IslandTime { @end.plus(@run.turnaround) }
+
+// One departure may carry passengers from two ships, so it doesn't clash with itself.
+pub fn Trip.clashes_with(self, other: Trip) -> Bool {
+  @run != other.run
+    and @run.vehicle == other.run.vehicle
+    and @run.start < other.vehicle_free()
+    and other.run.start < @vehicle_free()
+}
