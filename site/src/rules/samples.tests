@@ -1,8 +1,9 @@
 // Small visits and tours that the tests of the rules share.
+import time
 import ./clock { IslandTime, Offset, ship_time }
 import ./route { Route, Stop }
 import ./trip { Run }
-import ./visit { Landing, Seats, Shuttle, Visit }
+import ./visit { Landing, PortDay, Seats, Shuttle, Visit }
 
 // Its boats leave the ship every 15 minutes, with 20 seats, and take 10 minutes to cross.
 pub const at_anchor = Landing.anchor(Shuttle { seats: 20, interval: 15, crossing: 10 })
@@ -28,4 +29,9 @@ pub const beach_route = Route {
 // Its vehicle needs 15 minutes between tours.
 pub fn run_of(departure: Int, start: IslandTime, vehicle: Int = 0, seats: Seats = 20) -> Run {
   Run { departure, start, vehicle, seats, turnaround: 15 }
+}
+
+// The day is a Friday.
+pub fn day_of(visits: List<Visit>) -> PortDay {
+  PortDay { date: time.Date { year: 2027, month: 5, day: 7 }, visits }
 }

@@ -1,0 +1,120 @@
+// Decides which departures are offered to which ships on one day.
+//
+// Departures compete for vehicles and for seats in the boats. The earlier one always comes first,
+// and one that isn't offered holds nothing, so a later one can stand in for it.
+import ./promises
+import ./route { Closure, Route, Weekday, weekday_of }
+import ./trip { FreeSeats, Run, Trip, plan_trip }
+import ./visit { PortDay, Visit }
+
+pub type Obstacle =
+  | no_stops
+  | not_ashore(minutes: Int)
+  | stop_shut(position: Int, closure: Closure)
+  | back_too_late(minutes: Int)
+  | vehicle_busy(other: Trip)
+
+// A trip is offered if it has no obstacles.
+pub data Verdict { trip: Trip, obstacles: List<Obstacle> }
+
+pub type DayPlan { pub readonly offers: List<Trip>, pub readonly misses: List<Verdict> }
+  claim every offer in @offers { promises.everyone_is_back_in_time(offer) }
+  claim every offer in @offers { promises.nobody_is_left_at_the_pier(offer) }
+  claim every later in 0..@offers.size {
+    every earlier in 0..later {
+      promises.vehicle_is_not_shared(@offers[earlier], @offers[later])
+        and promises.seats_are_not_shared(@offers[earlier], @offers[later])
+    }
+  }
+
+  // No vehicle is held past midnight, so the plans of two days can't clash.
+  claim every offer in @offers {
+    0 <= offer.run.start.minutes and offer.end.minutes + offer.run.turnaround <= 24 * 60
+  }
+
+pub fn Verdict.is_offered(self) -> Bool { @obstacles.is_empty() }
+
+pub fn plan_day(route: Route, runs: [Run], day: PortDay) -> DayPlan {
+  claim every offer in result.offers { is_as_applied_for(offer, route, runs, day) }
+
+  // There are as many verdicts as there are pairs of a departure and a ship.
+  claim result.offers.size + result.misses.size == runs.size * day.visits.size
+
+  weekday = weekday_of(day.date)
+  var plan = DayPlan { offers: [], misses: [] }
+  for runs_done, run in runs.sorted_by(run => (run.start.minutes, run.departure)) {
+    invariant every offer in plan.offers { is_as_applied_for(offer, route, runs, day) }
+    invariant plan.offers.size + plan.misses.size == runs_done * day.visits.size
+
+    for visits_done, visit in day.visits {
+      invariant every offer in plan.offers { is_as_applied_for(offer, route, runs, day) }
+      invariant plan.offers.size + plan.misses.size == runs_done * day.visits.size + visits_done
+
+      plan.consider(route, weekday, run, visit)
+    }
+  }
+
+  plan
+}
+
+// An offer is for one of these departures and ships, takes all the time that the route does, and
+// finds every stop open.
+spec fn is_as_applied_for(offer: Trip, route: Route, runs: [Run], day: PortDay) -> Bool {
+  minutes = route.stops.sum(stop => stop.drive + stop.stay) + route.drive_back
+  runs.has(offer.run)
+    and day.visits.has(offer.visit)
+    and offer.end.minutes == offer.run.start.minutes + minutes
+    and route.is_open(weekday_of(day.date), offer.run.start)
+}
+
+pub fn DayPlan.serves(self, departure: Int, visit: Int) -> Bool {
+  @offers.any(offer => offer.run.departure == departure and offer.visit.id == visit)
+}
+
+fn DayPlan.consider(edit self, route: Route, weekday: Weekday, run: Run, visit: Visit) {
+  trip = plan_trip(route, run, visit, free_seats(@offers, visit))
+  obstacles = find_obstacles(route, weekday, trip, @offers)
+  if obstacles.is_empty() { @offers.push(trip) } else { @misses.push(Verdict { trip, obstacles }) }
+}
+
+fn free_seats(offers: [Trip], visit: Visit) -> FreeSeats {
+  claim every offer in offers {
+    if offer.visit == visit {
+      offer.out.first_seat + offer.run.seats <= result.out
+        and offer.back.first_seat + offer.run.seats <= result.back
+    }
+  }
+
+  var free = FreeSeats {}
+  for offer in offers {
+    if offer.visit != visit { continue }
+    free.out = max(free.out, offer.out.first_seat + offer.run.seats)
+    free.back = max(free.back, offer.back.first_seat + offer.run.seats)
+  }
+
+  free
+}
+
+fn find_obstacles(route: Route, weekday: Weekday, trip: Trip, offers: [Trip]) -> List<Obstacle> {
+  // Nothing is turned down without a reason.
+  claim result.is_empty()
+    == (route.stops.size > 0
+      and trip.spare_at_start() >= 0
+      and route.is_open(weekday, trip.run.start)
+      and trip.spare_at_end() >= 0
+      and every offer in offers { promises.vehicle_is_not_shared(offer, trip) })
+
+  var found = List<Obstacle>()
+  if route.stops.is_empty() { found.push(:no_stops) }
+  if trip.spare_at_start() < 0 { found.push(:not_ashore(-trip.spare_at_start())) }
+  if route.first_closure(weekday, trip.run.start) is some((position, closure)) {
+    found.push(:stop_shut(position, closure))
+  }
+
+  if trip.spare_at_end() < 0 { found.push(:back_too_late(-trip.spare_at_end())) }
+  if offers.first_where(offer => offer.clashes_with(trip)) is some(other) {
+    found.push(:vehicle_busy(other))
+  }
+
+  found
+}
