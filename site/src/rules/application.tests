@@ -29,7 +29,7 @@ test "a saved application reads back, unless it has been damaged" {
     (`"vehicle":0`, `"vehicle":7`),
     (`"id":2,"start"`, `"id":1,"start"`),
     (`"seats":44`, `"seats":0`),
-    (`"minutes":780`, `"minutes":1440`),
+    (`"minutes":795`, `"minutes":1440`),
     (`"drive":35`, `"drive":-35`),
   ]
 

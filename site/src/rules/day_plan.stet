@@ -26,6 +26,7 @@ pub type DayPlan { pub readonly offers: List<Trip>, pub readonly misses: List<Ve
         and promises.seats_are_not_shared(@offers[earlier], @offers[later])
     }
   }
+  claim every miss in @misses { not miss.is_offered() }
 
   // No vehicle is held past midnight, so the plans of two days can't clash.
   claim every offer in @offers {
@@ -69,6 +70,17 @@ spec fn is_as_applied_for(offer: Trip, route: Route, runs: [Run], day: PortDay) 
 
 pub fn DayPlan.serves(self, departure: Int, visit: Int) -> Bool {
   @offers.any(offer => offer.run.departure == departure and offer.visit.id == visit)
+}
+
+pub fn DayPlan.verdict(self, run: Run, visit: Visit) -> Verdict? {
+  claim if result is some(verdict) and verdict.is_offered() { @offers.has(verdict.trip) }
+  claim if result is some(verdict) { verdict.trip.run == run and verdict.trip.visit == visit }
+
+  if @offers.first_where(offer => offer.run == run and offer.visit == visit) is some(trip) {
+    return Verdict { trip, obstacles: [] }
+  }
+
+  @misses.first_where(miss => miss.trip.run == run and miss.trip.visit == visit)
 }
 
 fn DayPlan.consider(edit self, route: Route, weekday: Weekday, run: Run, visit: Visit) {

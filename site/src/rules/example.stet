@@ -28,6 +28,6 @@ pub const example = Application {
   departures: [
     Departure { id: 0, start: island_time(9, 15), vehicle: 0 },
     Departure { id: 1, start: island_time(8, 45), vehicle: 1 },
-    Departure { id: 2, start: island_time(13, 0), vehicle: 1 },
+    Departure { id: 2, start: island_time(13, 15), vehicle: 1 },
   ],
 }

@@ -6,7 +6,7 @@ import ./trip { Run }
 import ./visit { PortDay, Visit }
 
 // A departure that misses a visit, with all that its day is planned from.
-pub data Case { route: Route, runs: List<Run>, day: PortDay, run: Run, visit: Visit }
+pub data Case { route: read Route, runs: [Run], day: read PortDay, run: Run, visit: read Visit }
 
 // The same runs, but for one departure's time.
 pub fn with_start(runs: [Run], departure: Int, start: IslandTime) -> List<Run> {

@@ -1,0 +1,91 @@
+// Tries an application against every day of a season.
+import time
+import ./application { Application }
+import ./clock { IslandTime }
+import ./day_plan { Verdict, plan_day }
+import ./promises
+import ./rescue { Case, with_start }
+import ./route { Route }
+import ./trip { Run, Trip }
+import ./visit { PortDay }
+
+// A departure is `crowded_out` if no shift rescues the visit, though one would if it ran alone.
+pub type Remedy = not_needed | shift(minutes: Int) | crowded_out | hopeless
+
+// How one departure fares at one visit.
+pub data Finding { date: time.Date, verdict: Verdict, remedy: Remedy }
+
+// What moving a departure does to the whole season. A loss may be another departure's.
+pub data Effect { gained: Int, lost: Int }
+
+// A finding for each visit, in the order of the season.
+pub fn findings(application: Application, run: Run, season: [PortDay]) -> List<Finding> {
+  claim every finding in result {
+    if finding.verdict.is_offered() { promises.everyone_is_back_in_time(finding.verdict.trip) }
+  }
+
+  (route, runs) = (application.route, application.runs())
+  var found = List<Finding>()
+  for day in season {
+    plan = plan_day(route, runs, day)
+    for visit in day.visits {
+      verdict = plan.verdict(run, visit) else panic("this run isn't one of the application's")
+      case = Case { route, runs, day, run, visit }
+      remedy = if verdict.is_offered() { Remedy.not_needed } else { find_remedy(case) }
+      found.push(Finding { date: day.date, verdict, remedy })
+    }
+  }
+
+  found
+}
+
+fn find_remedy(case: Case) -> Remedy {
+  if case.smallest_shift() is some(minutes) { return :shift(minutes) }
+
+  alone = Case { ..case, runs: [case.run] }
+  if alone.smallest_shift() is none { :hopeless } else { :crowded_out }
+}
+
+pub fn offers(application: Application, season: [PortDay]) -> List<Trip> {
+  offers_of(application.route, application.runs(), season)
+}
+
+fn offers_of(route: Route, runs: [Run], season: [PortDay]) -> List<Trip> {
+  season.flat_map(day => plan_day(route, runs, day).offers)
+}
+
+// The offers that there would be if one departure left at another time.
+pub fn offers_if_moved(
+  application: Application,
+  departure: Int,
+  start: IslandTime,
+  season: [PortDay],
+) -> List<Trip> {
+  offers_of(application.route, with_start(application.runs(), departure, start), season)
+}
+
+pub fn effect(before: [Trip], after: [Trip]) -> Effect {
+  Effect { gained: count_missing(after, before), lost: count_missing(before, after) }
+}
+
+// How many of the offers' pairs of a departure and a visit aren't among the others.
+fn count_missing(trips: [Trip], others: [Trip]) -> Int {
+  pairs = Set.of(others.map(other => (other.run.departure, other.visit.id)))
+  trips.count(trip => not pairs.has((trip.run.departure, trip.visit.id)))
+}
+
+pub fn count_for(trips: [Trip], departure: Int) -> Int {
+  trips.count(trip => trip.run.departure == departure)
+}
+
+// The visits that have at least one offer.
+pub fn count_visits(trips: [Trip]) -> Int { Set.of(trips.map(trip => trip.visit.id)).size }
+
+// A departure that two ships share on one day has its seats counted once.
+pub fn count_seats(application: Application, season: [PortDay]) -> Int {
+  runs = application.runs()
+  season.sum(day => {
+    plan = plan_day(application.route, runs, day)
+    runs.filter(run => plan.offers.any(offer => offer.run == run)).sum(run => run.seats)
+  })
+}
