@@ -7,6 +7,7 @@
   --font-heading: "Iowan Old Style", "Palatino Linotype", Palatino, Georgia, "Liberation Serif", serif;
   --paper: light-dark(#f6f1e7, #11191b);
   --sheet: light-dark(#fffefb, #1a2427);
+  --row-background: var(--sheet);
   --rule: light-dark(#e4dccb, #2e3c40);
 
   /* Each of these means one thing, wherever it's drawn. */
@@ -14,6 +15,7 @@
   --ferry: light-dark(#2f7fa8, #6db6dc);
   --margin: light-dark(#e3a72f, #c8932b);
   --offered: light-dark(#1c7a58, #55c79b);
+  --rescue: light-dark(#935f00, #ecbb5a);
   --missed: light-dark(#b8452f, #f0907b);
   --ship-clock: light-dark(#6b3fa0, #c9a8f2);
 }
@@ -32,11 +34,26 @@ body { background: var(--paper) }
   background: var(--sheet);
 }
 
-.panel h2 { font-size: 1.4rem }
+.panel h2 { font-family: var(--font-heading); font-size: 1.45rem }
 .panel :is(h2, h3, p) { margin: 0 }
 
 .clock { white-space: nowrap; font-variant-numeric: tabular-nums }
 .clock.ship { color: var(--ship-clock) }
+.tick { display: grid; color: var(--muted-foreground); font-size: 0.8rem; line-height: 1.15; text-align: center; white-space: nowrap }
+.tick small { font-size: 0.68rem }
+
+/* A departure's letter. */
+.letter {
+  display: inline-grid;
+  flex: none;
+  place-items: center;
+  width: 1.9rem;
+  height: 1.9rem;
+  border-radius: 50%;
+  background: var(--primary);
+  color: var(--primary-foreground);
+  font-weight: 700;
+}
 
 /* A table's cell with a second, quieter line. */
 .two-lines { display: grid; line-height: 1.35 }

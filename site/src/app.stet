@@ -1,7 +1,34 @@
+import widgets/tabs
 import ./views/masthead { Masthead }
 import ./views/port_list { PortList }
+import ./views/season_check { SeasonCheck }
+
+table Screen | label: Str {
+  plan       | "Plan the tour"
+  ships      | "Ships' visits"
+}
+
+var screen = Screen.plan
 
 view Page() {
   <Masthead/>
-  <main class="page-width"><PortList/></main>
+  <main class="page-width">
+    <div class="top-bar">
+      <tabs.Tabs
+        id="screens"
+        aria-label="Screens"
+        items={Screen.all}
+        selected={@screen}
+        on.select={@screen = value}
+      >
+        view label(item) { {item.label} }
+      </tabs.Tabs>
+    </div>
+    <tabs.Panel id="screens" class="screen">
+      match @screen {
+        :plan => <SeasonCheck/>
+        :ships => <PortList/>
+      }
+    </tabs.Panel>
+  </main>
 }

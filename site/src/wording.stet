@@ -1,7 +1,11 @@
 // Puts the rules' answers into words.
 import time
-import ./rules/route { weekday_of }
-import ./rules/visit { Landing }
+import ./rules/application { Vehicle, letter }
+import ./rules/clock { span }
+import ./rules/day_plan { Obstacle }
+import ./rules/route { Route, weekday_of }
+import ./rules/season { Remedy }
+import ./rules/visit { Landing, Visit }
 
 // Such as "Tue 4 May".
 pub fn short_date(date: time.Date) -> Text {
@@ -12,5 +16,55 @@ pub fn landing(how: Landing) -> Text {
   match how {
     :berth => "Walk off at the quay"
     :anchor(boats) => "{boats.seats} seats every {boats.interval} min, {boats.crossing} min across"
+  }
+}
+
+pub fn stop_name(route: Route, position: Int) -> Text {
+  name = route.stops[position].name
+  if name.is_blank() { "Stop {position + 1}" } else { name.trim() }
+}
+
+pub fn vehicle_name(vehicle: Vehicle) -> Text {
+  if vehicle.name.is_blank() { "Vehicle {vehicle.id + 1}" } else { vehicle.name.trim() }
+}
+
+// What makes a visit awkward, such as "Clock 1 h ahead · shuttle".
+pub fn quirks(visit: Visit) -> Text {
+  ships_clock = if visit.offset == 0 {
+    "Same clock"
+  } else {
+    "Clock {clock.describe_offset(visit.offset)}"
+  }
+
+  "{ships_clock} · {if visit.landing is :berth { "quay" } else { "shuttle" }}"
+}
+
+pub fn obstacle(route: Route, what: Obstacle) -> Text {
+  match what {
+    :no_stops => "The tour has no stops"
+    :not_ashore(minutes) => "Leaves {span(minutes)} too soon"
+    :stop_shut(position, :closed_all_day) => "{stop_name(route, position)} is shut that day"
+    :stop_shut(position, :not_yet_open) => "{stop_name(route, position)} isn't open yet"
+    :stop_shut(position, :closes_too_soon) => "{stop_name(route, position)} closes too soon"
+    :back_too_late(minutes) => "Back aboard {span(minutes)} late"
+    :vehicle_busy(other) => "Vehicle is busy with departure {letter(other.run.departure)}"
+  }
+}
+
+pub fn obstacles(route: Route, all: [Obstacle]) -> Text {
+  all.map(what => obstacle(route, what)).join(". ")
+}
+
+// Such as "15 min earlier".
+pub fn shift(minutes: Int) -> Text {
+  "{span(minutes.abs())} {if minutes < 0 { "earlier" } else { "later" }}"
+}
+
+pub fn remedy(what: Remedy) -> Text {
+  match what {
+    :not_needed => "Offered"
+    :shift(minutes) => "Fits {shift(minutes)}"
+    :crowded_out => "Other departures in the way"
+    :hopeless => "No start time fits"
   }
 }

@@ -2,6 +2,7 @@ import test_tabs { css, open_tab }
 
 test "the port's list gives each time on both clocks" with test_tabs {
   tab = open_tab("/")
+  tab.click("Ships' visits")
   expect tab.count(css("tbody tr")) == 24
   expect tab.texts(css("tbody tr:nth-child(6) td")) == [
     "Fri 28 May",

@@ -1,0 +1,4 @@
+main { padding-block-end: 3rem }
+
+.top-bar { display: flex; flex-wrap: wrap; align-items: center; justify-content: space-between; gap: 0.5rem; margin-block: 0.7rem }
+.screen { margin: 0; padding: 0 }

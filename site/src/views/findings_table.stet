@@ -1,0 +1,108 @@
+// How one departure fares at each visit of the season.
+import fields
+import icons { Icon }
+import time
+import extra/data_table
+import ../rules/route { Route }
+import ../rules/season { Finding }
+import ../wording
+import ./day_bar { DayBar, Legend, Scale }
+import ./times { OnIsland }
+
+type Outcome = offered | rescuable | out_of_reach
+
+data Line { position: Int, date: time.Date, ship: Text, outcome: Outcome }
+Line is fields.Fields
+
+fn outcome_of(finding: Finding) -> Outcome {
+  match finding.remedy {
+    :not_needed => :offered
+    :shift(_) => :rescuable
+    :crowded_out | :hopeless => :out_of_reach
+  }
+}
+
+fn lines_of(findings: [Finding]) -> List<Line> {
+  List.filled_by(findings.size, position => {
+    finding = findings[position]
+    Line {
+      position,
+      date: finding.date,
+      ship: finding.verdict.trip.visit.ship,
+      outcome: outcome_of(finding),
+    }
+  })
+}
+
+pub view FindingsTable(route: Route, findings: List<Finding>) {
+  live columns = [
+    data_table.column("date", "Date"),
+    data_table.column("ship", "Ship", filter: true),
+    data_table.column("day", "The day", cell_class: "day-cell", has_data: false),
+    data_table.column(
+      "outcome",
+      "Result",
+      options: [
+        data_table.FilterOption { value: "offered", label: "Offered" },
+        data_table.FilterOption { value: "rescuable", label: "A shift would rescue it" },
+        data_table.FilterOption { value: "out_of_reach", label: "Out of reach" },
+      ],
+      cell_class: "wrap",
+    ),
+  ]
+  live table =
+    data_table.table(lines_of(findings), line => "{line.position}", @columns, default_sort: "date")
+
+  <div class="tools">
+    <div class="row">
+      <data_table.Filter table={@table} field="outcome"/>
+      <data_table.Filter table={@table} field="ship"/>
+    </div>
+    <Legend/>
+  </div>
+  <data_table.Table table={@table} label="Visits" class="findings in-pane">
+    view header(index, column) {
+      if column.field == "day" {
+        <th scope="col" class="day-cell" aria-label={column.label}><Scale/></th>
+      } else {
+        <data_table.Header table={@table} index={index} column={column}/>
+      }
+    }
+    view cell(line, field) {
+      <Cell route={route} finding={findings[line.position]} field={field}/>
+    }
+  </data_table.Table>
+}
+
+view Cell(route: Route, finding: Finding, field: Str) {
+  visit = finding.verdict.trip.visit
+
+  match field {
+    "date" => "{wording.short_date(finding.date)}"
+    "ship" => <div class="two-lines">
+      <strong>{visit.ship}</strong><small>{wording.quirks(visit)}</small>
+    </div>
+    "day" => <DayBar verdict={finding.verdict}/>
+    else => <Result route={route} finding={finding}/>
+  }
+}
+
+view Result(route: Route, finding: Finding) {
+  <div class="result two-lines" data-outcome={outcome_of(finding).name}>
+    <strong>
+      match outcome_of(finding) {
+        :offered => <Icon name={icons.check}/>
+        :rescuable => <Icon name={icons.move_horizontal}/>
+        :out_of_reach => <Icon name={icons.x}/>
+      }
+      {wording.remedy(finding.remedy)}
+    </strong>
+    <small>
+      if finding.verdict.is_offered() {
+        "Aboard by " <OnIsland time={finding.verdict.trip.back.done}/>
+      } else {
+        {wording.obstacles(route, finding.verdict.obstacles)}
+      }
+    </small>
+  </div>
+}

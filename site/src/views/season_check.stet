@@ -1,0 +1,55 @@
+// The departures side by side, and the whole season for the one that's chosen.
+import widgets/tabs
+import ../draft
+import ../rules/application { letter }
+import ../rules/port
+import ../rules/season
+import ../rules/trip { Run }
+import ../wording
+import ./findings_table { FindingsTable }
+import ./times { OnIsland }
+
+pub view SeasonCheck() {
+  <section class="panel">
+    <h2>"The season, departure by departure"</h2>
+    if draft.current.route.stops.is_empty() or draft.chosen is none {
+      <p class="empty">
+        "Add a stop, a vehicle and a departure, and you'll see here which visits they can serve."
+      </p>
+    } else if draft.chosen is some(run) {
+      <tabs.Tabs
+        id="departures"
+        class="departures"
+        aria-label="Departure to check"
+        items={draft.runs.map(it => it.departure)}
+        selected={run.departure}
+        on.select={draft.choose(value)}
+      >
+        view label(departure) {
+          if draft.runs.first_where(it => it.departure == departure) is some(found) {
+            <Summary run={found}/>
+          }
+        }
+      </tabs.Tabs>
+      <tabs.Panel id="departures" class="chosen"><Season run={run}/></tabs.Panel>
+    }
+  </section>
+}
+
+view Summary(run: Run) {
+  <span class="letter">{letter(run.departure)}</span>
+  <span class="two-lines">
+    <strong><OnIsland time={run.start}/></strong>
+    <small>{wording.vehicle_name(draft.current.vehicle(run.vehicle))}</small>
+  </span>
+  <span class="two-lines score">
+    <strong>"{season.count_for(draft.offers, run.departure)}"</strong>
+    <small>"of {port.visit_count}"</small>
+  </span>
+}
+
+view Season(run: Run) {
+  live findings = season.findings(draft.current, run, port.season)
+
+  <FindingsTable route={draft.current.route} findings={@findings}/>
+}

@@ -1,0 +1,47 @@
+import test_tabs { css, open_tab }
+
+with test_tabs
+
+test "each departure says how many visits it serves" {
+  tab = open_tab("/")
+  expect tab.texts(css(".departures [role=tab]")) == [
+    "A 09:15 island time Blue coach 17 of 24",
+    "B 08:45 island time Minibus 17 of 24",
+    "C 13:15 island time Minibus 12 of 24",
+  ]
+}
+
+test "each missed visit has its reason, and its smallest shift" {
+  tab = open_tab("/")
+  expect tab.texts(css(".result:not([data-outcome=offered])")) == [
+    "No start time fits Old Wall Vineyard is shut that day",
+    "Fits 2 h 55 min later Leaves 2 h 55 min too soon",
+    "Fits 30 min earlier Back aboard 30 min late",
+    "Fits 15 min earlier Back aboard 15 min late",
+    "Fits 3 h 35 min later Leaves 3 h 35 min too soon",
+    "Fits 10 min later Leaves 10 min too soon",
+    "No start time fits Leaves 5 min too soon. Back aboard 1 h 15 min late",
+  ]
+}
+
+test "choosing another departure shows its season" {
+  tab = open_tab("/")
+  expect tab.texts(css(".result"))[0] == "Offered Aboard by 13:15 island time"
+  tab.click(css(".departures [role=tab]:nth-child(2)"))
+  expect tab.texts(css(".result"))[0] == "Offered Aboard by 12:45 island time"
+  expect tab.count(css(".result strong", text: "Other departures in the way")) == 3
+}
+
+test "a day's bar is drawn in island time" {
+  tab = open_tab("/")
+
+  // On 28 May the ship's 09:30 to 17:00 is 07:30 to 15:00, on a scale from 06:00 to 22:00.
+  expect tab.attribute(css("tbody tr:nth-child(6) .in-port"), "style")
+    == "left: 9.375%; right: 48.4375%;"
+  expect tab.attribute(css("tbody tr:nth-child(6) .margin"), "style")
+    == "left: 51.5625%; right: 43.75%;"
+  expect tab.attribute(css("tbody tr:nth-child(6) .tour"), "style")
+      ?.starts_with("left: 20.3125%; right: 55.72")
+    == true
+  expect tab.count(css(".day.is-offered")) == 17
+}
