@@ -63,3 +63,15 @@ body { background: var(--paper) }
   .page-width { width: calc(100% - 1.25rem) }
   .panel { padding: 0.9rem }
 }
+
+/* The form's parts. An entry is one stop, vehicle or departure. */
+.part { display: grid; grid-template-columns: minmax(0, 1fr); gap: 0.8rem }
+.entry { display: grid; flex: 1; grid-template-columns: repeat(2, minmax(0, 1fr)); gap: 0.55rem 0.7rem; min-width: 0 }
+.entry > .whole { grid-column: 1 / -1 }
+.entry > .title { display: flex; grid-column: 1 / -1; align-items: center; gap: 0.5rem }
+.entry > .title > input { flex: 1; min-width: 0; font-weight: 600 }
+.entry label { row-gap: 0.15rem; font-size: 0.87rem }
+.boxed { padding: 0.7rem; border: 1px solid var(--rule); border-radius: 0.7rem; background: var(--sheet) }
+.unit { flex: none; color: var(--muted-foreground); font-size: 0.8rem; font-weight: normal; white-space: nowrap }
+.hint { color: var(--muted-foreground); font-size: 0.87rem }
+.part input:invalid { color: var(--missed) }

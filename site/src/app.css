@@ -2,3 +2,9 @@ main { padding-block-end: 3rem }
 
 .top-bar { display: flex; flex-wrap: wrap; align-items: center; justify-content: space-between; gap: 0.5rem; margin-block: 0.7rem }
 .screen { margin: 0; padding: 0 }
+
+.desk { display: grid; grid-template-columns: minmax(0, 1fr); gap: 1rem; align-items: start }
+
+@media (width >= 62rem) {
+  .desk { grid-template-columns: 26rem minmax(0, 1fr) }
+}

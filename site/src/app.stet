@@ -1,7 +1,9 @@
 import widgets/tabs
+import widgets/toasts
 import ./views/masthead { Masthead }
 import ./views/port_list { PortList }
 import ./views/season_check { SeasonCheck }
+import ./views/tour_form { TourForm }
 
 table Screen | label: Str {
   plan       | "Plan the tour"
@@ -26,9 +28,10 @@ view Page() {
     </div>
     <tabs.Panel id="screens" class="screen">
       match @screen {
-        :plan => <SeasonCheck/>
+        :plan => <div class="desk"><TourForm/><SeasonCheck/></div>
         :ships => <PortList/>
       }
     </tabs.Panel>
   </main>
+  <toasts.ToastList/>
 }

@@ -19,7 +19,7 @@ pub fn weekday_of(date: time.Date) -> Weekday {
   Weekday.all[time.days_between(date.monday(), date)]
 }
 
-// A place whose `closes` isn't after its `opens` admits nobody.
+// A place that closes before it opens admits nobody.
 pub data Hours { opens: IslandTime, closes: IslandTime, closed_on: List<Weekday> = [] }
   where opens.is_within_day(), closes.is_within_day()
 
@@ -31,6 +31,10 @@ pub Route is Json
 
 // Why a stop can't take a group.
 pub type Closure = closed_all_day | not_yet_open | closes_too_soon
+
+pub fn Hours.toggle(edit self, day: Weekday) {
+  @closed_on = Weekday.all.filter(other => @closed_on.has(other) != (other == day))
+}
 
 // The minutes from leaving the pier to leaving the last of these stops.
 fn time_taken(stops: [Stop]) -> Int { stops.sum(stop => stop.drive + stop.stay) }

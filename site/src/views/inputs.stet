@@ -1,0 +1,51 @@
+// The controls that the form's parts share. A number is taken only when it's finished, so that
+// typing 500 doesn't leave 50 behind.
+import icons { Icon }
+import time { TimeOfDay }
+import ../rules/application { max_lines }
+import ../rules/clock { IslandTime, island_time }
+import ../rules/route { Minutes }
+
+// `owner` tells apart the fields of different entries, for a screen reader.
+pub view MinutesField(label: Str, owner: Str, minutes: Minutes, on.set: Minutes) {
+  <label>
+    {label}
+    <span class="input">
+      <input
+        type="number"
+        min="0"
+        aria-label="{label}, {owner}"
+        value={minutes}
+        on.change={on.set(value)}
+      />
+      <span class="unit">"min"</span>
+    </span>
+  </label>
+}
+
+pub view TimeField(label: Str, owner: Str, at: IslandTime, on.set: IslandTime) {
+  <label>
+    {label} " (island time)"
+    <input
+      type="time"
+      aria-label="{label} (island time), {owner}"
+      value={TimeOfDay.from_ms_since_midnight(at.minutes * 60_000)}
+      on.change={on.set(island_time(value.hour, value.minute))}
+    />
+  </label>
+}
+
+pub view RemoveButton(owner: Str, on.remove) {
+  <button type="button" class="ghost icon" aria-label="Remove {owner}" on.click={on.remove()}>
+    <Icon name={icons.trash_2}/>
+  </button>
+}
+
+// `count` is how many there are already.
+pub view AddButton(noun: Str, count: Int, on.add) {
+  if count < max_lines {
+    <button type="button" on.click={on.add()}><Icon name={icons.plus}/>"Add a {noun}"</button>
+  } else {
+    <p class="hint">"The port's form has room for {max_lines} {noun}s."</p>
+  }
+}

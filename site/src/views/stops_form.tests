@@ -1,0 +1,65 @@
+import test_tabs { css, open_tab, role }
+import ../steps { enter, result_at, scores }
+
+with test_tabs
+
+test "a longer stay or drive brings everyone back later, and is still there after a reload" {
+  tab = open_tab("/")
+  enter(tab, "Stay, Black Sand Cove", "70")
+  enter(tab, "Drive here, Ember Crater", "37")
+  enter(tab, "Drive back, to the pier", "25")
+  tab.reload()
+  expect tab.texts(css(".total strong")) == ["4 h 27 min"]
+  expect result_at(tab, 0) == "Offered Aboard by 13:52 island time"
+}
+
+test "a number that's blank, negative or too large changes nothing" {
+  tab = open_tab("/")
+  enter(tab, "Stay, Ember Crater", each("", "-5", "500"))
+  tab.focus("Stay, Black Sand Cove")
+  expect tab.value("Stay, Ember Crater") == "30"
+  expect tab.texts(css(".total strong")) == ["3 h 50 min"]
+}
+
+test "opening on Mondays wins that visit, and shutting on Tuesdays loses the first" {
+  tab = open_tab("/")
+  tab.click("Shut on Monday, Old Wall Vineyard")
+  expect scores(tab) == ["18", "18", "13"]
+  tab.click("Shut on Tuesday, Old Wall Vineyard")
+  expect result_at(tab, 0) == "No start time fits Old Wall Vineyard is shut that day"
+}
+
+test "a stop's hours decide which way a departure has to move" {
+  tab = open_tab("/")
+  enter(tab, "Opens (island time), Old Wall Vineyard", "11:00")
+  expect result_at(tab, 0) == "Fits 20 min later Old Wall Vineyard isn't open yet"
+  tab.click("Has opening hours, Old Wall Vineyard")
+  tab.click("Has opening hours, Black Sand Cove")
+  enter(tab, "Closes (island time), Black Sand Cove", "12:30")
+  expect result_at(tab, 0) == "Fits 15 min earlier Black Sand Cove closes too soon"
+}
+
+test "hours that end before they begin are pointed out, and serve nobody" {
+  tab = open_tab("/")
+  enter(tab, "Closes (island time), Old Wall Vineyard", "04:00")
+  expect tab.is_visible("These hours leave no room for the stay, so no visit can be served.")
+  expect scores(tab) == ["0", "0", "0"]
+}
+
+test "a new stop takes the focus, and removing one shortens the tour" {
+  tab = open_tab("/")
+  tab.click("Add a stop")
+  expect tab.is_focused("Name, Stop 4")
+  tab.type("Name, Stop 4", "Lighthouse")
+  tab.click("Remove Ember Crater")
+  expect tab.is_visible("Remove Lighthouse")
+  expect tab.texts(css(".total strong")) == ["3 h 50 min"]
+  expect result_at(tab, 0) == "Fits 25 min later Old Wall Vineyard isn't open yet"
+}
+
+test "moving a stop changes when it's reached" {
+  tab = open_tab("/")
+  tab.focus(css(".stops li:nth-child(2) > button"))
+  for key in ["space", "up", "space"] { tab.press(key) }
+  expect result_at(tab, 0) == "Fits 25 min later Old Wall Vineyard isn't open yet"
+}

@@ -1,0 +1,65 @@
+// The form that an operator fills in, one part at a time.
+import widgets/tabs
+import ../draft
+import ./stops_form { StopsForm }
+
+pub table Part | label: Str {
+  tour         | "Tour"
+  stops        | "Stops"
+}
+
+var part = Part.stops
+
+pub view TourForm() {
+  <section class="panel">
+    <h2>
+      if draft.current.tour.is_blank() { "Your tour" } else { {draft.current.tour} }
+    </h2>
+    <tabs.Tabs
+      id="parts"
+      aria-label="Parts of the form"
+      items={Part.all}
+      selected={@part}
+      on.select={@part = value}
+    >
+      view label(item) { {item.label} }
+    </tabs.Tabs>
+    <tabs.Panel id="parts" class="fields">
+      match @part {
+        :tour => <DetailsForm/>
+        :stops => <StopsForm/>
+      }
+    </tabs.Panel>
+  </section>
+}
+
+view DetailsForm() {
+  <div class="part">
+    <label>
+      "Name of the tour"
+      <input
+        maxlength="80"
+        value={draft.current.tour}
+        on.input={draft.change(it => it.tour = copy value)}
+      />
+    </label>
+    <label>
+      "Operator"
+      <input
+        maxlength="80"
+        autocomplete="organization"
+        value={draft.current.operator}
+        on.input={draft.change(it => it.operator = copy value)}
+      />
+    </label>
+    <label>
+      "Phone or e-mail"
+      <input
+        maxlength="80"
+        value={draft.current.contact}
+        on.input={draft.change(it => it.contact = copy value)}
+      />
+    </label>
+    <p class="hint">"What you enter is saved in this browser as you go, and is sent nowhere."</p>
+  </div>
+}
