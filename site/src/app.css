@@ -5,6 +5,6 @@ main { padding-block-end: 3rem }
 
 .desk { display: grid; grid-template-columns: minmax(0, 1fr); gap: 1rem; align-items: start }
 
-@media (width >= 62rem) {
-  .desk { grid-template-columns: 26rem minmax(0, 1fr) }
+@media (width >= 76rem) {
+  .desk { grid-template-columns: clamp(24rem, 29vw, 26rem) minmax(0, 1fr) }
 }

@@ -1,6 +1,7 @@
 // The application that's being filled in, which is saved in the browser.
 import storage
-import ./rules/application { Application }
+import ./rules/application { Application, Departure, Vehicle }
+import ./rules/clock { IslandTime }
 import ./rules/example { example }
 import ./rules/port
 import ./rules/route { Stop }
@@ -30,3 +31,21 @@ pub fn change_stop(id: Int, make_change: fn(edit Stop)) {
     make_change(edit stop)
   })
 }
+
+pub fn change_vehicle(id: Int, make_change: fn(edit Vehicle)) {
+  change(it => if edit it.vehicles.first_where(vehicle => vehicle.id == id) is some(vehicle) {
+    make_change(edit vehicle)
+  })
+}
+
+// The season is then shown for that departure, so that the change can be seen.
+pub fn change_departure(id: Int, make_change: fn(edit Departure)) {
+  change(
+    it => if edit it.departures.first_where(departure => departure.id == id) is some(departure) {
+      make_change(edit departure)
+    }
+  )
+  choose(id)
+}
+
+pub fn move_departure(id: Int, start: IslandTime) { change_departure(id, it => it.start = start) }

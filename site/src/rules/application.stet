@@ -88,6 +88,15 @@ pub fn Application.runs(self) -> List<Run> {
   })
 }
 
+// A departure that comes first, and would still have this one's vehicle when it's due to leave.
+pub fn Application.rival_of(self, run: Run) -> Run? {
+  @runs().first_where(other => {
+    other.vehicle == run.vehicle
+      and other.rank() < run.rank()
+      and run.start < other.start.plus(@route.duration() + other.turnaround)
+  })
+}
+
 pub fn Application.add_stop(edit self) -> Id? {
   id = try unused_id(@route.stops.map(stop => stop.id))
   @route.stops.push(Stop { id, name: "", drive: 20, stay: 45 })

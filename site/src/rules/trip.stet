@@ -16,6 +16,9 @@ pub data Run {
   turnaround: Turnaround,
 }
 
+// Vehicles and seats are given out in this order.
+pub fn Run.rank(self) -> (Int, Int) { (@start.minutes, @departure) }
+
 // `end` is when the vehicle is back at the pier.
 pub data Trip { run: Run, visit: Visit, end: IslandTime, out: Passage, back: Passage }
 

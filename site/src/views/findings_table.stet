@@ -60,7 +60,7 @@ pub view FindingsTable(route: Route, findings: List<Finding>) {
     </div>
     <Legend/>
   </div>
-  <data_table.Table table={@table} label="Visits" class="findings in-pane">
+  <data_table.Table table={@table} label="Visits" class="findings">
     view header(index, column) {
       if column.field == "day" {
         <th scope="col" class="day-cell" aria-label={column.label}><Scale/></th>

@@ -1,11 +1,15 @@
 // The form that an operator fills in, one part at a time.
 import widgets/tabs
 import ../draft
+import ./departures_form { DeparturesForm }
 import ./stops_form { StopsForm }
+import ./vehicles_form { VehiclesForm }
 
-pub table Part | label: Str {
-  tour         | "Tour"
-  stops        | "Stops"
+table Part   | label: Str {
+  tour       | "Tour"
+  stops      | "Stops"
+  vehicles   | "Vehicles"
+  departures | "Departures"
 }
 
 var part = Part.stops
@@ -28,6 +32,8 @@ pub view TourForm() {
       match @part {
         :tour => <DetailsForm/>
         :stops => <StopsForm/>
+        :vehicles => <VehiclesForm/>
+        :departures => <DeparturesForm/>
       }
     </tabs.Panel>
   </section>

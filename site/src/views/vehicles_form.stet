@@ -1,0 +1,79 @@
+import widgets/dialog
+import ../draft
+import ../rules/application { Vehicle, letter }
+import ../wording
+import ./inputs { AddButton, RemoveButton }
+
+fn add_vehicle() {
+  draft.change(it => _ = it.add_vehicle())
+  if draft.current.vehicles.last() is some(vehicle) { Window.focus("vehicle-{vehicle.id}") }
+}
+
+action remove(vehicle: Vehicle) {
+  skip if running
+
+  letters = draft.current.departures_with(vehicle.id).map(departure => letter(departure.id))
+  if not letters.is_empty() {
+    is_sure = await dialog.confirm(
+      "Remove {wording.vehicle_name(vehicle)}?",
+      detail: "{letters.size.with_noun("departure", "departures")} will go with it: {letters.join(", ")}.",
+      accept: "Remove",
+      is_destructive: true,
+    )
+    if not is_sure { return }
+  }
+
+  draft.change(it => it.remove_vehicle(vehicle.id))
+}
+
+pub view VehiclesForm() {
+  <div class="part" tabindex="-1">
+    <p class="hint">
+      "Every tour is planned as if it were full, so more seats can mean more shuttle boats. The "
+      "turnaround is the break that a vehicle needs between two tours."
+    </p>
+    for vehicle in draft.current.vehicles { <VehicleFields vehicle={vehicle}/> }
+    <AddButton noun="vehicle" count={draft.current.vehicles.size} on.add={add_vehicle()}/>
+  </div>
+}
+
+view VehicleFields(vehicle: Vehicle) {
+  name = wording.vehicle_name(vehicle)
+
+  <div class="entry boxed">
+    <div class="title">
+      <input
+        id="vehicle-{vehicle.id}"
+        aria-label="Name, {name}"
+        placeholder="Name of the vehicle"
+        maxlength="60"
+        value={vehicle.name}
+        on.input={draft.change_vehicle(vehicle.id, it => it.name = copy value)}
+      />
+      <RemoveButton owner={name} on.remove={remove(vehicle)}/>
+    </div>
+    <label>
+      "Passenger seats"
+      <input
+        type="number"
+        min="1"
+        aria-label="Passenger seats, {name}"
+        value={vehicle.seats}
+        on.change={draft.change_vehicle(vehicle.id, it => it.seats = value)}
+      />
+    </label>
+    <label>
+      "Turnaround"
+      <span class="input">
+        <input
+          type="number"
+          min="0"
+          aria-label="Turnaround, {name}"
+          value={vehicle.turnaround}
+          on.change={draft.change_vehicle(vehicle.id, it => it.turnaround = value)}
+        />
+        <span class="unit">"min"</span>
+      </span>
+    </label>
+  </div>
+}
