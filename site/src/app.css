@@ -8,3 +8,4 @@ main { padding-block-end: 3rem }
 @media (width >= 76rem) {
   .desk { grid-template-columns: clamp(24rem, 29vw, 26rem) minmax(0, 1fr) }
 }
+.alert { margin-block-end: 0.7rem }

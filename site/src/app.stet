@@ -1,39 +1,70 @@
+// The page's frame. The rules are in rules/, what's been entered is in draft.stet, and the rest of
+// what's drawn is in views/.
 import widgets/dialog
+import widgets/shortcuts { Command }
 import widgets/tabs
 import widgets/toasts
+import widgets/tooltips
+import ./draft
+import ./screens { Screen }
 import ./views/masthead { Masthead }
 import ./views/port_list { PortList }
 import ./views/season_check { SeasonCheck }
+import ./views/toolbar { Toolbar }
 import ./views/tour_form { TourForm }
 
-table Screen | label: Str {
-  plan       | "Plan the tour"
-  ships      | "Ships' visits"
+type Shortcut = undo | redo
+
+const commands = [
+  Command { id: Shortcut.undo, label: "Undo", keys: "mod+z" },
+  Command { id: Shortcut.redo, label: "Redo", keys: "mod+shift+z" },
+]
+
+fn run(shortcut: Shortcut) {
+  match shortcut {
+    :undo => draft.undo()
+    :redo => draft.redo()
+  }
 }
 
-var screen = Screen.plan
-
 view Page() {
-  <Masthead/>
-  <main class="page-width">
-    <div class="top-bar">
-      <tabs.Tabs
-        id="screens"
-        aria-label="Screens"
-        items={Screen.all}
-        selected={@screen}
-        on.select={@screen = value}
-      >
-        view label(item) { {item.label} }
-      </tabs.Tabs>
-    </div>
-    <tabs.Panel id="screens" class="screen">
-      match @screen {
-        :plan => <div class="desk"><TourForm/><SeasonCheck/></div>
-        :ships => <PortList/>
-      }
-    </tabs.Panel>
-  </main>
-  <dialog.ConfirmDialog/>
-  <toasts.ToastList/>
+  var listener = shortcuts.Listener()
+
+  <div
+    on.keydown={if @listener.press(event, commands) is some(shortcut) { run(shortcut) }}
+    on.change={draft.end_step()}
+    on.focusout={draft.end_step()}
+  >
+    <Masthead/>
+    <main class="page-width"><Screens/></main>
+    <dialog.ConfirmDialog/>
+    <toasts.ToastList/>
+    <tooltips.Tooltips/>
+  </div>
+}
+
+view Screens() {
+  <div class="top-bar">
+    <tabs.Tabs
+      id="screens"
+      aria-label="Screens"
+      items={Screen.all}
+      selected={screens.screen}
+      on.select={screens.show(value)}
+    >
+      view label(item) { {item.label} }
+    </tabs.Tabs>
+    <Toolbar/>
+  </div>
+  if draft.is_unreadable {
+    <p class="alert warning" role="alert">
+      "The application that was saved in this browser couldn't be read, so this is the example."
+    </p>
+  }
+  <tabs.Panel id="screens" class="screen">
+    match screens.screen {
+      :plan => <div class="desk"><TourForm/><SeasonCheck/></div>
+      :ships => <PortList/>
+    }
+  </tabs.Panel>
 }

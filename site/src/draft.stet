@@ -1,5 +1,6 @@
 // The application that's being filled in, which is saved in the browser.
 import storage
+import extra/undo { History }
 import ./rules/application { Application, Departure, Vehicle }
 import ./rules/clock { IslandTime }
 import ./rules/example { example }
@@ -7,45 +8,78 @@ import ./rules/port
 import ./rules/route { Stop }
 import ./rules/season
 
-live store = storage.slot("application", example, from_text: application.read)
+live store = storage.slot(
+  "application",
+  example,
+  from_text: application.read,
+  on.outside_change: forget_history(),
+)
+
+var history = History<Application>.new(max_steps: 200)
+
+// Whether the latest change was a part of some typing or dragging that hasn't ended.
+var is_midway = false
 
 // The departure that the season is shown for. If it's removed, the first one is shown.
 var chosen_id = 0
 
 pub live current = @store.value
+pub live is_unreadable = @store.is_unreadable
+pub live can_undo = @history.can_undo()
+pub live can_redo = @history.can_redo()
 pub live runs = @current.runs()
 pub live offers = season.offers(@current, port.season)
 pub live chosen = @runs.get(@runs.find_where(run => run.departure == @chosen_id) else 0)
 
 pub fn choose(departure: Int) { @chosen_id = departure }
 
-// Every edit goes through here.
-pub fn change(make_change: fn(edit Application)) {
+// Every edit goes through here. Partial changes make one step to undo, until `end_step` is called.
+pub fn change(make_change: fn(edit Application), is_partial: Bool = false) {
   var next = copy @current
   make_change(edit next)
-  if next != @current { @store.set(next) }
+  if next == @current { return }
+  if not (is_partial and @is_midway) { @history.record(@current) }
+  @is_midway = is_partial
+  @store.set(next)
 }
 
-pub fn change_stop(id: Int, make_change: fn(edit Stop)) {
-  change(it => if edit it.route.stops.first_where(stop => stop.id == id) is some(stop) {
-    make_change(edit stop)
-  })
+pub fn end_step() { @is_midway = false }
+
+pub fn change_stop(id: Int, make_change: fn(edit Stop), is_partial: Bool = false) {
+  position = @current.route.stops.find_where(stop => stop.id == id) else return
+  change(it => make_change(edit it.route.stops[position]), is_partial: is_partial)
 }
 
-pub fn change_vehicle(id: Int, make_change: fn(edit Vehicle)) {
-  change(it => if edit it.vehicles.first_where(vehicle => vehicle.id == id) is some(vehicle) {
-    make_change(edit vehicle)
-  })
+pub fn change_vehicle(id: Int, make_change: fn(edit Vehicle), is_partial: Bool = false) {
+  position = @current.vehicles.find_where(vehicle => vehicle.id == id) else return
+  change(it => make_change(edit it.vehicles[position]), is_partial: is_partial)
 }
 
 // The season is then shown for that departure, so that the change can be seen.
-pub fn change_departure(id: Int, make_change: fn(edit Departure)) {
-  change(
-    it => if edit it.departures.first_where(departure => departure.id == id) is some(departure) {
-      make_change(edit departure)
-    }
-  )
+pub fn change_departure(id: Int, make_change: fn(edit Departure), is_partial: Bool = false) {
+  position = @current.departures.find_where(departure => departure.id == id) else return
+  change(it => make_change(edit it.departures[position]), is_partial: is_partial)
   choose(id)
 }
 
-pub fn move_departure(id: Int, start: IslandTime) { change_departure(id, it => it.start = start) }
+pub fn move_departure(id: Int, start: IslandTime, is_partial: Bool = false) {
+  change_departure(id, it => it.start = start, is_partial: is_partial)
+}
+
+pub fn undo() {
+  var restored = copy @current
+  if @history.undo(edit restored) { @store.set(restored) }
+  end_step()
+}
+
+pub fn redo() {
+  var restored = copy @current
+  if @history.redo(edit restored) { @store.set(restored) }
+  end_step()
+}
+
+// Once another tab has saved, undoing a change from this one would erase that tab's work.
+fn forget_history() {
+  @history.clear()
+  end_step()
+}

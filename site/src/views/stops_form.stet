@@ -69,7 +69,7 @@ view StopFields(stop: Stop, name: Str) {
         placeholder="Name of the stop"
         maxlength="60"
         value={stop.name}
-        on.input={draft.change_stop(stop.id, it => it.name = copy value)}
+        on.input={draft.change_stop(stop.id, it => it.name = copy value, is_partial: true)}
       />
       <RemoveButton
         owner={name}

@@ -1,18 +1,10 @@
 // The form that an operator fills in, one part at a time.
 import widgets/tabs
 import ../draft
+import ../screens { Part }
 import ./departures_form { DeparturesForm }
 import ./stops_form { StopsForm }
 import ./vehicles_form { VehiclesForm }
-
-table Part   | label: Str {
-  tour       | "Tour"
-  stops      | "Stops"
-  vehicles   | "Vehicles"
-  departures | "Departures"
-}
-
-var part = Part.stops
 
 pub view TourForm() {
   <section class="panel">
@@ -23,13 +15,13 @@ pub view TourForm() {
       id="parts"
       aria-label="Parts of the form"
       items={Part.all}
-      selected={@part}
-      on.select={@part = value}
+      selected={screens.part}
+      on.select={screens.show_part(value)}
     >
       view label(item) { {item.label} }
     </tabs.Tabs>
     <tabs.Panel id="parts" class="fields">
-      match @part {
+      match screens.part {
         :tour => <DetailsForm/>
         :stops => <StopsForm/>
         :vehicles => <VehiclesForm/>
@@ -46,7 +38,7 @@ view DetailsForm() {
       <input
         maxlength="80"
         value={draft.current.tour}
-        on.input={draft.change(it => it.tour = copy value)}
+        on.input={draft.change(it => it.tour = copy value, is_partial: true)}
       />
     </label>
     <label>
@@ -55,7 +47,7 @@ view DetailsForm() {
         maxlength="80"
         autocomplete="organization"
         value={draft.current.operator}
-        on.input={draft.change(it => it.operator = copy value)}
+        on.input={draft.change(it => it.operator = copy value, is_partial: true)}
       />
     </label>
     <label>
@@ -63,7 +55,7 @@ view DetailsForm() {
       <input
         maxlength="80"
         value={draft.current.contact}
-        on.input={draft.change(it => it.contact = copy value)}
+        on.input={draft.change(it => it.contact = copy value, is_partial: true)}
       />
     </label>
     <p class="hint">"What you enter is saved in this browser as you go, and is sent nowhere."</p>

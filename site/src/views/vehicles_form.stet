@@ -48,7 +48,7 @@ view VehicleFields(vehicle: Vehicle) {
         placeholder="Name of the vehicle"
         maxlength="60"
         value={vehicle.name}
-        on.input={draft.change_vehicle(vehicle.id, it => it.name = copy value)}
+        on.input={draft.change_vehicle(vehicle.id, it => it.name = copy value, is_partial: true)}
       />
       <RemoveButton owner={name} on.remove={remove(vehicle)}/>
     </div>

@@ -1,0 +1,99 @@
+import test_tabs { BrowserTab, css, open_tab }
+import ../steps { enter, result_at, scores }
+
+with test_tabs
+
+fn start_blank(tab: BrowserTab) {
+  tab.click("New")
+  tab.click("Blank application")
+}
+
+fn open_file(tab: BrowserTab, text: Str) {
+  tab.add_file("tour.json", "application/json", text.bytes)
+  tab.type(css("input[type=file]"), "tour.json")
+}
+
+test "an application can be made from nothing" {
+  tab = open_tab("/")
+  start_blank(tab)
+  expect tab.value("Name of the tour") == "" and scores(tab).is_empty()
+  tab.click("Departures")
+  expect tab.is_visible("Add a vehicle first.")
+  for (part, button) in [
+    ("Stops", "Add a stop"), ("Vehicles", "Add a vehicle"), ("Departures", "Add a departure"),
+  ] {
+    tab.click(part)
+    tab.click(button)
+  }
+
+  // Only the two ships that arrive at noon are missed.
+  expect scores(tab) == ["22"]
+  expect result_at(tab, 0) == "Offered Aboard by 10:45 island time"
+}
+
+test "changes are undone and redone one at a time, by button or by key" {
+  tab = open_tab("/")
+  expect tab.is_disabled("Undo")
+  enter(tab, "Stay, Ember Crater", "40")
+  tab.click("Remove Black Sand Cove")
+  tab.click("Undo")
+  expect tab.texts(css(".total strong")) == ["4 h"]
+  tab.press("ctrl+z")
+  expect tab.value("Stay, Ember Crater") == "30" and tab.is_disabled("Undo")
+  tab.click("Redo")
+  expect tab.value("Stay, Ember Crater") == "40"
+}
+
+test "the typing in one field is one step" {
+  tab = open_tab("/")
+  tab.click("Tour")
+  for text in ["A", "An", "Ana"] { tab.type("Operator", text) }
+  tab.type("Phone or e-mail", "555")
+  tab.click("Undo")
+  expect tab.value("Operator") == "Ana"
+  tab.click("Undo")
+  expect tab.value("Operator") == "Duarte & Daughters"
+}
+
+test "two tabs keep each other's changes, and neither can undo the other's" {
+  first = open_tab("/")
+  second = open_tab("/")
+  enter(first, "Stay, Ember Crater", "40")
+  enter(second, "Stay, Black Sand Cove", "60")
+  expect first.texts(css(".total strong")) == ["4 h 20 min"]
+  expect first.is_disabled("Undo")
+}
+
+test "work is replaced only after asking" {
+  tab = open_tab("/")
+  enter(tab, "Stay, Ember Crater", "40")
+  start_blank(tab)
+  tab.click("Cancel")
+  expect tab.value("Stay, Ember Crater") == "40"
+  start_blank(tab)
+  tab.click("Replace")
+  expect scores(tab).is_empty()
+}
+
+test "a saved copy opens in another browser" {
+  tab = open_tab("/")
+  enter(tab, "Stay, Ember Crater", "41")
+  tab.click("Save a copy")
+  other = open_tab("/", browser: "laptop")
+  open_file(other, tab.downloads()[0].text())
+  expect other.value("Stay, Ember Crater") == "41"
+}
+
+test "a file that isn't an application changes nothing" {
+  tab = open_tab("/")
+  open_file(tab, each("", `{"name": "something else"}`))
+  expect tab.is_visible("That file isn't a saved application, so nothing has changed.")
+  expect scores(tab) == ["17", "17", "12"]
+}
+
+test "damaged storage is reported" {
+  tab = open_tab("/")
+  tab.store(:local, "application", "[1, 2")
+  tab.reload()
+  expect tab.has_text(css(".alert"), "couldn't be read")
+}
