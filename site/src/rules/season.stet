@@ -1,10 +1,9 @@
 // Tries an application against every day of a season.
 import time
 import ./application { Application }
-import ./clock { IslandTime }
 import ./day_plan { Verdict, plan_day }
 import ./promises
-import ./rescue { Case, with_start }
+import ./rescue { Case }
 import ./route { Route }
 import ./trip { Run, Trip }
 import ./visit { PortDay }
@@ -14,9 +13,6 @@ pub type Remedy = not_needed | shift(minutes: Int) | crowded_out | hopeless
 
 // How one departure fares at one visit.
 pub data Finding { date: time.Date, verdict: Verdict, remedy: Remedy }
-
-// What moving a departure does to the whole season. A loss may be another departure's.
-pub data Effect { gained: Int, lost: Int }
 
 // A finding for each visit, in the order of the season.
 pub fn findings(application: Application, run: Run, season: [PortDay]) -> List<Finding> {
@@ -50,28 +46,8 @@ pub fn offers(application: Application, season: [PortDay]) -> List<Trip> {
   offers_of(application.route, application.runs(), season)
 }
 
-fn offers_of(route: Route, runs: [Run], season: [PortDay]) -> List<Trip> {
+pub fn offers_of(route: Route, runs: [Run], season: [PortDay]) -> List<Trip> {
   season.flat_map(day => plan_day(route, runs, day).offers)
-}
-
-// The offers that there would be if one departure left at another time.
-pub fn offers_if_moved(
-  application: Application,
-  departure: Int,
-  start: IslandTime,
-  season: [PortDay],
-) -> List<Trip> {
-  offers_of(application.route, with_start(application.runs(), departure, start), season)
-}
-
-pub fn effect(before: [Trip], after: [Trip]) -> Effect {
-  Effect { gained: count_missing(after, before), lost: count_missing(before, after) }
-}
-
-// How many of the offers' pairs of a departure and a visit aren't among the others.
-fn count_missing(trips: [Trip], others: [Trip]) -> Int {
-  pairs = Set.of(others.map(other => (other.run.departure, other.visit.id)))
-  trips.count(trip => not pairs.has((trip.run.departure, trip.visit.id)))
 }
 
 pub fn count_for(trips: [Trip], departure: Int) -> Int {

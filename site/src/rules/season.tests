@@ -1,5 +1,4 @@
 // The answers here come from a separate simulation of the example, and not from this code.
-import ./clock { island_time }
 import ./example { example }
 import ./port
 
@@ -27,14 +26,6 @@ test "each missed visit has its smallest shift, or the reason that there's none"
     == [:hopeless, :shift(175), :shift(-30), :shift(-15), :shift(215), :shift(10), :hopeless]
   expect remedies(1)
     == [:shift(10), :shift(25), :hopeless, :crowded_out, :crowded_out, :crowded_out, :hopeless]
-}
-
-test "a move's losses include those of the other departures" {
-  now = offers(example, port.season)
-  moved = offers_if_moved(example, 1, island_time(9, 15), port.season)
-  expect count_for(moved, 1) == 18
-  expect count_for(moved, 2) == 2
-  expect effect(now, moved) == Effect { gained: 2, lost: 11 }
 }
 
 test "the season's totals count a shared visit, or a shared departure, once" {

@@ -1,4 +1,4 @@
-/* The lines are four hours apart, and stand under the scale's ticks. */
+/* The lines are four hours apart, and stand under the ruler's ticks. */
 .day {
   position: relative;
   height: 1.7rem;
@@ -16,9 +16,6 @@
 .margin { background: repeating-linear-gradient(135deg, var(--margin) 0 2px, color-mix(in srgb, var(--margin) 25%, transparent) 0 5px) }
 .tour { border: 1.5px solid var(--missed); background: color-mix(in srgb, var(--missed) 14%, transparent) }
 .is-offered .tour { border-color: var(--offered); background: var(--offered) }
-
-.scale { position: relative; height: 1.9rem }
-.scale > span { position: absolute; translate: -50% }
 
 .legend { display: flex; flex-wrap: wrap; gap: 0.2rem 1rem; margin: 0; padding: 0; color: var(--muted-foreground); font-size: 0.82rem }
 .legend li { display: flex; align-items: center; gap: 0.35rem; margin: 0 }

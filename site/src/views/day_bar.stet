@@ -1,15 +1,7 @@
-// Draws a trip against its ship's day. Every bar and chart has the same scale, in island time.
-import ../rules/clock { IslandTime, island_time }
+// Draws a trip against its ship's day, in island time.
+import ../rules/clock { IslandTime }
 import ../rules/day_plan { Verdict }
-import ./times { Tick }
-
-pub const dawn = island_time(6, 0)
-pub const dusk = island_time(22, 0)
-
-// How far along the scale a time is, as a percentage. One that's off the scale is at its end.
-pub fn place(time: IslandTime) -> F64 {
-  (100.0 * F64(dawn.minutes_until(time)) / F64(dawn.minutes_until(dusk))).clamp(0.0, 100.0)
-}
+import ./scale { whole_day }
 
 pub view DayBar(verdict: Verdict) {
   trip = verdict.trip
@@ -27,17 +19,9 @@ pub view DayBar(verdict: Verdict) {
 view Stretch(kind: Literal, from: IslandTime, to: IslandTime) {
   <span
     class="stretch {kind}"
-    style.left="{place(from)}%"
-    style.right="{100.0 - place(to)}%"
+    style.left="{whole_day.place(from)}%"
+    style.right="{100.0 - whole_day.place(to)}%"
   ></span>
-}
-
-pub view Scale() {
-  <div class="scale">
-    for hour in [8, 12, 16, 20] {
-      <span style.left="{place(island_time(hour, 0))}%"><Tick time={island_time(hour, 0)}/></span>
-    }
-  </div>
 }
 
 pub view Legend() {

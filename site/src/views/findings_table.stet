@@ -6,7 +6,8 @@ import extra/data_table
 import ../rules/route { Route }
 import ../rules/season { Finding }
 import ../wording
-import ./day_bar { DayBar, Legend, Scale }
+import ./day_bar { DayBar, Legend }
+import ./scale { Ruler, whole_day }
 import ./times { OnIsland }
 
 type Outcome = offered | rescuable | out_of_reach
@@ -63,7 +64,7 @@ pub view FindingsTable(route: Route, findings: List<Finding>) {
   <data_table.Table table={@table} label="Visits" class="findings">
     view header(index, column) {
       if column.field == "day" {
-        <th scope="col" class="day-cell" aria-label={column.label}><Scale/></th>
+        <th scope="col" class="day-cell" aria-label={column.label}><Ruler scale={whole_day}/></th>
       } else {
         <data_table.Header table={@table} index={index} column={column}/>
       }

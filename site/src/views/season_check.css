@@ -25,3 +25,10 @@
 .score strong { font-size: 1.2rem; line-height: 1.1 }
 
 .chosen { display: grid; grid-template-columns: minmax(0, 1fr); gap: 1rem; margin: 0; padding: 0 }
+
+.what-if { display: grid; gap: 1rem 2rem; padding: 0.9rem 1.1rem; border-radius: 0.7rem; background: color-mix(in srgb, var(--paper) 60%, var(--sheet)) }
+
+/* Its height is steady, so that the page doesn't jump under the pointer as the shifts change. */
+@media (width >= 48rem) {
+  .what-if { grid-template-columns: minmax(0, 1fr) 20rem; min-height: 15.6rem }
+}

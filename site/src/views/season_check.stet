@@ -7,6 +7,8 @@ import ../rules/season
 import ../rules/trip { Run }
 import ../wording
 import ./findings_table { FindingsTable }
+import ./shift_list { ShiftList }
+import ./start_chart { StartChart }
 import ./times { OnIsland }
 
 pub view SeasonCheck() {
@@ -51,5 +53,9 @@ view Summary(run: Run) {
 view Season(run: Run) {
   live findings = season.findings(draft.current, run, port.season)
 
+  <div class="what-if">
+    <StartChart run={run}/>
+    <ShiftList run={run} findings={@findings}/>
+  </div>
   <FindingsTable route={draft.current.route} findings={@findings}/>
 }

@@ -1,0 +1,62 @@
+// The shifts that would rescue a departure's missed visits, and what each would cost.
+import widgets/toasts
+import ../draft
+import ../rules/application { letter }
+import ../rules/moves
+import ../rules/port
+import ../rules/season { Finding }
+import ../rules/trip { Run }
+import ../wording
+import ./times { OnIsland }
+
+const shown_at_first = 3
+
+pub view ShiftList(run: Run, findings: List<Finding>) {
+  var shows_all = false
+  live shifts = moves.shifts_needed(findings)
+
+  <div class="shifts" tabindex="-1">
+    <h3>"Smallest shifts that rescue a visit"</h3>
+    if findings.all(finding => finding.verdict.is_offered()) {
+      <p class="hint">"This departure already serves every visit."</p>
+    } else if @shifts.is_empty() {
+      <p class="hint">"Moving this departure can't rescue any of the visits that it misses."</p>
+    }
+    for position, minutes in @shifts key minutes {
+      if @shows_all or position < shown_at_first { <Shift run={run} minutes={minutes}/> }
+    }
+    if @shifts.size > shown_at_first {
+      <button class="link" on.click={@shows_all = not @shows_all}>
+        if @shows_all { "Show fewer" } else { "Show all {@shifts.size} shifts" }
+      </button>
+    }
+  </div>
+}
+
+pub view Shift(run: Run, minutes: Int, on.move) {
+  live move = moves.move_by(minutes, run, draft.current.route, draft.runs, port.season)
+
+  fn apply() {
+    toasts.show("Departure {letter(run.departure)} now leaves at {@move.start.text()}.")
+    draft.move_departure(run.departure, @move.start)
+    on.move()
+  }
+
+  <div class="shift">
+    <div class="two-lines">
+      <strong>{wording.shift(minutes)}</strong>
+      <small><OnIsland time={@move.start}/></small>
+    </div>
+    <div class="two-lines effect">
+      <span class="gain">"Gains {@move.gained.with_noun("offer", "offers")}"</span>
+      if @move.lost == 0 {
+        <small>"Loses none"</small>
+      } else {
+        <small class="loss">"Loses {@move.lost}"</small>
+      }
+    </div>
+    <button class="small" aria-label="Move {wording.shift(minutes)}" on.click={apply()}>
+      "Move"
+    </button>
+  </div>
+}

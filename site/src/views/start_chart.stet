@@ -1,0 +1,86 @@
+// How many visits a departure would serve at each time of day, with a slider to move it.
+import ../draft
+import ../rules/application { letter }
+import ../rules/clock { IslandTime, island_time }
+import ../rules/moves { Prospect }
+import ../rules/port
+import ../rules/rescue { with_start }
+import ../rules/trip { Run }
+import ./scale { Ruler, Scale, whole_day }
+import ./times { OnIsland }
+
+const step = 5
+const starts = List.filled_by(whole_day.length() / step, index => whole_day.from.plus(index * step))
+
+// The whole hours around the starts that serve a visit.
+fn scale_for(useful: [Prospect]) -> Scale {
+  first = useful.first() else return whole_day
+  last = useful[useful.size - 1]
+  Scale {
+    from: island_time((first.start.minutes - 3 * step) / 60, 0),
+    to: island_time((last.start.minutes + 3 * step).ceil_div(60), 0),
+  }
+}
+
+pub view StartChart(run: Run) {
+  // None of these depends on where the departure is now, so dragging doesn't redo the chart.
+  live departure = run.departure
+  live route = draft.current.route
+  live runs = with_start(draft.runs, @departure, whole_day.from)
+  live prospects = moves.prospects(starts, @departure, @route, @runs, port.season)
+  live useful = @prospects.filter(prospect => prospect.served > 0)
+  live scale = scale_for(@useful)
+
+  <div class="explorer">
+    <h3>"Drag to try another start"</h3>
+    <div class="chart">
+      <span class="ceiling">"All {port.visit_count} visits"</span>
+      <Bars prospects={@useful} scale={@scale}/>
+      <Slider run={run} scale={@scale} key={(@departure, @scale.from.minutes, @scale.to.minutes)}/>
+    </div>
+    <Ruler scale={@scale}/>
+    <p class="key">
+      <span><i class="served"></i>"Visits it would serve"</span>
+      <span><i class="displaced"></i>"At another departure's cost"</span>
+    </p>
+  </div>
+}
+
+view Slider(run: Run, scale: Scale) {
+  place = scale.place(run.start)
+
+  <span class="marker" style.left="{place}%"></span>
+  <span class="handle" style.left="{place}%" style.translate="{-place}% -80%">
+    "{letter(run.departure)} · " <OnIsland time={run.start}/>
+  </span>
+  <input
+    type="range"
+    aria-label="Start of departure {letter(run.departure)}"
+    aria-valuetext={run.start.text()}
+    min={scale.from.minutes}
+    max={scale.to.minutes}
+    step={step}
+    value={run.start.minutes}
+    on.input={draft.move_departure(run.departure, IslandTime { minutes: value }, is_partial: true)}
+  />
+}
+
+// The units are minutes across and visits up.
+view Bars(prospects: List<Prospect>, scale: Scale) {
+  top = port.visit_count
+
+  <svg
+    viewBox="{scale.from.minutes} 0 {scale.length()} {top}"
+    preserveAspectRatio="none"
+    aria-hidden="true"
+  >
+    for prospect in prospects key prospect.start.minutes {
+      (x, y) = (prospect.start.minutes - step / 2, top - prospect.served)
+      displaced = min(prospect.displaced, prospect.served)
+      <rect class="served" x={x} y={y} width={step} height={prospect.served}/>
+      if displaced > 0 {
+        <rect class="displaced" x={x} y={y} width={step} height={displaced}/>
+      }
+    }
+  </svg>
+}
