@@ -40,6 +40,7 @@ body { background: var(--paper) }
 .clock { white-space: nowrap; font-variant-numeric: tabular-nums }
 .clock.ship { color: var(--ship-clock) }
 .tick { display: grid; color: var(--muted-foreground); font-size: 0.8rem; line-height: 1.15; text-align: center; white-space: nowrap }
+.tick.ship { padding-block-start: 0.2rem; color: var(--ship-clock) }
 .tick small { font-size: 0.68rem }
 
 /* A departure's letter. */

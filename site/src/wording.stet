@@ -15,7 +15,8 @@ pub fn short_date(date: time.Date) -> Text {
 pub fn landing(how: Landing) -> Text {
   match how {
     :berth => "Walk off at the quay"
-    :anchor(boats) => "{boats.seats} seats every {boats.interval} min, {boats.crossing} min across"
+    :anchor(boats) =>
+      "Boats with {boats.seats} seats every {boats.interval} min, {boats.crossing} min across"
   }
 }
 

@@ -7,3 +7,7 @@
 .result[data-outcome="offered"] strong { color: var(--offered) }
 .result[data-outcome="rescuable"] strong { color: var(--rescue) }
 .result[data-outcome="out_of_reach"] strong { color: var(--missed) }
+
+h3 { font-size: 1rem }
+h3 small { font-weight: normal }
+.ship-name { justify-self: start; font-weight: 700 }

@@ -9,6 +9,7 @@ import ../wording
 import ./day_bar { DayBar, Legend }
 import ./scale { Ruler, whole_day }
 import ./times { OnIsland }
+import ./visit_dialog { VisitDialog }
 
 type Outcome = offered | rescuable | out_of_reach
 
@@ -36,6 +37,8 @@ fn lines_of(findings: [Finding]) -> List<Line> {
 }
 
 pub view FindingsTable(route: Route, findings: List<Finding>) {
+  // The position of the finding whose details are open.
+  var opened: Int? = none
   live columns = [
     data_table.column("date", "Date"),
     data_table.column("ship", "Ship", filter: true),
@@ -55,12 +58,13 @@ pub view FindingsTable(route: Route, findings: List<Finding>) {
     data_table.table(lines_of(findings), line => "{line.position}", @columns, default_sort: "date")
 
   <div class="tools">
+    <h3>"Visit by visit " <small class="hint">"Choose one for its timetable."</small></h3>
     <div class="row">
       <data_table.Filter table={@table} field="outcome"/>
       <data_table.Filter table={@table} field="ship"/>
     </div>
-    <Legend/>
   </div>
+  <Legend/>
   <data_table.Table table={@table} label="Visits" class="findings">
     view header(index, column) {
       if column.field == "day" {
@@ -70,18 +74,33 @@ pub view FindingsTable(route: Route, findings: List<Finding>) {
       }
     }
     view cell(line, field) {
-      <Cell route={route} finding={findings[line.position]} field={field}/>
+      <Cell
+        route={route}
+        finding={findings[line.position]}
+        field={field}
+        on.open={@opened = line.position}
+      />
     }
   </data_table.Table>
+  if @opened is some(position) {
+    <VisitDialog route={route} finding={findings[position]} on.close={@opened = none}/>
+  }
 }
 
-view Cell(route: Route, finding: Finding, field: Str) {
+view Cell(route: Route, finding: Finding, field: Str, on.open) {
   visit = finding.verdict.trip.visit
 
   match field {
     "date" => "{wording.short_date(finding.date)}"
     "ship" => <div class="two-lines">
-      <strong>{visit.ship}</strong><small>{wording.quirks(visit)}</small>
+      <button
+        class="plain row-link ship-name"
+        aria-label="{visit.ship}, {wording.short_date(finding.date)}"
+        on.click={on.open()}
+      >
+        {visit.ship}
+      </button>
+      <small>{wording.quirks(visit)}</small>
     </div>
     "day" => <DayBar verdict={finding.verdict}/>
     else => <Result route={route} finding={finding}/>

@@ -11,6 +11,6 @@ test "the port's list gives each time on both clocks" with test_tabs {
     "09:30 ship time 07:30 island time",
     "17:00 ship time 15:00 island time",
     "14:15 island time",
-    "20 seats every 15 min, 10 min across",
+    "Boats with 20 seats every 15 min, 10 min across",
   ]
 }

@@ -1,5 +1,5 @@
 // A stretch of the island's day, laid out from left to right.
-import ../rules/clock { IslandTime, island_time }
+import ../rules/clock { IslandTime, Offset, island_time }
 import ./times { Tick }
 
 pub data Scale { from: IslandTime, to: IslandTime } where from.minutes < to.minutes
@@ -21,10 +21,11 @@ fn Scale.ticks(self) -> List<IslandTime> {
   hours.filter(hour => @from < hour and hour < @to)
 }
 
-pub view Ruler(scale: Scale) {
+// Given a ship's offset, the same moments are labeled by that ship's clock.
+pub view Ruler(scale: Scale, ship_offset: Offset? = none) {
   <div class="ruler">
     for tick in scale.ticks() key tick.minutes {
-      <span style.left="{scale.place(tick)}%"><Tick time={tick}/></span>
+      <span style.left="{scale.place(tick)}%"><Tick time={tick} ship_offset={ship_offset}/></span>
     }
   </div>
 }

@@ -1,14 +1,16 @@
 // Every time of day is drawn by one of these, which says whose clock it's on.
-import ../rules/clock { IslandTime, ShipTime }
+import ../rules/clock { IslandTime, Offset, ShipTime }
 
 pub view OnIsland(time: IslandTime) { <span class="clock">{time.text()}</span> }
 
 pub view OnShip(time: ShipTime) { <span class="clock ship">{time.text()}</span> }
 
-// A label on a scale, which has the clock's name under its digits.
-pub view Tick(time: IslandTime) {
-  text = time.text()
+// A label on a ruler, which has the clock's name under its digits.
+pub view Tick(time: IslandTime, ship_offset: Offset?) {
+  text = if ship_offset is some(offset) { time.on_ship(offset).text() } else { time.text() }
   (digits, owner) = text.cut(' ')
 
-  <span class="tick">"{digits} " <small>{owner else ""}</small></span>
+  <span class="tick" class.ship={ship_offset is not none}>
+    "{digits} " <small>{owner else ""}</small>
+  </span>
 }

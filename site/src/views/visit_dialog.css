@@ -1,0 +1,22 @@
+.visit { display: grid; grid-template-columns: minmax(0, 1fr); gap: 1rem; width: min(44rem, 100% - 1rem); max-width: none; background: var(--sheet) }
+.visit > * { margin: 0 }
+.heading { display: flex; align-items: start; justify-content: space-between; gap: 1rem }
+
+.ruling { --tone: var(--missed); display: grid; gap: 0.4rem; padding: 0.7rem 1rem; border-radius: 0.6rem; background: color-mix(in srgb, var(--tone) 9%, transparent) }
+.ruling.is-offered { --tone: var(--offered) }
+.ruling p > strong { color: var(--tone) }
+
+.timetable { overflow-y: visible }
+.timetable :global(td) { height: auto; padding-block: 0.3rem }
+.timetable :global(tr) { height: auto }
+
+.event { display: flex; align-items: center; gap: 0.6rem }
+.event::before { content: ""; flex: none; width: 0.65rem; height: 0.65rem; border-radius: 50%; background: var(--dot, var(--muted-foreground)) }
+.event[data-leg="ferry"] { --dot: var(--ferry) }
+.event[data-leg="tour"] { --dot: var(--offered) }
+.event[data-leg="deadline"] { --dot: var(--margin); font-weight: 600 }
+.event.problem { --dot: var(--missed); color: var(--missed); font-weight: 600 }
+
+@media (width < 40rem) {
+  .timetable :global(.clock) { font-size: 0.8rem; white-space: normal }
+}

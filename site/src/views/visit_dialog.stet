@@ -1,0 +1,109 @@
+// One departure at one visit, step by step and on both clocks.
+import fields
+import icons { Icon }
+import extra/data_table { Query }
+import widgets/dialog { Dialog }
+import ../rules/application { letter }
+import ../rules/clock { Offset, span }
+import ../rules/route { Route, weekday_of }
+import ../rules/season { Finding }
+import ../rules/visit { safety_margin }
+import ../timetable { Event }
+import ../wording
+import ./day_bar { DayBar }
+import ./scale { Ruler, whole_day }
+import ./shift_list { Shift }
+import ./times { OnIsland, OnShip }
+
+pub view VisitDialog(route: Route, finding: Finding, on.close) {
+  trip = finding.verdict.trip
+  visit = trip.visit
+
+  <Dialog
+    class="visit"
+    aria-label="{visit.ship}, {wording.short_date(finding.date)}"
+    on.close={on.close()}
+  >
+    <div class="heading">
+      <div>
+        <h2>"{visit.ship}, {wording.short_date(finding.date)}"</h2>
+        <p class="hint">
+          "Ship's clock: {clock.describe_offset(visit.offset)}. {wording.landing(visit.landing)}."
+        </p>
+      </div>
+      <button class="ghost icon" aria-label="Close" on.click={on.close()}>
+        <Icon name={icons.x}/>
+      </button>
+    </div>
+    <Ruling route={route} finding={finding} on.move={on.close()}/>
+    <div>
+      <Ruler scale={whole_day}/>
+      <DayBar verdict={finding.verdict}/>
+      <Ruler scale={whole_day} ship_offset={visit.offset}/>
+    </div>
+    <Timetable
+      events={timetable.events(route, weekday_of(finding.date), trip)}
+      offset={visit.offset}
+    />
+  </Dialog>
+}
+
+view Ruling(route: Route, finding: Finding, on.move) {
+  trip = finding.verdict.trip
+  departure = "Departure {letter(trip.run.departure)}"
+
+  <div class="ruling" class.is-offered={finding.verdict.is_offered()}>
+    if finding.verdict.is_offered() {
+      <p>
+        <strong>"{departure} is offered. "</strong>
+        "All {trip.run.seats} seats can be sold. Everyone is back "
+        "{span(trip.back.done.minutes_until(trip.visit.closes()))} before all aboard, and the port asks for {safety_margin} min."
+      </p>
+    } else {
+      <p>
+        <strong>"{departure} isn't offered. "</strong>
+        "{wording.obstacles(route, finding.verdict.obstacles)}."
+      </p>
+    }
+    match finding.remedy {
+      :not_needed => {}
+      :shift(minutes) => {
+        <p>"This is the smallest shift that rescues it. It would apply to the whole season."</p>
+        <Shift run={trip.run} minutes={minutes} on.move={on.move()}/>
+      }
+      :crowded_out => <p>
+        "By itself it could serve this visit, but at every start that suits, another departure needs its vehicle or its seats in the boats."
+      </p>
+      :hopeless => <p>
+        "No start time fits this visit. Only a change to the tour or its vehicle could help."
+      </p>
+    }
+  </div>
+}
+
+data Line { position: Int }
+Line is fields.Fields
+
+view Timetable(events: List<Event>, offset: Offset) {
+  live columns = [
+    data_table.column("what", "What happens", cell_class: "wrap", has_data: false),
+    data_table.column("island", "Island's clock", has_data: false),
+    data_table.column("ship", "Ship's clock", has_data: false),
+  ]
+  live lines = List.filled_by(events.size, position => Line { position })
+  live table =
+    data_table.table(@lines, line => "{line.position}", @columns, Query { page_size: 1000 })
+
+  <data_table.Table table={@table} label="Timetable" cards={false} class="timetable">
+    view cell(line, field) {
+      step = events.get(line.position) else return
+      match field {
+        "what" => <span class="event" class.problem={step.is_problem} data-leg={step.leg.name}>
+          {step.what}
+        </span>
+        "island" => <OnIsland time={step.at}/>
+        else => <OnShip time={step.at.on_ship(offset)}/>
+      }
+    }
+  </data_table.Table>
+}

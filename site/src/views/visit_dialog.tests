@@ -1,0 +1,65 @@
+import test_tabs { css, open_tab }
+import ../steps { result_at }
+
+with test_tabs
+
+test "the timetable follows each batch, on both clocks" {
+  tab = open_tab("/")
+  tab.click("Sapphire Tern, Fri 28 May")
+
+  // The minibus leaves first, and has 16 of the first boat's 20 seats.
+  expect tab.texts(css(".timetable tbody tr")) == [
+    "The first boat leaves the ship 07:30 island time 09:30 ship time",
+    "A boat lands 4 passengers 07:40 island time 09:40 ship time",
+    "A boat lands 20 passengers 07:55 island time 09:55 ship time",
+    "A boat lands 20 passengers 08:10 island time 10:10 ship time",
+    "Everyone has reached the vehicle 08:20 island time 10:20 ship time",
+    "The tour leaves the pier 09:15 island time 11:15 ship time",
+    "Ember Crater, for 30 min 09:50 island time 11:50 ship time",
+    "Old Wall Vineyard, for 1 h 10:40 island time 12:40 ship time",
+    "Black Sand Cove, for 40 min 12:05 island time 14:05 ship time",
+    "The tour is back at the pier 13:05 island time 15:05 ship time",
+    "A boat takes 20 passengers back 13:25 island time 15:25 ship time",
+    "A boat takes 20 passengers back 13:40 island time 15:40 ship time",
+    "A boat takes 4 passengers back 13:55 island time 15:55 ship time",
+    "Everyone is back aboard 14:05 island time 16:05 ship time",
+    "The 45 min safety margin begins 14:15 island time 16:15 ship time",
+    "All aboard 15:00 island time 17:00 ship time",
+  ]
+  expect tab.has_text(css(".ruling"), "Everyone is back 55 min before all aboard")
+  expect tab.texts(css(".tick.ship"))[0] == "10:00 ship time"
+  expect tab.count(css(".problem")) == 0
+}
+
+test "the step that goes wrong is marked" {
+  tab = open_tab("/")
+  cases = [
+    ("Lady Perpetua, Mon 24 May", "Old Wall Vineyard, for 1 h"),
+    ("Lady Perpetua, Thu 5 Aug", "Everyone has reached the vehicle"),
+    ("Kittiwake, Fri 9 Jul", "Everyone is back aboard"),
+  ]
+
+  for (visit, step) in cases {
+    tab.click(visit)
+    expect tab.texts(css(".problem")) == [step]
+    tab.click("Close")
+  }
+}
+
+test "a visit can be rescued from its timetable" {
+  tab = open_tab("/")
+  tab.click("Kittiwake, Fri 9 Jul")
+  tab.click(css("dialog .shift button"))
+  expect tab.count(css("dialog")) == 0
+  expect result_at(tab, 14) == "Offered Aboard by 13:40 island time"
+}
+
+test "a filtered row opens its own visit" {
+  tab = open_tab("/")
+  tab.click("Filter by Result")
+  tab.click(css("label", showing: "Out of reach"))
+  tab.press("escape")
+  expect tab.texts(css(".ship-name")) == ["Lady Perpetua", "Kittiwake"]
+  tab.click(css(".ship-name", text: "Kittiwake"))
+  expect tab.texts(css("dialog h2")) == ["Kittiwake, Sun 22 Aug"]
+}
