@@ -4,7 +4,7 @@ import ./rules/application { Vehicle, letter }
 import ./rules/clock { span }
 import ./rules/day_plan { Obstacle }
 import ./rules/route { Route, weekday_of }
-import ./rules/season { Remedy }
+import ./rules/season { Finding }
 import ./rules/visit { Landing, Visit }
 
 // Such as "Tue 4 May".
@@ -61,8 +61,9 @@ pub fn shift(minutes: Int) -> Text {
   "{span(minutes.abs())} {if minutes < 0 { "earlier" } else { "later" }}"
 }
 
-pub fn remedy(what: Remedy) -> Text {
-  match what {
+pub fn result(finding: Finding) -> Text {
+  match finding.remedy {
+    :not_needed if finding.is_shared => "Offered, seats shared"
     :not_needed => "Offered"
     :shift(minutes) => "Fits {shift(minutes)}"
     :crowded_out => "Other departures in the way"

@@ -11,8 +11,9 @@ import ./visit { PortDay }
 // A departure is `crowded_out` if no shift rescues the visit, though one would if it ran alone.
 pub type Remedy = not_needed | shift(minutes: Int) | crowded_out | hopeless
 
-// How one departure fares at one visit.
-pub data Finding { date: time.Date, verdict: Verdict, remedy: Remedy }
+// How one departure fares at one visit. It `is_shared` if it's offered to another ship that day
+// too, in which case the two sell the same seats.
+pub data Finding { date: time.Date, verdict: Verdict, remedy: Remedy, is_shared: Bool }
 
 // A finding for each visit, in the order of the season.
 pub fn findings(application: Application, run: Run, season: [PortDay]) -> List<Finding> {
@@ -28,7 +29,8 @@ pub fn findings(application: Application, run: Run, season: [PortDay]) -> List<F
       verdict = plan.verdict(run, visit) else panic("this run isn't one of the application's")
       case = Case { route, runs, day, run, visit }
       remedy = if verdict.is_offered() { Remedy.not_needed } else { find_remedy(case) }
-      found.push(Finding { date: day.date, verdict, remedy })
+      is_shared = verdict.is_offered() and count_for(plan.offers, run.departure) > 1
+      found.push(Finding { date: day.date, verdict, remedy, is_shared })
     }
   }
 

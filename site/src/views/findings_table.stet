@@ -115,7 +115,7 @@ view Result(route: Route, finding: Finding) {
         :rescuable => <Icon name={icons.move_horizontal}/>
         :out_of_reach => <Icon name={icons.x}/>
       }
-      {wording.remedy(finding.remedy)}
+      {wording.result(finding)}
     </strong>
     <small>
       if finding.verdict.is_offered() {

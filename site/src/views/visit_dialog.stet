@@ -56,7 +56,12 @@ view Ruling(route: Route, finding: Finding, on.move) {
     if finding.verdict.is_offered() {
       <p>
         <strong>"{departure} is offered. "</strong>
-        "All {trip.run.seats} seats can be sold. Everyone is back "
+        if finding.is_shared {
+          "Its {trip.run.seats} seats are shared with the day's other ship. "
+        } else {
+          "All {trip.run.seats} seats can be sold. "
+        }
+        "Everyone is back "
         "{span(trip.back.done.minutes_until(trip.visit.closes()))} before all aboard, and the port asks for {safety_margin} min."
       </p>
     } else {

@@ -63,3 +63,13 @@ test "a filtered row opens its own visit" {
   tab.click(css(".ship-name", text: "Kittiwake"))
   expect tab.texts(css("dialog h2")) == ["Kittiwake, Sun 22 Aug"]
 }
+
+test "two ships that share a departure are told that they share its seats" {
+  tab = open_tab("/")
+  expect result_at(tab, 8) == "Offered, seats shared Aboard by 13:15 island time"
+
+  // Two ships are in on 21 July too, but only one of them is served.
+  expect result_at(tab, 16) == "Offered Aboard by 13:15 island time"
+  tab.click("Marigold Queen, Fri 11 Jun")
+  expect tab.has_text(css(".ruling"), "Its 44 seats are shared with the day's other ship.")
+}
