@@ -77,3 +77,8 @@ body { background: var(--paper) }
 .unit { flex: none; color: var(--muted-foreground); font-size: 0.8rem; font-weight: normal; white-space: nowrap }
 .hint { color: var(--muted-foreground); font-size: 0.87rem }
 .part input:invalid { color: var(--missed) }
+
+@media print {
+  :root { --font-size: 12px; --paper: #fff; --sheet: #fff }
+  .page-width { width: auto }
+}

@@ -9,3 +9,7 @@ main { padding-block-end: 3rem }
   .desk { grid-template-columns: clamp(24rem, 29vw, 26rem) minmax(0, 1fr) }
 }
 .alert { margin-block-end: 0.7rem }
+
+@media print {
+  .top-bar { display: none }
+}

@@ -10,6 +10,7 @@ import ./screens { Screen }
 import ./views/masthead { Masthead }
 import ./views/port_list { PortList }
 import ./views/season_check { SeasonCheck }
+import ./views/sheet { Sheet }
 import ./views/toolbar { Toolbar }
 import ./views/tour_form { TourForm }
 
@@ -65,6 +66,7 @@ view Screens() {
     match screens.screen {
       :plan => <div class="desk"><TourForm/><SeasonCheck/></div>
       :ships => <PortList/>
+      :sheet => <Sheet/>
     }
   </tabs.Panel>
 }

@@ -3,6 +3,7 @@
 pub table Screen | label: Str {
   plan           | "Plan the tour"
   ships          | "Ships' visits"
+  sheet          | "Application"
 }
 
 pub table Part | label: Str {

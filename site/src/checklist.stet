@@ -1,0 +1,39 @@
+// What an application still needs before it can be handed in.
+import ./rules/application { Application, letter }
+import ./rules/season
+import ./rules/trip { Trip }
+import ./screens { Part }
+
+// `part` is where on the form it can be put right.
+pub data Gap { key request: Text, part: Part }
+
+pub fn gaps(application: Application, offers: [Trip]) -> List<Gap> {
+  stops = application.route.stops
+  checks: List<(Bool, Text, Part)> = [
+    (application.tour.is_blank(), "Name the tour", :tour),
+    (application.operator.is_blank(), "Say who the operator is", :tour),
+    (application.contact.is_blank(), "Give a phone number or an e-mail address", :tour),
+    (stops.is_empty(), "Add a stop", :stops),
+    (stops.any(stop => stop.name.is_blank()), "Name every stop", :stops),
+    (
+      not stops.is_empty() and application.route.drive_back == 0,
+      "Enter the drive back to the pier",
+      :stops,
+    ),
+    (application.vehicles.is_empty(), "Add a vehicle", :vehicles),
+    (application.departures.is_empty(), "Add a departure", :departures),
+  ]
+
+  var found = List<Gap>()
+  for (is_missing, request, part) in checks {
+    if is_missing { found.push(Gap { request, part }) }
+  }
+
+  for departure in application.departures {
+    if stops.is_empty() or season.count_for(offers, departure.id) > 0 { continue }
+    request = "Move or remove departure {letter(departure.id)}, which serves no visit"
+    found.push(Gap { request, part: :departures })
+  }
+
+  found
+}

@@ -1,0 +1,41 @@
+// The offers as a spreadsheet, to hand in with the application.
+import csv
+import ./rules/application { Application, letter }
+import ./rules/port
+import ./rules/season { Finding }
+import ./wording
+
+const headings: List<Text> = [
+  "Date", "Ship", "Departure", "Vehicle", "Seats", "Shared with another ship", "Leaves the pier",
+  "Leaves, by the ship's clock", "Back aboard", "Back aboard, by the ship's clock", "All aboard",
+]
+
+pub fn as_csv(application: Application) -> Text {
+  findings = application.runs().flat_map(run => season.findings(application, run, port.season))
+  offered = findings.filter(finding => finding.verdict.is_offered())
+  var out = csv.Writer.for_people(',')
+  out.write_row(headings)
+  for finding in offered.sorted_by(it => (it.verdict.trip.visit.id, it.verdict.trip.run.rank())) {
+    out.write_row(cells(application, finding))
+  }
+
+  out.take_text()
+}
+
+fn cells(application: Application, finding: Finding) -> List<Text> {
+  trip = finding.verdict.trip
+  (run, visit) = (trip.run, trip.visit)
+  [
+    "{finding.date}",
+    visit.ship,
+    letter(run.departure),
+    wording.vehicle_name(application.vehicle(run.vehicle)),
+    "{run.seats}",
+    if finding.is_shared { "yes" } else { "no" },
+    run.start.text(),
+    run.start.on_ship(visit.offset).text(),
+    trip.back.done.text(),
+    trip.back.done.on_ship(visit.offset).text(),
+    visit.all_aboard.text(),
+  ]
+}

@@ -1,0 +1,76 @@
+import test_tabs { css, open_tab }
+import ../steps { enter }
+
+with test_tabs
+
+test "the application totals the season, and gives the route" {
+  tab = open_tab("/")
+  tab.click("Application")
+  expect tab.texts(css(".stats dd")) == ["22 of 24", "46", "1,136", "3 h 50 min"]
+  expect tab.texts(css(".itinerary li")) == [
+    "Ember Crater Drive 35 min, and stay 30 min.",
+    "Old Wall Vineyard Drive 20 min, and stay 1 h. Open from 10:00 island time to 16:00 island time. Shut on Mondays.",
+    "Black Sand Cove Drive 25 min, and stay 40 min.",
+    "Back to the pier Drive 20 min.",
+  ]
+}
+
+test "the application lists each departure's visits, and the shifts for the rest" {
+  tab = open_tab("/")
+  tab.click("Application")
+  expect tab.texts(css(".departure h4")) == [
+    "Offered at 17 visits",
+    "Not offered at 7 visits",
+    "Offered at 17 visits",
+    "Not offered at 7 visits",
+    "Offered at 12 visits",
+    "Not offered at 12 visits",
+  ]
+
+  offered = tab.texts(css(".offered tbody tr"))
+  expect offered.size == 46
+  expect offered[4] == "Fri 28 May Sapphire Tern 11:15 ship time 16:05 ship time 17:00 ship time"
+  expect offered[7].starts_with("Fri 11 Jun Halcyon Star Seats shared with another ship 10:15")
+  expect tab.texts(css(".missed tbody tr"))[2]
+    == "Tue 29 Jun Lady Perpetua Back aboard 30 min late Fits 30 min earlier"
+}
+
+test "the spreadsheet has a line for each offer, in the order that they leave" {
+  tab = open_tab("/")
+  tab.click("Application")
+  tab.click("Download the offers as CSV")
+  lines = tab.downloads()[0].text().trim().lines()
+  expect lines.size == 47
+  expect lines[4..6] == [
+    "2027-05-08,Halcyon Star,B,Minibus,16,no,08:45 island time,09:45 ship time,12:45 island time,13:45 ship time,18:30 ship time",
+    "2027-05-08,Halcyon Star,A,Blue coach,44,no,09:15 island time,10:15 ship time,13:15 island time,14:15 ship time,18:30 ship time",
+  ]
+}
+
+test "a half-filled application can't be handed in, and each gap leads to its place" {
+  tab = open_tab("/")
+  enter(tab, "Drive back, to the pier", "0")
+  tab.click("Tour")
+  tab.type("Operator", "  ")
+  tab.click("Departures")
+  enter(tab, "Leaves (island time), departure C", "05:00")
+  tab.click("Application")
+  expect tab.texts(css(".gaps li")) == [
+    "Say who the operator is",
+    "Enter the drive back to the pier",
+    "Move or remove departure C, which serves no visit",
+  ]
+  expect tab.is_visible("Incomplete")
+  expect tab.is_disabled("Print or save as PDF") and tab.is_disabled("Download the offers as CSV")
+  tab.click("Say who the operator is")
+  expect tab.value("Operator") == "  "
+}
+
+test "a blank application lists all that it needs" {
+  tab = open_tab("/")
+  tab.click("New")
+  tab.click("Blank application")
+  tab.click("Application")
+  expect tab.count(css(".gaps li")) == 6
+  expect tab.texts(css(".stats dd")) == ["0 of 24", "0", "0", "0 min"]
+}

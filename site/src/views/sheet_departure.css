@@ -1,0 +1,12 @@
+.departure { padding-block-start: 1.2rem; border-block-start: 3px double var(--rule); overflow-wrap: normal }
+h3 { display: flex; align-items: center; gap: 0.6rem; font-size: 1.1rem; overflow-wrap: anywhere; break-after: avoid }
+h3 .letter { print-color-adjust: exact }
+h4 { margin: 1.1rem 0 0; font-size: 0.95rem; break-after: avoid }
+.date { white-space: nowrap }
+
+@media print, (width >= 40rem) {
+  .departure :global(:is(tr, td)) { height: auto }
+  .departure :global(td) { padding-block: 0.3rem }
+  .departure :global(td:nth-child(1)) { width: 7rem }
+  .departure :global(td:nth-child(2)) { width: 14rem }
+}

@@ -1,0 +1,87 @@
+// A departure's section of the finished application: the visits that it serves, and the rest.
+import fields
+import extra/data_table
+import ../draft
+import ../rules/application { letter }
+import ../rules/port
+import ../rules/season { Finding }
+import ../rules/trip { Run }
+import ../wording
+import ./times { OnIsland, OnShip }
+
+data Line { position: Int }
+Line is fields.Fields
+
+pub view SheetDeparture(run: Run) {
+  live findings = season.findings(draft.current, run, port.season)
+  live offered = @findings.filter(finding => finding.verdict.is_offered())
+  live missed = @findings.filter(finding => not finding.verdict.is_offered())
+
+  name = "Departure {letter(run.departure)}"
+  vehicle = wording.vehicle_name(draft.current.vehicle(run.vehicle))
+
+  <section class="departure">
+    <h3>
+      <span class="letter">{letter(run.departure)}</span>
+      <span>
+        "Leaves at "
+        <OnIsland time={run.start}/>
+        " · {vehicle}, {run.seats.with_noun("seat", "seats")}"
+      </span>
+    </h3>
+    <h4>"Offered at {@offered.size.with_noun("visit", "visits")}"</h4>
+    if not @offered.is_empty() {
+      <Visits
+        class="offered"
+        label="{name}, offered"
+        findings={@offered}
+        headings={["Leaves", "Back aboard", "All aboard"]}
+      />
+    }
+    if not @missed.is_empty() {
+      <h4>"Not offered at {@missed.size.with_noun("visit", "visits")}"</h4>
+      <Visits
+        class="missed"
+        label="{name}, not offered"
+        findings={@missed}
+        headings={["Why not", "Smallest shift"]}
+      />
+    }
+  </section>
+}
+
+// `headings` are the columns that follow the date and the ship.
+view Visits(label: Str, findings: List<Finding>, headings: List<Text>, ...div) {
+  live columns = (["Date", "Ship"] + headings).map(
+    heading => data_table.column(heading, heading, cell_class: "wrap", has_data: false)
+  )
+  live lines = List.filled_by(findings.size, position => Line { position })
+  live table = data_table.table(@lines, line => "{line.position}", @columns)
+
+  <div ...>
+    <data_table.Table table={@table} label={label}>
+      view cell(line, heading) {
+        if findings.get(line.position) is some(finding) {
+          <Cell finding={finding} heading={heading}/>
+        }
+      }
+    </data_table.Table>
+  </div>
+}
+
+view Cell(finding: Finding, heading: Str) {
+  trip = finding.verdict.trip
+  visit = trip.visit
+
+  match heading {
+    "Date" => <span class="date">{wording.short_date(finding.date)}</span>
+    "Ship" => <div class="two-lines">
+      {visit.ship} if finding.is_shared { <small>"Seats shared with another ship"</small> }
+    </div>
+    "Leaves" => <OnShip time={trip.run.start.on_ship(visit.offset)}/>
+    "Back aboard" => <OnShip time={trip.back.done.on_ship(visit.offset)}/>
+    "All aboard" => <OnShip time={visit.all_aboard}/>
+    "Why not" => "{wording.obstacles(draft.current.route, finding.verdict.obstacles)}"
+    else => "{wording.result(finding)}"
+  }
+}
