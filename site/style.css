@@ -1,6 +1,6 @@
 @import "stet/look";
 
-@palette { color: #0d6b7a; gray: warm }
+@palette { color: #0d6b7a; gray: neutral }
 
 :root {
   --font-size: 15px;

@@ -67,5 +67,9 @@ fn group_by_day() -> List<PortDay> {
   days
 }
 
+// The views find a visit by its id, which is its place in the season.
+expect season.flat_map(day => day.visits.map(visit => visit.id))
+  == List.filled_by(visit_count, id => id)
+
 // Vehicles are shared out a day at a time, so no day may be listed twice.
 expect every day in 1..season.size { season[day - 1].date < season[day].date }

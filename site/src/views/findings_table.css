@@ -1,8 +1,8 @@
 .tools { display: flex; flex-wrap: wrap; align-items: center; justify-content: space-between; gap: 0.6rem 1.5rem }
 
-.findings :global(.day-cell) { width: 42%; min-width: 14rem; padding-inline: 0 }
+.findings :global(.day-cell) { width: 40%; min-width: 13.5rem; padding-inline: 0 }
 
-.result { min-width: 14.5rem; padding-block: 0.2rem }
+.result { min-width: clamp(10rem, 15.5vw, 14.5rem); overflow-wrap: anywhere; padding-block: 0.2rem }
 .result strong { display: flex; align-items: center; gap: 0.3rem }
 .result[data-outcome="offered"] strong { color: var(--offered) }
 .result[data-outcome="rescuable"] strong { color: var(--rescue) }
@@ -11,3 +11,10 @@
 h3 { font-size: 1rem }
 h3 small { font-weight: normal }
 .ship-name { justify-self: start; font-weight: 700 }
+
+/* On a phone each row is a card, whose parts need no labels. */
+@media (width < 48rem) {
+  .findings :global(tbody tr) { display: grid; grid-template-columns: minmax(0, 1fr); gap: 0.3rem }
+  .findings :global(td)::before { display: none }
+  .findings :global(:is(td, .day-cell)) { display: block; width: auto; min-width: 0 }
+}

@@ -45,7 +45,7 @@ pub view PortList() {
     data_table.column("offset", "Ship's clock"),
     data_table.column("opens", "First off"),
     data_table.column("closes", "All aboard"),
-    data_table.column("deadline", "Tours back aboard by"),
+    data_table.column("deadline", "Back aboard by"),
     data_table.column("landing", "Getting ashore", has_data: false),
   ]
   live table = data_table.table(lines, line => "{line.id}", @columns, default_sort: "date")

@@ -3,7 +3,7 @@
 .departures :global([role="tab"]) {
   display: grid;
   grid-template-columns: auto minmax(0, 1fr) auto;
-  gap: 0.7rem;
+  gap: 0.45rem 0.7rem;
   height: auto;
   padding: 0.6rem 0.8rem;
   border: 1px solid var(--rule);
@@ -23,6 +23,9 @@
 .departures small { overflow: hidden; text-overflow: ellipsis }
 .score { text-align: end }
 .score strong { font-size: 1.2rem; line-height: 1.1 }
+.strip { display: flex; grid-column: 1 / -1; gap: 2px; height: 0.45rem }
+.strip i { flex: 1; border-radius: 2px; background: var(--rule) }
+.strip .is-offered { background: var(--offered) }
 
 .chosen { display: grid; grid-template-columns: minmax(0, 1fr); gap: 1rem; margin: 0; padding: 0 }
 

@@ -48,6 +48,20 @@ view Summary(run: Run) {
     <strong>"{season.count_for(draft.offers, run.departure)}"</strong>
     <small>"of {port.visit_count}"</small>
   </span>
+  <Strip departure={run.departure}/>
+}
+
+// The season at a glance, with a mark for each visit.
+view Strip(departure: Int) {
+  <span class="strip" aria-hidden="true">
+    for visit in 0..port.visit_count {
+      <i
+        class.is-offered={draft.offers.any(
+          it => it.run.departure == departure and it.visit.id == visit
+        )}
+      ></i>
+    }
+  </span>
 }
 
 view Season(run: Run) {

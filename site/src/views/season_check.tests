@@ -45,3 +45,10 @@ test "a day's bar is drawn in island time" {
     == true
   expect tab.count(css(".day.is-offered")) == 17
 }
+
+test "a departure's strip marks the visits that it serves" {
+  tab = open_tab("/")
+  strip = ".departures [role=tab]:nth-child(3) .strip"
+  marked = List.filled_by(24, visit => tab.count(css("{strip} .is-offered:nth-child({visit + 1})")))
+  expect marked.map(count => "{count}").join("") == "100100100110000011111011"
+}

@@ -1,12 +1,14 @@
-.folder { display: grid; grid-template-columns: minmax(0, 1fr); gap: 1rem; align-items: start; justify-content: center }
+.folder { display: grid; grid-template-columns: minmax(0, 1fr); gap: 1rem; align-items: start }
 .hand-in { gap: 0.7rem }
 .gaps { display: grid; gap: 0.3rem; margin: 0; padding-inline-start: 1.1rem; list-style: disc }
 .gaps button { height: auto; text-align: start; vertical-align: top; white-space: normal }
 
-article { gap: 1.8rem; padding: clamp(0.9rem, 3.5vw, 3rem); overflow-wrap: anywhere }
+article.panel { gap: 1.8rem; padding: clamp(0.9rem, 3.5vw, 3rem); overflow-wrap: anywhere }
 header { display: grid; gap: 0.2rem; padding-block-end: 1rem; border-block-end: 3px double var(--rule) }
-header h2 { font-size: 2rem }
+.panel header h2 { font-size: 2rem }
 .form-name { display: flex; flex-wrap: wrap; justify-content: space-between; gap: 0.5rem; color: var(--primary-text); font-size: 0.8rem; font-weight: 600; letter-spacing: 0.08em; text-transform: uppercase }
+
+.stats > div { padding-block-start: 0; border: 0 }
 
 .itinerary { margin: 0; padding: 0 }
 .itinerary li { position: relative; margin: 0 0 0 0.4rem; padding: 0 0 0.8rem 1.2rem; border-inline-start: 2px dashed var(--rule) }
@@ -18,12 +20,12 @@ footer { display: grid; gap: 3rem; break-inside: avoid }
 .signature span { border-block-start: 1px solid }
 
 @media screen and (width >= 76rem) {
-  .folder { grid-template-columns: 20rem minmax(0, 60rem) }
-  .hand-in { position: sticky; top: 0.75rem }
+  .folder { grid-template-columns: minmax(0, 1fr) 22rem }
+  .hand-in { position: sticky; top: 0.75rem; order: 1 }
 }
 
 @media print {
   .hand-in { display: none }
-  .folder, article { display: block; padding: 0; border: 0; background: none }
+  .folder, article.panel { display: block; padding: 0; border: 0; background: none }
   article > :global(*) { margin-block-end: 1.5rem }
 }

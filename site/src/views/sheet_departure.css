@@ -4,7 +4,7 @@ h3 .letter { print-color-adjust: exact }
 h4 { margin: 1.1rem 0 0; font-size: 0.95rem; break-after: avoid }
 .date { white-space: nowrap }
 
-@media print, (width >= 40rem) {
+@media print, (width >= 48rem) {
   .departure :global(:is(tr, td)) { height: auto }
   .departure :global(td) { padding-block: 0.3rem }
   .departure :global(td:nth-child(1)) { width: 7rem }

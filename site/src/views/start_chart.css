@@ -24,7 +24,9 @@ rect { fill: var(--color) }
 }
 
 /* The slider can't be seen, and covers the chart. It's wider by its thumb, so that the two line up. */
-input { position: absolute; inset: -1rem -8px 0; width: calc(100% + 16px); max-width: none; height: calc(100% + 1rem); margin: 0; opacity: 0; cursor: ew-resize }
+input { position: absolute; inset: -1.3rem -20px 0; width: calc(100% + 40px); max-width: none; height: calc(100% + 1.3rem); margin: 0; opacity: 0; cursor: ew-resize; appearance: none }
+input::-webkit-slider-thumb { width: 40px; height: 9rem; appearance: none }
+input::-moz-range-thumb { width: 40px; height: 9rem; border: 0 }
 .chart:has(input:focus-visible) .handle { outline: 2px solid var(--ring); outline-offset: 2px }
 
 .key { display: flex; flex-wrap: wrap; gap: 0.2rem 1rem; color: var(--muted-foreground); font-size: 0.82rem }

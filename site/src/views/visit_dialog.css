@@ -17,6 +17,9 @@
 .event[data-leg="deadline"] { --dot: var(--margin); font-weight: 600 }
 .event.problem { --dot: var(--missed); color: var(--missed); font-weight: 600 }
 
+.when { display: flex; column-gap: 2rem }
+
 @media (width < 40rem) {
-  .timetable :global(.clock) { font-size: 0.8rem; white-space: normal }
+  .visit { padding: 1rem }
+  .when { flex-direction: column; font-size: 0.85rem; line-height: 1.3 }
 }

@@ -92,8 +92,7 @@ Line is fields.Fields
 view Timetable(events: List<Event>, offset: Offset) {
   live columns = [
     data_table.column("what", "What happens", cell_class: "wrap", has_data: false),
-    data_table.column("island", "Island's clock", has_data: false),
-    data_table.column("ship", "Ship's clock", has_data: false),
+    data_table.column("when", "When", has_data: false),
   ]
   live lines = List.filled_by(events.size, position => Line { position })
   live table =
@@ -106,8 +105,9 @@ view Timetable(events: List<Event>, offset: Offset) {
         "what" => <span class="event" class.problem={step.is_problem} data-leg={step.leg.name}>
           {step.what}
         </span>
-        "island" => <OnIsland time={step.at}/>
-        else => <OnShip time={step.at.on_ship(offset)}/>
+        else => <span class="when">
+          <OnIsland time={step.at}/><OnShip time={step.at.on_ship(offset)}/>
+        </span>
       }
     }
   </data_table.Table>

@@ -1,0 +1,85 @@
+import json
+import test_tabs { BrowserTab, css, open_tab }
+import ./rules/application { Application, Departure, Vehicle }
+import ./rules/clock { island_time }
+import ./rules/example { example }
+import ./rules/route { Hours, Route, Stop }
+import ./steps { scores }
+
+with test_tabs
+
+// Looks at each screen, each part of the form and a timetable.
+fn look_everywhere(tab: BrowserTab, look: fn()) {
+  for place in [
+    "Tour",
+    "Stops",
+    "Vehicles",
+    "Departures",
+    "Kittiwake, Fri 9 Jul",
+    "Close",
+    "Ships' visits",
+    "Application",
+  ] {
+    tab.click(place)
+    look()
+  }
+}
+
+// Whatever follows each pair of digits, colon and pair of digits.
+fn after_times(text: Str) -> List<Text> {
+  var found = List<Text>()
+  for at in 2..text.size - 2 {
+    if text[at] == ':' and text[at - 1].is_digit() and text[at + 1].is_digit() {
+      found.push(text[at + 3..].first_bytes(12))
+    }
+  }
+
+  found
+}
+
+test "every time that's shown says whose clock it's on" {
+  tab = open_tab("/")
+  look_everywhere(tab, () => {
+    rests = after_times(tab.texts(css("body"))[0])
+    expect rests.size > 20
+    for rest in rests {
+      expect rest.starts_with(" island time") or rest.starts_with(" ship time")
+    }
+  })
+}
+
+// Every line of the form is used, and every name is as long as it may be.
+fn largest() -> Application {
+  name = "W".repeat(60)
+  hours = Hours { opens: island_time(9, 0), closes: island_time(18, 0), closed_on: [:monday] }
+  Application {
+    ..example,
+    tour: name,
+    route: Route {
+      stops: List.filled_by(12, id => Stop { id, name, drive: 3, stay: 5, hours }),
+      drive_back: 5,
+    },
+    vehicles: List.filled_by(12, id => Vehicle { id, name, seats: 30, turnaround: 15 }),
+    departures: List.filled_by(12, id => Departure {
+      id,
+      start: island_time(9, id * 30),
+      vehicle: id / 2,
+    }),
+  }
+}
+
+test "the largest application fits a phone, a tablet and a laptop" {
+  set_time_limit(120s)
+  tab = open_tab("/")
+  tab.store(:local, "application", json.encode(largest()))
+  tab.resize(each(360, 780, 1220), 800)
+  expect scores(tab).size == 12
+  expect not tab.overflows_horizontally(css(".findings"))
+  expect tab.is_visible("The port's form has room for 12 stops.")
+  look_everywhere(tab, () => { expect not tab.overflows_horizontally(css("html")) })
+}
+
+test "clicking and typing at random breaks nothing" {
+  set_time_limit(120s)
+  open_tab("/").run_random_steps(80)
+}
