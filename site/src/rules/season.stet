@@ -17,9 +17,13 @@ pub data Finding { date: time.Date, verdict: Verdict, remedy: Remedy, is_shared:
 
 // A finding for each visit, in the order of the season.
 pub fn findings(application: Application, run: Run, season: [PortDay]) -> List<Finding> {
+  claim every finding in result { finding.verdict.trip.run == run }
   claim every finding in result {
     if finding.verdict.is_offered() { promises.everyone_is_back_in_time(finding.verdict.trip) }
   }
+
+  // Each departure's offers are taken from the same plans, so those of two departures never clash.
+  claim every finding in result { is_from_a_plan(finding, application, season) }
 
   (route, runs) = (application.route, application.runs())
   var found = List<Finding>()
@@ -35,6 +39,15 @@ pub fn findings(application: Application, run: Run, season: [PortDay]) -> List<F
   }
 
   found
+}
+
+spec fn is_from_a_plan(finding: Finding, application: Application, season: [PortDay]) -> Bool {
+  if finding.verdict.is_offered() {
+    any day in season {
+      day.date == finding.date
+        and plan_day(application.route, application.runs(), day).offers.has(finding.verdict.trip)
+    }
+  }
 }
 
 fn find_remedy(case: Case) -> Remedy {
