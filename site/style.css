@@ -20,7 +20,7 @@
   --ship-clock: light-dark(#6b3fa0, #c9a8f2);
 }
 
-body { background: var(--paper) }
+html, body { background: var(--paper) }
 
 .page-width { width: min(100% - 2.5rem, 90rem); margin-inline: auto }
 

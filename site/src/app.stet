@@ -6,6 +6,7 @@ import widgets/tabs
 import widgets/toasts
 import widgets/tooltips
 import ./draft
+import ./rules/example { example }
 import ./screens { Screen }
 import ./views/masthead { Masthead }
 import ./views/port_list { PortList }
@@ -55,6 +56,11 @@ view Screens() {
     >
       view label(item) { {item.label} }
     </tabs.Tabs>
+    if draft.current == example {
+      <p class="hint example">
+        "This is an example. Change anything, or choose New for a blank form."
+      </p>
+    }
     <Toolbar/>
   </div>
   if draft.is_unreadable {

@@ -27,5 +27,5 @@ footer { display: grid; gap: 3rem; break-inside: avoid }
 @media print {
   .hand-in { display: none }
   .folder, article.panel { display: block; padding: 0; border: 0; background: none }
-  article > :global(*) { margin-block-end: 1.5rem }
+  article.panel > :global(*) { margin-block-end: 1.5rem }
 }

@@ -27,6 +27,9 @@ test "the application lists each departure's visits, and the shifts for the rest
     "Not offered at 12 visits",
   ]
 
+  expect tab.texts(css(".departure h3"))[0]
+    == "A Leaves at 09:15 island time · Blue coach, 44 seats, 20 min turnaround"
+
   offered = tab.texts(css(".offered tbody tr"))
   expect offered.size == 46
   expect offered[4] == "Fri 28 May Sapphire Tern 11:15 ship time 16:05 ship time 17:00 ship time"

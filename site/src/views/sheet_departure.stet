@@ -3,6 +3,7 @@ import fields
 import extra/data_table
 import ../draft
 import ../rules/application { letter }
+import ../rules/clock { span }
 import ../rules/port
 import ../rules/season { Finding }
 import ../rules/trip { Run }
@@ -26,7 +27,7 @@ pub view SheetDeparture(run: Run) {
       <span>
         "Leaves at "
         <OnIsland time={run.start}/>
-        " · {vehicle}, {run.seats.with_noun("seat", "seats")}"
+        " · {vehicle}, {run.seats.with_noun("seat", "seats")}, {span(run.turnaround)} turnaround"
       </span>
     </h3>
     <h4>"Offered at {@offered.size.with_noun("visit", "visits")}"</h4>

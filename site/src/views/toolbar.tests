@@ -15,7 +15,9 @@ fn open_file(tab: BrowserTab, text: Str) {
 
 test "an application can be made from nothing" {
   tab = open_tab("/")
+  expect tab.has_text(css(".top-bar"), "This is an example.")
   start_blank(tab)
+  expect not tab.has_text(css(".top-bar"), "This is an example.")
   expect tab.value("Name of the tour") == "" and scores(tab).is_empty()
   tab.click("Departures")
   expect tab.is_visible("Add a vehicle first.")
