@@ -3,7 +3,9 @@ import json { Json }
 import time
 import ./clock { IslandTime }
 
-pub type Minutes = Int where 0 <= it <= 480, "Enter from 0 to 480 minutes."
+pub const max_minutes = 480
+
+pub type Minutes = Int where 0 <= it <= max_minutes
 
 pub table Weekday | label: Str {
   monday          | "Monday"

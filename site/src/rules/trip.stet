@@ -5,7 +5,9 @@ import ./promises
 import ./route { Route }
 import ./visit { Seats, Visit, pier_walk }
 
-pub type Turnaround = Int where 0 <= it <= 90, "Enter from 0 to 90 minutes."
+pub const max_turnaround = 90
+
+pub type Turnaround = Int where 0 <= it <= max_turnaround
 
 // A departure, with what the rules need to know of its vehicle. It's always planned as if full.
 pub data Run {

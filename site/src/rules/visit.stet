@@ -8,7 +8,9 @@ pub const safety_margin = 45
 // The minutes between where passengers land and where the vehicles wait, in either direction.
 pub const pier_walk = 10
 
-pub type Seats = Int where 1 <= it <= 120, "Enter from 1 to 120 seats."
+pub const max_seats = 120
+
+pub type Seats = Int where 1 <= it <= max_seats
 pub type Interval = Int where 1 <= it <= 120
 
 // The boats of a ship at anchor. One leaves the ship every `interval` minutes, lands `crossing`

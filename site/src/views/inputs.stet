@@ -2,23 +2,41 @@
 // typing 500 doesn't leave 50 behind.
 import icons { Icon }
 import time { TimeOfDay }
+import widgets/toasts
 import ../rules/application { max_lines }
 import ../rules/clock { IslandTime, island_time }
-import ../rules/route { Minutes }
 
 // `owner` tells apart the fields of different entries, for a screen reader.
-pub view MinutesField(label: Str, owner: Str, minutes: Minutes, on.set: Minutes) {
+pub view NumberField(
+  label: Str,
+  owner: Str,
+  number: Int,
+  most: Int,
+  on.set: Int,
+  least: Int = 0,
+  unit: Str = "min",
+) {
+  fn finish(text: Str) {
+    if text.to_int() is some(entered) and least <= entered <= most { return on.set(entered) }
+
+    toasts.show(
+      "“{label}” takes a whole number from {least} to {most}, so it's still {number}.",
+      kind: :warning,
+    )
+  }
+
   <label>
     {label}
     <span class="input">
       <input
         type="number"
-        min="0"
+        min={least}
+        max={most}
         aria-label="{label}, {owner}"
-        value={minutes}
-        on.change={on.set(value)}
+        value="{number}"
+        on.change={finish(value)}
       />
-      <span class="unit">"min"</span>
+      <span class="unit">{unit}</span>
     </span>
   </label>
 }

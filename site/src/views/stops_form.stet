@@ -3,9 +3,9 @@ import extra/sortable { Sortable }
 import widgets/toasts
 import ../draft
 import ../rules/clock { island_time, span }
-import ../rules/route { Hours, Stop, Weekday }
+import ../rules/route { Hours, Stop, Weekday, max_minutes }
 import ../wording
-import ./inputs { AddButton, MinutesField, RemoveButton, TimeField }
+import ./inputs { AddButton, NumberField, RemoveButton, TimeField }
 
 const usual_hours = Hours { opens: island_time(9, 0), closes: island_time(17, 0) }
 
@@ -47,10 +47,11 @@ pub view StopsForm() {
     </Sortable>
     <AddButton noun="stop" count={route.stops.size} on.add={add_stop()}/>
     <div class="entry">
-      <MinutesField
+      <NumberField
         label="Drive back"
         owner="to the pier"
-        minutes={route.drive_back}
+        number={route.drive_back}
+        most={max_minutes}
         on.set={draft.change(it => it.route.drive_back = value)}
       />
       <p class="total two-lines">
@@ -76,16 +77,18 @@ view StopFields(stop: Stop, name: Str) {
         on.remove={draft.change(it => it.route.stops.retain(other => other.id != stop.id))}
       />
     </div>
-    <MinutesField
+    <NumberField
       label="Drive here"
       owner={name}
-      minutes={stop.drive}
+      number={stop.drive}
+      most={max_minutes}
       on.set={draft.change_stop(stop.id, it => it.drive = value)}
     />
-    <MinutesField
+    <NumberField
       label="Stay"
       owner={name}
-      minutes={stop.stay}
+      number={stop.stay}
+      most={max_minutes}
       on.set={draft.change_stop(stop.id, it => it.stay = value)}
     />
     <label class="whole">

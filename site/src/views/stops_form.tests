@@ -13,11 +13,12 @@ test "a longer stay or drive brings everyone back later, and is still there afte
   expect result_at(tab, 0) == "Offered Aboard by 13:52 island time"
 }
 
-test "a number that's blank, negative or too large changes nothing" {
+test "a number that's blank, negative, too large or not whole changes nothing" {
   tab = open_tab("/")
-  enter(tab, "Stay, Ember Crater", each("", "-5", "500"))
+  enter(tab, "Stay, Ember Crater", each("", "-5", "481", "1.5"))
   tab.focus("Stay, Black Sand Cove")
   expect tab.value("Stay, Ember Crater") == "30"
+  expect tab.is_visible("“Stay” takes a whole number from 0 to 480, so it's still 30.")
   expect tab.texts(css(".total strong")) == ["3 h 50 min"]
 }
 

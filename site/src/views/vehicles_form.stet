@@ -1,8 +1,10 @@
 import widgets/dialog
 import ../draft
 import ../rules/application { Vehicle, letter }
+import ../rules/trip { max_turnaround }
+import ../rules/visit { max_seats }
 import ../wording
-import ./inputs { AddButton, RemoveButton }
+import ./inputs { AddButton, NumberField, RemoveButton }
 
 fn add_vehicle() {
   draft.change(it => _ = it.add_vehicle())
@@ -52,28 +54,21 @@ view VehicleFields(vehicle: Vehicle) {
       />
       <RemoveButton owner={name} on.remove={remove(vehicle)}/>
     </div>
-    <label>
-      "Passenger seats"
-      <input
-        type="number"
-        min="1"
-        aria-label="Passenger seats, {name}"
-        value={vehicle.seats}
-        on.change={draft.change_vehicle(vehicle.id, it => it.seats = value)}
-      />
-    </label>
-    <label>
-      "Turnaround"
-      <span class="input">
-        <input
-          type="number"
-          min="0"
-          aria-label="Turnaround, {name}"
-          value={vehicle.turnaround}
-          on.change={draft.change_vehicle(vehicle.id, it => it.turnaround = value)}
-        />
-        <span class="unit">"min"</span>
-      </span>
-    </label>
+    <NumberField
+      label="Passenger seats"
+      owner={name}
+      number={vehicle.seats}
+      least={1}
+      most={max_seats}
+      unit="seats"
+      on.set={draft.change_vehicle(vehicle.id, it => it.seats = value)}
+    />
+    <NumberField
+      label="Turnaround"
+      owner={name}
+      number={vehicle.turnaround}
+      most={max_turnaround}
+      on.set={draft.change_vehicle(vehicle.id, it => it.turnaround = value)}
+    />
   </div>
 }
