@@ -48,3 +48,11 @@ test "removing the departure that's shown shows another" {
   tab.click("Remove departure A")
   expect result_at(tab, 0) == "Offered Aboard by 12:45 island time"
 }
+
+test "a time can be typed a digit at a time" {
+  tab = open_tab("/")
+  tab.click("Departures")
+  tab.focus("Leaves (island time), departure A")
+  for digit in ["1", "0", "0", "7"] { tab.press(digit) }
+  expect tab.texts(css(".departures .clock"))[0] == "10:07 island time"
+}

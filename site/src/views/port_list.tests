@@ -14,3 +14,11 @@ test "the port's list gives each time on both clocks" with test_tabs {
     "Boats with 20 seats every 15 min, 10 min across",
   ]
 }
+
+test "the deadlines sort by the island's clock" with test_tabs {
+  tab = open_tab("/")
+  tab.click("Ships' visits")
+  tab.click("Back aboard by")
+  dates = tab.texts(css("tbody td:first-child"))
+  expect dates[..5] == ["Tue 29 Jun", "Sun 22 Aug", "Fri 11 Jun", "Fri 9 Jul", "Fri 28 May"]
+}

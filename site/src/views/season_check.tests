@@ -52,3 +52,13 @@ test "a departure's strip marks the visits that it serves" {
   marked = List.filled_by(24, visit => tab.count(css("{strip} .is-offered:nth-child({visit + 1})")))
   expect marked.map(count => "{count}").join("") == "100100100110000011111011"
 }
+
+test "a bar shows the time that the boats take, and the row says why" {
+  tab = open_tab("/")
+  row = "tbody tr:nth-child(6)"
+  expect tab.texts(css("{row} td"))[1] == "Sapphire Tern Clock 2 h ahead · shuttle"
+
+  // The group has gathered at 08:20, and is back aboard at 14:05.
+  expect tab.attribute(css("{row} .tour + .ferry"), "style") == "left: 9.375%; right: 85.4167%;"
+  expect tab.attribute(css("{row} .ferry + .ferry"), "style") == "left: 44.2708%; right: 49.4792%;"
+}

@@ -44,6 +44,9 @@ test "the spreadsheet has a line for each offer, in the order that they leave" {
   tab.click("Download the offers as CSV")
   lines = tab.downloads()[0].text().trim().lines()
   expect lines.size == 47
+
+  // On 11 June both ships have A and B, and on 21 July both have C.
+  expect lines.count(line => line.contains(",yes,")) == 6
   expect lines[4..6] == [
     "2027-05-08,Halcyon Star,B,Minibus,16,no,08:45 island time,09:45 ship time,12:45 island time,13:45 ship time,18:30 ship time",
     "2027-05-08,Halcyon Star,A,Blue coach,44,no,09:15 island time,10:15 ship time,13:15 island time,14:15 ship time,18:30 ship time",
@@ -53,6 +56,7 @@ test "the spreadsheet has a line for each offer, in the order that they leave" {
 test "a half-filled application can't be handed in, and each gap leads to its place" {
   tab = open_tab("/")
   enter(tab, "Drive back, to the pier", "0")
+  tab.type("Name, Ember Crater", "")
   tab.click("Tour")
   tab.type("Operator", "  ")
   tab.click("Departures")
@@ -60,6 +64,7 @@ test "a half-filled application can't be handed in, and each gap leads to its pl
   tab.click("Application")
   expect tab.texts(css(".gaps li")) == [
     "Say who the operator is",
+    "Name every stop",
     "Enter the drive back to the pier",
     "Move or remove departure C, which serves no visit",
   ]

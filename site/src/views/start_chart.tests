@@ -29,6 +29,7 @@ test "a drag moves the departure as it goes, and is undone as one step" {
   tab.pointer_up()
   expect tab.texts(css(".departures .clock"))[0] == "12:00 island time"
   expect scores(tab)[0] == "16"
+  expect tab.attribute(css(".marker"), "style") == "left: 66.6667%;"
 
   tab.press("right")
   expect tab.texts(css(".departures .clock"))[0] == "12:05 island time"
