@@ -44,9 +44,6 @@ pub fn plan_day(route: Route, runs: [Run], day: PortDay) -> DayPlan {
   weekday = weekday_of(day.date)
   var plan = DayPlan { offers: [], misses: [] }
   for runs_done, run in runs.sorted_by(run => run.rank()) {
-    invariant every offer in plan.offers { is_as_applied_for(offer, route, runs, day) }
-    invariant plan.offers.size + plan.misses.size == runs_done * day.visits.size
-
     for visits_done, visit in day.visits {
       invariant every offer in plan.offers { is_as_applied_for(offer, route, runs, day) }
       invariant plan.offers.size + plan.misses.size == runs_done * day.visits.size + visits_done

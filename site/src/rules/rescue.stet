@@ -34,6 +34,7 @@ pub fn Case.smallest_shift(self) -> Int? {
 
   (earliest, latest) = @shifts_in_port()
   for size in 0..=max(-earliest, latest) {
+    // Every smaller shift has been ruled out, so the first that works is the smallest.
     invariant every other: Int {
       if other.abs() < size { @is_no_help(other) }
     }
