@@ -52,20 +52,17 @@ test "every time that's shown says whose clock it's on" {
 fn largest() -> Application {
   name = "W".repeat(60)
   hours = Hours { opens: island_time(9, 0), closes: island_time(18, 0), closed_on: [:monday] }
-  Application {
-    ..example,
-    tour: name,
-    route: Route {
+  application.filled_in(
+    Route {
       stops: List.filled_by(12, id => Stop { id, name, drive: 3, stay: 5, hours }),
       drive_back: 5,
     },
-    vehicles: List.filled_by(12, id => Vehicle { id, name, seats: 30, turnaround: 15 }),
-    departures: List.filled_by(12, id => Departure {
-      id,
-      start: island_time(9, id * 30),
-      vehicle: id / 2,
-    }),
-  }
+    List.filled_by(12, id => Vehicle { id, name, seats: 30, turnaround: 15 }),
+    List.filled_by(12, id => Departure { id, start: island_time(9, id * 30), vehicle: id / 2 }),
+    operator: example.operator,
+    contact: example.contact,
+    tour: name,
+  ) else panic("the ids don't fit together")
 }
 
 test "the largest application fits a phone, a tablet and a laptop" {

@@ -46,19 +46,22 @@ pub fn change(make_change: fn(edit Application), is_partial: Bool = false) {
 pub fn end_step() { @is_midway = false }
 
 pub fn change_stop(id: Int, make_change: fn(edit Stop), is_partial: Bool = false) {
-  position = @current.route.stops.find_where(stop => stop.id == id) else return
-  change(it => make_change(edit it.route.stops[position]), is_partial: is_partial)
+  var stop = @current.route.stops.first_where(it => it.id == id) else return
+  make_change(edit stop)
+  change(it => it.update_stop(stop), is_partial: is_partial)
 }
 
 pub fn change_vehicle(id: Int, make_change: fn(edit Vehicle), is_partial: Bool = false) {
-  position = @current.vehicles.find_where(vehicle => vehicle.id == id) else return
-  change(it => make_change(edit it.vehicles[position]), is_partial: is_partial)
+  var vehicle = @current.vehicles.first_where(it => it.id == id) else return
+  make_change(edit vehicle)
+  change(it => it.update_vehicle(vehicle), is_partial: is_partial)
 }
 
 // The season is then shown for that departure, so that the change can be seen.
 pub fn change_departure(id: Int, make_change: fn(edit Departure), is_partial: Bool = false) {
-  position = @current.departures.find_where(departure => departure.id == id) else return
-  change(it => make_change(edit it.departures[position]), is_partial: is_partial)
+  var departure = copy @current.departures.first_where(it => it.id == id) else return
+  make_change(edit departure)
+  change(it => it.update_departure(departure), is_partial: is_partial)
   choose(id)
 }
 

@@ -1,7 +1,8 @@
 // All that an operator enters, which is also all that's saved.
 import json { Json }
+import extra/sortable/moves { Move }
 import ./clock { IslandTime, island_time }
-import ./route { Route, Stop }
+import ./route { Minutes, Route, Stop }
 import ./trip { Run, Turnaround }
 import ./visit { Seats }
 
@@ -14,35 +15,32 @@ pub data Vehicle { key id: Id, name: Text, seats: Seats, turnaround: Turnaround 
 
 pub data Departure { key id: Id, start: IslandTime, vehicle: Id } where start.is_within_day()
 
-pub data Application {
-  operator: Text,
-  contact: Text,
-  tour: Text,
-  route: Route,
-  vehicles: List<Vehicle>,
-  departures: List<Departure>,
+// Only this file can change the lines, and each edit has to prove that it keeps the claims below.
+pub type Application {
+  pub operator: Text,
+  pub contact: Text,
+  pub tour: Text,
+  pub readonly route: Route,
+  pub readonly vehicles: List<Vehicle>,
+  pub readonly departures: List<Departure>,
 }
+  // Each line has an id of its own. Two departures with one id would pass for a single departure,
+  // and so could both have its vehicle.
+  claim are_ids(@departures.map(departure => departure.id))
+  claim are_ids(@vehicles.map(vehicle => vehicle.id))
+  claim are_ids(@route.stops.map(stop => stop.id))
+
+  // Each departure's vehicle is on the form.
+  // allow(slow-guard): the ids above leave room for only twelve of each.
+  claim every departure in @departures {
+    any vehicle in @vehicles { vehicle.id == departure.vehicle }
+  }
 
 pub Application is Json
 
 // Reads a saved application. It's none if the text is damaged, as it may be after editing by hand.
-pub fn read(text: Str) -> Application? {
-  application = try json.try_decode<Application>(text)
-  if application.is_sound() { application } else { none }
-}
-
-// Each line has an id of its own, and each departure's vehicle is on the form.
-fn Application.is_sound(self) -> Bool {
-  vehicle_ids: List<Int> = @vehicles.map(vehicle => vehicle.id)
-  are_ids(vehicle_ids)
-    and are_ids(@route.stops.map(stop => stop.id))
-    and are_ids(@departures.map(departure => departure.id))
-    and @departures.all(departure => vehicle_ids.has(departure.vehicle))
-}
-
-fn are_ids(ids: [Int]) -> Bool {
-  ids.all(id => 0 <= id < max_lines and ids.count(other => other == id) == 1)
-}
+// Reading tests the claims above.
+pub fn read(text: Str) -> Application? { json.try_decode<Application>(text) }
 
 // This is none if the form has no line left.
 fn unused_id(ids: [Int]) -> Id? {
@@ -57,6 +55,36 @@ pub fn blank() -> Application {
   Application { operator: "", contact: "", tour: "", route: Route {}, vehicles: [], departures: [] }
 }
 
+// A form that's filled in all at once. It's none if the lines break one of the claims above.
+pub fn filled_in(
+  take route: Route,
+  take vehicles: List<Vehicle>,
+  take departures: List<Departure>,
+  operator: Str = "",
+  contact: Str = "",
+  tour: Str = "",
+) -> Application? {
+  is_sound = are_ids(route.stops.map(stop => stop.id))
+    and are_ids(vehicles.map(vehicle => vehicle.id))
+    and are_ids(departures.map(departure => departure.id))
+    and departures.all(departure => vehicles.any(vehicle => vehicle.id == departure.vehicle))
+  if is_sound {
+    Application { operator, contact, tour, route, vehicles, departures }
+  } else {
+    none
+  }
+}
+
+fn are_ids(ids: [Int]) -> Bool {
+  claim result == (ids.all_distinct(id => id) and every id in ids { 0 <= id < max_lines })
+
+  for position, id in ids {
+    if not 0 <= id < max_lines or ids[..position].has(id) { return false }
+  }
+
+  true
+}
+
 // A departure keeps its letter when it's moved, or when others are removed.
 pub fn letter(departure: Int) -> Text { "ABCDEFGHIJKL"[departure..departure + 1] }
 
@@ -67,6 +95,7 @@ pub fn Application.vehicle(self, id: Int) -> Vehicle {
 }
 
 pub fn Application.runs(self) -> List<Run> {
+  claim never panics
   claim result.size == @departures.size
   claim every position, departure in @departures {
     run = result[position]
@@ -120,6 +149,46 @@ pub fn Application.add_departure(edit self) -> Id? {
 
 pub fn Application.departures_with(self, vehicle: Id) -> List<Departure> {
   @departures.filter(departure => departure.vehicle == vehicle)
+}
+
+// These three replace the line that has the same id, and do nothing if there's none.
+pub fn Application.update_stop(edit self, take stop: Stop) {
+  claim @route.stops == (old @route.stops).map(it => if it.id == stop.id { stop } else { it })
+
+  position = @route.stops.find_where(other => other.id == stop.id) else return
+  @route.stops[position] = stop
+}
+
+pub fn Application.update_vehicle(edit self, take vehicle: Vehicle) {
+  claim @vehicles == (old @vehicles).map(it => if it.id == vehicle.id { vehicle } else { it })
+
+  position = @vehicles.find_where(other => other.id == vehicle.id) else return
+  @vehicles[position] = vehicle
+}
+
+// It also does nothing if the departure's vehicle isn't on the form.
+pub fn Application.update_departure(edit self, departure: Departure) {
+  claim if any vehicle in @vehicles { vehicle.id == departure.vehicle } {
+    @departures == (old @departures).map(it => if it.id == departure.id { departure } else { it })
+  }
+
+  if not @vehicles.any(vehicle => vehicle.id == departure.vehicle) { return }
+  position = @departures.find_where(other => other.id == departure.id) else return
+  @departures[position] = departure
+}
+
+pub fn Application.set_drive_back(edit self, minutes: Minutes) { @route.drive_back = minutes }
+
+pub fn Application.move_stop(edit self, move: Move<Int>) {
+  claim is_permutation(@route.stops, old @route.stops)
+
+  move.apply(edit @route.stops, stop => stop.id)
+}
+
+pub fn Application.remove_stop(edit self, id: Int) { @route.stops.retain(stop => stop.id != id) }
+
+pub fn Application.remove_departure(edit self, id: Int) {
+  @departures.retain(departure => departure.id != id)
 }
 
 // A vehicle's departures go with it.

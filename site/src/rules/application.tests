@@ -28,6 +28,9 @@ test "a saved application reads back, unless it has been damaged" {
   damage = [
     (`"vehicle":0`, `"vehicle":7`),
     (`"id":2,"start"`, `"id":1,"start"`),
+    (`"id":1,"name":"Minibus"`, `"id":0,"name":"Minibus"`),
+    (`"id":1,"name":"Old`, `"id":0,"name":"Old`),
+    (`"id":1,"name":"Old`, `"id":12,"name":"Old`),
     (`"seats":44`, `"seats":0`),
     (`"minutes":795`, `"minutes":1440`),
     (`"drive":35`, `"drive":-35`),
@@ -36,16 +39,48 @@ test "a saved application reads back, unless it has been damaged" {
   for (good, bad) in damage { expect read(saved.replace(good, bad)) is none }
 }
 
-type Edit = add_stop | add_vehicle | add_departure | remove_vehicle(Id)
+test "a form can't be filled in with an id twice, or with a vehicle that isn't on it" {
+  (route, vehicles, departures) = (example.route, example.vehicles, example.departures)
+  expect filled_in(route, vehicles, departures) is not none
+  expect filled_in(Route { stops: route.stops + [route.stops[0]] }, vehicles, departures) is none
+  expect filled_in(route, vehicles + [vehicles[0]], departures) is none
+  expect filled_in(route, vehicles, departures + [departures[0]]) is none
+  expect filled_in(route, [vehicles[0]], departures) is none
+}
 
-test "whatever is added or removed, the application can be read back" (edits: List<Edit>) {
+test "a departure can't be given a vehicle that has been removed" {
+  var application = example
+  application.remove_vehicle(0)
+  application.update_departure(Departure { ..example.departures[1], vehicle: 0 })
+  expect application.departures == example.departures[1..]
+}
+
+type Edit =
+  | add_stop
+  | add_vehicle
+  | add_departure
+  | update_stop(Stop)
+  | update_vehicle(Vehicle)
+  | update_departure(Departure)
+  | move_stop(Move<Int>)
+  | remove_stop(Id)
+  | remove_vehicle(Id)
+  | remove_departure(Id)
+
+test "however it's edited, the application can be read back" (edits: List<Edit>) {
   var application = example
   for change in edits {
     match change {
       :add_stop => _ = application.add_stop()
       :add_vehicle => _ = application.add_vehicle()
       :add_departure => _ = application.add_departure()
+      :update_stop(stop) => application.update_stop(stop)
+      :update_vehicle(vehicle) => application.update_vehicle(vehicle)
+      :update_departure(departure) => application.update_departure(departure)
+      :move_stop(move) => application.move_stop(move)
+      :remove_stop(id) => application.remove_stop(id)
       :remove_vehicle(id) => application.remove_vehicle(id)
+      :remove_departure(id) => application.remove_departure(id)
     }
   }
 

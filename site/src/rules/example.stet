@@ -9,11 +9,8 @@ const vineyard_hours = Hours {
   closed_on: [:monday],
 }
 
-pub const example = Application {
-  operator: "Duarte & Daughters",
-  contact: "tours@duarte.example",
-  tour: "Crater, vines and black sand",
-  route: Route {
+pub const example: Application = application.filled_in(
+  Route {
     stops: [
       Stop { id: 0, name: "Ember Crater", drive: 35, stay: 30 },
       Stop { id: 1, name: "Old Wall Vineyard", drive: 20, stay: 60, hours: vineyard_hours },
@@ -21,13 +18,16 @@ pub const example = Application {
     ],
     drive_back: 20,
   },
-  vehicles: [
+  [
     Vehicle { id: 0, name: "Blue coach", seats: 44, turnaround: 20 },
     Vehicle { id: 1, name: "Minibus", seats: 16, turnaround: 15 },
   ],
-  departures: [
+  [
     Departure { id: 0, start: island_time(9, 15), vehicle: 0 },
     Departure { id: 1, start: island_time(8, 45), vehicle: 1 },
     Departure { id: 2, start: island_time(13, 15), vehicle: 1 },
   ],
-}
+  operator: "Duarte & Daughters",
+  contact: "tours@duarte.example",
+  tour: "Crater, vines and black sand",
+) else panic("the example's ids don't fit together")

@@ -31,10 +31,7 @@ view DepartureFields(run: Run) {
       <span class="hint">
         "Back at the pier " <OnIsland time={run.start.plus(draft.current.route.duration())}/>
       </span>
-      <RemoveButton
-        owner={name}
-        on.remove={draft.change(it => it.departures.retain(other => other.id != id))}
-      />
+      <RemoveButton owner={name} on.remove={draft.change(it => it.remove_departure(id))}/>
     </div>
     <TimeField label="Leaves" owner={name} at={run.start} on.set={draft.move_departure(id, value)}/>
     <label>

@@ -21,7 +21,7 @@ fn add_stop() {
 }
 
 fn move_stop(move: sortable.Move<Int>) {
-  draft.change(it => move.apply(edit it.route.stops, stop => stop.id))
+  draft.change(it => it.move_stop(move))
   toasts.show("Each stop kept its driving time, so check that they still hold.")
 }
 
@@ -52,7 +52,7 @@ pub view StopsForm() {
         owner="to the pier"
         number={route.drive_back}
         most={max_minutes}
-        on.set={draft.change(it => it.route.drive_back = value)}
+        on.set={draft.change(it => it.set_drive_back(value))}
       />
       <p class="total two-lines">
         <small>"Pier to pier"</small><strong>{span(route.duration())}</strong>
@@ -72,10 +72,7 @@ view StopFields(stop: Stop, name: Str) {
         value={stop.name}
         on.input={draft.change_stop(stop.id, it => it.name = copy value, is_partial: true)}
       />
-      <RemoveButton
-        owner={name}
-        on.remove={draft.change(it => it.route.stops.retain(other => other.id != stop.id))}
-      />
+      <RemoveButton owner={name} on.remove={draft.change(it => it.remove_stop(stop.id))}/>
     </div>
     <NumberField
       label="Drive here"

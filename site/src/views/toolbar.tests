@@ -99,3 +99,11 @@ test "damaged storage is reported" {
   tab.reload()
   expect tab.has_text(css(".alert"), "couldn't be read")
 }
+
+test "a file in which two departures have one letter isn't opened" {
+  tab = open_tab("/")
+  tab.click("Save a copy")
+  open_file(tab, tab.downloads()[0].text().replace(`"id":2,"start"`, `"id":1,"start"`))
+  expect tab.is_visible("That file isn't a saved application, so nothing has changed.")
+  expect tab.texts(css(".departures .letter")) == ["A", "B", "C"]
+}
