@@ -22,7 +22,8 @@ pub type DayPlan { pub readonly offers: List<Trip>, pub readonly misses: List<Ve
   claim every offer in @offers { promises.nobody_is_left_at_the_pier(offer) }
   claim every later in 0..@offers.size {
     every earlier in 0..later {
-      promises.vehicle_is_not_shared(@offers[earlier], @offers[later])
+      promises.comes_no_later(@offers[earlier].run, @offers[later].run)
+        and promises.vehicle_is_not_shared(@offers[earlier], @offers[later])
         and promises.seats_are_not_shared(@offers[earlier], @offers[later])
     }
   }
@@ -41,18 +42,74 @@ pub fn plan_day(route: Route, runs: [Run], day: PortDay) -> DayPlan {
   // There are as many verdicts as there are pairs of a departure and a ship.
   claim result.offers.size + result.misses.size == runs.size * day.visits.size
 
+  claim have_had_their_turns(result.offers, runs, route, day)
+  claim have_earliest_seats(result.offers)
+
   weekday = weekday_of(day.date)
+  in_order = runs.sorted_by(run => run.rank())
   var plan = DayPlan { offers: [], misses: [] }
-  for runs_done, run in runs.sorted_by(run => run.rank()) {
+  for runs_done, run in in_order {
+    invariant is_planned_up_to(plan.offers, in_order, runs_done, route, day)
+
     for visits_done, visit in day.visits {
       invariant every offer in plan.offers { is_as_applied_for(offer, route, runs, day) }
       invariant plan.offers.size + plan.misses.size == runs_done * day.visits.size + visits_done
+      invariant is_planned_up_to(plan.offers, in_order, runs_done, route, day)
+      invariant every done in day.visits[..visits_done] {
+        had_its_turn(plan.offers, run, done, route, weekday)
+      }
 
       plan.consider(route, weekday, run, visit)
     }
   }
 
   plan
+}
+
+// A departure is turned down only if, whichever seats it took, it would break a promise or find an
+// offer in its way that comes first.
+spec fn had_its_turn(
+  offers: [Trip],
+  run: Run,
+  visit: Visit,
+  route: Route,
+  weekday: Weekday,
+) -> Bool {
+  promises.is_offered(offers, run, visit) or every trip: Trip {
+    if trip.run == run and trip.visit == visit and promises.is_workable(trip, route, weekday) {
+      any offer in offers { promises.is_in_the_way(offer, trip) }
+    }
+  }
+}
+
+spec fn have_had_their_turns(offers: [Trip], runs: [Run], route: Route, day: PortDay) -> Bool {
+  every run in runs {
+    every visit in day.visits {
+      had_its_turn(offers, run, visit, route, weekday_of(day.date))
+    }
+  }
+}
+
+// No group keeps another out by taking later seats than it needs.
+spec fn have_earliest_seats(offers: [Trip]) -> Bool {
+  every position, offer in offers { promises.has_earliest_seats(offer, offers[..position]) }
+}
+
+// The first `done` runs have had their turns, and nothing that's offered comes after the rest.
+spec fn is_planned_up_to(
+  offers: [Trip],
+  runs: [Run],
+  done: Int,
+  route: Route,
+  day: PortDay,
+) -> Bool {
+  require 0 <= done <= runs.size
+
+  have_had_their_turns(offers, runs[..done], route, day)
+    and have_earliest_seats(offers)
+    and every offer in offers {
+      every later in runs[done..] { promises.comes_no_later(offer.run, later) }
+    }
 }
 
 // An offer is for one of these departures and ships, takes all the time that the route does, and
@@ -81,6 +138,10 @@ pub fn DayPlan.verdict(self, run: Run, visit: Visit) -> Verdict? {
 }
 
 fn DayPlan.consider(edit self, route: Route, weekday: Weekday, run: Run, visit: Visit) {
+  proved require every offer in @offers { promises.comes_no_later(offer.run, run) }
+  claim had_its_turn(@offers, run, visit, route, weekday)
+  claim if have_earliest_seats(old @offers) { have_earliest_seats(@offers) }
+
   trip = plan_trip(route, run, visit, free_seats(@offers, visit))
   obstacles = find_obstacles(route, weekday, trip, @offers)
   if obstacles.is_empty() { @offers.push(trip) } else { @misses.push(Verdict { trip, obstacles }) }
@@ -92,6 +153,14 @@ fn free_seats(offers: [Trip], visit: Visit) -> FreeSeats {
       offer.out.first_seat + offer.run.seats <= result.out
         and offer.back.first_seat + offer.run.seats <= result.back
     }
+  }
+
+  claim result.out == 0 or any offer in offers {
+    offer.visit == visit and offer.out.first_seat + offer.run.seats == result.out
+  }
+
+  claim result.back == 0 or any offer in offers {
+    offer.visit == visit and offer.back.first_seat + offer.run.seats == result.back
   }
 
   var free = FreeSeats {}

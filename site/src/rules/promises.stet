@@ -1,7 +1,9 @@
 // What the port is promised about each offer. These definitions are only for proofs. They follow
 // each passenger, on the ship's own clock and with the port's figures written out, and share no
 // arithmetic with the code that they judge.
-import ./trip { Trip }
+import ./route { Route, Weekday }
+import ./trip { Run, Trip }
+import ./visit { Visit }
 
 // Every passenger in a full vehicle has landed, and has had 10 minutes to reach it, when it leaves.
 pub spec fn nobody_is_left_at_the_pier(trip: Trip) -> Bool {
@@ -43,5 +45,43 @@ pub spec fn seats_are_not_shared(earlier: Trip, later: Trip) -> Bool {
   if earlier.visit == later.visit {
     earlier.out.first_seat + earlier.run.seats <= later.out.first_seat
       and earlier.back.first_seat + earlier.run.seats <= later.back.first_seat
+  }
+}
+
+// The trip would break no promise if it were the day's only one. It may have any seats in the
+// boats, and not just those that the planner would pick.
+pub spec fn is_workable(trip: Trip, route: Route, weekday: Weekday) -> Bool {
+  minutes = route.stops.sum(stop => stop.drive + stop.stay) + route.drive_back
+  route.stops.size > 0
+    and trip.end.minutes == trip.run.start.minutes + minutes
+    and route.is_open(weekday, trip.run.start)
+    and nobody_is_left_at_the_pier(trip)
+    and everyone_is_back_in_time(trip)
+}
+
+pub spec fn is_offered(offers: [Trip], run: Run, visit: Visit) -> Bool {
+  any offer in offers { offer.run == run and offer.visit == visit }
+}
+
+// The earlier departure comes first, or in a tie the earlier letter.
+pub spec fn comes_no_later(a: Run, b: Run) -> Bool {
+  a.start.minutes < b.start.minutes or (a.start == b.start and a.departure <= b.departure)
+}
+
+// An offer that comes first has the trip's vehicle, or its seats in a boat.
+pub spec fn is_in_the_way(offer: Trip, trip: Trip) -> Bool {
+  comes_no_later(offer.run, trip.run)
+    and not (vehicle_is_not_shared(offer, trip) and seats_are_not_shared(offer, trip))
+}
+
+// No earlier seats, behind those of the groups ahead, would bring the group over and back in time.
+pub spec fn has_earliest_seats(offer: Trip, ahead: [Trip]) -> Bool {
+  every other: Trip {
+    if (other.run, other.visit, other.end) == (offer.run, offer.visit, offer.end)
+        and everyone_is_back_in_time(other)
+        and every earlier in ahead { seats_are_not_shared(earlier, other) } {
+      offer.out.first_seat <= other.out.first_seat
+        and offer.back.first_seat <= other.back.first_seat
+    }
   }
 }

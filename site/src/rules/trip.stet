@@ -38,10 +38,30 @@ pub fn plan_trip(route: Route, run: Run, visit: Visit, free: FreeSeats) -> Trip 
   claim (result.spare_at_start() >= 0) == promises.nobody_is_left_at_the_pier(result)
   claim (result.spare_at_end() >= 0) == promises.everyone_is_back_in_time(result)
 
+  // If any of the free seats would do, so do these, and they're the earliest that do.
+  claim every other: Trip {
+    if is_alternative(other, result, free) and promises.nobody_is_left_at_the_pier(other) {
+      promises.nobody_is_left_at_the_pier(result)
+    }
+  }
+
+  claim every other: Trip {
+    if is_alternative(other, result, free) and promises.everyone_is_back_in_time(other) {
+      promises.everyone_is_back_in_time(result) and result.back.first_seat <= other.back.first_seat
+    }
+  }
+
   end = run.start.plus(route.duration())
   out = ferry.bring_ashore(visit, run.seats, free.out)
   back = ferry.bring_aboard(visit, run.seats, free.back, end.plus(pier_walk))
   Trip { run, visit, end, out, back }
+}
+
+// The same tour for the same ship, in any of the seats that are free.
+pub spec fn is_alternative(other: Trip, trip: Trip, free: FreeSeats) -> Bool {
+  (other.run, other.visit, other.end) == (trip.run, trip.visit, trip.end)
+    and other.out.first_seat >= free.out
+    and other.back.first_seat >= free.back
 }
 
 // When the last passenger reaches the vehicle.
