@@ -1,8 +1,9 @@
 // Finds the smallest change of time that would let a departure serve a visit that it misses.
 import ./clock { IslandTime }
 import ./day_plan { DayPlan, plan_day }
+import ./promises
 import ./route { Route }
-import ./trip { Run }
+import ./trip { Run, Trip }
 import ./visit { PortDay, Visit }
 
 // A departure that misses a visit, with all that its day is planned from.
@@ -21,22 +22,20 @@ pub fn with_start(runs: [Run], departure: Int, start: IslandTime) -> List<Run> {
 // The shift is in minutes, and is negative for an earlier start. Of two that are equally small,
 // this gives the earlier, which leaves more time to get back.
 pub fn Case.smallest_shift(self) -> Int? {
-  claim if result is some(shift) { @is_rescued_by(shift) }
-  claim if result is some(shift) {
-    every other: Int {
-      if other.abs() < shift.abs() { @is_no_help(other) }
-    }
-  }
+  claim if result is some(shift) { @is_smallest_rescue(shift) } else { @has_no_rescue() }
 
-  claim if result is none {
-    every shift: Int { @is_no_help(shift) }
-  }
+  // Taking the shift never moves a departure to another day, which the form couldn't hold.
+  claim if result is some(shift) { 0 <= @run.start.minutes + shift < 24 * 60 }
 
   (earliest, latest) = @shifts_in_port()
+  prove every start: IslandTime {
+    if @rescues(start) { earliest <= start.minutes - @run.start.minutes <= latest }
+  }
+
   for size in 0..=max(-earliest, latest) {
     // Every smaller shift has been ruled out, so the first that works is the smallest.
-    invariant every other: Int {
-      if other.abs() < size { @is_no_help(other) }
+    invariant every start: IslandTime {
+      if (start.minutes - @run.start.minutes).abs() < size { not @rescues(start) }
     }
 
     if earliest <= -size <= latest and @is_rescued_by(-size) { return -size }
@@ -46,11 +45,8 @@ pub fn Case.smallest_shift(self) -> Int? {
   none
 }
 
-// A shift rescues the visit if the departure then serves it, and every other departure that served
-// it still does. Taking another's vehicle or boat would only move the problem.
 fn Case.is_rescued_by(self, shift: Int) -> Bool {
-  // This is why the search can leave out the other shifts.
-  claim if result { @shifts_in_port().0 <= shift <= @shifts_in_port().1 }
+  claim result == @rescues(@run.start.plus(shift))
 
   start = @run.start.plus(shift)
   moved = plan_day(@route, with_start(@runs, @run.departure, start), @day)
@@ -62,15 +58,55 @@ fn Case.is_rescued_by(self, shift: Int) -> Bool {
   before.all(offer => moved.serves(offer.run.departure, @visit.id))
 }
 
-// A shift so large that the time overflows has no answer, and so isn't a rescue either.
-spec fn Case.is_no_help(self, shift: Int) -> Bool {
-  if @is_rescued_by(shift) returns is_rescued { not is_rescued }
-}
-
 // The least and the greatest shift that keep the tour between the first passenger's leaving the
 // ship and the deadline.
 fn Case.shifts_in_port(self) -> (Int, Int) {
   earliest = @run.start.minutes_until(@visit.opens())
   latest = @run.start.minutes_until(@visit.deadline()) - @route.duration()
   (earliest, latest)
+}
+
+// What follows says what the answers mean, and is only for proofs. It mustn't call the search's
+// helpers, or one slip would change both. It does call `plan_day` and `with_start`, whose own
+// claims say what they give.
+
+// A start rescues the visit if the departure then serves it, and every other departure that served
+// it still does. Taking another's vehicle or boat would only move the problem.
+pub spec fn Case.rescues(self, start: IslandTime) -> Bool {
+  @can_be_planned(start)
+    and promises.is_offered(@offers_if(start), Run { ..@run, start }, @visit)
+    and not @costs_another_the_visit(start)
+}
+
+spec fn Case.costs_another_the_visit(self, start: IslandTime) -> Bool {
+  any offer in plan_day(@route, @runs, @day).offers {
+    offer.visit == @visit and every kept in @offers_if(start) {
+      (kept.run.departure, kept.visit.id) != (offer.run.departure, @visit.id)
+    }
+  }
+}
+
+spec fn Case.offers_if(self, start: IslandTime) -> [Trip] {
+  plan_day(@route, with_start(@runs, @run.departure, start), @day).offers
+}
+
+// This leaves out only a start so far from the day that its minutes overflow.
+spec fn Case.can_be_planned(self, start: IslandTime) -> Bool {
+  plan_day(@route, with_start(@runs, @run.departure, start), @day) returns _
+}
+
+pub spec fn Case.has_no_rescue(self) -> Bool {
+  every start: IslandTime { not @rescues(start) }
+}
+
+pub spec fn Case.is_smallest_rescue(self, shift: Int) -> Bool {
+  (any start: IslandTime {
+    start.minutes == @run.start.minutes + shift and @rescues(start)
+  })
+    and every start: IslandTime {
+      other = start.minutes - @run.start.minutes
+      if @rescues(start) {
+        shift.abs() < other.abs() or (shift.abs() == other.abs() and shift <= other)
+      }
+    }
 }

@@ -24,6 +24,13 @@ test "a shift doesn't take the vehicle from another departure" {
   expect shift_for(runs, visit_of(:berth)) == 180
 }
 
+test "of two shifts that are equally small, the earlier is given" {
+  // The tour and its turnaround take 75 minutes, so it can go just before the other or just after.
+  short = Route { stops: [Stop { id: 0, name: "", drive: 15, stay: 30 }], drive_back: 15 }
+  runs = [run_of(0, island_time(11, 0)), run_of(1, island_time(11, 0))]
+  expect shift_for(runs, visit_of(:berth), route: short) == -75
+}
+
 test "no shift helps a tour that's too long, or a stop that's closed all day" {
   runs = [run_of(0, island_time(9, 0))]
   too_long = Route { ..beach_route, drive_back: 300 }
