@@ -112,14 +112,11 @@ spec fn is_planned_up_to(
     }
 }
 
-// An offer is for one of these departures and ships, takes all the time that the route does, and
-// finds every stop open.
+// An offer is for one of these departures and ships, and breaks no promise by itself.
 spec fn is_as_applied_for(offer: Trip, route: Route, runs: [Run], day: PortDay) -> Bool {
-  minutes = route.stops.sum(stop => stop.drive + stop.stay) + route.drive_back
   runs.has(offer.run)
     and day.visits.has(offer.visit)
-    and offer.end.minutes == offer.run.start.minutes + minutes
-    and route.is_open(weekday_of(day.date), offer.run.start)
+    and promises.is_workable(offer, route, weekday_of(day.date))
 }
 
 pub fn DayPlan.serves(self, departure: Int, visit: Int) -> Bool {

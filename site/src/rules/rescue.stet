@@ -2,12 +2,15 @@
 import ./clock { IslandTime }
 import ./day_plan { DayPlan, plan_day }
 import ./promises
-import ./route { Route }
+import ./route { Route, weekday_of }
 import ./trip { Run, Trip }
 import ./visit { PortDay, Visit }
 
 // A departure that misses a visit, with all that its day is planned from.
 pub data Case { route: read Route, runs: [Run], day: read PortDay, run: Run, visit: read Visit }
+
+// A departure is `crowded_out` if no shift rescues the visit, though one would if it ran alone.
+pub type Remedy = not_needed | shift(minutes: Int) | crowded_out | hopeless
 
 // The same runs, but for one departure's time.
 pub fn with_start(runs: [Run], departure: Int, start: IslandTime) -> List<Run> {
@@ -19,6 +22,32 @@ pub fn with_start(runs: [Run], departure: Int, start: IslandTime) -> List<Run> {
   runs.map(run => if run.departure == departure { Run { ..run, start } } else { run })
 }
 
+pub fn Case.remedy(self) -> Remedy {
+  proved require @runs.has(@run) and @day.visits.has(@visit)
+  claim @is_true(result)
+
+  if @smallest_shift() is some(minutes) { return :shift(minutes) }
+
+  prove every trip: Trip {
+    if @suits(trip) { @meets_another(trip) }
+  }
+
+  alone = Case { ..self, runs: [@run] }
+  if alone.smallest_shift() is some(minutes) {
+    proof a_rescue_suits(alone, @run.start.plus(minutes))
+    return :crowded_out
+  }
+
+  // By itself the departure would be rescued by any start that suits, so none does.
+  prove every trip: Trip {
+    if @suits(trip) { alone.rescues(trip.run.start) }
+  } by {
+    alone_is_served(alone, trip)
+  }
+
+  :hopeless
+}
+
 // The shift is in minutes, and is negative for an earlier start. Of two that are equally small,
 // this gives the earlier, which leaves more time to get back.
 pub fn Case.smallest_shift(self) -> Int? {
@@ -27,7 +56,23 @@ pub fn Case.smallest_shift(self) -> Int? {
   // Taking the shift never moves a departure to another day, which the form couldn't hold.
   claim if result is some(shift) { 0 <= @run.start.minutes + shift < 24 * 60 }
 
+  // It gives up only once it has planned the day for every start that might suit.
+  claim if result is none {
+    every trip: Trip {
+      if @suits(trip) { @can_be_planned(trip.run.start) }
+    }
+  }
+
+  before = plan_day(@route, @runs, @day)
   (earliest, latest) = @shifts_in_port()
+
+  // This is why the search can leave out the other shifts.
+  prove every trip: Trip {
+    if @suits(trip) {
+      earliest <= trip.run.start.minutes - @run.start.minutes <= latest
+    }
+  }
+
   prove every start: IslandTime {
     if @rescues(start) { earliest <= start.minutes - @run.start.minutes <= latest }
   }
@@ -38,15 +83,22 @@ pub fn Case.smallest_shift(self) -> Int? {
       if (start.minutes - @run.start.minutes).abs() < size { not @rescues(start) }
     }
 
-    if earliest <= -size <= latest and @is_rescued_by(-size) { return -size }
-    if earliest <= size <= latest and @is_rescued_by(size) { return size }
+    invariant every start: IslandTime {
+      shift = start.minutes - @run.start.minutes
+      if shift.abs() < size and earliest <= shift <= latest { @can_be_planned(start) }
+    }
+
+    if earliest <= -size <= latest and @is_rescued_by(-size, before) { return -size }
+    if earliest <= size <= latest and @is_rescued_by(size, before) { return size }
   }
 
   none
 }
 
-fn Case.is_rescued_by(self, shift: Int) -> Bool {
+fn Case.is_rescued_by(self, shift: Int, before: DayPlan) -> Bool {
+  proved require plan_day(@route, @runs, @day) returns _ and before == plan_day(@route, @runs, @day)
   claim result == @rescues(@run.start.plus(shift))
+  claim @can_be_planned(@run.start.plus(shift))
 
   start = @run.start.plus(shift)
   moved = plan_day(@route, with_start(@runs, @run.departure, start), @day)
@@ -54,8 +106,8 @@ fn Case.is_rescued_by(self, shift: Int) -> Bool {
     return false
   }
 
-  before = plan_day(@route, @runs, @day).offers.filter(offer => offer.visit == @visit)
-  before.all(offer => moved.serves(offer.run.departure, @visit.id))
+  served = before.offers.filter(offer => offer.visit == @visit)
+  served.all(offer => moved.serves(offer.run.departure, @visit.id))
 }
 
 // The least and the greatest shift that keep the tour between the first passenger's leaving the
@@ -69,6 +121,37 @@ fn Case.shifts_in_port(self) -> (Int, Int) {
 // What follows says what the answers mean, and is only for proofs. It mustn't call the search's
 // helpers, or one slip would change both. It does call `plan_day` and `with_start`, whose own
 // claims say what they give.
+
+// What the page tells an operator whose departure misses the visit.
+pub spec fn Case.is_true(self, remedy: Remedy) -> Bool {
+  match remedy {
+    :not_needed => false
+    :shift(minutes) => @is_smallest_rescue(minutes)
+
+    // "No start time fits", whatever the other departures do.
+    :hopeless => @has_no_rescue() and every trip: Trip { not @suits(trip) }
+
+    // "Other departures in the way", at every start that suits, and there is such a start.
+    :crowded_out => @has_no_rescue() and (any trip: Trip { @suits(trip) }) and every trip: Trip {
+      if @suits(trip) { @meets_another(trip) }
+    }
+  }
+}
+
+// The trip is this departure's at this visit, from any start, and by itself would break no promise.
+spec fn Case.suits(self, trip: Trip) -> Bool {
+  trip.run == Run { ..@run, start: trip.run.start }
+    and trip.visit == @visit
+    and promises.is_workable(trip, @route, weekday_of(@day.date))
+}
+
+// Another departure would have the trip's vehicle or seats, or else would lose the visit to it.
+spec fn Case.meets_another(self, trip: Trip) -> Bool {
+  start = trip.run.start
+  @costs_another_the_visit(start) or any offer in @offers_if(start) {
+    offer.run != trip.run and promises.is_in_the_way(offer, trip)
+  }
+}
 
 // A start rescues the visit if the departure then serves it, and every other departure that served
 // it still does. Taking another's vehicle or boat would only move the problem.
@@ -92,7 +175,8 @@ spec fn Case.offers_if(self, start: IslandTime) -> [Trip] {
 
 // This leaves out only a start so far from the day that its minutes overflow.
 spec fn Case.can_be_planned(self, start: IslandTime) -> Bool {
-  plan_day(@route, with_start(@runs, @run.departure, start), @day) returns _
+  plan_day(@route, @runs, @day) returns _
+    and plan_day(@route, with_start(@runs, @run.departure, start), @day) returns _
 }
 
 pub spec fn Case.has_no_rescue(self) -> Bool {
@@ -109,4 +193,17 @@ pub spec fn Case.is_smallest_rescue(self, shift: Int) -> Bool {
         shift.abs() < other.abs() or (shift.abs() == other.abs() and shift <= other)
       }
     }
+}
+
+proof fn a_rescue_suits(case: Case, start: IslandTime) {
+  require case.rescues(start)
+  claim any trip: Trip { case.suits(trip) }
+}
+
+proof fn alone_is_served(case: Case, trip: Trip) {
+  require case.runs == [case.run] and case.day.visits.has(case.visit)
+  require case.suits(trip) and case.can_be_planned(trip.run.start)
+  claim case.rescues(trip.run.start)
+
+  prove with_start(case.runs, case.run.departure, trip.run.start) == [trip.run]
 }

@@ -3,13 +3,10 @@ import time
 import ./application { Application }
 import ./day_plan { Verdict, plan_day }
 import ./promises
-import ./rescue { Case }
+import ./rescue { Case, Remedy }
 import ./route { Route }
 import ./trip { Run, Trip }
 import ./visit { PortDay }
-
-// A departure is `crowded_out` if no shift rescues the visit, though one would if it ran alone.
-pub type Remedy = not_needed | shift(minutes: Int) | crowded_out | hopeless
 
 // How one departure fares at one visit. It `is_shared` if it's offered to another ship that day
 // too, in which case the two sell the same seats.
@@ -17,6 +14,7 @@ pub data Finding { date: time.Date, verdict: Verdict, remedy: Remedy, is_shared:
 
 // A finding for each visit, in the order of the season.
 pub fn findings(application: Application, run: Run, season: [PortDay]) -> List<Finding> {
+  require application.runs().has(run)
   claim every finding in result { finding.verdict.trip.run == run }
   claim every finding in result {
     if finding.verdict.is_offered() { promises.everyone_is_back_in_time(finding.verdict.trip) }
@@ -32,7 +30,7 @@ pub fn findings(application: Application, run: Run, season: [PortDay]) -> List<F
     for visit in day.visits {
       verdict = plan.verdict(run, visit) else panic("this run isn't one of the application's")
       case = Case { route, runs, day, run, visit }
-      remedy = if verdict.is_offered() { Remedy.not_needed } else { find_remedy(case) }
+      remedy = if verdict.is_offered() { Remedy.not_needed } else { case.remedy() }
       is_shared = verdict.is_offered() and count_for(plan.offers, run.departure) > 1
       found.push(Finding { date: day.date, verdict, remedy, is_shared })
     }
@@ -48,13 +46,6 @@ spec fn is_from_a_plan(finding: Finding, application: Application, season: [Port
         and plan_day(application.route, application.runs(), day).offers.has(finding.verdict.trip)
     }
   }
-}
-
-fn find_remedy(case: Case) -> Remedy {
-  if case.smallest_shift() is some(minutes) { return :shift(minutes) }
-
-  alone = Case { ..case, runs: [case.run] }
-  if alone.smallest_shift() is none { :hopeless } else { :crowded_out }
 }
 
 pub fn offers(application: Application, season: [PortDay]) -> List<Trip> {
