@@ -126,6 +126,9 @@ pub fn DayPlan.serves(self, departure: Int, visit: Int) -> Bool {
 pub fn DayPlan.verdict(self, run: Run, visit: Visit) -> Verdict? {
   claim if result is some(verdict) and verdict.is_offered() { @offers.has(verdict.trip) }
   claim if result is some(verdict) { verdict.trip.run == run and verdict.trip.visit == visit }
+  claim if promises.is_offered(@offers, run, visit) {
+    result is some(verdict) and verdict.is_offered()
+  }
 
   if @offers.first_where(offer => offer.run == run and offer.visit == visit) is some(trip) {
     return Verdict { trip, obstacles: [] }

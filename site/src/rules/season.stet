@@ -15,37 +15,64 @@ pub data Finding { date: time.Date, verdict: Verdict, remedy: Remedy, is_shared:
 // A finding for each visit, in the order of the season.
 pub fn findings(application: Application, run: Run, season: [PortDay]) -> List<Finding> {
   require application.runs().has(run)
+  claim result.map(finding => (finding.date, finding.verdict.trip.visit))
+    == season.flat_map(day => day.visits.map(visit => (day.date, visit)))
   claim every finding in result { finding.verdict.trip.run == run }
   claim every finding in result {
     if finding.verdict.is_offered() { promises.everyone_is_back_in_time(finding.verdict.trip) }
   }
 
   // Each departure's offers are taken from the same plans, so those of two departures never clash.
-  claim every finding in result { is_from_a_plan(finding, application, season) }
+  claim every finding in result {
+    any day in season { is_true(finding, application.route, application.runs(), day) }
+  }
 
   (route, runs) = (application.route, application.runs())
   var found = List<Finding>()
-  for day in season {
-    plan = plan_day(route, runs, day)
-    for visit in day.visits {
-      verdict = plan.verdict(run, visit) else panic("this run isn't one of the application's")
-      case = Case { route, runs, day, run, visit }
-      remedy = if verdict.is_offered() { Remedy.not_needed } else { case.remedy() }
-      is_shared = verdict.is_offered() and count_for(plan.offers, run.departure) > 1
-      found.push(Finding { date: day.date, verdict, remedy, is_shared })
-    }
+  for days_done, day in season {
+    invariant found.map(finding => (finding.date, finding.verdict.trip.visit))
+      == season[..days_done].flat_map(it => it.visits.map(visit => (it.date, visit)))
+
+    found.append(findings_on(day, route, runs, run))
   }
 
   found
 }
 
-spec fn is_from_a_plan(finding: Finding, application: Application, season: [PortDay]) -> Bool {
-  if finding.verdict.is_offered() {
-    any day in season {
-      day.date == finding.date
-        and plan_day(application.route, application.runs(), day).offers.has(finding.verdict.trip)
-    }
+fn findings_on(day: PortDay, route: Route, runs: [Run], run: Run) -> List<Finding> {
+  proved require runs.has(run)
+  claim result.map(finding => (finding.date, finding.verdict.trip.visit))
+    == day.visits.map(visit => (day.date, visit))
+  claim every finding in result {
+    finding.verdict.trip.run == run and is_true(finding, route, runs, day)
   }
+
+  plan = plan_day(route, runs, day)
+  day.visits.map(visit => {
+    verdict =
+      plan.verdict(run, visit) else panic("the plan has a verdict for every departure and ship")
+    case = Case { route, runs, day, run, visit }
+    remedy = if verdict.is_offered() { Remedy.not_needed } else { case.remedy() }
+    is_shared = verdict.is_offered() and count_for(plan.offers, run.departure) > 1
+    Finding { date: day.date, verdict, remedy, is_shared }
+  })
+}
+
+// The finding has the plan's offer if there is one, and otherwise the right remedy. Seats that are
+// offered to another ship too are never passed off as this one's alone.
+spec fn is_true(finding: Finding, route: Route, runs: [Run], day: PortDay) -> Bool {
+  trip = finding.verdict.trip
+  planned = plan_day(route, runs, day).offers
+  finding.date == day.date
+    and day.visits.has(trip.visit)
+    and if finding.verdict.is_offered() {
+      planned.has(trip) and finding.remedy == :not_needed and every other in planned {
+        if other.run == trip.run and other.visit != trip.visit { finding.is_shared }
+      }
+    } else {
+      not promises.is_offered(planned, trip.run, trip.visit)
+        and Case { route, runs, day, run: trip.run, visit: trip.visit }.is_true(finding.remedy)
+    }
 }
 
 pub fn offers(application: Application, season: [PortDay]) -> List<Trip> {
