@@ -8,6 +8,15 @@ import ./screens { Part }
 pub data Gap { key request: Text, part: Part }
 
 pub fn gaps(application: Application, offers: [Trip]) -> List<Gap> {
+  // Nothing is handed in without a stop and a departure, or with a departure that serves nobody.
+  claim if result.is_empty() {
+    application.route.stops.size > 0
+      and application.departures.size > 0
+      and every departure in application.departures {
+        any offer in offers { offer.run.departure == departure.id }
+      }
+  }
+
   stops = application.route.stops
   checks: List<(Bool, Text, Part)> = [
     (application.tour.is_blank(), "Name the tour", :tour),
@@ -25,11 +34,23 @@ pub fn gaps(application: Application, offers: [Trip]) -> List<Gap> {
   ]
 
   var found = List<Gap>()
-  for (is_missing, request, part) in checks {
+  for done, (is_missing, request, part) in checks {
+    invariant if found.is_empty() {
+      every check in checks[..done] { not check.0 }
+    }
+
     if is_missing { found.push(Gap { request, part }) }
   }
 
-  for departure in application.departures {
+  for done, departure in application.departures {
+    invariant if found.is_empty() {
+      stops.size > 0
+        and application.departures.size > 0
+        and every earlier in application.departures[..done] {
+          any offer in offers { offer.run.departure == earlier.id }
+        }
+    }
+
     if stops.is_empty() or season.count_for(offers, departure.id) > 0 { continue }
     request = "Move or remove departure {letter(departure.id)}, which serves no visit"
     found.push(Gap { request, part: :departures })

@@ -97,6 +97,7 @@ pub fn Application.vehicle(self, id: Int) -> Vehicle {
 pub fn Application.runs(self) -> List<Run> {
   claim never panics
   claim result.size == @departures.size
+  claim result.all_distinct(run => run.departure)
   claim every position, departure in @departures {
     run = result[position]
     (run.departure, run.start, run.vehicle) == (departure.id, departure.start, departure.vehicle)

@@ -42,19 +42,34 @@ pub fn plan_day(route: Route, runs: [Run], day: PortDay) -> DayPlan {
   // There are as many verdicts as there are pairs of a departure and a ship.
   claim result.offers.size + result.misses.size == runs.size * day.visits.size
 
+  // No departure is offered to a ship twice.
+  claim if are_told_apart(runs, day) { has_no_repeats(result.offers) }
+
   claim have_had_their_turns(result.offers, runs, route, day)
   claim have_earliest_seats(result.offers)
 
   weekday = weekday_of(day.date)
   in_order = runs.sorted_by(run => run.rank())
+  prove are_told_apart(in_order, day) == are_told_apart(runs, day) by {
+    permutation_distinct(runs, in_order, run => run.departure)
+  }
+
   var plan = DayPlan { offers: [], misses: [] }
   for runs_done, run in in_order {
     invariant is_planned_up_to(plan.offers, in_order, runs_done, route, day)
+    invariant every offer in plan.offers { in_order[..runs_done].has(offer.run) }
+    invariant if are_told_apart(in_order, day) { has_no_repeats(plan.offers) }
 
     for visits_done, visit in day.visits {
       invariant every offer in plan.offers { is_as_applied_for(offer, route, runs, day) }
       invariant plan.offers.size + plan.misses.size == runs_done * day.visits.size + visits_done
       invariant is_planned_up_to(plan.offers, in_order, runs_done, route, day)
+      invariant every offer in plan.offers {
+        in_order[..runs_done].has(offer.run)
+          or (offer.run == run and day.visits[..visits_done].has(offer.visit))
+      }
+
+      invariant if are_told_apart(in_order, day) { has_no_repeats(plan.offers) }
       invariant every done in day.visits[..visits_done] {
         had_its_turn(plan.offers, run, done, route, weekday)
       }
@@ -64,6 +79,14 @@ pub fn plan_day(route: Route, runs: [Run], day: PortDay) -> DayPlan {
   }
 
   plan
+}
+
+spec fn are_told_apart(runs: [Run], day: PortDay) -> Bool {
+  runs.all_distinct(run => run.departure) and day.visits.all_distinct(visit => visit.id)
+}
+
+pub spec fn has_no_repeats(offers: [Trip]) -> Bool {
+  offers.all_distinct(offer => (offer.run.departure, offer.visit.id))
 }
 
 // A departure is turned down only if, whichever seats it took, it would break a promise or find an

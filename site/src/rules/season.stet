@@ -1,6 +1,6 @@
 // Tries an application against every day of a season.
 import time
-import ./application { Application }
+import ./application { Application, Departure }
 import ./day_plan { Verdict, plan_day }
 import ./promises
 import ./rescue { Case, Remedy }
@@ -76,11 +76,74 @@ spec fn is_true(finding: Finding, route: Route, runs: [Run], day: PortDay) -> Bo
 }
 
 pub fn offers(application: Application, season: [PortDay]) -> List<Trip> {
+  claim every day in season {
+    every offer in plan_day(application.route, application.runs(), day).offers { result.has(offer) }
+  }
+
+  claim every offer in result {
+    any day in season {
+      plan_day(application.route, application.runs(), day).offers.has(offer)
+    }
+  }
+
+  claim every offer in result { promises.everyone_is_back_in_time(offer) }
+  claim every offer in result { is_on_the_form(offer, application) }
+  claim if has_each_visit_once(season) { day_plan.has_no_repeats(result) }
+
   offers_of(application.route, application.runs(), season)
 }
 
+// The scores, the totals and the checklist count these, so none may be dropped, added or repeated.
 pub fn offers_of(route: Route, runs: [Run], season: [PortDay]) -> List<Trip> {
-  season.flat_map(day => plan_day(route, runs, day).offers)
+  claim every day in season {
+    every offer in plan_day(route, runs, day).offers { result.has(offer) }
+  }
+
+  claim every offer in result {
+    any day in season { plan_day(route, runs, day).offers.has(offer) }
+  }
+
+  claim if runs.all_distinct(run => run.departure) and has_each_visit_once(season) {
+    day_plan.has_no_repeats(result)
+  }
+
+  var found = List<Trip>()
+  for days_done, day in season {
+    invariant every offer in found {
+      any done in season[..days_done] { done.visits.has(offer.visit) }
+    }
+
+    invariant if runs.all_distinct(run => run.departure) and has_each_visit_once(season) {
+      day_plan.has_no_repeats(found)
+    }
+
+    found.extend(plan_day(route, runs, day).offers)
+  }
+
+  found
+}
+
+pub spec fn has_each_visit_once(season: [PortDay]) -> Bool {
+  every position, day in season {
+    day.visits.all_distinct(visit => visit.id) and every earlier in season[..position] {
+      every visit in day.visits {
+        every other in earlier.visits { visit.id != other.id }
+      }
+    }
+  }
+}
+
+// The offer has a departure's letter and start, and is planned for all of its vehicle's seats.
+spec fn is_on_the_form(offer: Trip, application: Application) -> Bool {
+  run = offer.run
+  (any departure in application.departures {
+    (departure.id, departure.start, departure.vehicle) == (run.departure, run.start, run.vehicle)
+  })
+    and every vehicle in application.vehicles {
+      if vehicle.id == run.vehicle {
+        (vehicle.seats, vehicle.turnaround) == (run.seats, run.turnaround)
+      }
+    }
 }
 
 pub fn count_for(trips: [Trip], departure: Int) -> Int {
@@ -97,4 +160,34 @@ pub fn count_seats(application: Application, season: [PortDay]) -> Int {
     plan = plan_day(application.route, runs, day)
     runs.filter(run => plan.offers.any(offer => offer.run == run)).sum(run => run.seats)
   })
+}
+
+// The vehicle rule, in terms of the form alone. If two of its lines name one vehicle, and both
+// letters are offered on one day, one is back and turned round before the other leaves.
+pub proof fn no_vehicle_is_double_booked(
+  application: Application,
+  day: PortDay,
+  first: Int,
+  second: Int,
+) {
+  require 0 <= first < second < application.departures.size
+  claim if plan_day(application.route, application.runs(), day) returns plan {
+    every one in plan.offers {
+      every other in plan.offers {
+        (a, b) = (application.departures[first], application.departures[second])
+        if (one.run.departure, other.run.departure) == (a.id, b.id) {
+          are_far_enough_apart(a, b, application)
+        }
+      }
+    }
+  }
+}
+
+spec fn are_far_enough_apart(a: Departure, b: Departure, application: Application) -> Bool {
+  tour = application.route.stops.sum(stop => stop.drive + stop.stay) + application.route.drive_back
+  every vehicle in application.vehicles {
+    if a.vehicle == vehicle.id and b.vehicle == vehicle.id {
+      (a.start.minutes - b.start.minutes).abs() >= tour + vehicle.turnaround
+    }
+  }
 }
