@@ -1,0 +1,161 @@
+// A slow model of the whole season, written from README.md. It boards passengers one at a time,
+// tries every minute of the day for a shift, and puts its answers in the page's words. It reads the
+// form and the port's list, and mustn't call the code that it checks.
+import time
+import ./application { Application, Departure, Vehicle }
+import ./clock { IslandTime }
+import ./route { Route, Weekday }
+import ./visit { PortDay, Shuttle, Visit }
+
+// One departure at one visit. The times are minutes on the ship's clock. `out` and `back` have when
+// each passenger's boat leaves, and are empty at the quay.
+pub data Outcome {
+  date: time.Date,
+  visit: Visit,
+  departure: Departure,
+  vehicle: Vehicle,
+  leaves: Int,
+  returns: Int,
+  out: List<Int>,
+  back: List<Int>,
+  gathered: Int,
+  aboard: Int,
+  reasons: List<Text>,
+}
+
+pub fn Outcome.is_offered(self) -> Bool { @reasons.is_empty() }
+
+pub fn letter_of(departure: Departure) -> Text { "{Char(u8('A' + departure.id))}" }
+
+pub fn in_words(minutes: Int) -> Text {
+  if minutes < 60 { return "{minutes} min" }
+  if minutes % 60 == 0 { "{minutes / 60} h" } else { "{minutes / 60} h {minutes % 60} min" }
+}
+
+// 1 January 1970, from which days are numbered, was a Thursday.
+pub fn weekday(date: time.Date) -> Weekday { Weekday.all[(date.day_number() + 3).floor_mod(7)] }
+
+// When each passenger's boat leaves. `booked` has the same for the groups ahead.
+fn board(passengers: Int, ready: Int, first_boat: Int, boats: Shuttle, booked: [Int]) -> List<Int> {
+  var leaves = first_boat, seated = List<Int>()
+  while seated.size < passengers {
+    if leaves >= ready {
+      var room = boats.seats - booked.count(other => other == leaves)
+      while room > 0 and seated.size < passengers {
+        seated.push(leaves)
+        room -= 1
+      }
+    }
+
+    leaves += boats.interval
+  }
+
+  seated
+}
+
+// Drives round the route. Returns when it's back, by the island's clock, and the first shut gate.
+fn drive(route: Route, date: time.Date, start: Int) -> (Int, Text?) {
+  var now = start, shut: Text? = none
+  for stop in route.stops {
+    now += stop.drive
+    if shut is none and stop.hours is some(hours) {
+      if hours.closed_on.has(weekday(date)) {
+        shut = "{stop.name} is shut that day"
+      } else if now < hours.opens.minutes {
+        shut = "{stop.name} isn't open yet"
+      } else if now + stop.stay > hours.closes.minutes {
+        shut = "{stop.name} closes too soon"
+      }
+    }
+
+    now += stop.stay
+  }
+
+  (now + route.drive_back, shut)
+}
+
+fn try_trip(form: Application, departure: Departure, date: time.Date, visit: Visit, ahead: [Outcome]) -> Outcome {
+  vehicle = form.vehicles.first_where(it => it.id == departure.vehicle) else panic("no vehicle")
+  (end, shut) = drive(form.route, date, departure.start.minutes)
+  (leaves, returns) = (departure.start.minutes + visit.offset, end + visit.offset)
+  var out = List<Int>(), back = List<Int>(), landed = visit.first_off.reading, aboard = returns + 10
+  if visit.landing is :anchor(boats) {
+    var booked_out = List<Int>(), booked_back = List<Int>()
+    for other in ahead {
+      if not other.is_offered() or other.visit.id != visit.id { continue }
+      booked_out.extend(other.out)
+      booked_back.extend(other.back)
+    }
+
+    first = visit.first_off.reading
+    out = board(vehicle.seats, first, first, boats, booked_out)
+    back = board(vehicle.seats, returns + 10, first + boats.crossing, boats, booked_back)
+    landed = out[out.size - 1] + boats.crossing
+    aboard = back[back.size - 1] + boats.crossing
+  }
+
+  (gathered, late) = (landed + 10, aboard + 45 - visit.all_aboard.reading)
+  var reasons = List<Text>()
+  if form.route.stops.is_empty() { reasons.push("The tour has no stops") }
+  if gathered > leaves { reasons.push("Leaves {in_words(gathered - leaves)} too soon") }
+  if shut is some(reason) { reasons.push(reason) }
+  if late > 0 { reasons.push("Back aboard {in_words(late)} late") }
+  if ahead.first_where(other => other.keeps_vehicle_from(departure)) is some(other) {
+    reasons.push("Vehicle is busy with departure {letter_of(other.departure)}")
+  }
+
+  Outcome { date, visit, departure, vehicle, leaves, returns, out, back, gathered, aboard, reasons }
+}
+
+fn Outcome.keeps_vehicle_from(self, later: Departure) -> Bool {
+  @is_offered()
+    and @departure.id != later.id
+    and @vehicle.id == later.vehicle
+    and later.start.minutes + @visit.offset < @returns + @vehicle.turnaround
+}
+
+// Every one of these departures at every visit of the day, in the order that they get their turns.
+pub fn plan(form: Application, departures: [Departure], day: PortDay) -> List<Outcome> {
+  var outcomes = List<Outcome>()
+  for departure in departures.sorted_by(it => it.start.minutes * 100 + it.id) {
+    for visit in day.visits {
+      outcome = try_trip(form, departure, day.date, visit, outcomes)
+      outcomes.push(outcome)
+    }
+  }
+
+  outcomes
+}
+
+// The pairs of a departure and a visit that are offered.
+pub fn served(form: Application, departures: [Departure], season: [PortDay]) -> List<(Int, Int)> {
+  offered = season.flat_map(day => plan(form, departures, day)).filter(it => it.is_offered())
+  offered.map(it => (it.departure.id, it.visit.id))
+}
+
+pub fn moved(departures: [Departure], id: Int, minutes: Int) -> List<Departure> {
+  departures.map(it => if it.id == id { Departure { ..it, start: IslandTime { minutes } } } else { it })
+}
+
+// What the page should say of an outcome, such as "Offered" or "Fits 15 min earlier".
+pub fn result_of(outcome: Outcome, form: Application, day: PortDay) -> Text {
+  (id, visit, now) = (outcome.departure.id, outcome.visit.id, outcome.departure.start.minutes)
+  before = served(form, form.departures, [day])
+  if outcome.is_offered() {
+    is_shared = before.any(pair => pair.0 == id and pair.1 != visit)
+    return if is_shared { "Offered, seats shared" } else { "Offered" }
+  }
+
+  var fits_alone = false
+  for start in List.filled_by(24 * 60, minute => minute).sorted_by(minute => (minute - now).abs()) {
+    lone = Departure { ..outcome.departure, start: IslandTime { minutes: start } }
+    if not try_trip(form, lone, day.date, outcome.visit, []).is_offered() { continue }
+    fits_alone = true
+    after = served(form, moved(form.departures, id, start), [day])
+    if after.has((id, visit)) and before.all(pair => pair.1 != visit or after.has(pair)) {
+      return "Fits {in_words((start - now).abs())} {if start < now { "earlier" } else { "later" }}"
+    }
+  }
+
+  if fits_alone { "Other departures in the way" } else { "No start time fits" }
+}
