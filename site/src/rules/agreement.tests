@@ -1,8 +1,11 @@
 // Compares what the rules say of a whole season with the slow model.
+import time
 import ../wording
 import ./example { example }
 import ./ferry { Direction }
+import ./moves
 import ./port
+import ./route
 import ./season { Finding }
 import ./slow_model { Outcome }
 import ./trip { Trip }
@@ -66,4 +69,62 @@ test "the findings of 200 worlds are the model's, and have every kind of answer"
       expect said.count(line => line.starts_with(kind) and line.contains(answer)) >= 10
     }
   }
+}
+
+fn compare_totals(world: World) {
+  (form, days) = (world.form, world.season)
+  offers = season.offers(form, days)
+  served = slow_model.served(form, form.departures, days)
+  expect offers.map(offer => (offer.run.departure, offer.visit.id)) == served
+  for departure in form.departures {
+    expect season.count_for(offers, departure.id) == served.count(pair => pair.0 == departure.id)
+  }
+
+  var visits = 0, seats = 0
+  for day in days {
+    visits += day.visits.count(visit => served.any(pair => pair.1 == visit.id))
+    for departure in form.departures {
+      if not day.visits.any(visit => served.has((departure.id, visit.id))) { continue }
+      seats += form.vehicles.filter(it => it.id == departure.vehicle).sum(it => it.seats)
+    }
+  }
+
+  expect (season.count_visits(offers), season.count_seats(form, days)) == (visits, seats)
+}
+
+// Tries each shift that the page would list, and the chart's bar at the same start.
+fn compare_moves(world: World) {
+  (form, days, runs) = (world.form, world.season, world.form.runs())
+  before = slow_model.served(form, form.departures, days)
+  for run in runs {
+    id = run.departure
+    without = slow_model.served(form, form.departures.filter(it => it.id != id), days)
+    for minutes in moves.shifts_needed(season.findings(form, run, days)) {
+      start = run.start.minutes + minutes
+      after = slow_model.served(form, slow_model.moved(form.departures, id, start), days)
+      move = moves.move_by(minutes, run, form.route, runs, days)
+      expect move.start.minutes == start and move.gained >= 1
+      expect move.gained == after.count(pair => not before.has(pair))
+      expect move.lost == before.count(pair => not after.has(pair))
+
+      bar = moves.prospects([move.start], id, form.route, runs, days)[0]
+      expect bar.served == after.count(pair => pair.0 == id)
+      expect bar.displaced == without.count(pair => not after.has(pair))
+    }
+  }
+}
+
+test "the scores and totals are the model's" (seed: u32) { compare_totals(world_from(seed)) }
+
+test "what each listed shift gains and loses is the model's" (seed: u32) {
+  compare_moves(world_from(seed))
+}
+
+test "the example's totals and shifts are the model's" {
+  compare_totals(World { form: example, season: port.season })
+  compare_moves(World { form: example, season: port.season })
+}
+
+test "a date's weekday is the model's" (date: time.Date) {
+  expect route.weekday_of(date) == slow_model.weekday(date)
 }

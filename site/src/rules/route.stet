@@ -17,9 +17,7 @@ pub table Weekday | label: Str {
   sunday          | "Sunday"
 }
 
-pub fn weekday_of(date: time.Date) -> Weekday {
-  Weekday.all[time.days_between(date.monday(), date)]
-}
+pub fn weekday_of(date: time.Date) -> Weekday { Weekday.all[date.weekday() - 1] }
 
 // A place that closes before it opens admits nobody.
 pub data Hours { opens: IslandTime, closes: IslandTime, closed_on: List<Weekday> = [] }

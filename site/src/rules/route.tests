@@ -34,3 +34,6 @@ test "a stop's closing day rules out any hour" {
 
 expect weekday_of(time.Date { year: 2027, month: 1, day: 8 }) == :friday
 expect weekday_of(time.Date { year: 2027, month: 1, day: 10 }) == :sunday
+
+// The calendar's first day has no Monday before it to count from.
+expect weekday_of(time.Date { year: 0, month: 1, day: 1 }) == :saturday

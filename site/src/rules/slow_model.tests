@@ -74,7 +74,13 @@ fn drive(route: Route, date: time.Date, start: Int) -> (Int, Text?) {
   (now + route.drive_back, shut)
 }
 
-fn try_trip(form: Application, departure: Departure, date: time.Date, visit: Visit, ahead: [Outcome]) -> Outcome {
+fn try_trip(
+  form: Application,
+  departure: Departure,
+  date: time.Date,
+  visit: Visit,
+  ahead: [Outcome],
+) -> Outcome {
   vehicle = form.vehicles.first_where(it => it.id == departure.vehicle) else panic("no vehicle")
   (end, shut) = drive(form.route, date, departure.start.minutes)
   (leaves, returns) = (departure.start.minutes + visit.offset, end + visit.offset)
@@ -97,7 +103,10 @@ fn try_trip(form: Application, departure: Departure, date: time.Date, visit: Vis
   (gathered, late) = (landed + 10, aboard + 45 - visit.all_aboard.reading)
   var reasons = List<Text>()
   if form.route.stops.is_empty() { reasons.push("The tour has no stops") }
-  if gathered > leaves { reasons.push("Leaves {in_words(gathered - leaves)} too soon") }
+  if gathered > leaves {
+    reasons.push("Leaves {in_words(gathered - leaves)} too soon")
+  }
+
   if shut is some(reason) { reasons.push(reason) }
   if late > 0 { reasons.push("Back aboard {in_words(late)} late") }
   if ahead.first_where(other => other.keeps_vehicle_from(departure)) is some(other) {
@@ -134,7 +143,11 @@ pub fn served(form: Application, departures: [Departure], season: [PortDay]) -> 
 }
 
 pub fn moved(departures: [Departure], id: Int, minutes: Int) -> List<Departure> {
-  departures.map(it => if it.id == id { Departure { ..it, start: IslandTime { minutes } } } else { it })
+  departures.map(it => if it.id == id {
+    Departure { ..it, start: IslandTime { minutes } }
+  } else {
+    it
+  })
 }
 
 // What the page should say of an outcome, such as "Offered" or "Fits 15 min earlier".

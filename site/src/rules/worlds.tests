@@ -37,7 +37,9 @@ fn draw_time(edit rng: Rng, first_hour: Int, last_hour: Int) -> IslandTime {
 }
 
 // The ids have gaps, and aren't in order.
-fn draw_ids(edit rng: Rng, count: Int) -> List<Int> { rng.sample(List.filled_by(12, id => id), count) }
+fn draw_ids(edit rng: Rng, count: Int) -> List<Int> {
+  rng.sample(List.filled_by(12, id => id), count)
+}
 
 fn draw_form(edit rng: Rng) -> Application {
   var route = Route { drive_back: draw_minutes(edit rng, 0, 30) }
