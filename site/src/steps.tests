@@ -1,5 +1,9 @@
 // Steps and readings that the page tests share.
-import test_tabs { BrowserTab, css }
+import json
+import test_tabs { BrowserTab, css, open_tab }
+import ./rules/application { Application, Departure, Vehicle }
+import ./rules/clock { island_time }
+import ./rules/route { Hours, Route, Stop }
 
 // Types an entry and finishes it.
 pub fn enter(tab: BrowserTab, field: Str, text: Str) {
@@ -12,3 +16,44 @@ pub fn scores(tab: BrowserTab) -> List<Text> { tab.texts(css(".score strong")) }
 
 // The result for a visit, which is counted from 0 through the season.
 pub fn result_at(tab: BrowserTab, visit: Int) -> Text { tab.texts(css(".result"))[visit] }
+
+// Opens the page with an application that has been saved.
+pub fn open_with(form: Application) -> BrowserTab {
+  tab = open_tab("/")
+  tab.store(:local, "application", json.encode(form))
+  tab
+}
+
+// How the page should write a time, given its minutes since midnight on the owner's clock.
+pub fn time_on(owner: Str, minutes: Int) -> Text {
+  note = if minutes < 0 { "(−1 day) " } else if minutes >= 1440 { "(+1 day) " } else { "" }
+  "{note}{(minutes.floor_mod(1440) / 60).zero_pad(2)}:{minutes.floor_mod(60).zero_pad(2)} {owner} time"
+}
+
+// A short tour whose departures tie, overlap and fill the boats. One is just after midnight and one
+// just before, so that some times fall on another day.
+pub const awkward: Application = application.filled_in(
+  Route {
+    stops: [
+      Stop { id: 3, name: "Caves", drive: 17, stay: 41, hours: cave_hours },
+      Stop { id: 1, name: "Lookout", drive: 12, stay: 25 },
+    ],
+    drive_back: 22,
+  },
+  [
+    Vehicle { id: 4, name: "Coach, \"Big Red\"", seats: 53, turnaround: 25 },
+    Vehicle { id: 2, name: "Jeep", seats: 7, turnaround: 5 },
+  ],
+  [
+    Departure { id: 1, start: island_time(11, 8), vehicle: 4 },
+    Departure { id: 2, start: island_time(0, 20), vehicle: 2 },
+    Departure { id: 5, start: island_time(11, 8), vehicle: 2 },
+    Departure { id: 7, start: island_time(12, 40), vehicle: 4 },
+    Departure { id: 11, start: island_time(23, 10), vehicle: 2 },
+  ],
+  operator: "Rua & Co",
+  contact: "555 0100",
+  tour: "Caves",
+) else panic("the ids don't fit together")
+
+const cave_hours = Hours { opens: island_time(8, 35), closes: island_time(15, 50), closed_on: [:sunday] }

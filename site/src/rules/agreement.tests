@@ -7,7 +7,7 @@ import ./moves
 import ./port
 import ./route
 import ./season { Finding }
-import ./slow_model { Outcome }
+import ./slow_model { Ruling }
 import ./trip { Trip }
 import ./worlds { World, world_from }
 
@@ -19,7 +19,8 @@ fn boats_of(trip: Trip, direction: Direction) -> List<Int> {
   })
 }
 
-fn compare(finding: Finding, outcome: Outcome, world: World) {
+fn compare(finding: Finding, ruling: Ruling, world: World) {
+  outcome = ruling.outcome
   (trip, offset) = (finding.verdict.trip, outcome.visit.offset)
   expect (finding.date, trip.visit) == (outcome.date, outcome.visit)
   expect finding.verdict.obstacles.map(it => wording.obstacle(world.form.route, it))
@@ -27,22 +28,19 @@ fn compare(finding: Finding, outcome: Outcome, world: World) {
   expect [trip.gathered(), trip.run.start, trip.end, trip.back.done].map(it => it.minutes + offset)
     == [outcome.gathered, outcome.leaves, outcome.returns, outcome.aboard]
   expect (boats_of(trip, :ashore), boats_of(trip, :aboard)) == (outcome.out, outcome.back)
-
-  day = world.season.first_where(it => it.date == outcome.date) else panic("no such day")
-  expect wording.result(finding) == slow_model.result_of(outcome, world.form, day)
+  expect wording.result(finding) == ruling.result
 }
 
 // Returns all that was said, each line beginning with the kind of visit.
 fn compare_findings(world: World) -> List<Text> {
-  outcomes = world.season.flat_map(day => slow_model.plan(world.form, world.form.departures, day))
   var said = List<Text>()
   for run in world.form.runs() {
     findings = season.findings(world.form, run, world.season)
-    expected = outcomes.filter(it => it.departure.id == run.departure)
+    expected = slow_model.rulings(world.form, run.departure, world.season)
     expect findings.size == expected.size
     for position, finding in findings {
-      outcome = expected[position]
-      compare(finding, outcome, world)
+      compare(finding, expected[position], world)
+      outcome = expected[position].outcome
       kind = if outcome.visit.landing is :berth { "quay" } else { "anchor" }
       said.push("{kind}: {wording.result(finding)}. {outcome.reasons.join(". ")}")
     }

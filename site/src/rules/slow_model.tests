@@ -150,25 +150,45 @@ pub fn moved(departures: [Departure], id: Int, minutes: Int) -> List<Departure> 
   })
 }
 
-// What the page should say of an outcome, such as "Offered" or "Fits 15 min earlier".
-pub fn result_of(outcome: Outcome, form: Application, day: PortDay) -> Text {
-  (id, visit, now) = (outcome.departure.id, outcome.visit.id, outcome.departure.start.minutes)
+// The starts at which the departure would serve the visit if it ran alone, from the nearest.
+fn starts_that_fit(outcome: Outcome, form: Application) -> List<Int> {
+  fitting = List.filled_by(24 * 60, minute => minute).filter(minutes => {
+    lone = Departure { ..outcome.departure, start: IslandTime { minutes } }
+    try_trip(form, lone, outcome.date, outcome.visit, []).is_offered()
+  })
+
+  fitting.sorted_by(minute => (minute - outcome.departure.start.minutes).abs())
+}
+
+// What the page should say of an outcome, such as "Offered" or "Fits 15 min earlier". `shift` is
+// the smallest that rescues a miss.
+pub data Ruling { outcome: Outcome, result: Text, shift: Int? = none }
+
+fn rule_on(outcome: Outcome, form: Application, day: PortDay) -> Ruling {
+  (id, visit) = (outcome.departure.id, outcome.visit.id)
   before = served(form, form.departures, [day])
   if outcome.is_offered() {
     is_shared = before.any(pair => pair.0 == id and pair.1 != visit)
-    return if is_shared { "Offered, seats shared" } else { "Offered" }
+    return Ruling { outcome, result: if is_shared { "Offered, seats shared" } else { "Offered" } }
   }
 
-  var fits_alone = false
-  for start in List.filled_by(24 * 60, minute => minute).sorted_by(minute => (minute - now).abs()) {
-    lone = Departure { ..outcome.departure, start: IslandTime { minutes: start } }
-    if not try_trip(form, lone, day.date, outcome.visit, []).is_offered() { continue }
-    fits_alone = true
+  starts = starts_that_fit(outcome, form)
+  for start in starts {
     after = served(form, moved(form.departures, id, start), [day])
     if after.has((id, visit)) and before.all(pair => pair.1 != visit or after.has(pair)) {
-      return "Fits {in_words((start - now).abs())} {if start < now { "earlier" } else { "later" }}"
+      shift = start - outcome.departure.start.minutes
+      way = if shift < 0 { "earlier" } else { "later" }
+      return Ruling { outcome, result: "Fits {in_words(shift.abs())} {way}", shift }
     }
   }
 
-  if fits_alone { "Other departures in the way" } else { "No start time fits" }
+  Ruling { outcome, result: if starts.is_empty() { "No start time fits" } else { "Other departures in the way" } }
+}
+
+// One departure's ruling at each visit of the season.
+pub fn rulings(form: Application, departure: Int, season: [PortDay]) -> List<Ruling> {
+  season.flat_map(day => {
+    own = plan(form, form.departures, day).filter(it => it.departure.id == departure)
+    own.map(outcome => rule_on(outcome, form, day))
+  })
 }
