@@ -1,5 +1,9 @@
+import csv
 import test_tabs { css, open_tab }
-import ../steps { enter }
+import ../rules/example { example }
+import ../rules/port
+import ../rules/slow_model { Ruling }
+import ../steps { awkward, enter, open_with, time_on }
 
 with test_tabs
 
@@ -81,4 +85,70 @@ test "a blank application lists all that it needs" {
   tab.click("Application")
   expect tab.count(css(".gaps li")) == 6
   expect tab.texts(css(".stats dd")) == ["0 of 24", "0", "0", "0 min"]
+}
+
+// A line of the spreadsheet, as the slow model has it.
+fn line_for(ruling: Ruling) -> List<Text> {
+  offer = ruling.outcome
+  [
+    "{offer.date}",
+    offer.visit.ship,
+    slow_model.letter_of(offer.departure),
+    offer.vehicle.name,
+    "{offer.vehicle.seats}",
+    if ruling.result == "Offered" { "no" } else { "yes" },
+    time_on("island", offer.departure.start.minutes),
+    time_on("ship", offer.leaves),
+    time_on("island", offer.aboard - offer.visit.offset),
+    time_on("ship", offer.aboard),
+    time_on("ship", offer.visit.all_aboard.reading),
+  ]
+}
+
+test "every cell of the spreadsheet is the model's, under the right heading" {
+  form = each(example, awkward)
+  tab = open_with(form)
+  if form == awkward {
+    // These two serve no visit, and so would hold the application back.
+    tab.click("Departures")
+    tab.click("Remove departure C")
+    tab.click("Remove departure L")
+  }
+
+  tab.click("Application")
+  tab.click("Download the offers as CSV")
+  rows = csv.rows(tab.downloads()[0].text(), ',')
+  expect rows[0] == [
+    "Date", "Ship", "Departure", "Vehicle", "Seats", "Shared with another ship", "Leaves the pier",
+    "Leaves, by the ship's clock", "Back aboard", "Back aboard, by the ship's clock", "All aboard",
+  ]
+
+  rulings = form.departures.flat_map(it => slow_model.rulings(form, it.id, port.season))
+  offered = rulings.filter(it => it.outcome.is_offered())
+  expect offered.count(it => it.outcome.visit.landing is :anchor(_)) >= 17
+  expect rows[1..]
+    == offered.sorted_by(it => (it.outcome.visit.id, it.outcome.leaves)).map(line_for)
+}
+
+test "a shuttle's line in the spreadsheet allows for the boats and the ship's clock" {
+  tab = open_tab("/")
+  tab.click("Application")
+  tab.click("Download the offers as CSV")
+
+  // The coach is at the boats by 13:15 island time, and fills three, the last of which is at 13:55.
+  expect tab.downloads()[0]
+    .text()
+    .lines()
+    .has(
+      "2027-05-28,Sapphire Tern,A,Blue coach,44,no,09:15 island time,11:15 ship time,14:05 island time,16:05 ship time,17:00 ship time"
+    )
+}
+
+test "a vehicle's name can't become a formula in the spreadsheet" {
+  tab = open_tab("/")
+  tab.click("Vehicles")
+  tab.type("Name, Minibus", "=1+1")
+  tab.click("Application")
+  tab.click("Download the offers as CSV")
+  expect csv.rows(tab.downloads()[0].text(), ',')[1][3] == "'=1+1"
 }
