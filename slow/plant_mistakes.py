@@ -1,0 +1,131 @@
+#!/usr/bin/env python3
+"""Plants mistakes in a copy of the last commit, one at a time, and sees that each is caught.
+
+Run it from the project's top. Give it some words to plant only the mistakes whose names have one.
+"""
+import subprocess
+import sys
+import tempfile
+from pathlib import Path
+
+# Each mistake has a name, the stet command that has to catch it, the file under site/src, and
+# then the right code and the wrong code.
+MISTAKES = [
+    # The kinds that got past the tests while the page was being built.
+    ("the bar for getting ashore runs until the tour leaves", "test views/season_check.tests",
+     "views/day_bar.stet", "to={trip.gathered()}", "to={trip.run.start}"),
+    ("the bar for getting aboard runs until the deadline", "test views/season_check.tests",
+     "views/day_bar.stet", "to={trip.back.done}", "to={visit.deadline()}"),
+    ("a row swaps quay and shuttle", "test views/season_check.tests",
+     "wording.stet", '{ "quay" } else { "shuttle" }', '{ "shuttle" } else { "quay" }'),
+    ("the marker is placed on the whole day's scale", "test views/start_chart.tests",
+     "views/start_chart.stet", "place = scale.place(", "place = whole_day.place("),
+    ("deadlines sort by the ship's clock", "test views/port_list.tests",
+     "views/port_list.stet", "visit.deadline().minutes", "visit.all_aboard.reading"),
+    ("the CSV never says that seats are shared", "test views/sheet.tests",
+     "schedule.stet", 'if finding.is_shared { "yes" } else { "no" }', '"no"'),
+    ("one named stop is enough for the checklist", "test views/sheet.tests",
+     "checklist.stet", "(stops.any(stop => stop.name.is_blank()),",
+     "(not stops.is_empty() and stops.all(stop => stop.name.is_blank()),"),
+    ("a time field drops the minutes' last digit", "test views/departures_form.tests",
+     "views/inputs.stet", "value.minute)", "value.minute / 5 * 5)"),
+
+    # Mistakes in the rules, which a claim has to catch.
+    ("a rescue may take the visit from another departure", "prove", "rules/rescue.stet",
+     "served.all(offer => moved.serves(offer.run.departure, @visit.id))",
+     "served.size <= moved.offers.size"),
+    ("a rescue has to keep the other ship's offers for this one", "prove", "rules/rescue.stet",
+     "before.offers.filter(offer => offer.visit == @visit)", "before.offers"),
+    ("the remedy has the opposite shift", "prove", "rules/rescue.stet",
+     "return :shift(minutes)", "return :shift(-minutes)"),
+    ("crowded out is called hopeless", "prove", "rules/rescue.stet",
+     "return :crowded_out", "return :hopeless"),
+    ("the findings leave out a day with two ships", "prove", "rules/season.stet",
+     "found.append(findings_on(day, route, runs, run))",
+     "if day.visits.size < 2 { found.append(findings_on(day, route, runs, run)) }"),
+    ("seats are shared only among three ships", "prove", "rules/season.stet",
+     "run.departure) > 1", "run.departure) > 2"),
+    ("the offers leave out a busy day", "prove", "rules/season.stet",
+     "found.extend(plan_day(route, runs, day).offers)",
+     "if day.visits.size < 3 { found.extend(plan_day(route, runs, day).offers) }"),
+    ("a group lets a boat go that it could have caught", "prove", "rules/ferry.stet",
+     "boats_missed * shuttle.seats", "(boats_missed + 1) * shuttle.seats"),
+    ("departures take their turns by letter", "prove", "rules/trip.stet",
+     "(@start.minutes, @departure)", "(@departure, @start.minutes)"),
+    ("a vehicle leaves its departures behind", "prove", "rules/application.stet",
+     "  @departures.retain(departure => departure.vehicle != id)\n", ""),
+    ("a new departure takes an id that's in use", "prove", "rules/application.stet",
+     "unused_id(@departures.map(departure => departure.id))",
+     "unused_id(@departures.map(departure => departure.vehicle))"),
+
+    # Mistakes that no claim covers, and the slow model has to catch.
+    ("the minutes late are off by one", "test rules/agreement.tests", "rules/day_plan.stet",
+     ":back_too_late(-trip.spare_at_end())", ":back_too_late(1 - trip.spare_at_end())"),
+    ("a ship that's alone is told that it shares", "test rules/agreement.tests",
+     "rules/season.stet", "count_for(plan.offers, run.departure) > 1", "plan.offers.size > 1"),
+    ("shared seats are counted twice", "test rules/agreement.tests", "rules/season.stet",
+     "runs.filter(run => plan.offers.any(offer => offer.run == run)).sum(run => run.seats)",
+     "plan.offers.sum(offer => offer.run.seats)"),
+    ("the words for two remedies are swapped", "test rules/agreement.tests", "wording.stet",
+     ':crowded_out => "Other departures in the way"\n    :hopeless =>',
+     ':hopeless => "Other departures in the way"\n    :crowded_out =>'),
+
+    # Times that name a clock, but the wrong one.
+    ("a row gives ship digits as island time", "test clocks.tests", "views/findings_table.stet",
+     "{finding.verdict.trip.back.done}",
+     "{finding.verdict.trip.back.done.plus(finding.verdict.trip.visit.offset)}"),
+    ("the sheet gives island digits as ship time", "test clocks.tests",
+     "views/sheet_departure.stet", "trip.back.done.on_ship(visit.offset)",
+     "trip.back.done.on_ship(max(0, visit.offset))"),
+    ("the chart's ruler says ship time", "test clocks.tests", "views/start_chart.stet",
+     "<Ruler scale={@scale}/>", "<Ruler scale={@scale} ship_offset={0}/>"),
+    ("a timetable's second ruler ignores the offset", "test clocks.tests",
+     "views/visit_dialog.stet", "ship_offset={visit.offset}", "ship_offset={0}"),
+    ("a time field says ship time", "test clocks.tests", "views/inputs.stet",
+     '{label} " (island time)"', '{label} " (ship time)"'),
+    ("the CSV forgets the boats", "test views/sheet.tests", "schedule.stet",
+     "    trip.back.done.text(),", "    trip.end.plus(10).text(),"),
+]
+
+
+def stet(folder, command):
+    words = command.split()
+    words[1:] = [f"site/src/{name}" for name in words[1:]]
+    return subprocess.run(["stet", *words], cwd=folder, capture_output=True, text=True)
+
+
+def try_mistake(folder, command, name, right, wrong):
+    path = Path(folder, "site/src", name)
+    code = path.read_text()
+    if code.count(right) != 1:
+        return "OUT OF DATE"
+
+    path.write_text(code.replace(right, wrong))
+    try:
+        # A mistake that doesn't compile would look as if it had been caught.
+        if stet(folder, "check").returncode != 0:
+            return "NOT COMPILED"
+        return "MISSED" if stet(folder, command).returncode == 0 else "caught"
+    finally:
+        path.write_text(code)
+
+
+def main():
+    chosen = [it for it in MISTAKES if any(word in it[0] for word in sys.argv[1:] or [""])]
+    with tempfile.TemporaryDirectory() as folder:
+        subprocess.run(["git", "clone", "--quiet", ".", folder], check=True)
+        for command in sorted({mistake[1] for mistake in chosen}):
+            if stet(folder, command).returncode != 0:
+                sys.exit(f"`stet {command}` fails with no mistake planted")
+
+        caught = 0
+        for title, command, *change in chosen:
+            verdict = try_mistake(folder, command, *change)
+            print(f"{verdict:12} {title} ({command})", flush=True)
+            caught += verdict == "caught"
+
+    print(f"{caught} of {len(chosen)} were caught")
+    sys.exit(0 if chosen and caught == len(chosen) else 1)
+
+
+main()
