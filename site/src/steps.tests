@@ -56,4 +56,8 @@ pub const awkward: Application = application.filled_in(
   tour: "Caves",
 ) else panic("the ids don't fit together")
 
-const cave_hours = Hours { opens: island_time(8, 35), closes: island_time(15, 50), closed_on: [:sunday] }
+const cave_hours = Hours {
+  opens: island_time(8, 35),
+  closes: island_time(15, 50),
+  closed_on: [:sunday],
+}

@@ -182,7 +182,10 @@ fn rule_on(outcome: Outcome, form: Application, day: PortDay) -> Ruling {
     }
   }
 
-  Ruling { outcome, result: if starts.is_empty() { "No start time fits" } else { "Other departures in the way" } }
+  Ruling {
+    outcome,
+    result: if starts.is_empty() { "No start time fits" } else { "Other departures in the way" },
+  }
 }
 
 // One departure's ruling at each visit of the season.

@@ -56,3 +56,11 @@ test "a time can be typed a digit at a time" {
   for digit in ["1", "0", "0", "7"] { tab.press(digit) }
   expect tab.texts(css(".departures .clock"))[0] == "10:07 island time"
 }
+
+test "each departure shows its own vehicle, and of two at one time the later letter is warned" {
+  tab = open_tab("/")
+  tab.click("Departures")
+  expect ["A", "B", "C"].map(name => tab.value("Vehicle, departure {name}")) == ["0", "1", "1"]
+  enter(tab, "Leaves (island time), departure C", "08:45")
+  expect tab.texts(css(".entry:has(.overlap) .letter")) == ["C"]
+}

@@ -22,3 +22,12 @@ test "the deadlines sort by the island's clock" with test_tabs {
   dates = tab.texts(css("tbody td:first-child"))
   expect dates[..5] == ["Tue 29 Jun", "Sun 22 Aug", "Fri 11 Jun", "Fri 9 Jul", "Fri 28 May"]
 }
+
+test "first off and all aboard sort by the island's clock too" with test_tabs {
+  tab = open_tab("/")
+  tab.click("Ships' visits")
+  (heading, column) = each(("First off", 4), ("All aboard", 5))
+  tab.click(heading)
+  times = tab.texts(css("tbody td:nth-child({column}) .clock:not(.ship)"))
+  expect times.size == 24 and times == times.sorted()
+}

@@ -62,3 +62,24 @@ test "a bar shows the time that the boats take, and the row says why" {
   expect tab.attribute(css("{row} .tour + .ferry"), "style") == "left: 9.375%; right: 85.4167%;"
   expect tab.attribute(css("{row} .ferry + .ferry"), "style") == "left: 44.2708%; right: 49.4792%;"
 }
+
+test "each row says how its ship's clock differs, and which way" {
+  tab = open_tab("/")
+  expect tab.texts(css(".ship-name + small"))[..7] == [
+    "Same clock · quay",
+    "Clock 1 h ahead · quay",
+    "Same clock · shuttle",
+    "Clock 1 h behind · quay",
+    "Same clock · quay",
+    "Clock 2 h ahead · shuttle",
+    "Clock 30 min behind · shuttle",
+  ]
+}
+
+test "a visit is marked as one that a shift would rescue only if it has a shift" {
+  tab = open_tab("/")
+  tab.click(css(".departures [role=tab]:nth-child(2)"))
+  expect tab.texts(css("[data-outcome=rescuable] strong"))
+    == ["Fits 10 min later", "Fits 25 min later"]
+  expect tab.count(css("[data-outcome=out_of_reach]")) == 5
+}

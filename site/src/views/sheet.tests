@@ -152,3 +152,32 @@ test "a vehicle's name can't become a formula in the spreadsheet" {
   tab.click("Download the offers as CSV")
   expect csv.rows(tab.downloads()[0].text(), ',')[1][3] == "'=1+1"
 }
+
+test "each departure's section has its own vehicle, and each offer its ship and any sharing" {
+  tab = open_tab("/")
+  tab.click("Application")
+  expect tab.texts(css(".departure h3"))[1..] == [
+    "B Leaves at 08:45 island time · Minibus, 16 seats, 15 min turnaround",
+    "C Leaves at 13:15 island time · Minibus, 16 seats, 15 min turnaround",
+  ]
+
+  rulings = example.departures.flat_map(it => slow_model.rulings(example, it.id, port.season))
+  expect tab.texts(css(".offered td:nth-child(2)")) == rulings.filter_map(it => match it.result {
+    "Offered" => some("{it.outcome.visit.ship}")
+    "Offered, seats shared" => some("{it.outcome.visit.ship} Seats shared with another ship")
+    else => none
+  })
+
+  expect tab.has_text(css("article footer"), "back aboard at least 45 minutes before all aboard")
+}
+
+test "the application has the tour's new name, and a stop that's open every day" {
+  tab = open_tab("/")
+  tab.click("Shut on Monday, Old Wall Vineyard")
+  tab.click("Tour")
+  tab.type("Name of the tour", "Vines")
+  tab.click("Application")
+  expect tab.texts(css("article h2")) == ["Vines"]
+  expect tab.texts(css(".itinerary li"))[1]
+    .ends_with("from 10:00 island time to 16:00 island time.")
+}

@@ -1,5 +1,6 @@
-import test_tabs { css, open_tab }
-import ../steps { scores }
+import test_tabs { BrowserTab, css, open_tab }
+import ../rules/slow_model
+import ../steps { awkward, open_with, scores }
 
 with test_tabs
 
@@ -37,4 +38,33 @@ test "a drag moves the departure as it goes, and is undone as one step" {
   tab.click("Undo")
   expect tab.texts(css(".departures .clock"))[0] == "09:15 island time"
   expect tab.is_disabled("Undo")
+}
+
+test "the ruler's labels stand at their times on the chart's own scale" {
+  tab = open_tab("/")
+
+  // 10:00 and 12:00 are a third and two thirds of the way from 08:00 to 14:00.
+  places =
+    [1, 2].map(n => tab.attribute(css(".explorer .ruler > :nth-child({n})"), "style") else "")
+  expect places == ["left: 33.3333%;", "left: 66.6667%;"]
+}
+
+test "every bar is as high as the slow model says, among competing departures" {
+  tab = open_with(awkward)
+  tab.click(css(".departures [role=tab]:nth-child(4)"))
+  without = slow_model.served(awkward, awkward.departures.filter(it => it.id != 7), port.season)
+  for start in 6 * 60..22 * 60 by 35 {
+    after = slow_model.served(awkward, slow_model.moved(awkward.departures, 7, start), port.season)
+    served = after.count(pair => pair.0 == 7)
+    displaced = min(served, without.count(pair => not after.has(pair)))
+    expect [bar_height(tab, "served", start), bar_height(tab, "displaced", start)]
+      == [served, displaced]
+  }
+}
+
+fn bar_height(tab: BrowserTab, kind: Str, start: Int) -> Int {
+  bar = css("rect.{kind}[x='{start - 2}']")
+  if tab.count(bar) == 0 { return 0 }
+
+  tab.attribute(bar, "height")?.to_int() else panic("the bar has no height")
 }

@@ -1,4 +1,7 @@
 import test_tabs { css, open_tab }
+import ../rules/example { example }
+import ../rules/port
+import ../rules/slow_model { Ruling }
 import ../steps { result_at }
 
 with test_tabs
@@ -72,4 +75,70 @@ test "two ships that share a departure are told that they share its seats" {
   expect result_at(tab, 16) == "Offered Aboard by 13:15 island time"
   tab.click("Marigold Queen, Fri 11 Jun")
   expect tab.has_text(css(".ruling"), "Its 44 seats are shared with the day's other ship.")
+}
+
+// What the dialog should say, paragraph by paragraph.
+fn paragraphs_for(ruling: Ruling) -> List<Text> {
+  outcome = ruling.outcome
+  name = "Departure {slow_model.letter_of(outcome.departure)}"
+  if outcome.is_offered() {
+    seats = if ruling.result == "Offered" {
+      "All {outcome.vehicle.seats} seats can be sold."
+    } else {
+      "Its {outcome.vehicle.seats} seats are shared with the day's other ship."
+    }
+
+    spare = slow_model.in_words(outcome.visit.all_aboard.reading - outcome.aboard)
+    return [
+      "{name} is offered. {seats} Everyone is back {spare} before all aboard, and the port asks for 45 min.",
+    ]
+  }
+
+  advice = match ruling.result {
+    "No start time fits" =>
+      "No start time fits this visit. Only a change to the tour or its vehicle could help."
+    "Other departures in the way" => "By itself it could serve this visit, but at every start that suits, another departure needs its vehicle or its seats in the boats."
+    else => "This is the smallest shift that rescues it. It would apply to the whole season."
+  }
+
+  ["{name} isn't offered. {outcome.reasons.join(". ")}.", advice]
+}
+
+test "each visit's ruling is the slow model's" {
+  set_time_limit(120s)
+  tab = open_tab("/")
+  tab.click(css(".departures [role=tab]:nth-child(2)"))
+  for row, ruling in slow_model.rulings(example, 1, port.season) {
+    tab.click(css(".findings tbody tr:nth-child({row + 1}) .ship-name"))
+    expect tab.texts(css(".ruling p")) == paragraphs_for(ruling)
+    tab.click("Close")
+  }
+}
+
+test "a step that's in time to the minute isn't marked" {
+  tab = open_tab("/")
+  for visit in ["Lady Perpetua, Thu 5 Aug", "Lady Perpetua, Tue 29 Jun"] {
+    // At the quay, the smallest shift leaves no minute to spare.
+    tab.click(visit)
+    expect tab.count(css(".problem")) == 1
+    tab.click(css("dialog .shift button"))
+    tab.click(visit)
+    expect tab.count(css("dialog .ruling.is-offered")) == 1 and tab.count(css(".problem")) == 0
+    tab.click("Close")
+  }
+}
+
+test "the ship's ruler stands under the island's, and the heading says which way it differs" {
+  tab = open_tab("/")
+  tab.click("Sapphire Tern, Fri 28 May")
+  expect tab.texts(css("dialog .heading .hint"))
+    == ["Ship's clock: 2 h ahead. Boats with 20 seats every 15 min, 10 min across."]
+
+  // 08:00 island time is 10:00 on this ship, an eighth of the way from 06:00 to 22:00.
+  for (ruler, label) in [
+    (":first-child", "08:00 island time"), (":last-child", "10:00 ship time"),
+  ] {
+    first = css("dialog .ruler{ruler} > :first-child")
+    expect tab.texts(first) == [label] and tab.attribute(first, "style") == "left: 12.5%;"
+  }
 }
