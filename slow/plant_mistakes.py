@@ -85,6 +85,58 @@ MISTAKES = [
      '{label} " (island time)"', '{label} " (ship time)"'),
     ("the CSV forgets the boats", "test views/sheet.tests", "schedule.stet",
      "    trip.back.done.text(),", "    trip.end.plus(10).text(),"),
+
+    # Mistakes in what's drawn, which got past the tests in a later round.
+    ("spaces pass for a tour's name", "test checklist.tests", "checklist.stet",
+     "application.tour.is_blank()", "application.tour.is_empty()"),
+    ("a missing vehicle leads to the departures", "test checklist.tests", "checklist.stet",
+     '"Add a vehicle", :vehicles', '"Add a vehicle", :departures'),
+    ("an idle departure leads to the vehicles", "test checklist.tests", "checklist.stet",
+     "part: :departures })", "part: :vehicles })"),
+    ("two departures at one time get no warning", "test views/departures_form.tests",
+     "rules/application.stet", "other.rank() < run.rank()", "other.start < run.start"),
+    ("every departure shows the first vehicle", "test views/departures_form.tests",
+     "views/departures_form.stet", "value={draft.current.vehicle(run.vehicle).id}",
+     "value={draft.current.vehicles[0].id}"),
+    ("the ship's ruler is slid along by its offset", "test views/visit_dialog.tests",
+     "views/scale.stet", "{scale.place(tick)}%", "{scale.place(tick.plus(ship_offset else 0))}%"),
+    ("the time in hand is wrong for a clock that's behind", "test views/visit_dialog.tests",
+     "views/visit_dialog.stet", "trip.visit.closes())",
+     "trip.visit.closes().plus(max(0, -trip.visit.offset)))"),
+    ("a timetable calls crowded out hopeless", "test views/visit_dialog.tests",
+     "views/visit_dialog.stet", "match finding.remedy {",
+     "match if finding.remedy == :crowded_out { :hopeless } else { finding.remedy } {"),
+    ("a timetable calls a miss offered", "test views/visit_dialog.tests", "views/visit_dialog.stet",
+     "isn't offered", "is offered"),
+    ("a timetable gives the turnaround as the seats", "test views/visit_dialog.tests",
+     "views/visit_dialog.stet", "All {trip.run.seats}", "All {trip.run.turnaround}"),
+    ("a timetable says behind for ahead", "test views/visit_dialog.tests",
+     "views/visit_dialog.stet", "describe_offset(visit.offset)", "describe_offset(-visit.offset)"),
+    ("meeting the margin exactly is marked", "test views/visit_dialog.tests", "timetable.stet",
+     "trip.spare_at_end() < 0", "trip.spare_at_end() <= 0"),
+    ("gathering just in time is marked", "test views/visit_dialog.tests", "timetable.stet",
+     "trip.spare_at_start() < 0", "trip.spare_at_start() <= 0"),
+    ("a crowded-out visit is marked as rescuable", "test views/season_check.tests",
+     "views/findings_table.stet", ":shift(_) => :rescuable\n    :crowded_out | :hopeless",
+     ":shift(_) | :crowded_out => :rescuable\n    :hopeless"),
+    ("a row says ahead for behind", "test views/season_check.tests", "wording.stet",
+     "describe_offset(visit.offset)", "describe_offset(visit.offset.abs())"),
+    ("first off sorts by the ship's clock", "test views/port_list.tests", "views/port_list.stet",
+     "opens: visit.opens().minutes", "opens: visit.first_off.reading"),
+    ("all aboard sorts by the ship's clock", "test views/port_list.tests", "views/port_list.stet",
+     "closes: visit.closes().minutes", "closes: visit.all_aboard.reading"),
+    ("the sheet marks the wrong ship as sharing", "test views/sheet.tests",
+     "views/sheet_departure.stet", "if finding.is_shared {",
+     "if finding.is_shared or trip.visit.id == 16 {"),
+    ("the sheet names the first vehicle throughout", "test views/sheet.tests",
+     "views/sheet_departure.stet", "draft.current.vehicle(run.vehicle)",
+     "draft.current.vehicles[0]"),
+    ("the sheet promises another margin", "test views/sheet.tests", "views/sheet.stet",
+     "least {safety_margin} minutes", "least {safety_margin + 15} minutes"),
+    ("the chart's labels are placed on the whole day's scale", "test views/start_chart.tests",
+     "views/scale.stet", "{scale.place(tick)}%", "{whole_day.place(tick)}%"),
+    ("the chart ignores another departure", "test views/start_chart.tests",
+     "views/start_chart.stet", "@route, @runs,", "@route, @runs.filter(it => it.departure != 1),"),
 ]
 
 
