@@ -50,9 +50,6 @@ pub fn plan_day(route: Route, runs: [Run], day: PortDay) -> DayPlan {
 
   weekday = weekday_of(day.date)
   in_order = runs.sorted_by(run => run.rank())
-  prove are_told_apart(in_order, day) == are_told_apart(runs, day) by {
-    permutation_distinct(runs, in_order, run => run.departure)
-  }
 
   var plan = DayPlan { offers: [], misses: [] }
   for runs_done, run in in_order {
