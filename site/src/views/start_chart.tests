@@ -1,4 +1,4 @@
-import test_tabs { BrowserTab, css, open_tab }
+import test_tabs { BrowserTab, css, open_blank_tab, open_tab }
 import ../rules/slow_model
 import ../steps { awkward, open_with, scores }
 
@@ -67,4 +67,21 @@ fn bar_height(tab: BrowserTab, kind: Str, start: Int) -> Int {
   if tab.count(bar) == 0 { return 0 }
 
   tab.attribute(bar, "height")?.to_int() else panic("the bar has no height")
+}
+
+fn open_on_phone() -> BrowserTab {
+  tab = open_blank_tab()
+  tab.add_touch_screen()
+  tab.resize(390, 800)
+  tab.visit("/")
+  tab
+}
+
+test "scrolling past the chart with a finger leaves the departure where it was" {
+  tab = open_on_phone()
+  x = tab.bounding_box(css(".chart")).width * 4.0 / 6.0
+  tab.finger_down(css(".chart"), x, 80.0)
+  tab.finger_move(css(".chart"), x, -100.0)
+  tab.finger_up()
+  expect tab.texts(css(".departures .clock"))[0] == "09:15 island time"
 }
