@@ -4,7 +4,7 @@ import ./rules/application { Application, Departure, Vehicle }
 import ./rules/clock { island_time }
 import ./rules/example { example }
 import ./rules/route { Hours, Route, Stop }
-import ./steps { scores }
+import ./steps { open_on_phone, scores }
 
 with test_tabs
 
@@ -79,4 +79,20 @@ test "the largest application fits a phone, a tablet and a laptop" {
 test "clicking and typing at random breaks nothing" {
   set_time_limit(120s)
   open_tab("/").run_random_steps(80)
+}
+
+// A stop's handle is left out, since dragging that up or down is how the stop is moved.
+test "a scroll changes nothing, whichever control the finger starts on" {
+  set_time_limit(120s)
+  tab = open_on_phone()
+  tab.click(each("Tour", "Stops", "Vehicles", "Departures"))
+  controls = css(":is(.entry, .part > label, .what-if) :is(input, select, button), .part > button")
+  desk = tab.bounding_box(css(".desk"))
+  for box in tab.bounding_boxes(controls) {
+    (x, y) = (box.x - desk.x + box.width * 0.7, box.y - desk.y + box.height / 2.0)
+    tab.finger_down(css(".desk"), x, y)
+    tab.finger_move(css(".desk"), x, y - 60.0)
+    tab.finger_up()
+    expect (box, tab.is_disabled("Undo")) == (box, true)
+  }
 }

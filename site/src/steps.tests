@@ -1,6 +1,6 @@
 // Steps and readings that the page tests share.
 import json
-import test_tabs { BrowserTab, css, open_tab }
+import test_tabs { BrowserTab, css, open_blank_tab, open_tab }
 import ./rules/application { Application, Departure, Vehicle }
 import ./rules/clock { island_time }
 import ./rules/route { Hours, Route, Stop }
@@ -21,6 +21,14 @@ pub fn result_at(tab: BrowserTab, visit: Int) -> Text { tab.texts(css(".result")
 pub fn open_with(form: Application) -> BrowserTab {
   tab = open_tab("/")
   tab.store(:local, "application", json.encode(form))
+  tab
+}
+
+pub fn open_on_phone() -> BrowserTab {
+  tab = open_blank_tab()
+  tab.add_touch_screen()
+  tab.resize(390, 800)
+  tab.visit("/")
   tab
 }
 

@@ -1,6 +1,6 @@
-import test_tabs { BrowserTab, css, open_blank_tab, open_tab }
+import test_tabs { BrowserTab, css, open_tab }
 import ../rules/slow_model
-import ../steps { awkward, open_with, scores }
+import ../steps { awkward, open_on_phone, open_with, scores }
 
 with test_tabs
 
@@ -69,14 +69,6 @@ fn bar_height(tab: BrowserTab, kind: Str, start: Int) -> Int {
   tab.attribute(bar, "height")?.to_int() else panic("the bar has no height")
 }
 
-fn open_on_phone() -> BrowserTab {
-  tab = open_blank_tab()
-  tab.add_touch_screen()
-  tab.resize(390, 800)
-  tab.visit("/")
-  tab
-}
-
 test "scrolling past the chart with a finger leaves the departure where it was" {
   tab = open_on_phone()
   x = tab.bounding_box(css(".chart")).width * 4.0 / 6.0
@@ -84,4 +76,26 @@ test "scrolling past the chart with a finger leaves the departure where it was" 
   tab.finger_move(css(".chart"), x, -100.0)
   tab.finger_up()
   expect tab.texts(css(".departures .clock"))[0] == "09:15 island time"
+}
+
+test "a finger moves the departure by a tap or a sideways drag, which is one step to undo" {
+  tab = open_on_phone()
+  width = tab.bounding_box(css(".chart")).width
+  tab.finger_down(css(".chart"), width * each(1.0, 4.0) / 6.0, 40.0)
+  tab.finger_move(css(".chart"), width * 4.0 / 6.0, 40.0)
+  tab.finger_up()
+  expect tab.texts(css(".departures .clock"))[0] == "12:00 island time"
+  tab.click("Undo")
+  expect tab.texts(css(".departures .clock"))[0] == "09:15 island time"
+  expect tab.is_disabled("Undo")
+}
+
+test "after a scroll past the chart, a key moves the departure from where it is" {
+  tab = open_on_phone()
+  x = tab.bounding_box(css(".chart")).width * 4.0 / 6.0
+  tab.finger_down(css(".chart"), x, 80.0)
+  tab.finger_move(css(".chart"), x, -100.0)
+  tab.finger_up()
+  tab.press_in("Start of departure A", "right")
+  expect tab.texts(css(".departures .clock"))[0] == "09:20 island time"
 }
