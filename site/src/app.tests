@@ -85,13 +85,16 @@ test "clicking and typing at random breaks nothing" {
 test "a scroll changes nothing, whichever control the finger starts on" {
   set_time_limit(120s)
   tab = open_on_phone()
+  tab.resize(390, 2400)
   tab.click(each("Tour", "Stops", "Vehicles", "Departures"))
   controls = css(":is(.entry, .part > label, .what-if) :is(input, select, button), .part > button")
   desk = tab.bounding_box(css(".desk"))
-  for box in tab.bounding_boxes(controls) {
+  for turn, box in tab.bounding_boxes(controls) {
     (x, y) = (box.x - desk.x + box.width * 0.7, box.y - desk.y + box.height / 2.0)
     tab.finger_down(css(".desk"), x, y)
-    tab.finger_move(css(".desk"), x, y - 60.0)
+
+    // Down and up by turns, so that every control stays in the window.
+    tab.finger_move(css(".desk"), x, if turn % 2 == 0 { y - 60.0 } else { y + 60.0 })
     tab.finger_up()
     expect (box, tab.is_disabled("Undo")) == (box, true)
   }

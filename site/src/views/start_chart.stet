@@ -46,7 +46,28 @@ pub view StartChart(run: Run) {
   </div>
 }
 
+// The browser moves a slider to where a finger lands before it knows whether that's the start of a
+// scroll. So that first move is held until the finger lifts, or goes on sideways.
+type Finger = settled | landing | resting(minutes: Int)
+
 view Slider(run: Run, scale: Scale) {
+  var finger = Finger.settled
+
+  fn move_to(minutes: Int) {
+    if @finger == :landing {
+      @finger = :resting(minutes)
+      return
+    }
+
+    @finger = :settled
+    draft.move_departure(run.departure, IslandTime { minutes }, is_partial: true)
+  }
+
+  fn lift() {
+    if @finger is :resting(minutes) { move_to(minutes) }
+    @finger = :settled
+  }
+
   place = scale.place(run.start)
 
   <span class="marker" style.left="{place}%"></span>
@@ -61,7 +82,10 @@ view Slider(run: Run, scale: Scale) {
     max={scale.to.minutes}
     step={step}
     value={run.start.minutes}
-    on.input={draft.move_departure(run.departure, IslandTime { minutes: value }, is_partial: true)}
+    on.input={move_to(value)}
+    on.pointerdown={if event.touch or event.pen { @finger = :landing }}
+    on.pointerup={lift()}
+    on.pointercancel={@finger = :settled}
   />
 }
 
