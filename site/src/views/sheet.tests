@@ -181,3 +181,19 @@ test "the application has the tour's new name, and a stop that's open every day"
   expect tab.texts(css(".itinerary li"))[1]
     .ends_with("from 10:00 island time to 16:00 island time.")
 }
+
+test "a vehicle that's entered twice can't be handed in with two overlapping departures" {
+  tab = open_tab("/")
+  tab.click("Vehicles")
+  tab.type("Name, Blue coach", "Minibus")
+  tab.click("Application")
+
+  // Both are offered on 4 May, and the tour takes nearly four hours.
+  expect tab.texts(css(".departure h3"))[..2] == [
+    "A Leaves at 09:15 island time · Minibus, 44 seats, 20 min turnaround",
+    "B Leaves at 08:45 island time · Minibus, 16 seats, 15 min turnaround",
+  ]
+  expect tab.is_disabled("Print or save as PDF") and tab.is_disabled("Download the offers as CSV")
+  expect tab.texts(css(".gaps li"))
+    == ["Give each vehicle a name of its own, and list it only once"]
+}
