@@ -3,6 +3,7 @@ import ./rules/application { Application, letter }
 import ./rules/season
 import ./rules/trip { Trip }
 import ./screens { Part }
+import ./wording
 
 // `part` is where on the form it can be put right.
 pub data Gap { key request: Text, part: Part }
@@ -15,6 +16,12 @@ pub fn gaps(application: Application, offers: [Trip]) -> List<Gap> {
       and every departure in application.departures {
         any offer in offers { offer.run.departure == departure.id }
       }
+  }
+
+  // The vehicle rule is proved of ids, and the port sees only names. So what's handed in has no
+  // name that stands for two vehicles.
+  claim if result.is_empty() {
+    application.vehicles.all_distinct(vehicle => wording.vehicle_name(vehicle))
   }
 
   stops = application.route.stops
