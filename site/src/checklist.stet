@@ -1,5 +1,6 @@
 // What an application still needs before it can be handed in.
-import ./rules/application { Application, letter }
+import unicode
+import ./rules/application { Application, Vehicle, letter }
 import ./rules/season
 import ./rules/trip { Trip }
 import ./screens { Part }
@@ -37,6 +38,11 @@ pub fn gaps(application: Application, offers: [Trip]) -> List<Gap> {
       :stops,
     ),
     (application.vehicles.is_empty(), "Add a vehicle", :vehicles),
+    (
+      not have_own_names(application.vehicles),
+      "Give each vehicle a name of its own, and list it only once",
+      :vehicles,
+    ),
     (application.departures.is_empty(), "Add a departure", :departures),
   ]
 
@@ -53,6 +59,7 @@ pub fn gaps(application: Application, offers: [Trip]) -> List<Gap> {
     invariant if found.is_empty() {
       stops.size > 0
         and application.departures.size > 0
+        and have_own_names(application.vehicles)
         and every earlier in application.departures[..done] {
           any offer in offers { offer.run.departure == earlier.id }
         }
@@ -65,3 +72,19 @@ pub fn gaps(application: Application, offers: [Trip]) -> List<Gap> {
 
   found
 }
+
+fn have_own_names(vehicles: [Vehicle]) -> Bool {
+  claim if result {
+    vehicles.all_distinct(vehicle => wording.vehicle_name(vehicle))
+  }
+
+  names = vehicles.map(vehicle => as_read(wording.vehicle_name(vehicle)))
+  for position, name in names {
+    if names[..position].has(name) { return false }
+  }
+
+  true
+}
+
+// A reader doesn't tell two names apart by their capitals or their spacing.
+fn as_read(name: Str) -> Text { unicode.name_key(unicode.words(name).join(" ")) }

@@ -30,3 +30,21 @@ test "a departure that never gets its vehicle holds the application back" {
   form.update_departure(application.Departure { ..example.departures[0], id: 2 })
   expect gaps_in(form) == [("Move or remove departure C, which serves no visit", :departures)]
 }
+
+fn with_vehicles_named(first: Str, second: Str) -> Application {
+  var form = copy example
+  form.update_vehicle(Vehicle { ..example.vehicles[0], name: first })
+  form.update_vehicle(Vehicle { ..example.vehicles[1], name: second })
+  form
+}
+
+test "two vehicles can't have names that read alike" {
+  (first, second) = each(("Van", "van "), ("Red  van", "Red van"), ("Vehicle 2", ""))
+  expect gaps_in(with_vehicles_named(first, second))
+    == [("Give each vehicle a name of its own, and list it only once", :vehicles)]
+}
+
+test "vehicles that are numbered, by the operator or by the page, can be handed in" {
+  (first, second) = each(("Van 1", "Van 2"), ("Van", "Van 2"), ("", ""))
+  expect gaps_in(with_vehicles_named(first, second)).is_empty()
+}
