@@ -1,0 +1,58 @@
+import json
+import test_tabs { BrowserTab, css, open_blank_tab, open_tab }
+import ./steps { awkward, enter }
+
+with test_tabs
+
+// Each way in which the page saves.
+type Save = number | name | line | shift | undo | redo | replace
+
+fn save_by(tab: BrowserTab, how: Save) {
+  match how {
+    :number => enter(tab, "Stay, Ember Crater", "41")
+    :name => tab.type("Name, Ember Crater", "Crater")
+    :line => tab.click("Add a stop")
+    :shift => tab.click("Move 10 min later")
+    :undo => {
+      save_by(tab, :number)
+      tab.click("Undo")
+    }
+    :redo => {
+      save_by(tab, :undo)
+      tab.click("Redo")
+    }
+    :replace => {
+      tab.click("New")
+      tab.click("Blank application")
+    }
+  }
+}
+
+// Only :unsent outlasts a killed browser, as slow/kill_browser.py shows.
+test "whatever is on the form is saved where a crash can't take it" {
+  tab = open_tab("/")
+  save_by(tab, each(Save.all))
+  tab.click("Save a copy")
+  expect tab.stored(:unsent, "application") == tab.downloads()[0].text()
+}
+
+fn open_after_older_page(saved: Str) -> BrowserTab {
+  tab = open_blank_tab()
+  tab.store(:local, "application", saved)
+  tab.visit("/")
+  tab
+}
+
+test "an application that an older page saved is opened, and can be changed" {
+  tab = open_after_older_page(json.encode(awkward))
+  enter(tab, "Stay, Caves", "50")
+  tab.reload()
+  expect (tab.value("Stay, Caves"), tab.value("Stay, Lookout")) == ("50", "25")
+}
+
+test "damage to what an older page saved is reported, until there's a change" {
+  tab = open_after_older_page("[1, 2")
+  expect tab.has_text(css(".alert"), "couldn't be read")
+  save_by(tab, :number)
+  expect tab.count(css(".alert")) == 0
+}
