@@ -68,7 +68,7 @@ fn largest() -> Application {
 test "the largest application fits a phone, a tablet and a laptop" {
   set_time_limit(120s)
   tab = open_tab("/")
-  tab.store(:local, "application", json.encode(largest()))
+  tab.store(:unsent, "application", json.encode(largest()))
   tab.resize(each(360, 780, 1220), 800)
   expect scores(tab).size == 12
   expect not tab.overflows_horizontally(css(".findings"))

@@ -8,10 +8,15 @@ import ./rules/port
 import ./rules/route { Stop }
 import ./rules/season
 
+// Older versions of the page saved here. It's only read, and counts until the first change.
+live older_store = storage.slot("application", example, from_text: application.read)
+
+// This is the area that outlasts a killed browser.
 live store = storage.slot(
   "application",
   example,
   from_text: application.read,
+  area: :unsent,
   on.outside_change: forget_history(),
 )
 
@@ -23,8 +28,10 @@ var is_midway = false
 // The departure that the season is shown for. If it's removed, the first one is shown.
 var chosen_id = 0
 
-pub live current = @store.value
-pub live is_unreadable = @store.is_unreadable
+live has_saved = @store.found is not none or @store.is_unreadable
+
+pub live current = if @has_saved { @store.value } else { @older_store.value }
+pub live is_unreadable = if @has_saved { @store.is_unreadable } else { @older_store.is_unreadable }
 pub live can_undo = @history.can_undo()
 pub live can_redo = @history.can_redo()
 pub live runs = @current.runs()

@@ -20,7 +20,7 @@ pub fn result_at(tab: BrowserTab, visit: Int) -> Text { tab.texts(css(".result")
 // Opens the page with an application that has been saved.
 pub fn open_with(form: Application) -> BrowserTab {
   tab = open_tab("/")
-  tab.store(:local, "application", json.encode(form))
+  tab.store(:unsent, "application", json.encode(form))
   tab
 }
 

@@ -95,7 +95,7 @@ test "a file that isn't an application changes nothing" {
 
 test "damaged storage is reported" {
   tab = open_tab("/")
-  tab.store(:local, "application", "[1, 2")
+  tab.store(:unsent, "application", "[1, 2")
   tab.reload()
   expect tab.has_text(css(".alert"), "couldn't be read")
 }
