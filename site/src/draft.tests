@@ -56,3 +56,10 @@ test "damage to what an older page saved is reported, until there's a change" {
   save_by(tab, :number)
   expect tab.count(css(".alert")) == 0
 }
+
+test "a number that's still being typed is there after a reload" {
+  tab = open_tab("/")
+  tab.type("Drive back, to the pier", "55")
+  tab.reload()
+  expect tab.value("Drive back, to the pier") == "55"
+}
