@@ -63,3 +63,35 @@ test "a number that's still being typed is there after a reload" {
   tab.reload()
   expect tab.value("Drive back, to the pier") == "55"
 }
+
+test "whichever field the page is left from, its entry is kept" {
+  (part, field, text) = each(
+    ("Tour", "Name of the tour", "Vines"),
+    ("Tour", "Operator", "Ana"),
+    ("Tour", "Phone or e-mail", "555"),
+    ("Stops", "Name, Ember Crater", "Ember Crater "),
+    ("Stops", "Drive here, Ember Crater", "36"),
+    ("Stops", "Stay, Ember Crater", "31"),
+    ("Stops", "Opens (island time), Old Wall Vineyard", "10:01"),
+    ("Stops", "Closes (island time), Old Wall Vineyard", "16:01"),
+    ("Vehicles", "Name, Minibus", "Minibus "),
+    ("Vehicles", "Passenger seats, Minibus", "17"),
+    ("Vehicles", "Turnaround, Minibus", "16"),
+    ("Departures", "Leaves (island time), departure A", "09:16"),
+  )
+
+  tab = open_tab("/")
+  tab.click(part)
+  tab.type(field, text)
+  tab.close()
+  next = open_tab("/")
+  next.click(part)
+  expect next.value(field) == text
+}
+
+test "a number that's too large leaves none of its digits behind at a reload" {
+  tab = open_tab("/")
+  tab.type("Stay, Ember Crater", "500")
+  tab.reload()
+  expect tab.value("Stay, Ember Crater") == "30"
+}
