@@ -16,7 +16,19 @@ pub view NumberField(
   least: Int = 0,
   unit: Str = "min",
 ) {
+  // What has been typed and not yet finished.
+  var typed: Text? = none
+
+  // The browser doesn't finish an entry when the page is closed or reloaded.
+  task finish_on_leaving {
+    run while @typed is not none
+
+    await Window.wait_for(["pagehide"])
+    if copy @typed is some(text) { finish(text) }
+  }
+
   fn finish(text: Str) {
+    @typed = none
     if text.to_int() is some(entered) and least <= entered <= most { return on.set(entered) }
 
     toasts.show(
@@ -33,8 +45,10 @@ pub view NumberField(
         min={least}
         max={most}
         aria-label="{label}, {owner}"
-        value="{number}"
+        value={@typed else "{number}"}
+        on.input={@typed = copy value}
         on.change={finish(value)}
+        on.blur={@typed = none}
       />
       <span class="unit">{unit}</span>
     </span>
