@@ -95,3 +95,24 @@ test "a number that's too large leaves none of its digits behind at a reload" {
   tab.reload()
   expect tab.value("Stay, Ember Crater") == "30"
 }
+
+test "a tab that missed another's save doesn't erase it" {
+  tab = open_tab("/")
+  tab.store(:unsent, "application", json.encode(awkward), is_heard: false)
+  enter(tab, "Drive back, to the pier", "25")
+  tab.reload()
+  expect tab.texts(css(".departures .letter")) == ["B", "C", "F", "H", "L"]
+  expect tab.value("Drive back, to the pier") == "25"
+}
+
+test "removing a vehicle doesn't take a departure that another tab has since given it" {
+  (first, second) = (open_tab("/"), open_tab("/"))
+  first.click("Vehicles")
+  first.click("Remove Minibus")
+  second.click("Departures")
+  second.type("Vehicle, departure A", "Minibus")
+  expect first.is_visible("2 departures will go with it: B, C.")
+  first.click("Remove")
+  expect second.texts(css(".departures .letter")) == ["A", "B", "C"]
+  expect first.is_visible("3 departures will go with it: A, B, C.")
+}
