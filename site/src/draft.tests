@@ -1,26 +1,32 @@
 import json
-import test_tabs { BrowserTab, css, open_blank_tab, open_tab }
+import test_tabs { BrowserTab, css, open_blank_tab, open_tab, role, wait }
 import ./steps { awkward, enter }
 
 with test_tabs
 
 // Each way in which the page saves.
-type Save = number | name | line | shift | undo | redo | replace
+type Save = number | name | line | vehicle | shift | undo | redo | replace
+
+// The form has the example, with a step to undo and one to redo.
+fn open_with_history() -> BrowserTab {
+  tab = open_tab("/")
+  for stay in ["31", "30", "32"] { enter(tab, "Stay, Ember Crater", stay) }
+  tab.click("Undo")
+  tab
+}
 
 fn save_by(tab: BrowserTab, how: Save) {
   match how {
     :number => enter(tab, "Stay, Ember Crater", "41")
     :name => tab.type("Name, Ember Crater", "Crater")
     :line => tab.click("Add a stop")
+    :vehicle => {
+      tab.click("Vehicles")
+      enter(tab, "Passenger seats, Blue coach", "45")
+    }
     :shift => tab.click("Move 10 min later")
-    :undo => {
-      save_by(tab, :number)
-      tab.click("Undo")
-    }
-    :redo => {
-      save_by(tab, :undo)
-      tab.click("Redo")
-    }
+    :undo => tab.click("Undo")
+    :redo => tab.click("Redo")
     :replace => {
       tab.click("New")
       tab.click("Blank application")
@@ -30,7 +36,7 @@ fn save_by(tab: BrowserTab, how: Save) {
 
 // Only :unsent outlasts a killed browser, as slow/kill_browser.py shows.
 test "whatever is on the form is saved where a crash can't take it" {
-  tab = open_tab("/")
+  tab = open_with_history()
   save_by(tab, each(Save.all))
   tab.click("Save a copy")
   expect tab.stored(:unsent, "application") == tab.downloads()[0].text()
@@ -115,4 +121,59 @@ test "removing a vehicle doesn't take a departure that another tab has since giv
   first.click("Remove")
   expect second.texts(css(".departures .letter")) == ["A", "B", "C"]
   expect first.is_visible("3 departures will go with it: A, B, C.")
+}
+
+// The other tab changes the tour's name, a stop, a vehicle and a departure, in fields that no step
+// here touches.
+fn other_tabs_work() -> Application {
+  var form = copy example
+  form.tour = "Theirs"
+  form.update_stop(Stop { ..example.route.stops[0], drive: 36 })
+  form.update_vehicle(Vehicle { ..example.vehicles[0], turnaround: 21 })
+  form.update_departure(Departure { ..example.departures[0], vehicle: 1 })
+  form
+}
+
+fn has_other_tabs_work(tab: BrowserTab) -> Bool {
+  form = application.read(tab.stored(:unsent, "application") else "") else return false
+  form.tour == "Theirs"
+    and form.route.stops[0].drive == 36
+    and form.vehicles[0].turnaround == 21
+    and form.departures.first()?.vehicle == 1
+}
+
+test "however a tab saves, it keeps the work of another that it hasn't heard from" {
+  tab = open_with_history()
+  tab.store(:unsent, "application", json.encode(other_tabs_work()), is_heard: false)
+  save_by(tab, each(Save.all))
+  expect has_other_tabs_work(tab)
+}
+
+test "no answer erases work that another tab saved while the question was open" {
+  tab = open_tab("/")
+  enter(tab, "Stay, Ember Crater", "31")
+  tab.click("Vehicles")
+  (asking, answer) = each(("Remove Minibus", "Remove"), ("Blank application", "Replace"))
+  if answer == "Replace" { tab.click("New") }
+  tab.click(asking)
+  tab.store(:unsent, "application", json.encode(other_tabs_work()), is_heard: each(true, false))
+  tab.click(answer)
+  expect has_other_tabs_work(tab)
+
+  // The question is put again, and this time the answer counts.
+  wait(1s)
+  tab.click(answer)
+  expect not tab.is_visible("Remove Minibus")
+}
+
+test "while nothing can be saved, the form still takes one change after another" {
+  tab = open_tab("/")
+  enter(tab, "Stay, Ember Crater", each("30", "31"))
+  tab.set_storage_full(true)
+  enter(tab, "Stay, Ember Crater", "40")
+  enter(tab, "Drive back, to the pier", "30")
+  expect tab.has_text(role(:alert), "couldn't be saved")
+  expect tab.texts(css(".total strong")) == ["4 h 10 min"]
+  tab.click("Undo")
+  expect tab.texts(css(".total strong")) == ["4 h"]
 }
