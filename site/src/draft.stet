@@ -40,9 +40,16 @@ pub live chosen = @runs.get(@runs.find_where(run => run.departure == @chosen_id)
 
 pub fn choose(departure: Int) { @chosen_id = departure }
 
+// The application with whatever another tab has saved, even if this one hasn't heard of that. Each
+// edit starts from this, since saving replaces the whole application.
+pub fn latest() -> Application {
+  @store.read_again()
+  @current
+}
+
 // Every edit goes through here. Partial changes make one step to undo, until `end_step` is called.
 pub fn change(make_change: fn(edit Application), is_partial: Bool = false) {
-  var next = copy @current
+  var next = latest()
   make_change(edit next)
   if next == @current { return }
   if not (is_partial and @is_midway) { @history.record(@current) }
@@ -53,20 +60,20 @@ pub fn change(make_change: fn(edit Application), is_partial: Bool = false) {
 pub fn end_step() { @is_midway = false }
 
 pub fn change_stop(id: Int, make_change: fn(edit Stop), is_partial: Bool = false) {
-  var stop = @current.route.stops.first_where(it => it.id == id) else return
+  var stop = latest().route.stops.first_where(it => it.id == id) else return
   make_change(edit stop)
   change(it => it.update_stop(stop), is_partial: is_partial)
 }
 
 pub fn change_vehicle(id: Int, make_change: fn(edit Vehicle), is_partial: Bool = false) {
-  var vehicle = @current.vehicles.first_where(it => it.id == id) else return
+  var vehicle = latest().vehicles.first_where(it => it.id == id) else return
   make_change(edit vehicle)
   change(it => it.update_vehicle(vehicle), is_partial: is_partial)
 }
 
 // The season is then shown for that departure, so that the change can be seen.
 pub fn change_departure(id: Int, make_change: fn(edit Departure), is_partial: Bool = false) {
-  var departure = copy @current.departures.first_where(it => it.id == id) else return
+  var departure = copy latest().departures.first_where(it => it.id == id) else return
   make_change(edit departure)
   change(it => it.update_departure(departure), is_partial: is_partial)
   choose(id)
@@ -77,13 +84,13 @@ pub fn move_departure(id: Int, start: IslandTime, is_partial: Bool = false) {
 }
 
 pub fn undo() {
-  var restored = copy @current
+  var restored = latest()
   if @history.undo(edit restored) { @store.set(restored) }
   end_step()
 }
 
 pub fn redo() {
-  var restored = copy @current
+  var restored = latest()
   if @history.redo(edit restored) { @store.set(restored) }
   end_step()
 }

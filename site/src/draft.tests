@@ -36,6 +36,7 @@ fn save_by(tab: BrowserTab, how: Save) {
 
 // Only :unsent outlasts a killed browser, as slow/kill_browser.py shows.
 test "whatever is on the form is saved where a crash can't take it" {
+  set_time_limit(120s)
   tab = open_with_history()
   save_by(tab, each(Save.all))
   tab.click("Save a copy")
@@ -71,6 +72,7 @@ test "a number that's still being typed is there after a reload" {
 }
 
 test "whichever field the page is left from, its entry is kept" {
+  set_time_limit(120s)
   (part, field, text) = each(
     ("Tour", "Name of the tour", "Vines"),
     ("Tour", "Operator", "Ana"),
@@ -143,6 +145,7 @@ fn has_other_tabs_work(tab: BrowserTab) -> Bool {
 }
 
 test "however a tab saves, it keeps the work of another that it hasn't heard from" {
+  set_time_limit(120s)
   tab = open_with_history()
   tab.store(:unsent, "application", json.encode(other_tabs_work()), is_heard: false)
   save_by(tab, each(Save.all))

@@ -11,9 +11,12 @@ import ../rules/application { Application }
 import ../rules/example { example }
 import ../screens
 
-// Undo is forgotten at a reload, so work of the person's own is replaced only after asking.
+// Undo is forgotten at a reload, so work of the person's own is replaced only after asking. If
+// another tab changes it meanwhile, they're asked again.
 fn replace_with(next: Application) {
-  if draft.current != example and draft.current != application.blank() and draft.current != next {
+  var may_go: List<Application> = [example, application.blank(), next]
+  while not may_go.has(draft.latest()) {
+    may_go.push(draft.current)
     is_sure = await dialog.confirm(
       "Replace this application?",
       detail: "To keep it, save a copy first.",

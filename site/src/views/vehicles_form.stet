@@ -11,11 +11,18 @@ fn add_vehicle() {
   if draft.current.vehicles.last() is some(vehicle) { Window.focus("vehicle-{vehicle.id}") }
 }
 
+// If another tab gives the vehicle more departures while the question is open, it's asked again.
 action remove(vehicle: Vehicle) {
   skip if running
 
-  letters = draft.current.departures_with(vehicle.id).map(departure => letter(departure.id))
-  if not letters.is_empty() {
+  var agreed = List<Text>()
+  loop {
+    form = draft.latest()
+
+    // Another tab may have removed it, and given its id to a new one.
+    if not form.vehicles.any(it => it.id == vehicle.id and it.name == vehicle.name) { return }
+    letters = form.departures_with(vehicle.id).map(departure => letter(departure.id))
+    if letters.all(it => agreed.has(it)) { break }
     is_sure = await dialog.confirm(
       "Remove {wording.vehicle_name(vehicle)}?",
       detail: "{letters.size.with_noun("departure", "departures")} will go with it: {letters.join(", ")}.",
@@ -23,6 +30,7 @@ action remove(vehicle: Vehicle) {
       is_destructive: true,
     )
     if not is_sure { return }
+    agreed = letters
   }
 
   draft.change(it => it.remove_vehicle(vehicle.id))
