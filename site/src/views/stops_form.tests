@@ -64,3 +64,12 @@ test "moving a stop changes when it's reached" {
   for key in ["space", "up", "space"] { tab.press(key) }
   expect result_at(tab, 0) == "Fits 25 min later Old Wall Vineyard isn't open yet"
 }
+
+test "removing a stop says to check the drive that started from it" {
+  tab = open_tab("/")
+
+  // The vineyard's 20 minutes were from the crater, which is 35 from the pier.
+  tab.click("Remove Ember Crater")
+  expect tab.value("Drive here, Old Wall Vineyard") == "20"
+  expect tab.has_text(css("body"), "check that")
+}
