@@ -1,7 +1,9 @@
-import test_tabs { css, open_tab, role }
+import test_tabs { BrowserTab, css, open_tab, role }
 import ../steps { enter, result_at, scores }
 
 with test_tabs
+
+const drive_warning = "Each drive kept its time, so check that they still hold."
 
 test "a longer stay or drive brings everyone back later, and is still there after a reload" {
   tab = open_tab("/")
@@ -71,5 +73,34 @@ test "removing a stop says to check the drive that started from it" {
   // The vineyard's 20 minutes were from the crater, which is 35 from the pier.
   tab.click("Remove Ember Crater")
   expect tab.value("Drive here, Old Wall Vineyard") == "20"
-  expect tab.has_text(css("body"), "check that")
+  expect tab.is_visible(drive_warning)
+}
+
+fn move_up(tab: BrowserTab, stop: Str) {
+  tab.focus("Move {stop}")
+  for key in ["space", "up", "space"] { tab.press(key) }
+}
+
+test "every edit after which a drive starts from somewhere else says so" {
+  tab = open_tab("/")
+  match each(0..6) {
+    0 => tab.click("Remove Ember Crater")
+    1 => tab.click("Remove Old Wall Vineyard")
+    2 => tab.click("Remove Black Sand Cove")
+    3 => tab.click("Add a stop")
+    4 => move_up(tab, "Old Wall Vineyard")
+    else => move_up(tab, "Black Sand Cove")
+  }
+
+  expect tab.is_visible(drive_warning)
+}
+
+test "stops that are listed in order, before the drive back is entered, need no warning" {
+  tab = open_tab("/")
+  enter(tab, "Drive back, to the pier", "0")
+  tab.click("Add a stop")
+  tab.click("Remove Stop 4")
+  expect not tab.is_visible(drive_warning)
+  tab.click("Remove Ember Crater")
+  expect tab.is_visible(drive_warning)
 }
