@@ -42,6 +42,25 @@ fn time_taken(stops: [Stop]) -> Int { stops.sum(stop => stop.drive + stop.stay) 
 // The minutes from leaving the pier to being back at it.
 pub fn Route.duration(self) -> Int { time_taken(@stops) + @drive_back }
 
+// A drive between two stops, which are given by their ids. The pier is none.
+data Drive { from: Int?, to: Int?, minutes: Minutes }
+
+fn Route.drives(self) -> List<Drive> {
+  var found = List<Drive>(), from: Int? = none
+  for stop in @stops {
+    found.push(Drive { from, to: stop.id, minutes: stop.drive })
+    from = stop.id
+  }
+
+  found + [Drive { from, to: none, minutes: @drive_back }]
+}
+
+// Whether a drive that had been timed now starts from somewhere else.
+pub fn Route.has_moved_a_drive(self, before: Route) -> Bool {
+  timed = before.drives().filter(drive => drive.minutes > 0)
+  @drives().any(drive => timed.any(was => was.to == drive.to and was.from != drive.from))
+}
+
 // When a tour that leaves the pier at `start` reaches the stop at this position.
 pub fn Route.arrival(self, start: IslandTime, position: Int) -> IslandTime {
   require 0 <= position < @stops.size

@@ -2,6 +2,7 @@
 import extra/sortable { Sortable }
 import widgets/toasts
 import ../draft
+import ../rules/application { Application }
 import ../rules/clock { island_time, span }
 import ../rules/route { Hours, Stop, Weekday, max_minutes }
 import ../wording
@@ -15,14 +16,18 @@ fn name_of(stop: Stop) -> Text {
   wording.stop_name(route, position)
 }
 
-fn add_stop() {
-  draft.change(it => _ = it.add_stop())
-  if draft.current.route.stops.last() is some(stop) { Window.focus("stop-{stop.id}") }
+// Adding, moving or removing a stop leaves each drive with the minutes that it had.
+fn rearrange(make_change: fn(edit Application)) {
+  before = draft.latest().route
+  draft.change(make_change)
+  if draft.current.route.has_moved_a_drive(before) {
+    toasts.show("Each drive kept its time, so check that they still hold.")
+  }
 }
 
-fn move_stop(move: sortable.Move<Int>) {
-  draft.change(it => it.move_stop(move))
-  toasts.show("Each stop kept its driving time, so check that they still hold.")
+fn add_stop() {
+  rearrange(it => _ = it.add_stop())
+  if draft.current.route.stops.last() is some(stop) { Window.focus("stop-{stop.id}") }
 }
 
 fn change_hours(stop: Int, make_change: fn(edit Hours)) {
@@ -41,7 +46,7 @@ pub view StopsForm() {
       name={stop => name_of(stop)}
       label="Stops"
       by_handle_only
-      on.move={move_stop(value)}
+      on.move={rearrange(it => it.move_stop(value))}
     >
       view row(stop) { <StopFields stop={stop} name={name_of(stop)}/> }
     </Sortable>
@@ -72,7 +77,7 @@ view StopFields(stop: Stop, name: Str) {
         value={stop.name}
         on.input={draft.change_stop(stop.id, it => it.name = copy value, is_partial: true)}
       />
-      <RemoveButton owner={name} on.remove={draft.change(it => it.remove_stop(stop.id))}/>
+      <RemoveButton owner={name} on.remove={rearrange(it => it.remove_stop(stop.id))}/>
     </div>
     <NumberField
       label="Drive here"
