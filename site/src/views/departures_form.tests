@@ -64,3 +64,12 @@ test "each departure shows its own vehicle, and of two at one time the later let
   enter(tab, "Leaves (island time), departure C", "08:45")
   expect tab.texts(css(".entry:has(.overlap) .letter")) == ["C"]
 }
+
+test "undoing a typed time goes back to the time before, and not to a half-typed one" {
+  tab = open_tab("/")
+  tab.click("Departures")
+  tab.focus("Leaves (island time), departure A")
+  for digit in ["1", "0", "3", "7"] { tab.press(digit) }
+  tab.click("Undo")
+  expect tab.value("Leaves (island time), departure A") == "09:15"
+}
