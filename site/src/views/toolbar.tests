@@ -107,3 +107,34 @@ test "a file in which two departures have one letter isn't opened" {
   expect tab.is_visible("That file isn't a saved application, so nothing has changed.")
   expect tab.texts(css(".departures .letter")) == ["A", "B", "C"]
 }
+
+test "an entry that's typed key by key is one step, in every kind of field" {
+  set_time_limit(120s)
+  (part, field) = each(
+    ("Tour", "Operator"),
+    ("Stops", "Name, Ember Crater"),
+    ("Stops", "Stay, Ember Crater"),
+    ("Stops", "Opens (island time), Old Wall Vineyard"),
+    ("Stops", "Closes (island time), Old Wall Vineyard"),
+    ("Vehicles", "Name, Minibus"),
+    ("Departures", "Leaves (island time), departure A"),
+  )
+
+  tab = open_tab("/")
+  tab.click(part)
+  before = tab.value(field)
+  tab.press_in(field, "ctrl+a")
+  for digit in ["0", "1", "3", "7"] { tab.press(digit) }
+  tab.click(part)
+  tab.click("Undo")
+  expect tab.value(field) == before and tab.is_disabled("Undo")
+}
+
+test "two times that are entered one after the other are two steps" {
+  tab = open_tab("/")
+  tab.type("Opens (island time), Old Wall Vineyard", "09:00")
+  tab.type("Closes (island time), Old Wall Vineyard", "17:00")
+  tab.click("Undo")
+  expect tab.value("Opens (island time), Old Wall Vineyard") == "09:00"
+  expect tab.value("Closes (island time), Old Wall Vineyard") == "16:00"
+}
