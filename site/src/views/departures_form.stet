@@ -33,7 +33,12 @@ view DepartureFields(run: Run) {
       </span>
       <RemoveButton owner={name} on.remove={draft.change(it => it.remove_departure(id))}/>
     </div>
-    <TimeField label="Leaves" owner={name} at={run.start} on.set={draft.move_departure(id, value)}/>
+    <TimeField
+      label="Leaves"
+      owner={name}
+      at={run.start}
+      on.set={draft.move_departure(id, value, is_partial: true)}
+    />
     <label>
       "Vehicle"
       <select

@@ -55,6 +55,8 @@ pub view NumberField(
   </label>
 }
 
+// The browser reports a change at each digit, so `on.set` hears partial ones. They're kept from the
+// page's own handler, which would end the step, and it ends when the focus leaves.
 pub view TimeField(label: Str, owner: Str, at: IslandTime, on.set: IslandTime) {
   <label>
     {label} " (island time)"
@@ -62,7 +64,10 @@ pub view TimeField(label: Str, owner: Str, at: IslandTime, on.set: IslandTime) {
       type="time"
       aria-label="{label} (island time), {owner}"
       value={TimeOfDay.from_ms_since_midnight(at.minutes * 60_000)}
-      on.change={on.set(island_time(value.hour, value.minute))}
+      on.change={
+        event.stop_propagation()
+        on.set(island_time(value.hour, value.minute))
+      }
     />
   </label>
 }

@@ -30,8 +30,8 @@ fn add_stop() {
   if draft.current.route.stops.last() is some(stop) { Window.focus("stop-{stop.id}") }
 }
 
-fn change_hours(stop: Int, make_change: fn(edit Hours)) {
-  draft.change_stop(stop, it => if edit it.hours is some(hours) { make_change(edit hours) })
+fn change_hours(stop: Int, make_change: fn(edit Hours), is_partial: Bool = false) {
+  draft.change_stop(stop, it => if edit it.hours is some(hours) { make_change(edit hours) }, is_partial: is_partial)
 }
 
 pub view StopsForm() {
@@ -114,13 +114,13 @@ view HoursFields(stop: Stop, name: Str, hours: Hours) {
     label="Opens"
     owner={name}
     at={hours.opens}
-    on.set={change_hours(stop.id, it => it.opens = value)}
+    on.set={change_hours(stop.id, it => it.opens = value, is_partial: true)}
   />
   <TimeField
     label="Closes"
     owner={name}
     at={hours.closes}
-    on.set={change_hours(stop.id, it => it.closes = value)}
+    on.set={change_hours(stop.id, it => it.closes = value, is_partial: true)}
   />
   if hours.closes < hours.opens.plus(stop.stay) {
     <p class="whole hint danger" role="alert">
