@@ -1,6 +1,6 @@
 import test_tabs { BrowserTab, css, open_tab }
 import ../rules/slow_model
-import ../steps { awkward, open_on_phone, open_with, scores }
+import ../steps { awkward, enter, open_on_phone, open_with, scores }
 
 with test_tabs
 
@@ -98,4 +98,14 @@ test "after a scroll past the chart, a key moves the departure from where it is"
   tab.finger_up()
   tab.press_in("Start of departure A", "right")
   expect tab.texts(css(".departures .clock"))[0] == "09:20 island time"
+}
+
+test "the chart has a time on its ruler when the useful starts are all within an hour" {
+  tab = open_tab("/")
+
+  // These hours admit only the starts from 09:20 to 09:40.
+  enter(tab, "Opens (island time), Old Wall Vineyard", "10:45")
+  enter(tab, "Closes (island time), Old Wall Vineyard", "12:05")
+  expect tab.count(css("rect.served")) == 5
+  expect tab.count(css(".explorer .tick")) > 0
 }
