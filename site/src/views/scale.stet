@@ -14,11 +14,12 @@ pub fn Scale.place(self, time: IslandTime) -> F64 {
   (100.0 * F64(@from.minutes_until(time)) / F64(@length())).clamp(0.0, 100.0)
 }
 
-// Up to five whole hours, none of which is at an end, where its label wouldn't fit.
+// Up to five whole hours, none of which is at an end, where its label wouldn't fit. A single
+// hour has its half.
 fn Scale.ticks(self) -> List<IslandTime> {
-  gap = (@length() / 60).ceil_div(5) * 60
-  hours = List.filled_by(24 * 60 / gap + 1, index => IslandTime { minutes: index * gap })
-  hours.filter(hour => @from < hour and hour < @to)
+  gap = if @length() <= 60 { 30 } else { @length().ceil_div(5 * 60) * 60 }
+  times = List.filled_by(24 * 60 / gap + 1, index => IslandTime { minutes: index * gap })
+  times.filter(time => @from < time and time < @to)
 }
 
 // Given a ship's offset, the same moments are labeled by that ship's clock.

@@ -31,7 +31,11 @@ fn add_stop() {
 }
 
 fn change_hours(stop: Int, make_change: fn(edit Hours), is_partial: Bool = false) {
-  draft.change_stop(stop, it => if edit it.hours is some(hours) { make_change(edit hours) }, is_partial: is_partial)
+  draft.change_stop(
+    stop,
+    it => if edit it.hours is some(hours) { make_change(edit hours) },
+    is_partial: is_partial,
+  )
 }
 
 pub view StopsForm() {
