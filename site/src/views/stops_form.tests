@@ -104,3 +104,13 @@ test "stops that are listed in order, before the drive back is entered, need no 
   tab.click("Remove Ember Crater")
   expect tab.is_visible(drive_warning)
 }
+
+test "a click that follows a typed number lands on what it was aimed at" {
+  tab = open_tab("/")
+  tab.click("Show all 5 shifts")
+  tab.type("Drive back, to the pier", "0")
+  tab.point_at("Lady Perpetua, Tue 4 May", 5.0, 5.0)
+  tab.pointer_down()
+  tab.pointer_up()
+  expect tab.texts(css("dialog h2")) == ["Lady Perpetua, Tue 4 May"]
+}
