@@ -138,3 +138,13 @@ test "two times that are entered one after the other are two steps" {
   expect tab.value("Opens (island time), Old Wall Vineyard") == "09:00"
   expect tab.value("Closes (island time), Old Wall Vineyard") == "16:00"
 }
+
+test "a number that's refused leaves no step to undo, and keeps the one to redo" {
+  tab = open_tab("/")
+  enter(tab, "Stay, Ember Crater", "40")
+  tab.click("Undo")
+  enter(tab, "Stay, Ember Crater", "500")
+  expect tab.value("Stay, Ember Crater") == "30" and tab.is_disabled("Undo")
+  tab.click("Redo")
+  expect tab.value("Stay, Ember Crater") == "40"
+}
