@@ -22,8 +22,9 @@ live store = storage.slot(
 
 var history = History<Application>.new(max_steps: 200)
 
-// Whether the latest change was a part of some typing or dragging that hasn't ended.
-var is_midway = false
+// The application as it was before some typing or dragging that hasn't ended.
+var step_start: Application? = none
+live is_midway = @step_start is some(start) and start != @current
 
 // The departure that the season is shown for. If it's removed, the first one is shown.
 var chosen_id = 0
@@ -32,8 +33,8 @@ live has_saved = @store.found is not none or @store.is_unreadable
 
 pub live current = if @has_saved { @store.value } else { @older_store.value }
 pub live is_unreadable = if @has_saved { @store.is_unreadable } else { @older_store.is_unreadable }
-pub live can_undo = @history.can_undo()
-pub live can_redo = @history.can_redo()
+pub live can_undo = @is_midway or @history.can_undo()
+pub live can_redo = not @is_midway and @history.can_redo()
 pub live runs = @current.runs()
 pub live offers = season.offers(@current, port.season)
 pub live chosen = @runs.get(@runs.find_where(run => run.departure == @chosen_id) else 0)
@@ -52,12 +53,16 @@ pub fn change(make_change: fn(edit Application), is_partial: Bool = false) {
   var next = latest()
   make_change(edit next)
   if next == @current { return }
-  if not (is_partial and @is_midway) { @history.record(@current) }
-  @is_midway = is_partial
+  if not is_partial { end_step() }
+  if @step_start is none { @step_start = @current }
   @store.set(next)
+  if not is_partial { end_step() }
 }
 
-pub fn end_step() { @is_midway = false }
+// Changes that end where they began make no step.
+pub fn end_step() {
+  if @step_start.take() is some(start) and start != @current { @history.record(start) }
+}
 
 pub fn change_stop(id: Int, make_change: fn(edit Stop), is_partial: Bool = false) {
   var stop = latest().route.stops.first_where(it => it.id == id) else return
@@ -85,18 +90,18 @@ pub fn move_departure(id: Int, start: IslandTime, is_partial: Bool = false) {
 
 pub fn undo() {
   var restored = latest()
-  if @history.undo(edit restored) { @store.set(restored) }
   end_step()
+  if @history.undo(edit restored) { @store.set(restored) }
 }
 
 pub fn redo() {
   var restored = latest()
-  if @history.redo(edit restored) { @store.set(restored) }
   end_step()
+  if @history.redo(edit restored) { @store.set(restored) }
 }
 
 // Once another tab has saved, undoing a change from this one would erase that tab's work.
 fn forget_history() {
   @history.clear()
-  end_step()
+  @step_start = none
 }

@@ -1,10 +1,14 @@
-// The controls that the form's parts share. A number is taken only when it's finished, so that
-// typing 500 doesn't leave 50 behind.
+// The controls that the form's parts share. Each takes its entry as it's typed, so nothing is lost
+// if the page is closed, and nothing moves under a click that takes the focus away. So what
+// `on.set` hears is a partial change.
 import icons { Icon }
 import time { TimeOfDay }
 import widgets/toasts
 import ../rules/application { max_lines }
 import ../rules/clock { IslandTime, island_time }
+
+// What's being typed in a number's field, and the number that it had before.
+data Entry { text: Text, before: Int }
 
 // `owner` tells apart the fields of different entries, for a screen reader.
 pub view NumberField(
@@ -16,23 +20,26 @@ pub view NumberField(
   least: Int = 0,
   unit: Str = "min",
 ) {
-  // What has been typed and not yet finished.
-  var typed: Text? = none
+  var entry: Entry? = none
 
-  // The browser doesn't finish an entry when the page is closed or reloaded.
-  task finish_on_leaving {
-    run while @typed is not none
-
-    await Window.wait_for(["pagehide"])
-    if copy @typed is some(text) { finish(text) }
+  fn accepted(text: Str) -> Int? {
+    entered = try text.to_int()
+    if least <= entered <= most { entered } else { none }
   }
 
-  fn finish(text: Str) {
-    @typed = none
-    if text.to_int() is some(entered) and least <= entered <= most { return on.set(entered) }
+  // Text that's refused puts the old number back, so that typing 500 doesn't leave 50 behind.
+  fn take_text(text: Str) {
+    before = @entry?.before else number
+    @entry = Entry { text, before }
+    on.set(accepted(text) else before)
+  }
+
+  fn finish() {
+    Entry { text, before } = @entry.take() else return
+    if accepted(text) is not none { return }
 
     toasts.show(
-      "“{label}” takes a whole number from {least} to {most}, so it's still {number}.",
+      "“{label}” takes a whole number from {least} to {most}, so it's still {before}.",
       kind: :warning,
     )
   }
@@ -45,18 +52,18 @@ pub view NumberField(
         min={least}
         max={most}
         aria-label="{label}, {owner}"
-        value={@typed else "{number}"}
-        on.input={@typed = copy value}
-        on.change={finish(value)}
-        on.blur={@typed = none}
+        value={@entry?.text else "{number}"}
+        on.input={take_text(value)}
+        on.change={finish()}
+        on.blur={finish()}
       />
       <span class="unit">{unit}</span>
     </span>
   </label>
 }
 
-// The browser reports a change at each digit, so `on.set` hears partial ones. They're kept from the
-// page's own handler, which would end the step, and it ends when the focus leaves.
+// The browser reports a change at each digit. That's kept from the page's own handler, which would
+// end the step to undo, so the step lasts until the focus leaves.
 pub view TimeField(label: Str, owner: Str, at: IslandTime, on.set: IslandTime) {
   <label>
     {label} " (island time)"

@@ -69,14 +69,14 @@ view VehicleFields(vehicle: Vehicle) {
       least={1}
       most={max_seats}
       unit="seats"
-      on.set={draft.change_vehicle(vehicle.id, it => it.seats = value)}
+      on.set={draft.change_vehicle(vehicle.id, it => it.seats = value, is_partial: true)}
     />
     <NumberField
       label="Turnaround"
       owner={name}
       number={vehicle.turnaround}
       most={max_turnaround}
-      on.set={draft.change_vehicle(vehicle.id, it => it.turnaround = value)}
+      on.set={draft.change_vehicle(vehicle.id, it => it.turnaround = value, is_partial: true)}
     />
   </div>
 }
