@@ -186,14 +186,27 @@ pub fn Application.move_stop(edit self, move: Move<Int>) {
   move.apply(edit @route.stops, stop => stop.id)
 }
 
-pub fn Application.remove_stop(edit self, id: Int) { @route.stops.retain(stop => stop.id != id) }
+pub fn Application.remove_stop(edit self, id: Int) {
+  // Any other stop that went would leave the tour planned as shorter than it is.
+  claim every stop in old @route.stops { @route.stops.has(stop) == (stop.id != id) }
+  claim @route.drive_back == old @route.drive_back
+
+  @route.stops.retain(stop => stop.id != id)
+}
 
 pub fn Application.remove_departure(edit self, id: Int) {
+  claim every departure in old @departures { @departures.has(departure) == (departure.id != id) }
+
   @departures.retain(departure => departure.id != id)
 }
 
 // A vehicle's departures go with it.
 pub fn Application.remove_vehicle(edit self, id: Id) {
+  claim every vehicle in old @vehicles { @vehicles.has(vehicle) == (vehicle.id != id) }
+  claim every departure in old @departures {
+    @departures.has(departure) == (departure.vehicle != id)
+  }
+
   @departures.retain(departure => departure.vehicle != id)
   @vehicles.retain(vehicle => vehicle.id != id)
 }
