@@ -1,9 +1,11 @@
 // Steps and readings that the page tests share.
 import json
 import test_tabs { BrowserTab, css, open_blank_tab, open_tab }
+import time
 import ./rules/application { Application, Departure, Vehicle }
 import ./rules/clock { island_time }
 import ./rules/route { Hours, Route, Stop }
+import ./rules/slow_model
 
 // Types an entry and finishes it.
 pub fn enter(tab: BrowserTab, field: Str, text: Str) {
@@ -36,6 +38,12 @@ pub fn open_on_phone() -> BrowserTab {
 pub fn time_on(owner: Str, minutes: Int) -> Text {
   note = if minutes < 0 { "(−1 day) " } else if minutes >= 1440 { "(+1 day) " } else { "" }
   "{note}{(minutes.floor_mod(1440) / 60).zero_pad(2)}:{minutes.floor_mod(60).zero_pad(2)} {owner} time"
+}
+
+// How the page should write a day of the season, which runs from May to September.
+pub fn date_in_words(date: time.Date) -> Text {
+  month = ["May", "Jun", "Jul", "Aug", "Sep"][date.month - 5]
+  "{slow_model.weekday(date).label[..3]} {date.day} {month}"
 }
 
 // A short tour whose departures tie, overlap and fill the boats. One is just after midnight and one

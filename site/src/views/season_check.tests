@@ -1,4 +1,5 @@
 import test_tabs { css, open_tab }
+import ../steps { date_in_words }
 
 with test_tabs
 
@@ -82,4 +83,30 @@ test "a visit is marked as one that a shift would rescue only if it has a shift"
   expect tab.texts(css("[data-outcome=rescuable] strong"))
     == ["Fits 10 min later", "Fits 25 min later"]
   expect tab.count(css("[data-outcome=out_of_reach]")) == 5
+}
+
+test "each row has its own visit's date and ship" {
+  tab = open_tab("/")
+  expect tab.texts(css(".findings td:first-child"))
+    == port.season.flat_map(day => day.visits.map(_ => date_in_words(day.date)))
+  expect tab.texts(css(".ship-name")) == port.season.flat_map(day => day.visits.map(it => it.ship))
+}
+
+test "each choice in the filter shows the results that it names" {
+  (choice, outcome, count) = each(
+    ("Offered", "offered", 17),
+    ("A shift would rescue it", "rescuable", 5),
+    ("Out of reach", "out_of_reach", 2),
+  )
+
+  tab = open_tab("/")
+  tab.click("Filter by Result")
+  tab.click(css("label", showing: choice))
+  expect tab.count(css(".result")) == count and tab.count(css("[data-outcome={outcome}]")) == count
+}
+
+test "the chart's handle has the chosen departure's letter" {
+  tab = open_tab("/")
+  tab.click(css(".departures [role=tab]:nth-child(3)"))
+  expect tab.texts(css(".explorer .handle")) == ["C · 13:15 island time"]
 }

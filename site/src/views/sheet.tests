@@ -3,7 +3,7 @@ import test_tabs { css, open_tab }
 import ../rules/example { example }
 import ../rules/port
 import ../rules/slow_model { Ruling }
-import ../steps { awkward, enter, open_with, time_on }
+import ../steps { awkward, date_in_words, enter, open_with, time_on }
 
 with test_tabs
 
@@ -196,4 +196,41 @@ test "a vehicle that's entered twice can't be handed in with two overlapping dep
   expect tab.is_disabled("Print or save as PDF") and tab.is_disabled("Download the offers as CSV")
   expect tab.texts(css(".gaps li"))
     == ["Give each vehicle a name of its own, and list it only once"]
+}
+
+test "the application's heading has the season, the operator and the contact" {
+  tab = open_tab("/")
+  tab.click("Application")
+  expect tab.texts(css("article header p")) == [
+    "Port Corvina · Application for the 2027 season",
+    "Duarte & Daughters · tours@duarte.example",
+  ]
+}
+
+test "the application gives every day that a stop is shut" {
+  tab = open_tab("/")
+  tab.click("Shut on Sunday, Old Wall Vineyard")
+  tab.click("Application")
+  expect tab.texts(css(".itinerary li"))[1].ends_with("Shut on Mondays, Sundays.")
+}
+
+test "each row of the application has its own visit's date and ship" {
+  tab = open_with(awkward)
+  tab.click("Application")
+  rulings = awkward.departures.flat_map(it => slow_model.rulings(awkward, it.id, port.season))
+  (missed, offered) = (
+    rulings.filter(it => not it.outcome.is_offered()),
+    rulings.filter(it => it.outcome.is_offered()),
+  )
+  expect tab.texts(css(".offered .date")) == offered.map(it => date_in_words(it.outcome.date))
+  expect tab.texts(css(".missed .date")) == missed.map(it => date_in_words(it.outcome.date))
+  expect tab.texts(css(".missed td:nth-child(2)")) == missed.map(it => it.outcome.visit.ship)
+}
+
+test "what's printed is the whole application, and nothing else" {
+  tab = open_tab("/")
+  tab.click("Application")
+  application = tab.texts(css("article"))
+  tab.set_printing(true)
+  expect tab.texts(css("body")) == application
 }

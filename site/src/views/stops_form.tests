@@ -1,5 +1,6 @@
 import test_tabs { BrowserTab, css, open_tab, role }
-import ../steps { enter, result_at, scores }
+import ../rules/example { example }
+import ../steps { awkward, enter, open_with, result_at, scores }
 
 with test_tabs
 
@@ -113,4 +114,30 @@ test "a click that follows a typed number lands on what it was aimed at" {
   tab.pointer_down()
   tab.pointer_up()
   expect tab.texts(css("dialog h2")) == ["Lady Perpetua, Tue 4 May"]
+}
+
+test "each stop's controls show what was saved" {
+  form = each(example, awkward)
+  tab = open_with(form)
+  for stop in form.route.stops {
+    expect ["Name", "Drive here", "Stay"].map(label => tab.value("{label}, {stop.name}"))
+      == [stop.name, "{stop.drive}", "{stop.stay}"]
+    expect tab.is_checked("Has opening hours, {stop.name}") == (stop.hours is not none)
+    hours = stop.hours else continue
+    for day in Weekday.all {
+      expect tab.attribute("Shut on {day.label}, {stop.name}", "aria-pressed")
+        == "{hours.closed_on.has(day)}"
+    }
+  }
+
+  expect tab.value("Drive back, to the pier") == "{form.route.drive_back}"
+}
+
+test "hours are pointed out once they're a minute too short for the stay" {
+  tab = open_tab("/")
+  warning = "These hours leave no room for the stay, so no visit can be served."
+  enter(tab, "Closes (island time), Old Wall Vineyard", "11:00")
+  expect not tab.is_visible(warning)
+  enter(tab, "Closes (island time), Old Wall Vineyard", "10:59")
+  expect tab.is_visible(warning)
 }

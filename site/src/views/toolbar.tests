@@ -148,3 +148,20 @@ test "a number that's refused leaves no step to undo, and keeps the one to redo"
   tab.click("Redo")
   expect tab.value("Stay, Ember Crater") == "40"
 }
+
+test "a file replaces work only after asking" {
+  tab = open_tab("/")
+  enter(tab, "Stay, Ember Crater", "40")
+  open_file(tab, json.encode(example))
+  expect tab.value("Stay, Ember Crater") == "40"
+  tab.click("Replace")
+  expect tab.value("Stay, Ember Crater") == "30"
+}
+
+test "a change is redone by key too" {
+  tab = open_tab("/")
+  tab.click("Remove Ember Crater")
+  tab.click("Undo")
+  tab.press("ctrl+shift+z")
+  expect tab.texts(css(".total strong")) == ["2 h 45 min"]
+}

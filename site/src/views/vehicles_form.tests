@@ -43,3 +43,12 @@ test "removing a vehicle that's in use asks first, and takes its departures" {
   tab.click("Remove")
   expect tab.texts(css(".departures .letter")) == ["A"]
 }
+
+test "each vehicle's fields show its own seats and turnaround" {
+  tab = open_tab("/")
+  tab.click("Vehicles")
+  for (name, seats, turnaround) in [("Blue coach", "44", "20"), ("Minibus", "16", "15")] {
+    expect tab.value("Passenger seats, {name}") == seats
+    expect tab.value("Turnaround, {name}") == turnaround
+  }
+}

@@ -142,3 +142,13 @@ test "the ship's ruler stands under the island's, and the heading says which way
     expect tab.texts(first) == [label] and tab.attribute(first, "style") == "left: 12.5%;"
   }
 }
+
+test "a timetable has the same bar as its row" {
+  tab = open_tab("/")
+  tab.click("Sapphire Tern, Fri 28 May")
+  for part in 1..=5 {
+    stretch = ".stretch:nth-child({part})"
+    expect tab.attribute(css("dialog {stretch}"), "style")
+      == tab.attribute(css(".findings tr:nth-child(6) {stretch}"), "style")
+  }
+}
