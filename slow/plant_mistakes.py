@@ -137,6 +137,59 @@ MISTAKES = [
      "views/scale.stet", "{scale.place(tick)}%", "{whole_day.place(tick)}%"),
     ("the chart ignores another departure", "test views/start_chart.tests",
      "views/start_chart.stet", "@route, @runs,", "@route, @runs.filter(it => it.departure != 1),"),
+
+    # Mistakes that got past the claims and the tests in the review.
+    ("a stop that's always open is ticked as having hours", "test views/stops_form.tests",
+     "views/stops_form.stet", "checked={stop.hours is not none}",
+     "checked={stop.hours is not none or stop.id == 0}"),
+    ("the open days are shown as shut", "test views/stops_form.tests", "views/stops_form.stet",
+     "aria-pressed={hours.closed_on.has(day)}", "aria-pressed={not hours.closed_on.has(day)}"),
+    ("the warning about hours forgets the stay", "test views/stops_form.tests",
+     "views/stops_form.stet", "hours.closes < hours.opens.plus(stop.stay)",
+     "hours.closes < hours.opens"),
+    ("the turnaround's field shows the seats", "test views/vehicles_form.tests",
+     "views/vehicles_form.stet", "number={vehicle.turnaround}", "number={vehicle.seats}"),
+    ("the contact's field renames the tour", "test draft.tests", "views/tour_form.stet",
+     "it.contact = copy value", "it.tour = copy value"),
+    ("a timetable has no bar", "test views/visit_dialog.tests", "views/visit_dialog.stet",
+     "<DayBar verdict={finding.verdict}/>", ""),
+    ("the filter's choices are swapped", "test views/season_check.tests",
+     "views/findings_table.stet",
+     'value: "offered", label: "Offered" },\n        data_table.FilterOption { value: "rescuable"',
+     'value: "rescuable", label: "Offered" },\n        data_table.FilterOption { value: "offered"'),
+    ("the chart's handle has the vehicle's letter", "test views/season_check.tests",
+     "views/start_chart.stet", '"{letter(run.departure)} · "', '"{letter(run.vehicle)} · "'),
+    ("a row has the next day's date", "test views/season_check.tests", "views/findings_table.stet",
+     '"date" => "{wording.short_date(finding.date)}"',
+     '"date" => "{wording.short_date(finding.date.plus_days(1) else finding.date)}"'),
+    ("the masthead promises another margin", "test views/port_list.tests", "views/masthead.stet",
+     "{safety_margin} minutes early", "{safety_margin - 15} minutes early"),
+    ("the port's list gives the walk as the margin", "test views/port_list.tests",
+     "views/port_list.stet", "is {safety_margin} minutes", "is {pier_walk} minutes"),
+    ("the port's list says ahead for behind", "test views/port_list.tests", "views/port_list.stet",
+     "describe_offset(visit.offset)", "describe_offset(visit.offset.abs())"),
+    ("a ship at the quay is said to have boats", "test views/port_list.tests", "wording.stet",
+     '"Walk off at the quay"', '"Boats"'),
+    ("a file replaces work without asking", "test views/toolbar.tests", "views/toolbar.stet",
+     "await replace_with(opened)", "draft.change(it => it = copy opened)"),
+    ("the key for Redo undoes", "test views/toolbar.tests", "app.stet", ":redo => draft.redo()",
+     ":redo => draft.undo()"),
+    ("a hopeless visit loses its ship's name", "test views/sheet.tests",
+     "views/sheet_departure.stet", "{visit.ship} if",
+     "{if finding.remedy == :hopeless { port.name } else { visit.ship }} if"),
+    ("the route isn't printed", "test views/sheet.tests", "views/sheet.css",
+     ".hand-in { display: none }\n  .folder", ".hand-in, .itinerary { display: none }\n  .folder"),
+    ("a finished application is marked as incomplete", "test views/sheet.tests",
+     "views/sheet.stet", "if not is_complete {",
+     "if not is_complete or application.tour.size > 0 {"),
+    ("the sheet gives only the first day that a stop is shut", "test views/sheet.tests",
+     "views/sheet.stet", "hours.closed_on.map(day", "hours.closed_on[..1].map(day"),
+    ("the sheet leaves out the contact", "test views/sheet.tests", "views/sheet.stet",
+     "[application.operator, application.contact]", "[application.operator]"),
+    ("the sheet is for the wrong season", "test views/sheet.tests", "views/sheet.stet",
+     "{port.year} season", "{port.year + 1} season"),
+    ("removing a stop takes another too", "prove", "rules/application.stet",
+     "stop => stop.id != id)", "stop => stop.id != id and stop.id < id + 8)"),
 ]
 
 
