@@ -234,3 +234,13 @@ test "what's printed is the whole application, and nothing else" {
   tab.set_printing(true)
   expect tab.texts(css("body")) == application
 }
+
+test "a drive that was timed for another road can't be handed in" {
+  tab = open_tab("/")
+  tab.click("Remove Black Sand Cove")
+  tab.reload()
+  tab.click("Application")
+  expect tab.is_disabled("Print or save as PDF") and tab.is_disabled("Download the offers as CSV")
+  expect tab.texts(css(".gaps li")) == ["Check the time of each marked drive"]
+  expect tab.texts(css(".stats dd"))[1] == "54"
+}
