@@ -1,3 +1,4 @@
+import extra/sortable/moves { Move, Place }
 import ./rules/example { example }
 import ./rules/port
 
@@ -47,4 +48,44 @@ test "two vehicles can't have names that read alike" {
 test "vehicles that are numbered, by the operator or by the page, can be handed in" {
   (first, second) = each(("Van 1", "Van 2"), ("Van", "Van 2"), ("", ""))
   expect gaps_in(with_vehicles_named(first, second)).is_empty()
+}
+
+// A stop is given by its id, and is moved to just before the other, or else to the end.
+type Line = Int where 0 <= it <= 4
+type Rearrangement = add | remove(Line) | move(Line, Line)
+
+// Where each drive starts, by where it ends. The pier is -1.
+fn starts_of(form: Application) -> Map<Int, Int> {
+  places = [-1] + form.route.stops.map(stop => stop.id) + [-1]
+  Map.of(List.filled_by(places.size - 1, at => at), at => (places[at + 1], places[at]))
+}
+
+test "however the stops are rearranged, a check is asked for just while a timed drive has moved" (
+  changes: List<Rearrangement>,
+  is_timed_back: Bool,
+) {
+  var form = copy example, moved = Set<Int>()
+  if not is_timed_back { form.set_drive_back(0) }
+  for change in changes {
+    before = starts_of(form)
+    match change {
+      :add => _ = form.add_stop()
+      :remove(id) => form.remove_stop(id)
+      :move(id, before_id) => {
+        (from, to) = (Place { list: 0, index: 0 }, Place { list: 0, index: 12 })
+        form.move_stop(Move { id: Int(id), from, to, before: Int(before_id) })
+      }
+    }
+
+    after = starts_of(form)
+    for end, start in before {
+      if not after.has(end) {
+        _ = moved.swap_remove(end)
+      } else if after.get(end) != start and (end != -1 or is_timed_back) {
+        moved.add(end)
+      }
+    }
+
+    expect gaps_in(form).has(("Check the time of each marked drive", :stops)) == (moved.size > 0)
+  }
 }
