@@ -25,6 +25,12 @@ pub fn gaps(application: Application, offers: [Trip]) -> List<Gap> {
     application.vehicles.all_distinct(vehicle => wording.vehicle_name(vehicle))
   }
 
+  // Nothing is handed in while a drive has the minutes of another road.
+  claim if result.is_empty() {
+    not application.route.drive_back_needs_check
+      and every stop in application.route.stops { not stop.drive_needs_check }
+  }
+
   stops = application.route.stops
   checks: List<(Bool, Text, Part)> = [
     (application.tour.is_blank(), "Name the tour", :tour),
@@ -37,6 +43,7 @@ pub fn gaps(application: Application, offers: [Trip]) -> List<Gap> {
       "Enter the drive back to the pier",
       :stops,
     ),
+    (application.route.needs_check(), "Check the time of each marked drive", :stops),
     (application.vehicles.is_empty(), "Add a vehicle", :vehicles),
     (
       not have_own_names(application.vehicles),
@@ -59,6 +66,7 @@ pub fn gaps(application: Application, offers: [Trip]) -> List<Gap> {
     invariant if found.is_empty() {
       stops.size > 0
         and application.departures.size > 0
+        and not application.route.needs_check()
         and have_own_names(application.vehicles)
         and every earlier in application.departures[..done] {
           any offer in offers { offer.run.departure == earlier.id }

@@ -65,7 +65,7 @@ test "however the stops are rearranged, a check is asked for just while a timed 
   is_timed_back: Bool,
 ) {
   var form = copy example, moved = Set<Int>()
-  if not is_timed_back { form.set_drive_back(0) }
+  if not is_timed_back { form.set_drive(none, 0) }
   for change in changes {
     before = starts_of(form)
     match change {

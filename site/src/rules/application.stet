@@ -128,8 +128,10 @@ pub fn Application.rival_of(self, run: Run) -> Run? {
 }
 
 pub fn Application.add_stop(edit self) -> Id? {
+  claim marks_follow(@route, old @route)
+
   id = try unused_id(@route.stops.map(stop => stop.id))
-  @route.stops.push(Stop { id, name: "", drive: 20, stay: 45 })
+  @set_stops(@route.stops + [Stop { id, name: "", drive: 20, stay: 45 }])
   id
 }
 
@@ -178,21 +180,83 @@ pub fn Application.update_departure(edit self, departure: Departure) {
   @departures[position] = departure
 }
 
-pub fn Application.set_drive_back(edit self, minutes: Minutes) { @route.drive_back = minutes }
+// Sets the minutes of the drive to a stop, or to the pier, and whether they need a check. It does
+// nothing if there's no such stop.
+pub fn Application.set_drive(edit self, to: Int?, minutes: Minutes, needs_check: Bool = false) {
+  claim @route.stops == (old @route.stops).map(it => if it.id == to {
+    Stop { ..it, drive: minutes, drive_needs_check: needs_check }
+  } else {
+    it
+  })
+
+  claim (@route.drive_back, @route.drive_back_needs_check)
+    == if to is none {
+      (minutes, needs_check)
+    } else {
+      (old @route.drive_back, old @route.drive_back_needs_check)
+    }
+
+  if to is none {
+    (@route.drive_back, @route.drive_back_needs_check) = (minutes, needs_check)
+  } else if @route.stops.first_where(it => it.id == to) is some(stop) {
+    @update_stop(Stop { ..stop, drive: minutes, drive_needs_check: needs_check })
+  }
+}
 
 pub fn Application.move_stop(edit self, move: Move<Int>) {
-  claim is_permutation(@route.stops, old @route.stops)
+  claim is_permutation(@route.stops.map(unmarked), (old @route.stops).map(unmarked))
+  claim marks_follow(@route, old @route)
 
-  move.apply(edit @route.stops, stop => stop.id)
+  var stops = @route.stops
+  move.apply(edit stops, stop => stop.id)
+  @set_stops(stops)
 }
 
 pub fn Application.remove_stop(edit self, id: Int) {
   // Any other stop that went would leave the tour planned as shorter than it is.
-  claim every stop in old @route.stops { @route.stops.has(stop) == (stop.id != id) }
-  claim @route.drive_back == old @route.drive_back
+  claim every stop in old @route.stops {
+    @route.stops.map(unmarked).has(unmarked(stop)) == (stop.id != id)
+  }
 
-  @route.stops.retain(stop => stop.id != id)
+  claim marks_follow(@route, old @route)
+
+  @set_stops(@route.stops.filter(stop => stop.id != id))
 }
+
+// Adding, moving and removing a stop all go through here.
+fn Application.set_stops(edit self, take stops: List<Stop>) {
+  proved require are_ids(stops.map(stop => stop.id))
+
+  @route = Route { ..@route, stops }.marked_since(@route)
+}
+
+// Each drive keeps its minutes. It needs a check just if it did before, or if it takes any time and
+// now starts from somewhere else.
+spec fn marks_follow(route: Route, before: Route) -> Bool {
+  has_new_last = start_of(route, route.stops.size) != start_of(before, before.stops.size)
+  route.drive_back == before.drive_back
+    and route.drive_back_needs_check
+      == (before.drive_back_needs_check or (before.drive_back > 0 and has_new_last))
+    and every position, stop in route.stops {
+      every was_at, was in before.stops {
+        has_new_start = start_of(route, position) != start_of(before, was_at)
+        if stop.id == was.id {
+          stop.drive == was.drive
+            and stop.drive_needs_check
+              == (was.drive_needs_check or (was.drive > 0 and has_new_start))
+        }
+      }
+    }
+}
+
+// The id of the stop before this position, or none for the pier.
+spec fn start_of(route: Route, position: Int) -> Int? {
+  require 0 <= position <= route.stops.size
+
+  if position == 0 { none } else { route.stops[position - 1].id }
+}
+
+spec fn unmarked(stop: Stop) -> Stop { Stop { ..stop, drive_needs_check: false } }
 
 pub fn Application.remove_departure(edit self, id: Int) {
   claim every departure in old @departures { @departures.has(departure) == (departure.id != id) }

@@ -1,4 +1,5 @@
 import ./example { example }
+import ./route { Drive }
 
 test "removing a vehicle removes its departures, and the others keep their letters" {
   var application = example
@@ -62,6 +63,7 @@ type Edit =
   | update_stop(Stop)
   | update_vehicle(Vehicle)
   | update_departure(Departure)
+  | set_drive(Id?, Minutes, Bool)
   | move_stop(Move<Int>)
   | remove_stop(Id)
   | remove_vehicle(Id)
@@ -77,6 +79,8 @@ test "however it's edited, the application can be read back" (edits: List<Edit>)
       :update_stop(stop) => application.update_stop(stop)
       :update_vehicle(vehicle) => application.update_vehicle(vehicle)
       :update_departure(departure) => application.update_departure(departure)
+      :set_drive(to, minutes, needs_check) =>
+        application.set_drive(to, minutes, needs_check: needs_check)
       :move_stop(move) => application.move_stop(move)
       :remove_stop(id) => application.remove_stop(id)
       :remove_vehicle(id) => application.remove_vehicle(id)
@@ -85,4 +89,14 @@ test "however it's edited, the application can be read back" (edits: List<Edit>)
   }
 
   expect read(json.encode(application)) == application
+}
+
+test "an application that was saved before drives had marks opens with none" {
+  saved = """
+    \{"operator":"Ana","contact":"555","tour":"Caves","vehicles":[],"departures":[],
+    "route":\{"stops":[\{"id":3,"name":"Caves","drive":17,"stay":41}],"drive_back":22}}
+    """
+  route = read(saved)?.route else panic("it wasn't read")
+  expect route.drive_to(3) == Drive { from: none, to: 3, minutes: 17, needs_check: false }
+  expect route.drive_to(none) == Drive { from: 3, to: none, minutes: 22, needs_check: false }
 }

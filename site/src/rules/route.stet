@@ -24,9 +24,21 @@ pub data Hours { opens: IslandTime, closes: IslandTime, closed_on: List<Weekday>
   where opens.is_within_day(), closes.is_within_day()
 
 // `drive` is from the stop before, or from the pier. A stop with no hours is always open.
-pub data Stop { key id: Int, name: Text, drive: Minutes, stay: Minutes, hours: Hours? = none }
+pub data Stop {
+  key id: Int,
+  name: Text,
+  drive: Minutes,
+  stay: Minutes,
+  hours: Hours? = none,
+  drive_needs_check: Bool = false,
+}
 
-pub data Route { stops: List<Stop> = [], drive_back: Minutes = 0 }
+pub data Route {
+  stops: List<Stop> = [],
+  drive_back: Minutes = 0,
+  drive_back_needs_check: Bool = false,
+}
+
 pub Route is Json
 
 // Why a stop can't take a group.
@@ -42,23 +54,46 @@ fn time_taken(stops: [Stop]) -> Int { stops.sum(stop => stop.drive + stop.stay) 
 // The minutes from leaving the pier to being back at it.
 pub fn Route.duration(self) -> Int { time_taken(@stops) + @drive_back }
 
-// A drive between two stops, which are given by their ids. The pier is none.
-data Drive { from: Int?, to: Int?, minutes: Minutes }
+// A drive between two stops, which are given by their ids. The pier is none. It `needs_check` if its
+// minutes were timed for another road.
+pub data Drive { from: Int?, to: Int?, minutes: Minutes, needs_check: Bool }
 
-fn Route.drives(self) -> List<Drive> {
-  var found = List<Drive>(), from: Int? = none
-  for stop in @stops {
-    found.push(Drive { from, to: stop.id, minutes: stop.drive })
-    from = stop.id
+// This is none if the route has no such stop.
+pub fn Route.drive_to(self, to: Int?) -> Drive? {
+  if to is none {
+    from = @stops.last()?.id
+    return Drive { from, to, minutes: @drive_back, needs_check: @drive_back_needs_check }
   }
 
-  found + [Drive { from, to: none, minutes: @drive_back }]
+  position = try @stops.find_where(stop => stop.id == to)
+  (from, stop) = (@stops[..position].last()?.id, @stops[position])
+  Drive { from, to, minutes: stop.drive, needs_check: stop.drive_needs_check }
 }
 
-// Whether a drive that had been timed now starts from somewhere else.
+// Whether the drive to this place had been timed, and now starts from somewhere else.
+fn Route.has_moved(self, to: Int?, before: Route) -> Bool {
+  was = before.drive_to(to) else return false
+  was.minutes > 0 and @drive_to(to) is some(drive) and drive.from != was.from
+}
+
 pub fn Route.has_moved_a_drive(self, before: Route) -> Bool {
-  timed = before.drives().filter(drive => drive.minutes > 0)
-  @drives().any(drive => timed.any(was => was.to == drive.to and was.from != drive.from))
+  @has_moved(none, before) or @stops.any(stop => @has_moved(stop.id, before))
+}
+
+// The same route, in which each drive that has moved needs a check.
+pub fn Route.marked_since(self, before: Route) -> Route {
+  Route {
+    stops: @stops.map(stop => Stop {
+      ..stop,
+      drive_needs_check: stop.drive_needs_check or @has_moved(stop.id, before),
+    }),
+    drive_back: @drive_back,
+    drive_back_needs_check: @drive_back_needs_check or @has_moved(none, before),
+  }
+}
+
+pub fn Route.needs_check(self) -> Bool {
+  @drive_back_needs_check or @stops.any(stop => stop.drive_needs_check)
 }
 
 // When a tour that leaves the pier at `start` reaches the stop at this position.

@@ -61,7 +61,7 @@ pub view StopsForm() {
         owner="to the pier"
         number={route.drive_back}
         most={max_minutes}
-        on.set={draft.change(it => it.set_drive_back(value), is_partial: true)}
+        on.set={draft.change(it => it.set_drive(none, value), is_partial: true)}
       />
       <p class="total two-lines">
         <small>"Pier to pier"</small><strong>{span(route.duration())}</strong>
@@ -88,7 +88,7 @@ view StopFields(stop: Stop, name: Str) {
       owner={name}
       number={stop.drive}
       most={max_minutes}
-      on.set={draft.change_stop(stop.id, it => it.drive = value, is_partial: true)}
+      on.set={draft.change(it => it.set_drive(stop.id, value), is_partial: true)}
     />
     <NumberField
       label="Stay"
