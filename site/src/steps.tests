@@ -26,6 +26,11 @@ pub fn open_with(form: Application) -> BrowserTab {
   tab
 }
 
+pub fn open_file(tab: BrowserTab, text: Str) {
+  tab.add_file("tour.json", "application/json", text.bytes)
+  tab.type(css("input[type=file]"), "tour.json")
+}
+
 pub fn open_on_phone() -> BrowserTab {
   tab = open_blank_tab()
   tab.add_touch_screen()

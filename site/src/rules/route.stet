@@ -54,8 +54,8 @@ fn time_taken(stops: [Stop]) -> Int { stops.sum(stop => stop.drive + stop.stay) 
 // The minutes from leaving the pier to being back at it.
 pub fn Route.duration(self) -> Int { time_taken(@stops) + @drive_back }
 
-// A drive between two stops, which are given by their ids. The pier is none. It `needs_check` if its
-// minutes were timed for another road.
+// A drive between two stops, which are given by their ids. The pier is none. It `needs_check` if
+// its minutes were timed for another road.
 pub data Drive { from: Int?, to: Int?, minutes: Minutes, needs_check: Bool }
 
 // This is none if the route has no such stop.

@@ -10,13 +10,15 @@ import ../rules/clock { IslandTime, island_time }
 // What's being typed in a number's field, and the number that it had before.
 data Entry { text: Text, before: Int }
 
-// `owner` tells apart the fields of different entries, for a screen reader.
+// `owner` tells apart the fields of different entries, for a screen reader. `on.finish` hears that
+// an entry has ended.
 pub view NumberField(
   label: Str,
   owner: Str,
   number: Int,
   most: Int,
   on.set: Int,
+  on.finish,
   least: Int = 0,
   unit: Str = "min",
 ) {
@@ -36,6 +38,7 @@ pub view NumberField(
 
   fn finish() {
     Entry { text, before } = @entry.take() else return
+    on.finish()
     if accepted(text) is not none { return }
 
     toasts.show(

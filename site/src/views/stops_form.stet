@@ -4,7 +4,7 @@ import widgets/toasts
 import ../draft
 import ../rules/application { Application }
 import ../rules/clock { island_time, span }
-import ../rules/route { Hours, Stop, Weekday, max_minutes }
+import ../rules/route { Drive, Hours, Stop, Weekday, max_minutes }
 import ../wording
 import ./inputs { AddButton, NumberField, RemoveButton, TimeField }
 
@@ -16,7 +16,7 @@ fn name_of(stop: Stop) -> Text {
   wording.stop_name(route, position)
 }
 
-// Adding, moving or removing a stop leaves each drive with the minutes that it had.
+// A drive that gets marked may be out of sight, so there's a notice too.
 fn rearrange(make_change: fn(edit Application)) {
   before = draft.latest().route
   draft.change(make_change)
@@ -56,13 +56,7 @@ pub view StopsForm() {
     </Sortable>
     <AddButton noun="stop" count={route.stops.size} on.add={add_stop()}/>
     <div class="entry">
-      <NumberField
-        label="Drive back"
-        owner="to the pier"
-        number={route.drive_back}
-        most={max_minutes}
-        on.set={draft.change(it => it.set_drive(none, value), is_partial: true)}
-      />
+      <DriveField label="Drive back" owner="to the pier" to={none}/>
       <p class="total two-lines">
         <small>"Pier to pier"</small><strong>{span(route.duration())}</strong>
       </p>
@@ -83,13 +77,7 @@ view StopFields(stop: Stop, name: Str) {
       />
       <RemoveButton owner={name} on.remove={rearrange(it => it.remove_stop(stop.id))}/>
     </div>
-    <NumberField
-      label="Drive here"
-      owner={name}
-      number={stop.drive}
-      most={max_minutes}
-      on.set={draft.change(it => it.set_drive(stop.id, value), is_partial: true)}
-    />
+    <DriveField label="Drive here" owner={name} to={stop.id}/>
     <NumberField
       label="Stay"
       owner={name}
@@ -111,6 +99,51 @@ view StopFields(stop: Stop, name: Str) {
     </label>
     if stop.hours is some(hours) { <HoursFields stop={stop} name={name} hours={hours}/> }
   </div>
+}
+
+// `to` is a stop's id, or none for the pier.
+view DriveField(label: Str, owner: Str, to: Int?) {
+  // The drive as it was before the entry that's being typed.
+  var typed_over: Drive? = none
+
+  // A number is taken digit by digit, so the mark has to come back if the entry turns out to be the
+  // old number, or is refused. Another tab may have made the mark without this one's hearing.
+  fn take_minutes(drive: Drive, minutes: Int) {
+    var before = @typed_over else drive
+    if draft.latest().route.drive_to(to)?.needs_check == true { before.needs_check = true }
+    needs_check = before.needs_check and minutes == before.minutes
+    @typed_over = before
+    draft.change(it => it.set_drive(to, minutes, needs_check: needs_check), is_partial: true)
+  }
+
+  // The answer is for the drive that was shown, which another tab may since have changed.
+  fn confirm(drive: Drive) {
+    draft.change(it => if it.route.drive_to(to) == drive { it.set_drive(to, drive.minutes) })
+  }
+
+  drive = draft.current.route.drive_to(to) else return
+
+  <NumberField
+    label={label}
+    owner={owner}
+    number={drive.minutes}
+    most={max_minutes}
+    on.set={take_minutes(drive, value)}
+    on.finish={@typed_over = none}
+  />
+  if drive.needs_check {
+    <p class="whole check">
+      <span>"Check this drive. Where it starts has changed."</span>
+      <button
+        type="button"
+        class="small"
+        aria-label="Still right, {owner}"
+        on.click={confirm(drive)}
+      >
+        "Still right"
+      </button>
+    </p>
+  }
 }
 
 view HoursFields(stop: Stop, name: Str, hours: Hours) {

@@ -1,16 +1,11 @@
 import test_tabs { BrowserTab, css, open_tab }
-import ../steps { enter, result_at, scores }
+import ../steps { enter, open_file, result_at, scores }
 
 with test_tabs
 
 fn start_blank(tab: BrowserTab) {
   tab.click("New")
   tab.click("Blank application")
-}
-
-fn open_file(tab: BrowserTab, text: Str) {
-  tab.add_file("tour.json", "application/json", text.bytes)
-  tab.type(css("input[type=file]"), "tour.json")
 }
 
 test "an application can be made from nothing" {
