@@ -244,3 +244,12 @@ test "a drive that was timed for another road can't be handed in" {
   expect tab.texts(css(".gaps li")) == ["Check the time of each marked drive"]
   expect tab.texts(css(".stats dd"))[1] == "54"
 }
+
+test "a stop that closes at midnight or later admits people all day" {
+  tab = open_tab("/")
+  enter(tab, "Closes (island time), Old Wall Vineyard", each("00:00", "01:00"))
+  tab.click("Application")
+  expect tab.texts(css(".stats dd"))[..3] == ["22 of 24", "46", "1,136"]
+  expect tab.texts(css(".missed tbody tr"))[0]
+    == "Mon 24 May Lady Perpetua Old Wall Vineyard is shut that day No start time fits"
+}
