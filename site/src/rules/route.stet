@@ -125,14 +125,16 @@ pub fn Route.first_closure(self, weekday: Weekday, start: IslandTime) -> (Int, C
   none
 }
 
-// Every stop is open from the group's arrival until it leaves.
+// Every stop is open from the group's arrival until it leaves. A stop opens on the visit's date, and
+// stays open until the clock first shows its closing time.
 pub spec fn Route.is_open(self, weekday: Weekday, start: IslandTime) -> Bool {
   every position, stop in @stops {
     leaves = start.minutes + @stops[..position + 1].sum(it => it.drive + it.stay)
     if stop.hours is some(hours) {
+      open_for = (hours.closes.minutes - hours.opens.minutes).floor_mod(24 * 60)
       not hours.closed_on.has(weekday)
         and hours.opens.minutes <= leaves - stop.stay
-        and leaves <= hours.closes.minutes
+        and leaves <= hours.opens.minutes + open_for
     }
   }
 }

@@ -4,7 +4,7 @@
 import time
 import ./application { Application, Departure, Vehicle }
 import ./clock { IslandTime }
-import ./route { Route, Weekday }
+import ./route { Hours, Route, Weekday }
 import ./visit { PortDay, Shuttle, Visit }
 
 // One departure at one visit. The times are minutes on the ship's clock. `out` and `back` have when
@@ -53,6 +53,14 @@ fn board(passengers: Int, ready: Int, first_boat: Int, boats: Shuttle, booked: [
   seated
 }
 
+// A closing time that's earlier than the opening time is on the next day.
+fn closing_of(hours: Hours) -> Int {
+  if hours.closes.minutes >= hours.opens.minutes { return hours.closes.minutes }
+
+  until_midnight = 24 * 60 - hours.opens.minutes
+  hours.opens.minutes + until_midnight + hours.closes.minutes
+}
+
 // Drives round the route. Returns when it's back, by the island's clock, and the first shut gate.
 fn drive(route: Route, date: time.Date, start: Int) -> (Int, Text?) {
   var now = start, shut: Text? = none
@@ -63,7 +71,7 @@ fn drive(route: Route, date: time.Date, start: Int) -> (Int, Text?) {
         shut = "{stop.name} is shut that day"
       } else if now < hours.opens.minutes {
         shut = "{stop.name} isn't open yet"
-      } else if now + stop.stay > hours.closes.minutes {
+      } else if now + stop.stay > closing_of(hours) {
         shut = "{stop.name} closes too soon"
       }
     }

@@ -71,7 +71,14 @@ fn draw_stop(edit rng: Rng, id: Int) -> Stop {
   (drive, stay) = (draw_minutes(edit rng, 0, 30), draw_minutes(edit rng, 0, 60))
   if rng.below(2) == 0 { return Stop { id, name: "Place {id}", drive, stay } }
 
-  (opens, closes) = (draw_time(edit rng, 7, 11), draw_time(edit rng, 11, 18))
+  opens = draw_time(edit rng, 7, 11)
+  closes = match rng.below(12) {
+    0 => opens
+    1 => IslandTime { minutes: 0 }
+    2 | 3 => draw_time(edit rng, 0, 11)
+    else => draw_time(edit rng, 11, 18)
+  }
+
   closed_on = rng.sample(Weekday.all, rng.below(2))
   Stop { id, name: "Place {id}", drive, stay, hours: Hours { opens, closes, closed_on } }
 }
