@@ -139,6 +139,20 @@ spec fn is_as_applied_for(offer: Trip, route: Route, runs: [Run], day: PortDay) 
     and promises.is_workable(offer, route, weekday_of(day.date))
 }
 
+// At no minute of an offer's stay would the sign on the gate say that the stop is shut.
+pub proof fn no_stay_is_outside_its_hours(route: Route, runs: [Run], day: PortDay, minute: Int) {
+  claim if plan_day(route, runs, day) returns plan {
+    every offer in plan.offers {
+      every position, stop in route.stops {
+        leaves = offer.run.start.minutes + route.stops[..position + 1].sum(it => it.drive + it.stay)
+        if stop.hours is some(hours) and leaves - stop.stay <= minute <= leaves {
+          promises.is_within_hours(minute, hours)
+        }
+      }
+    }
+  }
+}
+
 pub fn DayPlan.serves(self, departure: Int, visit: Int) -> Bool {
   @offers.any(offer => offer.run.departure == departure and offer.visit.id == visit)
 }

@@ -1,7 +1,7 @@
 // What the port is promised about each offer. These definitions are only for proofs. They follow
 // each passenger, on the ship's own clock and with the port's figures written out, and share no
 // arithmetic with the code that they judge.
-import ./route { Route, Weekday }
+import ./route { Hours, Route, Weekday }
 import ./trip { Run, Trip }
 import ./visit { Visit }
 
@@ -45,6 +45,17 @@ pub spec fn seats_are_not_shared(earlier: Trip, later: Trip) -> Bool {
   if earlier.visit == later.visit {
     earlier.out.first_seat + earlier.run.seats <= later.out.first_seat
       and earlier.back.first_seat + earlier.run.seats <= later.back.first_seat
+  }
+}
+
+// The minute is counted from the midnight that began the visit's date. Hours that are left over from
+// the night before don't count.
+pub spec fn is_within_hours(minute: Int, hours: Hours) -> Bool {
+  (opens, closes) = (hours.opens.minutes, hours.closes.minutes)
+  if minute < 24 * 60 {
+    opens <= minute and (minute <= closes or closes < opens)
+  } else {
+    closes < opens and minute - 24 * 60 <= closes
   }
 }
 

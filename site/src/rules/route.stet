@@ -1,7 +1,7 @@
 // The drive around the island, and the hours of the places on the way.
 import json { Json }
 import time
-import ./clock { IslandTime }
+import ./clock { IslandTime, minutes_a_day }
 
 pub const max_minutes = 480
 
@@ -19,7 +19,7 @@ pub table Weekday | label: Str {
 
 pub fn weekday_of(date: time.Date) -> Weekday { Weekday.all[date.weekday() - 1] }
 
-// A place that closes before it opens admits nobody.
+// `opens` is on the visit's date. `closes` is what the clock shows, and may be on the next day.
 pub data Hours { opens: IslandTime, closes: IslandTime, closed_on: List<Weekday> = [] }
   where opens.is_within_day(), closes.is_within_day()
 
@@ -43,6 +43,13 @@ pub Route is Json
 
 // Why a stop can't take a group.
 pub type Closure = closed_all_day | not_yet_open | closes_too_soon
+
+pub fn Hours.closes_next_day(self) -> Bool { @closes < @opens }
+
+// The closing time to compare others with.
+pub fn Hours.end(self) -> IslandTime {
+  if @closes_next_day() { @closes.plus(minutes_a_day) } else { @closes }
+}
 
 pub fn Hours.toggle(edit self, day: Weekday) {
   @closed_on = Weekday.all.filter(other => @closed_on.has(other) != (other == day))
@@ -108,7 +115,7 @@ pub fn Stop.closure(self, weekday: Weekday, arrival: IslandTime) -> Closure? {
   hours = try @hours
   if hours.closed_on.has(weekday) { return :closed_all_day }
   if arrival < hours.opens { return :not_yet_open }
-  if hours.closes < arrival.plus(@stay) { return :closes_too_soon }
+  if hours.end() < arrival.plus(@stay) { return :closes_too_soon }
   none
 }
 
@@ -125,8 +132,8 @@ pub fn Route.first_closure(self, weekday: Weekday, start: IslandTime) -> (Int, C
   none
 }
 
-// Every stop is open from the group's arrival until it leaves. A stop opens on the visit's date, and
-// stays open until the clock first shows its closing time.
+// Every stop is open from the group's arrival until it leaves. A stop opens on the visit's date,
+// and stays open until the clock first shows its closing time.
 pub spec fn Route.is_open(self, weekday: Weekday, start: IslandTime) -> Bool {
   every position, stop in @stops {
     leaves = start.minutes + @stops[..position + 1].sum(it => it.drive + it.stay)

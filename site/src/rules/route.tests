@@ -27,6 +27,14 @@ test "a stay may begin as a stop opens, and end as it closes" {
   expect route.first_closure(:friday, island_time(10, 16)) == some((1, Closure.closes_too_soon))
 }
 
+test "a stay may run past midnight, up to the closing time, but can't use the night before" {
+  hours = Hours { opens: island_time(18, 0), closes: island_time(1, 0), closed_on: [:saturday] }
+  tavern = Stop { id: 0, name: "Tavern", drive: 0, stay: 45, hours }
+  expect tavern.closure(:friday, island_time(24, 15)) is none
+  expect tavern.closure(:friday, island_time(24, 16)) == some(Closure.closes_too_soon)
+  expect tavern.closure(:friday, island_time(0, 15)) == some(Closure.not_yet_open)
+}
+
 test "a stop's closing day rules out any hour" {
   closure = beach_then_garden.first_closure(:monday, island_time(9, 30))
   expect closure == some((1, Closure.closed_all_day))

@@ -67,18 +67,20 @@ pub view NumberField(
 
 // The browser reports a change at each digit. That's kept from the page's own handler, which would
 // end the step to undo, so the step lasts until the focus leaves.
-pub view TimeField(label: Str, owner: Str, at: IslandTime, on.set: IslandTime) {
+pub view TimeField(label: Str, owner: Str, at: IslandTime, on.set: IslandTime, note: Str? = none) {
   <label>
     {label} " (island time)"
     <input
       type="time"
       aria-label="{label} (island time), {owner}"
+      aria-description={note}
       value={TimeOfDay.from_ms_since_midnight(at.minutes * 60_000)}
       on.change={
         event.stop_propagation()
         on.set(island_time(value.hour, value.minute))
       }
     />
+    if note is some(text) { <small class="note">{text}</small> }
   </label>
 }
 

@@ -113,7 +113,8 @@ view Itinerary(route: Route) {
 }
 
 fn describe(hours: Hours) -> Text {
-  open = "Open from {hours.opens.text()} to {hours.closes.text()}."
+  day_note = if hours.closes_next_day() { " the next day" } else { "" }
+  open = "Open from {hours.opens.text()} to {hours.closes.text()}{day_note}."
   if hours.closed_on.is_empty() { return open }
 
   "{open} Shut on {hours.closed_on.map(day => "{day.label}s").join(", ")}."

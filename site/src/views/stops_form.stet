@@ -157,9 +157,10 @@ view HoursFields(stop: Stop, name: Str, hours: Hours) {
     label="Closes"
     owner={name}
     at={hours.closes}
+    note={if hours.closes_next_day() { "next day" } else { none }}
     on.set={change_hours(stop.id, it => it.closes = value, is_partial: true)}
   />
-  if hours.closes < hours.opens.plus(stop.stay) {
+  if hours.end() < hours.opens.plus(stop.stay) {
     <p class="whole hint danger" role="alert">
       "These hours leave no room for the stay, so no visit can be served."
     </p>

@@ -6,6 +6,7 @@ import ../steps { awkward, enter, open_file, open_with, result_at, scores }
 with test_tabs
 
 const drive_warning = "Each drive kept its time, so check that they still hold."
+const hours_warning = "These hours leave no room for the stay, so no visit can be served."
 
 test "a longer stay or drive brings everyone back later, and is still there after a reload" {
   tab = open_tab("/")
@@ -44,11 +45,31 @@ test "a stop's hours decide which way a departure has to move" {
   expect result_at(tab, 0) == "Fits 15 min earlier Black Sand Cove closes too soon"
 }
 
-test "hours that end before they begin are pointed out, and serve nobody" {
+test "hours that end as they begin are pointed out, and serve nobody" {
   tab = open_tab("/")
-  enter(tab, "Closes (island time), Old Wall Vineyard", "04:00")
-  expect tab.is_visible("These hours leave no room for the stay, so no visit can be served.")
+  enter(tab, "Closes (island time), Old Wall Vineyard", "10:00")
+  expect tab.is_visible(hours_warning) and not tab.is_visible("next day")
   expect scores(tab) == ["0", "0", "0"]
+}
+
+test "a closing time that's earlier than the opening is said to be on the next day" {
+  tab = open_tab("/")
+  closes = each("00:00", "01:00", "04:00", "09:59")
+  enter(tab, "Closes (island time), Old Wall Vineyard", closes)
+  expect tab.texts(css("label:has(input[type=time])"))
+    == ["Opens (island time)", "Closes (island time) next day"]
+  expect not tab.is_visible(hours_warning)
+  tab.click("Application")
+  expect tab.texts(css(".itinerary li"))[1]
+    .ends_with("from 10:00 island time to {closes} island time the next day. Shut on Mondays.")
+}
+
+test "hours that are left over from the night before don't count" {
+  tab = open_tab("/")
+  enter(tab, "Opens (island time), Old Wall Vineyard", "18:00")
+  enter(tab, "Closes (island time), Old Wall Vineyard", "12:00")
+  expect scores(tab) == ["0", "0", "0"]
+  expect result_at(tab, 0) == "No start time fits Old Wall Vineyard isn't open yet"
 }
 
 test "a new stop takes the focus, and removing one shortens the tour" {
@@ -136,11 +157,12 @@ test "each stop's controls show what was saved" {
 
 test "hours are pointed out once they're a minute too short for the stay" {
   tab = open_tab("/")
-  warning = "These hours leave no room for the stay, so no visit can be served."
-  enter(tab, "Closes (island time), Old Wall Vineyard", "11:00")
-  expect not tab.is_visible(warning)
-  enter(tab, "Closes (island time), Old Wall Vineyard", "10:59")
-  expect tab.is_visible(warning)
+  (opens, enough, too_soon) = each(("10:00", "11:00", "10:59"), ("23:30", "00:30", "00:29"))
+  enter(tab, "Opens (island time), Old Wall Vineyard", opens)
+  enter(tab, "Closes (island time), Old Wall Vineyard", enough)
+  expect not tab.is_visible(hours_warning)
+  enter(tab, "Closes (island time), Old Wall Vineyard", too_soon)
+  expect tab.is_visible(hours_warning)
 }
 
 const drive_back = "Drive back, to the pier"
