@@ -253,3 +253,13 @@ test "a stop that closes at midnight or later admits people all day" {
   expect tab.texts(css(".missed tbody tr"))[0]
     == "Mon 24 May Lady Perpetua Old Wall Vineyard is shut that day No start time fits"
 }
+
+test "a printed shift says what it gains and loses" {
+  tab = open_tab("/")
+  tab.click("Application")
+  of_a = tab.texts(css(".departure:first-of-type .missed td:last-child"))
+  expect of_a[0] == "No start time fits"
+  expect of_a[2] == "Fits 30 min earlier Gains 2 offers and loses 5 over the season"
+  of_c = tab.texts(css(".departure:last-of-type .missed tr", showing: "23 Jun"))
+  expect of_c[0].ends_with("Fits 20 min earlier Gains 3 offers and loses none over the season")
+}
