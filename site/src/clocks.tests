@@ -199,5 +199,17 @@ test "the finished application has each offer in its ship's time, and the rest i
   missed = rulings.filter(it => not it.outcome.is_offered())
   expect tab.texts(css(".missed td:nth-child(3)"))
     == missed.map(it => it.outcome.reasons.join(". "))
-  expect tab.texts(css(".missed td:nth-child(4)")) == missed.map(it => it.result)
+  expect tab.texts(css(".missed td:nth-child(4)")) == missed.map(it => with_its_cost(it, form))
+}
+
+// A shift is followed by what taking it would do to every departure's offers.
+fn with_its_cost(ruling: Ruling, form: Application) -> Text {
+  shift = ruling.shift else return ruling.result
+  departure = ruling.outcome.departure
+  taken = slow_model.moved(form.departures, departure.id, departure.start.minutes + shift)
+  before = slow_model.served(form, form.departures, port.season)
+  after = slow_model.served(form, taken, port.season)
+  gained = after.count(pair => not before.has(pair)).with_noun("offer", "offers")
+  lost = before.count(pair => not after.has(pair))
+  "{ruling.result} Gains {gained} and loses {if lost == 0 { "none" } else { "{lost}" }} over the season"
 }

@@ -1,9 +1,10 @@
 // A departure has one time for the whole season, so a shift that rescues one visit may lose others.
 // This works out what a move would gain and what it would cost.
+import ./application { Application }
 import ./clock { IslandTime }
 import ./rescue { with_start }
 import ./route { Route }
-import ./season { Finding, count_for, offers_of }
+import ./season { Finding, count_for, offers, offers_of }
 import ./trip { Run, Trip }
 import ./visit { PortDay }
 
@@ -19,6 +20,41 @@ pub fn move_by(minutes: Int, run: Run, route: Route, runs: [Run], season: [PortD
   before = offers_of(route, runs, season)
   after = offers_of(route, with_start(runs, run.departure, start), season)
   Move { minutes, start, gained: count_missing(after, before), lost: count_missing(before, after) }
+}
+
+// What a move says is what the form would show once the departure had been given its new start.
+pub proof fn a_move_does_what_it_says(
+  form: Application,
+  taken: Application,
+  position: Int,
+  minutes: Int,
+  season: [PortDay],
+) {
+  require 0 <= position < form.departures.size
+  require taken.route == form.route and taken.vehicles == form.vehicles
+  require taken.departures.size == form.departures.size
+  require every at, departure in form.departures {
+    moved = taken.departures[at]
+    (moved.id, moved.vehicle) == (departure.id, departure.vehicle)
+      and moved.start.minutes == departure.start.minutes + if at == position { minutes } else { 0 }
+  }
+
+  claim if move_by(minutes, form.runs()[position], form.route, form.runs(), season) returns move {
+    (before, after) = (offers(form, season), offers(taken, season))
+    move.start == taken.departures[position].start
+      and move.gained == after.count(offer => not is_among(offer, before))
+      and move.lost == before.count(offer => not is_among(offer, after))
+  }
+
+  moved = taken.departures[position]
+  prove taken.runs() == with_start(form.runs(), moved.id, moved.start)
+}
+
+// The same departure is offered to the same visit, at whatever time.
+spec fn is_among(offer: Trip, others: [Trip]) -> Bool {
+  any other in others {
+    other.run.departure == offer.run.departure and other.visit.id == offer.visit.id
+  }
 }
 
 // Each shift that some missed visit needs, from the smallest up.
@@ -51,6 +87,8 @@ pub fn prospects(
 
 // How many of the offers' pairs of a departure and a visit aren't among the others.
 fn count_missing(trips: [Trip], others: [Trip]) -> Int {
+  claim result == trips.count(trip => not is_among(trip, others))
+
   pairs = Set.of(others.map(other => (other.run.departure, other.visit.id)))
   trips.count(trip => not pairs.has((trip.run.departure, trip.visit.id)))
 }
