@@ -3,6 +3,7 @@ import time
 import ./rules/application { Vehicle, letter }
 import ./rules/clock { span }
 import ./rules/day_plan { Obstacle }
+import ./rules/moves { Move }
 import ./rules/route { Route, weekday_of }
 import ./rules/season { Finding }
 import ./rules/visit { Landing, Visit }
@@ -59,6 +60,11 @@ pub fn obstacles(route: Route, all: [Obstacle]) -> Text {
 // Such as "15 min earlier".
 pub fn shift(minutes: Int) -> Text {
   "{span(minutes.abs())} {if minutes < 0 { "earlier" } else { "later" }}"
+}
+
+pub fn effect(move: Move) -> Text {
+  lost = if move.lost == 0 { "none" } else { "{move.lost}" }
+  "Gains {move.gained.with_noun("offer", "offers")} and loses {lost} over the season"
 }
 
 pub fn result(finding: Finding) -> Text {

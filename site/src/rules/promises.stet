@@ -48,8 +48,8 @@ pub spec fn seats_are_not_shared(earlier: Trip, later: Trip) -> Bool {
   }
 }
 
-// The minute is counted from the midnight that began the visit's date. Hours that are left over from
-// the night before don't count.
+// The minute is counted from the midnight that began the visit's date. Hours that are left over
+// from the night before don't count.
 pub spec fn is_within_hours(minute: Int, hours: Hours) -> Bool {
   (opens, closes) = (hours.opens.minutes, hours.closes.minutes)
   if minute < 24 * 60 {

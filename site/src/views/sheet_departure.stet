@@ -4,6 +4,7 @@ import extra/data_table
 import ../draft
 import ../rules/application { letter }
 import ../rules/clock { span }
+import ../rules/moves
 import ../rules/port
 import ../rules/season { Finding }
 import ../rules/trip { Run }
@@ -83,6 +84,15 @@ view Cell(finding: Finding, heading: Str) {
     "Back aboard" => <OnShip time={trip.back.done.on_ship(visit.offset)}/>
     "All aboard" => <OnShip time={visit.all_aboard}/>
     "Why not" => "{wording.obstacles(draft.current.route, finding.verdict.obstacles)}"
-    else => "{wording.result(finding)}"
+    else => <div class="two-lines">
+      {wording.result(finding)}
+      if finding.remedy is :shift(minutes) { <Effect run={trip.run} minutes={minutes}/> }
+    </div>
   }
+}
+
+view Effect(run: Run, minutes: Int) {
+  live move = moves.move_by(minutes, run, draft.current.route, draft.runs, port.season)
+
+  <small>{wording.effect(@move)}</small>
 }
