@@ -180,3 +180,27 @@ test "while nothing can be saved, the form still takes one change after another"
   tab.click("Undo")
   expect tab.texts(css(".total strong")) == ["4 h"]
 }
+
+// Whether the browser asks when the tab is closed. Another tab is left to say so.
+fn asks_at_closing(tab: BrowserTab) -> Bool {
+  witness = open_blank_tab()
+  tab.close()
+  witness.browser_messages() == ["Leave site?"]
+}
+
+test "the browser asks before closing only while a change couldn't be saved" {
+  tab = open_tab("/")
+  enter(tab, "Stay, Ember Crater", "31")
+  stage = each(0..3)
+  if stage >= 1 {
+    tab.set_storage_full(true)
+    enter(tab, "Stay, Ember Crater", "32")
+  }
+
+  if stage == 2 {
+    tab.set_storage_full(false)
+    enter(tab, "Stay, Ember Crater", "33")
+  }
+
+  expect asks_at_closing(tab) == (stage == 1)
+}
