@@ -204,3 +204,64 @@ test "the browser asks before closing only while a change couldn't be saved" {
 
   expect asks_at_closing(tab) == (stage == 1)
 }
+
+fn copy_of(tab: BrowserTab) -> Text {
+  tab.click("Save a copy")
+  tab.downloads().last()?.text() else panic("there's no copy")
+}
+
+// The browser has to have asked just if the reload has lost something, which this returns.
+fn loses_work_at_reload(tab: BrowserTab) -> Bool {
+  shown = copy_of(tab)
+  tab.reload()
+  is_lost = copy_of(tab) != shown
+  expect tab.browser_messages() == if is_lost { ["Leave site?"] } else { [] }
+  is_lost
+}
+
+test "however a change is made, the browser asks just if it couldn't be saved" {
+  set_time_limit(120s)
+  tab = open_with_history()
+  is_full = each(true, false)
+  tab.set_storage_full(is_full)
+  save_by(tab, each(Save.all))
+  expect loses_work_at_reload(tab) == is_full
+}
+
+// What may follow a change that couldn't be saved.
+table Sequel     | is_lost: Bool {
+  undone         | false
+  redone         | true
+  refused_number | false
+  second_undone  | true
+  room_made      | true
+  replaced       | false
+}
+
+test "after a save has failed, the browser asks just if a reload would still lose something" {
+  set_time_limit(120s)
+  tab = open_tab("/")
+  if each(true, false) { enter(tab, "Stay, Ember Crater", "31") }
+  tab.set_storage_full(true)
+  save_by(tab, :line)
+  sequel = each(Sequel.all)
+  match sequel {
+    :undone => tab.click("Undo")
+    :redone => for button in ["Undo", "Redo"] { tab.click(button) }
+    :refused_number => {
+      tab.click("Undo")
+      enter(tab, "Stay, Ember Crater", "500")
+    }
+    :second_undone => {
+      save_by(tab, :number)
+      tab.click("Undo")
+    }
+    :room_made => tab.set_storage_full(false)
+    :replaced => {
+      tab.set_storage_full(false)
+      tab.store(:unsent, "application", json.encode(other_tabs_work()))
+    }
+  }
+
+  expect loses_work_at_reload(tab) == sequel.is_lost
+}
