@@ -1,4 +1,5 @@
 // The application that's being filled in, which is saved in the browser.
+import router
 import storage
 import extra/undo { History }
 import ./rules/application { Application, Departure, Vehicle }
@@ -25,6 +26,15 @@ var history = History<Application>.new(max_steps: 200)
 // The application as it was before some typing or dragging that hasn't ended.
 var step_start: Application? = none
 live is_midway = @step_start is some(start) and start != @current
+
+// What a reload would bring back, if the latest save failed. An Undo may have returned to it.
+var last_saved: Application? = none
+
+task ask_before_losing_work {
+  run while @last_saved is some(saved) and saved != @current
+
+  await router.ask_before_leaving("Your latest changes couldn't be saved. Leave without them?")
+}
 
 // The departure that the season is shown for. If it's removed, the first one is shown.
 var chosen_id = 0
@@ -55,8 +65,14 @@ pub fn change(make_change: fn(edit Application), is_partial: Bool = false) {
   if next == @current { return }
   if not is_partial { end_step() }
   if @step_start is none { @step_start = @current }
-  @store.set(next)
+  save(next)
   if not is_partial { end_step() }
+}
+
+fn save(next: Application) {
+  saved = copy (@last_saved else @current)
+  @store.set(next)
+  @last_saved = if @store.has_failed { saved } else { none }
 }
 
 // Changes that end where they began make no step.
@@ -91,13 +107,13 @@ pub fn move_departure(id: Int, start: IslandTime, is_partial: Bool = false) {
 pub fn undo() {
   var restored = latest()
   end_step()
-  if @history.undo(edit restored) { @store.set(restored) }
+  if @history.undo(edit restored) { save(restored) }
 }
 
 pub fn redo() {
   var restored = latest()
   end_step()
-  if @history.redo(edit restored) { @store.set(restored) }
+  if @history.redo(edit restored) { save(restored) }
 }
 
 // Once another tab has saved, undoing a change from this one would erase that tab's work.

@@ -235,7 +235,7 @@ table Sequel     | is_lost: Bool {
   refused_number | false
   second_undone  | true
   room_made      | true
-  replaced       | false
+  other_tab      | true
 }
 
 test "after a save has failed, the browser asks just if a reload would still lose something" {
@@ -257,7 +257,7 @@ test "after a save has failed, the browser asks just if a reload would still los
       tab.click("Undo")
     }
     :room_made => tab.set_storage_full(false)
-    :replaced => {
+    :other_tab => {
       tab.set_storage_full(false)
       tab.store(:unsent, "application", json.encode(other_tabs_work()))
     }
