@@ -265,3 +265,13 @@ test "after a save has failed, the browser asks just if a reload would still los
 
   expect loses_work_at_reload(tab) == sequel.is_lost
 }
+
+test "a tab that couldn't save doesn't later erase what another has saved meanwhile" {
+  tab = open_tab("/")
+  tab.set_storage_full(true)
+  save_by(tab, :number)
+  tab.set_storage_full(false)
+  tab.store(:unsent, "application", json.encode(other_tabs_work()), is_heard: each(true, false))
+  save_by(tab, each(Save.name, Save.undo))
+  expect has_other_tabs_work(tab)
+}
