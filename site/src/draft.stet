@@ -9,12 +9,14 @@ import ./rules/port
 import ./rules/route { Stop }
 import ./rules/season
 
+const storage_key = "application"
+
 // Older versions of the page saved here. It's only read, and counts until the first change.
-live older_store = storage.slot("application", example, from_text: application.read)
+live older_store = storage.slot(storage_key, example, from_text: application.read)
 
 // This is the area that outlasts a killed browser.
 live store = storage.slot(
-  "application",
+  storage_key,
   example,
   from_text: application.read,
   area: :unsent,
@@ -71,7 +73,15 @@ pub fn change(make_change: fn(edit Application), is_partial: Bool = false) {
 
 fn save(next: Application) {
   saved = copy (@last_saved else @current)
-  @store.set(next)
+
+  // After a failed save, `change` goes on failing if what's stored has since been replaced, so as
+  // not to erase another tab's work. If it was only cleared to make room, there's none to erase.
+  if Storage.get(:unsent, storage_key) is none {
+    @store.set(next)
+  } else {
+    @store.change(it => it = copy next)
+  }
+
   @last_saved = if @store.has_failed { saved } else { none }
 }
 

@@ -272,6 +272,19 @@ test "a tab that couldn't save doesn't later erase what another has saved meanwh
   save_by(tab, :number)
   tab.set_storage_full(false)
   tab.store(:unsent, "application", json.encode(other_tabs_work()), is_heard: each(true, false))
-  save_by(tab, each(Save.name, Save.undo))
+  how = each(Save.name, Save.undo)
+  save_by(tab, how)
   expect has_other_tabs_work(tab)
+  if how == :name { expect loses_work_at_reload(tab) }
+}
+
+test "changes are saved again once the site's storage has been cleared to make room" {
+  tab = open_tab("/")
+  enter(tab, "Stay, Ember Crater", "31")
+  tab.set_storage_full(true)
+  save_by(tab, :number)
+  tab.set_storage_full(false)
+  tab.store(:unsent, "application", none, is_heard: each(true, false))
+  save_by(tab, :line)
+  expect not loses_work_at_reload(tab)
 }
