@@ -62,7 +62,7 @@ test "the findings of 200 worlds are the model's, and have every kind of answer"
   for kind in ["quay", "anchor"] {
     for answer in [
       "Offered.", "seats shared", " earlier", " later", "in the way", "No start time", "no stops",
-      "min too soon", "shut that day", "isn't open yet", "closes too soon", "min late", "busy",
+      "min too soon", "shut that day", "isn't open yet", "closes too soon", "safety margin", "busy",
     ] {
       expect said.count(line => line.starts_with(kind) and line.contains(answer)) >= 10
     }

@@ -116,7 +116,7 @@ fn try_trip(
   }
 
   if shut is some(reason) { reasons.push(reason) }
-  if late > 0 { reasons.push("Back aboard {in_words(late)} late") }
+  if late > 0 { reasons.push("Misses the safety margin by {in_words(late)}") }
   if ahead.first_where(other => other.keeps_vehicle_from(departure)) is some(other) {
     reasons.push("Vehicle is busy with departure {letter_of(other.departure)}")
   }

@@ -17,11 +17,11 @@ test "each missed visit has its reason, and its smallest shift" {
   expect tab.texts(css(".result:not([data-outcome=offered])")) == [
     "No start time fits Old Wall Vineyard is shut that day",
     "Fits 2 h 55 min later Leaves 2 h 55 min too soon",
-    "Fits 30 min earlier Back aboard 30 min late",
-    "Fits 15 min earlier Back aboard 15 min late",
+    "Fits 30 min earlier Misses the safety margin by 30 min",
+    "Fits 15 min earlier Misses the safety margin by 15 min",
     "Fits 3 h 35 min later Leaves 3 h 35 min too soon",
     "Fits 10 min later Leaves 10 min too soon",
-    "No start time fits Leaves 5 min too soon. Back aboard 1 h 15 min late",
+    "No start time fits Leaves 5 min too soon. Misses the safety margin by 1 h 15 min",
   ]
 }
 

@@ -39,7 +39,7 @@ test "the application lists each departure's visits, and the shifts for the rest
   expect offered[4] == "Fri 28 May Sapphire Tern 11:15 ship time 16:05 ship time 17:00 ship time"
   expect offered[7].starts_with("Fri 11 Jun Halcyon Star Seats shared with another ship 10:15")
   expect tab.texts(css(".missed tbody tr"))[2]
-    == "Tue 29 Jun Lady Perpetua Back aboard 30 min late Fits 30 min earlier Gains 2 offers and loses 5 over the season"
+    == "Tue 29 Jun Lady Perpetua Misses the safety margin by 30 min Fits 30 min earlier Gains 2 offers and loses 5 over the season"
 }
 
 test "the spreadsheet has a line for each offer, in the order that they leave" {
