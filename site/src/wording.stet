@@ -48,7 +48,7 @@ pub fn obstacle(route: Route, what: Obstacle) -> Text {
     :stop_shut(position, :closed_all_day) => "{stop_name(route, position)} is shut that day"
     :stop_shut(position, :not_yet_open) => "{stop_name(route, position)} isn't open yet"
     :stop_shut(position, :closes_too_soon) => "{stop_name(route, position)} closes too soon"
-    :back_too_late(minutes) => "Back aboard {span(minutes)} late"
+    :back_too_late(minutes) => "Misses the safety margin by {span(minutes)}"
     :vehicle_busy(other) => "Vehicle is busy with departure {letter(other.run.departure)}"
   }
 }
