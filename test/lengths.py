@@ -48,6 +48,8 @@ def main():
                 for length in lengths:
                     if length["lines"] > 1:
                         faults.add(f"{length['text']} is broken at {width} px: {length['within']}")
+                    if " " in length["text"]:
+                        faults.add(f"{length['text']} could break at a space: {length['within']}")
 
     sys.exit("\n".join(sorted(faults)) or 0)
 
