@@ -4,7 +4,7 @@ import ./rules/application { Application, Departure, Vehicle }
 import ./rules/clock { island_time }
 import ./rules/example { example }
 import ./rules/route { Hours, Route, Stop }
-import ./steps { open_on_phone, scores }
+import ./steps { open_on_phone, open_with, scores }
 
 with test_tabs
 
@@ -120,4 +120,17 @@ test "leaving a field changes nothing that's drawn, so a click elsewhere can't m
   drawn = tab.texts(css(".desk"))
   tab.focus("Save a copy")
   expect tab.texts(css(".desk")) == drawn
+}
+
+test "the longest tour's length fits its place on the form and the application" {
+  set_time_limit(120s)
+  stops = List.filled_by(12, id => Stop { id, name: "Far", drive: 480, stay: 480 })
+  longest =
+    application.filled_in(Route { stops, drive_back: 479 }, example.vehicles, example.departures)
+  tab = open_with(longest else panic("the ids don't fit together"))
+  tab.resize(each(360, 780), 800)
+  expect tab.texts(css(".total strong")) == ["199 h 59 min"]
+  expect not tab.overflows_horizontally(css("html, .total, .result"))
+  tab.click("Application")
+  expect not tab.overflows_horizontally(css("html, .stats, .stats dd"))
 }

@@ -63,7 +63,7 @@ fn getting_aboard(trip: Trip) -> List<Event> {
     Event {
       at: trip.visit.deadline(),
       leg: :deadline,
-      what: "The {safety_margin} min safety margin begins",
+      what: "The {span(safety_margin)} safety margin begins",
     },
     Event { at: trip.visit.closes(), leg: :ship, what: "All aboard" },
   ]

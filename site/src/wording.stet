@@ -1,7 +1,7 @@
 // Puts the rules' answers into words.
 import time
 import ./rules/application { Vehicle, letter }
-import ./rules/clock { span }
+import ./rules/clock { glue, span }
 import ./rules/day_plan { Obstacle }
 import ./rules/moves { Move }
 import ./rules/route { Route, weekday_of }
@@ -16,8 +16,7 @@ pub fn short_date(date: time.Date) -> Text {
 pub fn landing(how: Landing) -> Text {
   match how {
     :berth => "Walk off at the quay"
-    :anchor(boats) =>
-      "Boats with {boats.seats} seats every {boats.interval} min, {boats.crossing} min across"
+    :anchor(boats) => "Boats with {boats.seats} seats every {boats.interval}{glue}min, {boats.crossing}{glue}min across"
   }
 }
 

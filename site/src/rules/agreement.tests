@@ -1,6 +1,7 @@
 // Compares what the rules say of a whole season with the slow model.
 import time
 import ../wording
+import ./clock { glue }
 import ./example { example }
 import ./ferry { Direction }
 import ./moves
@@ -19,16 +20,19 @@ fn boats_of(trip: Trip, direction: Direction) -> List<Int> {
   })
 }
 
+// The model writes a length with plain spaces.
+fn as_read(text: Str) -> Text { text.replace(glue, " ") }
+
 fn compare(finding: Finding, ruling: Ruling, world: World) {
   outcome = ruling.outcome
   (trip, offset) = (finding.verdict.trip, outcome.visit.offset)
   expect (finding.date, trip.visit) == (outcome.date, outcome.visit)
-  expect finding.verdict.obstacles.map(it => wording.obstacle(world.form.route, it))
+  expect finding.verdict.obstacles.map(it => as_read(wording.obstacle(world.form.route, it)))
     == outcome.reasons
   expect [trip.gathered(), trip.run.start, trip.end, trip.back.done].map(it => it.minutes + offset)
     == [outcome.gathered, outcome.leaves, outcome.returns, outcome.aboard]
   expect (boats_of(trip, :ashore), boats_of(trip, :aboard)) == (outcome.out, outcome.back)
-  expect wording.result(finding) == ruling.result
+  expect as_read(wording.result(finding)) == ruling.result
 }
 
 // Returns all that was said, each line beginning with the kind of visit.

@@ -58,14 +58,17 @@ fn face(minutes: Int) -> Text {
   "({sign}{days.abs().with_noun("day", "days")}) {digits}"
 }
 
+// A line never ends at this space, so it's the one to write within a length.
+pub const glue = "\u{a0}"
+
 // A length of time, such as "45 min", "2 h" or "3 h 5 min".
 pub fn span(minutes: Int) -> Text {
   require minutes >= 0
 
   match (minutes / 60, minutes % 60) {
-    (0, rest) => "{rest} min"
-    (hours, 0) => "{hours} h"
-    (hours, rest) => "{hours} h {rest} min"
+    (0, rest) => "{rest}{glue}min"
+    (hours, 0) => "{hours}{glue}h"
+    (hours, rest) => "{hours}{glue}h{glue}{rest}{glue}min"
   }
 }
 

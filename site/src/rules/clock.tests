@@ -14,7 +14,9 @@ test "a time past either midnight says that it's on another day" {
   expect island_time(0, 20).on_ship(-60).text() == "(−1 day) 23:20 ship time"
 }
 
-expect [0, 45, 60, 185].map(minutes => span(minutes)) == ["0 min", "45 min", "1 h", "3 h 5 min"]
-expect describe_offset(90) == "1 h 30 min ahead"
-expect describe_offset(-60) == "1 h behind"
+expect [0, 45, 60, 185].map(minutes => span(minutes))
+  == ["0\u{a0}min", "45\u{a0}min", "1\u{a0}h", "3\u{a0}h\u{a0}5\u{a0}min"]
+
+expect describe_offset(90) == "1\u{a0}h\u{a0}30\u{a0}min ahead"
+expect describe_offset(-60) == "1\u{a0}h behind"
 expect describe_offset(0) == "same as island"

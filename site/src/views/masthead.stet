@@ -1,3 +1,4 @@
+import ../rules/clock { glue }
 import ../rules/port
 import ../rules/visit { safety_margin }
 
@@ -9,7 +10,7 @@ pub view Masthead() {
         <h1>"Shore excursion application"</h1>
         <p>
           "Describe your tour once. It's tried against all {port.visit_count} ships' visits, and "
-          "offered only where everyone is back aboard {safety_margin} minutes early."
+          "offered only where everyone is back aboard {safety_margin}{glue}minutes early."
         </p>
       </hgroup>
       <Seascape/>

@@ -2,7 +2,7 @@
 import fields
 import time
 import extra/data_table { DataTable }
-import ../rules/clock
+import ../rules/clock { glue }
 import ../rules/port
 import ../rules/visit { Visit, pier_walk, safety_margin }
 import ../wording
@@ -54,8 +54,8 @@ pub view PortList() {
     <h2>"Ships' visits in {port.year}"</h2>
     <p class="muted">
       "Ships publish their times on their own clocks, so each is turned into island time before "
-      "anything is compared. The port's safety margin is {safety_margin} minutes, and it allows "
-      "{pier_walk} minutes each way to walk along the pier. All of your departures share the seats "
+      "anything is compared. The port's safety margin is {safety_margin}{glue}minutes, and it allows "
+      "{pier_walk}{glue}minutes each way to walk along the pier. All of your departures share the seats "
       "that a ship holds for you in each shuttle boat."
     </p>
     <div><data_table.Filter table={@table} field="ship"/></div>

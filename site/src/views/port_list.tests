@@ -50,6 +50,9 @@ test "each row has its own visit's date, ship, clock and way ashore" with test_t
 test "the page states the port's margin and the walk along the pier" with test_tabs {
   tab = open_tab("/")
   tab.click("Ships' visits")
-  expect tab.has_text(css("hgroup"), "everyone is back aboard 45 minutes early")
-  expect tab.has_text(css("main"), "safety margin is 45 minutes, and it allows 10 minutes each way")
+  expect tab.has_text(css("hgroup"), "everyone is back aboard 45\u{a0}minutes early")
+  expect tab.has_text(
+    css("main"),
+    "safety margin is 45\u{a0}minutes, and it allows 10\u{a0}minutes each way",
+  )
 }

@@ -8,7 +8,9 @@ header { display: grid; gap: 0.2rem; padding-block-end: 1rem; border-block-end: 
 .panel header h2 { font-size: 2rem }
 .form-name { display: flex; flex-wrap: wrap; justify-content: space-between; gap: 0.5rem; color: var(--primary-text); font-size: 0.8rem; font-weight: 600; letter-spacing: 0.08em; text-transform: uppercase }
 
-.stats > div { padding-block-start: 0; border: 0 }
+/* A total that's too wide for its share of the line takes more, or else the next line. */
+.stats { display: flex; flex-wrap: wrap }
+.stats > div { flex: 1 1 8rem; min-width: max-content; padding-block-start: 0; border: 0 }
 
 .itinerary { margin: 0; padding: 0 }
 .itinerary li { position: relative; margin: 0 0 0 0.4rem; padding: 0 0 0.8rem 1.2rem; border-inline-start: 2px dashed var(--rule) }

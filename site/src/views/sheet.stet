@@ -3,7 +3,7 @@ import browser
 import icons { Icon }
 import ../checklist { Gap }
 import ../draft
-import ../rules/clock { span }
+import ../rules/clock { glue, span }
 import ../rules/port
 import ../rules/route { Hours, Route }
 import ../rules/season
@@ -30,7 +30,7 @@ pub view Sheet() {
       <footer>
         <p>
           "I'll sell only the offers that are listed here. Each has a full vehicle back aboard at "
-          "least {safety_margin} minutes before all aboard, if the driving times that I've given hold."
+          "least {safety_margin}{glue}minutes before all aboard, if the driving times that I've given hold."
         </p>
         <p class="signature"><span>"Signed"</span><span>"Date"</span></p>
       </footer>

@@ -168,7 +168,10 @@ test "each departure's section has its own vehicle, and each offer its ship and 
     else => none
   })
 
-  expect tab.has_text(css("article footer"), "back aboard at least 45 minutes before all aboard")
+  expect tab.has_text(
+    css("article footer"),
+    "back aboard at least 45\u{a0}minutes before all aboard",
+  )
 }
 
 test "the application has the tour's new name, and a stop that's open every day" {

@@ -2,6 +2,7 @@
 import widgets/toasts
 import ../draft
 import ../rules/application { letter }
+import ../rules/clock { glue }
 import ../rules/moves
 import ../rules/port
 import ../rules/season { Finding }
@@ -42,6 +43,9 @@ pub view Shift(run: Run, minutes: Int, on.move) {
     on.move()
   }
 
+  // A label is spoken and not laid out, so it has plain spaces.
+  label = "Move {wording.shift(minutes)}".replace(glue, " ")
+
   <div class="shift">
     <div class="two-lines">
       <strong>{wording.shift(minutes)}</strong>
@@ -55,8 +59,6 @@ pub view Shift(run: Run, minutes: Int, on.move) {
         <small class="loss">"Loses {@move.lost}"</small>
       }
     </div>
-    <button class="small" aria-label="Move {wording.shift(minutes)}" on.click={apply()}>
-      "Move"
-    </button>
+    <button class="small" aria-label={label} on.click={apply()}>"Move"</button>
   </div>
 }

@@ -62,7 +62,7 @@ view Ruling(route: Route, finding: Finding, on.move) {
           "All {trip.run.seats} seats can be sold. "
         }
         "Everyone is back "
-        "{span(trip.back.done.minutes_until(trip.visit.closes()))} before all aboard, and the port asks for {safety_margin} min."
+        "{span(trip.back.done.minutes_until(trip.visit.closes()))} before all aboard, and the port asks for {span(safety_margin)}."
       </p>
     } else {
       <p>

@@ -29,7 +29,7 @@ test "the timetable follows each batch, on both clocks" {
     "The 45 min safety margin begins 14:15 island time 16:15 ship time",
     "All aboard 15:00 island time 17:00 ship time",
   ]
-  expect tab.has_text(css(".ruling"), "Everyone is back 55 min before all aboard")
+  expect tab.has_text(css(".ruling"), "Everyone is back 55\u{a0}min before all aboard")
   expect tab.texts(css(".tick.ship"))[0] == "10:00 ship time"
   expect tab.count(css(".problem")) == 0
 }
