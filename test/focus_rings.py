@@ -9,8 +9,8 @@ import sys
 from chromium import open_site
 
 # These are clicked in turn.
-PLACES = ["Application"]
-FOCUSABLE = ".screen"
+PLACES = ["Stops", "Departures", "Kittiwake, Fri 9 Jul", "Close", "Ships' visits", "Application"]
+FOCUSABLE = "a, button, input, select, [tabindex]"
 
 # Gives the keyboard's focus to each match, and lists those that then get an outline or a shadow. A
 # ring may be drawn by an element's parent, or by its neighbor.
