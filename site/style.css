@@ -82,4 +82,8 @@ html, body { background: var(--paper) }
 @media print {
   :root { --font-size: 12px; --paper: #fff; --sheet: #fff }
   .page-width { width: auto }
+
+  /* No focus ring is printed. A field's is a shadow, and any other is an outline. */
+  *, ::before, ::after { outline: none !important }
+  input, select, .input { box-shadow: none !important }
 }
