@@ -132,7 +132,7 @@ MISTAKES = [
      "views/sheet_departure.stet", "draft.current.vehicle(run.vehicle)",
      "draft.current.vehicles[0]"),
     ("the sheet promises another margin", "test views/sheet.tests", "views/sheet.stet",
-     "least {safety_margin} minutes", "least {safety_margin + 15} minutes"),
+     "least {safety_margin}", "least {safety_margin + 15}"),
     ("the chart's labels are placed on the whole day's scale", "test views/start_chart.tests",
      "views/scale.stet", "{scale.place(tick)}%", "{whole_day.place(tick)}%"),
     ("the chart ignores another departure", "test views/start_chart.tests",
@@ -145,8 +145,8 @@ MISTAKES = [
     ("the open days are shown as shut", "test views/stops_form.tests", "views/stops_form.stet",
      "aria-pressed={hours.closed_on.has(day)}", "aria-pressed={not hours.closed_on.has(day)}"),
     ("the warning about hours forgets the stay", "test views/stops_form.tests",
-     "views/stops_form.stet", "hours.closes < hours.opens.plus(stop.stay)",
-     "hours.closes < hours.opens"),
+     "views/stops_form.stet", "hours.end() < hours.opens.plus(stop.stay)",
+     "hours.end() < hours.opens"),
     ("the turnaround's field shows the seats", "test views/vehicles_form.tests",
      "views/vehicles_form.stet", "number={vehicle.turnaround}", "number={vehicle.seats}"),
     ("the contact's field renames the tour", "test draft.tests", "views/tour_form.stet",
@@ -163,9 +163,9 @@ MISTAKES = [
      '"date" => "{wording.short_date(finding.date)}"',
      '"date" => "{wording.short_date(finding.date.plus_days(1) else finding.date)}"'),
     ("the masthead promises another margin", "test views/port_list.tests", "views/masthead.stet",
-     "{safety_margin} minutes early", "{safety_margin - 15} minutes early"),
+     "aboard {safety_margin}", "aboard {safety_margin - 15}"),
     ("the port's list gives the walk as the margin", "test views/port_list.tests",
-     "views/port_list.stet", "is {safety_margin} minutes", "is {pier_walk} minutes"),
+     "views/port_list.stet", "is {safety_margin}", "is {pier_walk}"),
     ("the port's list says ahead for behind", "test views/port_list.tests", "views/port_list.stet",
      "describe_offset(visit.offset)", "describe_offset(visit.offset.abs())"),
     ("a ship at the quay is said to have boats", "test views/port_list.tests", "wording.stet",
@@ -190,6 +190,23 @@ MISTAKES = [
      "{port.year} season", "{port.year + 1} season"),
     ("removing a stop takes another too", "prove", "rules/application.stet",
      "stop => stop.id != id)", "stop => stop.id != id and stop.id < id + 8)"),
+
+    # Mistakes in the drives' marks, late closing, the printed shifts and the question at closing.
+    ("an edit forgets the marks that were there", "prove", "rules/route.stet",
+     "stop.drive_needs_check or @has_moved(stop.id, before)", "@has_moved(stop.id, before)"),
+    ("a mark on a stop's drive holds nothing back", "prove", "rules/route.stet",
+     "@drive_back_needs_check or @stops.any(stop => stop.drive_needs_check)",
+     "@drive_back_needs_check"),
+    ("a refused number clears a mark", "test views/stops_form.tests", "views/stops_form.stet",
+     "@typed_over else drive", "drive"),
+    ("a later entry brings back a mark", "test views/stops_form.tests", "views/stops_form.stet",
+     "on.finish={@typed_over = none}", ""),
+    ("equal times are open round the clock", "prove", "rules/route.stet",
+     "{ @closes < @opens }", "{ @closes <= @opens }"),
+    ("a printed shift has the cost of its opposite", "test clocks.tests",
+     "views/sheet_departure.stet", "move_by(minutes,", "move_by(minutes.abs(),"),
+    ("the browser asks after Undo has returned to what's saved", "test draft.tests", "draft.stet",
+     "@last_saved is some(saved) and saved != @current", "@last_saved is not none"),
 ]
 
 
