@@ -16,7 +16,10 @@ pub fn short_date(date: time.Date) -> Text {
 pub fn landing(how: Landing) -> Text {
   match how {
     :berth => "Walk off at the quay"
-    :anchor(boats) => "Boats with {boats.seats} seats every {boats.interval}{glue}min, {boats.crossing}{glue}min across"
+    :anchor(boats) => {
+      (interval, crossing) = ("{boats.interval}{glue}min", "{boats.crossing}{glue}min")
+      "Boats with {boats.seats} seats every {interval}, {crossing} across"
+    }
   }
 }
 
