@@ -1,7 +1,10 @@
 // All that an operator enters, which is also all that's saved.
 import json { Json }
+import time
 import extra/sortable/moves { Move }
 import ./clock { IslandTime, island_time }
+import ./exceptions { Exception, Instead, have_no_repeats }
+import ./port
 import ./route { Minutes, Route, Stop }
 import ./trip { Run, Turnaround }
 import ./visit { Seats }
@@ -13,6 +16,7 @@ pub type Id = Int where 0 <= it < max_lines
 
 pub data Vehicle { key id: Id, name: Text, seats: Seats, turnaround: Turnaround }
 
+// `start` is the usual one, which holds on each date where the departure has no exception.
 pub data Departure { key id: Id, start: IslandTime, vehicle: Id } where start.is_within_day()
 
 // Only this file can change the lines, and each edit has to prove that it keeps the claims below.
@@ -23,6 +27,7 @@ pub type Application {
   pub readonly route: Route,
   pub readonly vehicles: List<Vehicle>,
   pub readonly departures: List<Departure>,
+  pub readonly exceptions: List<Exception> = [],
 }
   // Each line has an id of its own. Two departures with one id would pass for a single departure,
   // and so could both have its vehicle.
@@ -36,11 +41,33 @@ pub type Application {
     any vehicle in @vehicles { vehicle.id == departure.vehicle }
   }
 
+  // A departure has at most one exception on a date.
+  claim have_no_repeats(@exceptions)
+
+  // No exception outlasts its departure, to be inherited by the next one that gets its letter.
+  // allow(slow-guard): there are at most twelve departures.
+  claim every exception in @exceptions {
+    any departure in @departures { departure.id == exception.departure }
+  }
+
 pub Application is Json
 
 // Reads a saved application. It's none if the text is damaged, as it may be after editing by hand.
 // Reading tests the claims above.
-pub fn read(text: Str) -> Application? { json.try_decode<Application>(text) }
+pub fn read(text: Str) -> Application? {
+  claim if result is some(form) {
+    every exception in form.exceptions {
+      any day in port.season { day.date == exception.date }
+    }
+  }
+
+  form = try json.try_decode<Application>(text)
+  if form.exceptions.all(exception => port.day_on(exception.date) is not none) {
+    form
+  } else {
+    none
+  }
+}
 
 // This is none if the form has no line left.
 fn unused_id(ids: [Int]) -> Id? {
@@ -180,6 +207,42 @@ pub fn Application.update_departure(edit self, departure: Departure) {
   @departures[position] = departure
 }
 
+// This is none if the departure keeps its usual start on that date.
+pub fn Application.exception_on(self, date: time.Date, departure: Int) -> Instead? {
+  claim (result is none) == every it in @exceptions { (it.departure, it.date) != (departure, date) }
+  claim if result is some(instead) { @exceptions.has(Exception { departure, date, instead }) }
+
+  @exceptions.first_where(it => it.is_for(departure, date))?.instead
+}
+
+// It replaces any that the departure has on that date, and does nothing if there's no such
+// departure.
+pub fn Application.set_exception(edit self, exception: Exception) {
+  claim identical(self, Application { ..old self, exceptions: @exceptions })
+  claim @exceptions.has(exception) == any it in @departures { it.id == exception.departure }
+  claim every other: Exception {
+    if (other.departure, other.date) != (exception.departure, exception.date) {
+      @exceptions.has(other) == (old @exceptions).has(other)
+    }
+  }
+
+  if not @departures.any(departure => departure.id == exception.departure) { return }
+  if @exceptions.find_where(it => it.is_for(exception.departure, exception.date))
+      is some(position) {
+    @exceptions[position] = exception
+  } else {
+    @exceptions.push(exception)
+  }
+}
+
+pub fn Application.remove_exception(edit self, departure: Int, date: time.Date) {
+  claim every it in old @exceptions {
+    @exceptions.has(it) == ((it.departure, it.date) != (departure, date))
+  }
+
+  @exceptions.retain(it => not it.is_for(departure, date))
+}
+
 // Sets the minutes of the drive to a stop, or to the pier, and whether they need a check. It does
 // nothing if there's no such stop.
 pub fn Application.set_drive(edit self, to: Int?, minutes: Minutes, needs_check: Bool = false) {
@@ -260,17 +323,25 @@ spec fn unmarked(stop: Stop) -> Stop { Stop { ..stop, drive_needs_check: false }
 
 pub fn Application.remove_departure(edit self, id: Int) {
   claim every departure in old @departures { @departures.has(departure) == (departure.id != id) }
+  claim every it in old @exceptions { @exceptions.has(it) == (it.departure != id) }
 
+  @exceptions.retain(exception => exception.departure != id)
   @departures.retain(departure => departure.id != id)
 }
 
-// A vehicle's departures go with it.
+// A vehicle's departures go with it, and their exceptions with them.
 pub fn Application.remove_vehicle(edit self, id: Id) {
   claim every vehicle in old @vehicles { @vehicles.has(vehicle) == (vehicle.id != id) }
   claim every departure in old @departures {
     @departures.has(departure) == (departure.vehicle != id)
   }
 
-  @departures.retain(departure => departure.vehicle != id)
+  claim every exception in old @exceptions {
+    @exceptions.has(exception) == any kept in @departures { kept.id == exception.departure }
+  }
+
+  staying = @departures.filter(departure => departure.vehicle != id)
+  @exceptions.retain(exception => staying.any(departure => departure.id == exception.departure))
+  @departures = staying
   @vehicles.retain(vehicle => vehicle.id != id)
 }

@@ -49,6 +49,9 @@ const listing: List<((Int, Int), Ship, Offset, (Int, Int), (Int, Int))> = [
 pub const season: List<PortDay> = group_by_day()
 pub const visit_count = listing.size
 
+// This is none on a date with no ship.
+pub fn day_on(date: time.Date) -> read PortDay? { season.first_where(day => day.date == date) }
+
 fn group_by_day() -> List<PortDay> {
   var days = List<PortDay>()
   for id, ((month, day), ship, offset, off, aboard) in listing {

@@ -1,6 +1,8 @@
-// Small visits and tours that the tests of the rules share.
+// Small visits, tours and exceptions that the tests share.
 import time
-import ./clock { IslandTime, Offset, ship_time }
+import ./application { Application }
+import ./clock { IslandTime, Offset, island_time, ship_time }
+import ./exceptions { Exception }
 import ./route { Route, Stop }
 import ./trip { Run }
 import ./visit { Landing, PortDay, Seats, Shuttle, Visit }
@@ -34,4 +36,25 @@ pub fn run_of(departure: Int, start: IslandTime, vehicle: Int = 0, seats: Seats 
 // The day is a Friday.
 pub fn day_of(visits: List<Visit>) -> PortDay {
   PortDay { date: time.Date { year: 2027, month: 5, day: 7 }, visits }
+}
+
+pub fn may(day: Int) -> time.Date { time.Date { year: 2027, month: 5, day } }
+
+pub fn june(day: Int) -> time.Date { time.Date { year: 2027, month: 6, day } }
+
+pub fn july(day: Int) -> time.Date { time.Date { year: 2027, month: 7, day } }
+
+pub fn august(day: Int) -> time.Date { time.Date { year: 2027, month: 8, day } }
+
+pub fn own_start(letter: u8, date: time.Date, hour: Int, minute: Int) -> Exception {
+  Exception { departure: letter - 'A', date, instead: :own_start(island_time(hour, minute)) }
+}
+
+pub fn not_running(letter: u8, date: time.Date) -> Exception {
+  Exception { departure: letter - 'A', date, instead: :not_running }
+}
+
+pub fn with_exceptions(take form: Application, exceptions: [Exception]) -> Application {
+  for exception in exceptions { form.set_exception(exception) }
+  form
 }
