@@ -3,6 +3,7 @@ import csv
 import ./rules/application { Application, letter }
 import ./rules/port
 import ./rules/season { Finding }
+import ./rules/trip { Trip }
 import ./wording
 
 const headings: List<Text> = [
@@ -11,19 +12,18 @@ const headings: List<Text> = [
 ]
 
 pub fn as_csv(application: Application) -> Text {
-  findings = application.runs().flat_map(run => season.findings(application, run, port.season))
-  offered = findings.filter(finding => finding.verdict.is_offered())
+  findings = application.departures.flat_map(it => season.findings(application, it.id, port.season))
+  offered = findings.filter_map(finding => finding.offer().map(trip => (finding, trip)))
   var out = csv.Writer.for_people(',')
   out.write_row(headings)
-  for finding in offered.sorted_by(it => (it.verdict.trip.visit.id, it.verdict.trip.run.rank())) {
-    out.write_row(cells(application, finding))
+  for (finding, trip) in offered.sorted_by(((_, trip)) => (trip.visit.id, trip.run.rank())) {
+    out.write_row(cells(application, finding, trip))
   }
 
   out.take_text()
 }
 
-fn cells(application: Application, finding: Finding) -> List<Text> {
-  trip = finding.verdict.trip
+fn cells(application: Application, finding: Finding, trip: Trip) -> List<Text> {
   (run, visit) = (trip.run, trip.visit)
   [
     "{finding.date}",

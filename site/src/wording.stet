@@ -55,8 +55,10 @@ pub fn obstacle(route: Route, what: Obstacle) -> Text {
   }
 }
 
-pub fn obstacles(route: Route, all: [Obstacle]) -> Text {
-  all.map(what => obstacle(route, what)).join(". ")
+// Why a departure isn't offered.
+pub fn why_not(route: Route, finding: Finding) -> Text {
+  verdict = finding.verdict else return result(finding)
+  verdict.obstacles.map(what => obstacle(route, what)).join(". ")
 }
 
 // Such as "15 min earlier".
@@ -76,5 +78,6 @@ pub fn result(finding: Finding) -> Text {
     :shift(minutes) => "Fits {shift(minutes)}"
     :crowded_out => "Other departures in the way"
     :hopeless => "No start time fits"
+    :not_running => "Not running this date"
   }
 }

@@ -25,21 +25,26 @@ fn as_read(text: Str) -> Text { text.replace(glue, " ") }
 
 fn compare(finding: Finding, ruling: Ruling, world: World) {
   outcome = ruling.outcome
-  (trip, offset) = (finding.verdict.trip, outcome.visit.offset)
-  expect (finding.date, trip.visit) == (outcome.date, outcome.visit)
-  expect finding.verdict.obstacles.map(it => as_read(wording.obstacle(world.form.route, it)))
+  expect (finding.date, finding.visit) == (outcome.date, outcome.visit)
+  expect finding.exception
+    == slow_model.exception_for(world.form, outcome.departure.id, outcome.date)
+  expect as_read(wording.result(finding)) == ruling.result
+  expect (finding.verdict is none) == (ruling.result == "Not running this date")
+  verdict = finding.verdict else return
+  (trip, offset) = (verdict.trip, outcome.visit.offset)
+  expect trip.visit == outcome.visit
+  expect verdict.obstacles.map(it => as_read(wording.obstacle(world.form.route, it)))
     == outcome.reasons
   expect [trip.gathered(), trip.run.start, trip.end, trip.back.done].map(it => it.minutes + offset)
     == [outcome.gathered, outcome.leaves, outcome.returns, outcome.aboard]
   expect (boats_of(trip, :ashore), boats_of(trip, :aboard)) == (outcome.out, outcome.back)
-  expect as_read(wording.result(finding)) == ruling.result
 }
 
 // Returns all that was said, each line beginning with the kind of visit.
 fn compare_findings(world: World) -> List<Text> {
   var said = List<Text>()
   for run in world.form.runs() {
-    findings = season.findings(world.form, run, world.season)
+    findings = season.findings(world.form, run.departure, world.season)
     expected = slow_model.rulings(world.form, run.departure, world.season)
     expect findings.size == expected.size
     for position, finding in findings {
@@ -67,6 +72,7 @@ test "the findings of 200 worlds are the model's, and have every kind of answer"
     for answer in [
       "Offered.", "seats shared", " earlier", " later", "in the way", "No start time", "no stops",
       "min too soon", "shut that day", "isn't open yet", "closes too soon", "safety margin", "busy",
+      "Not running",
     ] {
       expect said.count(line => line.starts_with(kind) and line.contains(answer)) >= 10
     }
@@ -101,15 +107,15 @@ fn compare_moves(world: World) {
   for run in runs {
     id = run.departure
     without = slow_model.served(form, form.departures.filter(it => it.id != id), days)
-    for minutes in moves.shifts_needed(season.findings(form, run, days)) {
+    for minutes in moves.shifts_needed(season.findings(form, id, days)) {
       start = run.start.minutes + minutes
       after = slow_model.served(form, slow_model.moved(form.departures, id, start), days)
-      move = moves.move_by(minutes, run, form.route, runs, days)
+      move = moves.move_by(minutes, run, form.route, runs, form.exceptions, days)
       expect move.start.minutes == start and move.gained >= 1
       expect move.gained == after.count(pair => not before.has(pair))
       expect move.lost == before.count(pair => not after.has(pair))
 
-      bar = moves.prospects([move.start], id, form.route, runs, days)[0]
+      bar = moves.prospects([move.start], id, form.route, runs, form.exceptions, days)[0]
       expect bar.served == after.count(pair => pair.0 == id)
       expect bar.displaced == without.count(pair => not after.has(pair))
     }

@@ -3,7 +3,7 @@ import json { Json }
 import time
 import extra/sortable/moves { Move }
 import ./clock { IslandTime, island_time }
-import ./exceptions { Exception, Instead, have_no_repeats }
+import ./exceptions { Exception, Instead, have_no_repeats, runs_on }
 import ./port
 import ./route { Minutes, Route, Stop }
 import ./trip { Run, Turnaround }
@@ -121,6 +121,7 @@ pub fn Application.vehicle(self, id: Int) -> Vehicle {
   @vehicles.first_where(vehicle => vehicle.id == id) else panic("no vehicle has this id")
 }
 
+// Each departure at its usual start.
 pub fn Application.runs(self) -> List<Run> {
   claim never panics
   claim result.size == @departures.size
@@ -145,7 +146,32 @@ pub fn Application.runs(self) -> List<Run> {
   })
 }
 
-// A departure that comes first, and would still have this one's vehicle when it's due to leave.
+// Each departure that's running on this date, at that date's start.
+pub fn Application.runs_on(self, date: time.Date) -> List<Run> {
+  claim result.all_distinct(run => run.departure)
+  claim every run in result {
+    any position, departure in @departures {
+      @start_on(date, departure) == run.start
+        and run == Run { ..@runs()[position], start: run.start }
+    }
+  }
+
+  claim every position, departure in @departures {
+    if @start_on(date, departure) is some(start) { result.has(Run { ..@runs()[position], start }) }
+  }
+
+  runs_on(date, @runs(), @exceptions)
+}
+
+// When the form says that a departure leaves on this date. It's none if it isn't running.
+pub spec fn Application.start_on(self, date: time.Date, departure: Departure) -> IslandTime? {
+  exception = @exceptions.first_where(it => (it.departure, it.date) == (departure.id, date))
+    else return departure.start
+  if exception.instead is :own_start(start) { start } else { none }
+}
+
+// A departure that comes first, and would still have this one's vehicle when it's due to leave, if
+// both keep their usual starts.
 pub fn Application.rival_of(self, run: Run) -> Run? {
   @runs().first_where(other => {
     other.vehicle == run.vehicle

@@ -1,6 +1,7 @@
 // What a departure does on one date, in place of leaving at its usual start.
 import time
 import ./clock { IslandTime }
+import ./trip { Run }
 
 pub type Instead = own_start(IslandTime) | not_running
 
@@ -21,4 +22,15 @@ pub fn have_no_repeats(exceptions: [Exception]) -> Bool {
   }
 
   true
+}
+
+// Turns the usual runs into one date's. A departure that isn't running is left out, and so holds
+// no vehicle and no seats.
+pub fn runs_on(date: time.Date, usual: [Run], exceptions: [Exception]) -> List<Run> {
+  that_day = exceptions.filter(exception => exception.date == date)
+  usual.filter_map(run => match that_day.first_where(it => it.departure == run.departure)?.instead {
+    none => some(run)
+    some(:own_start(start)) => some(Run { ..run, start })
+    some(:not_running) => none
+  })
 }

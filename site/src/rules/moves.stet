@@ -1,7 +1,8 @@
-// A departure has one time for the whole season, so a shift that rescues one visit may lose others.
-// This works out what a move would gain and what it would cost.
+// A departure's usual start holds for most of the season, so a shift that rescues one visit may
+// lose others. This works out what a move would gain and what it would cost.
 import ./application { Application }
 import ./clock { IslandTime }
+import ./exceptions { Exception }
 import ./rescue { with_start }
 import ./route { Route }
 import ./season { Finding, count_for, offers, offers_of }
@@ -11,14 +12,22 @@ import ./visit { PortDay }
 // The gains and losses are offers, and may be another departure's.
 pub data Move { minutes: Int, start: IslandTime, gained: Int, lost: Int }
 
-// The visits that a departure would serve from `start`, and the offers that the other departures
-// would have to give up for it.
+// The visits that a departure would serve if `start` were its usual one, and the offers that the
+// other departures would have to give up for it.
 pub data Prospect { start: IslandTime, served: Int, displaced: Int }
 
-pub fn move_by(minutes: Int, run: Run, route: Route, runs: [Run], season: [PortDay]) -> Move {
+// Moves a usual start. The exceptions stay as they are.
+pub fn move_by(
+  minutes: Int,
+  run: Run,
+  route: Route,
+  runs: [Run],
+  exceptions: [Exception],
+  season: [PortDay],
+) -> Move {
   start = run.start.plus(minutes)
-  before = offers_of(route, runs, season)
-  after = offers_of(route, with_start(runs, run.departure, start), season)
+  before = offers_of(route, runs, exceptions, season)
+  after = offers_of(route, with_start(runs, run.departure, start), exceptions, season)
   Move { minutes, start, gained: count_missing(after, before), lost: count_missing(before, after) }
 }
 
@@ -32,6 +41,7 @@ pub proof fn a_move_does_what_it_says(
 ) {
   require 0 <= position < form.departures.size
   require taken.route == form.route and taken.vehicles == form.vehicles
+  require taken.exceptions == form.exceptions
   require taken.departures.size == form.departures.size
   require every at, departure in form.departures {
     moved = taken.departures[at]
@@ -39,7 +49,14 @@ pub proof fn a_move_does_what_it_says(
       and moved.start.minutes == departure.start.minutes + if at == position { minutes } else { 0 }
   }
 
-  claim if move_by(minutes, form.runs()[position], form.route, form.runs(), season) returns move {
+  claim if move_by(
+    minutes,
+    form.runs()[position],
+    form.route,
+    form.runs(),
+    form.exceptions,
+    season,
+  ) returns move {
     (before, after) = (offers(form, season), offers(taken, season))
     move.start == taken.departures[position].start
       and move.gained == after.count(offer => not is_among(offer, before))
@@ -57,10 +74,11 @@ spec fn is_among(offer: Trip, others: [Trip]) -> Bool {
   }
 }
 
-// Each shift that some missed visit needs, from the smallest up.
+// Each shift of the usual start that some missed visit needs, from the smallest up.
 pub fn shifts_needed(findings: [Finding]) -> List<Int> {
   var shifts = List<Int>()
   for finding in findings {
+    if finding.exception is not none { continue }
     if finding.remedy is :shift(minutes) and not shifts.has(minutes) { shifts.push(minutes) }
   }
 
@@ -72,11 +90,12 @@ pub fn prospects(
   departure: Int,
   route: Route,
   runs: [Run],
+  exceptions: [Exception],
   season: [PortDay],
 ) -> List<Prospect> {
-  without = offers_of(route, runs.filter(run => run.departure != departure), season)
+  without = offers_of(route, runs.filter(run => run.departure != departure), exceptions, season)
   starts.map(start => {
-    offers = offers_of(route, with_start(runs, departure, start), season)
+    offers = offers_of(route, with_start(runs, departure, start), exceptions, season)
     Prospect {
       start,
       served: count_for(offers, departure),

@@ -10,7 +10,7 @@ import ./visit { PortDay, Visit }
 pub data Case { route: read Route, runs: [Run], day: read PortDay, run: Run, visit: read Visit }
 
 // A departure is `crowded_out` if no shift rescues the visit, though one would if it ran alone.
-pub type Remedy = not_needed | shift(minutes: Int) | crowded_out | hopeless
+pub type Remedy = not_needed | shift(minutes: Int) | crowded_out | hopeless | not_running
 
 // The same runs, but for one departure's time.
 pub fn with_start(runs: [Run], departure: Int, start: IslandTime) -> List<Run> {
@@ -125,7 +125,7 @@ fn Case.shifts_in_port(self) -> (Int, Int) {
 // What the page tells an operator whose departure misses the visit.
 pub spec fn Case.is_true(self, remedy: Remedy) -> Bool {
   match remedy {
-    :not_needed => false
+    :not_needed | :not_running => false
     :shift(minutes) => @is_smallest_rescue(minutes)
 
     // "No start time fits", whatever the other departures do.

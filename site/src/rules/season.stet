@@ -2,50 +2,93 @@
 import time
 import ./application { Application, Departure }
 import ./day_plan { Verdict, plan_day }
+import ./exceptions { Exception, Instead, runs_on }
 import ./promises
 import ./rescue { Case, Remedy }
 import ./route { Route }
 import ./trip { Run, Trip }
-import ./visit { PortDay }
+import ./visit { PortDay, Visit }
 
-// How one departure fares at one visit. It `is_shared` if it's offered to another ship that day
-// too, in which case the two sell the same seats.
-pub data Finding { date: time.Date, verdict: Verdict, remedy: Remedy, is_shared: Bool }
+// How one departure fares at one visit. There's no verdict if it isn't running on that date. It
+// `is_shared` if it's offered to another ship that day too, in which case the two sell the same
+// seats.
+pub data Finding {
+  date: time.Date,
+  visit: Visit,
+  departure: Int,
+  exception: Instead?,
+  verdict: Verdict?,
+  remedy: Remedy,
+  is_shared: Bool,
+}
+
+// This is none unless the departure is offered.
+pub fn Finding.offer(self) -> read Trip? {
+  if @verdict is some(verdict) and verdict.is_offered() { verdict.trip } else { none }
+}
+
+pub fn Finding.is_offered(self) -> Bool { @offer() is not none }
 
 // A finding for each visit, in the order of the season.
-pub fn findings(application: Application, run: Run, season: [PortDay]) -> List<Finding> {
-  require application.runs().has(run)
-  claim result.map(finding => (finding.date, finding.verdict.trip.visit))
+pub fn findings(application: Application, departure: Int, season: [PortDay]) -> List<Finding> {
+  require application.departures.any(it => it.id == departure)
+  claim result.map(finding => (finding.date, finding.visit))
     == season.flat_map(day => day.visits.map(visit => (day.date, visit)))
-  claim every finding in result { finding.verdict.trip.run == run }
+  claim every finding in result { finding.departure == departure }
   claim every finding in result {
-    if finding.verdict.is_offered() { promises.everyone_is_back_in_time(finding.verdict.trip) }
+    if finding.offer() is some(trip) { promises.everyone_is_back_in_time(trip) }
   }
 
   // Each departure's offers are taken from the same plans, so those of two departures never clash.
   claim every finding in result {
-    any day in season { is_true(finding, application.route, application.runs(), day) }
+    any day in season {
+      is_true(finding, application.route, application.runs_on(day.date), day)
+    }
   }
 
-  (route, runs) = (application.route, application.runs())
+  claim every finding in result {
+    finding.exception == application.exception_on(finding.date, departure)
+  }
+
   var found = List<Finding>()
   for days_done, day in season {
-    invariant found.map(finding => (finding.date, finding.verdict.trip.visit))
+    invariant found.map(finding => (finding.date, finding.visit))
       == season[..days_done].flat_map(it => it.visits.map(visit => (it.date, visit)))
 
-    found.append(findings_on(day, route, runs, run))
+    (runs, exception) =
+      (application.runs_on(day.date), application.exception_on(day.date, departure))
+    found.append(findings_on(day, application.route, runs, departure, exception))
   }
 
   found
 }
 
-fn findings_on(day: PortDay, route: Route, runs: [Run], run: Run) -> List<Finding> {
-  proved require runs.has(run)
-  claim result.map(finding => (finding.date, finding.verdict.trip.visit))
+fn findings_on(
+  day: PortDay,
+  route: Route,
+  runs: [Run],
+  departure: Int,
+  exception: Instead?,
+) -> List<Finding> {
+  claim result.map(finding => (finding.date, finding.visit))
     == day.visits.map(visit => (day.date, visit))
   claim every finding in result {
-    finding.verdict.trip.run == run and is_true(finding, route, runs, day)
+    (finding.departure, finding.exception) == (departure, exception)
+      and is_true(finding, route, runs, day)
   }
+
+  date = day.date
+  run = runs.first_where(it => it.departure == departure) else return day.visits.map(visit => {
+    Finding {
+      date,
+      visit,
+      departure,
+      exception,
+      verdict: none,
+      remedy: :not_running,
+      is_shared: false,
+    }
+  })
 
   plan = plan_day(route, runs, day)
   day.visits.map(visit => {
@@ -54,56 +97,89 @@ fn findings_on(day: PortDay, route: Route, runs: [Run], run: Run) -> List<Findin
     case = Case { route, runs, day, run, visit }
     remedy = if verdict.is_offered() { Remedy.not_needed } else { case.remedy() }
     is_shared = verdict.is_offered() and count_for(plan.offers, run.departure) > 1
-    Finding { date: day.date, verdict, remedy, is_shared }
+    Finding { date, visit, departure, exception, verdict, remedy, is_shared }
   })
+}
+
+// A finding says that the departure isn't running just if it's not among the day's runs.
+spec fn is_true(finding: Finding, route: Route, runs: [Run], day: PortDay) -> Bool {
+  finding.date == day.date
+    and day.visits.has(finding.visit)
+    and if finding.verdict is some(verdict) {
+      runs.has(verdict.trip.run)
+        and (verdict.trip.run.departure, verdict.trip.visit) == (finding.departure, finding.visit)
+        and follows_the_plan(finding, verdict, route, runs, day)
+    } else {
+      finding.remedy == :not_running and every run in runs { run.departure != finding.departure }
+    }
 }
 
 // The finding has the plan's offer if there is one, and otherwise the right remedy. Seats that are
 // offered to another ship too are never passed off as this one's alone.
-spec fn is_true(finding: Finding, route: Route, runs: [Run], day: PortDay) -> Bool {
-  trip = finding.verdict.trip
+spec fn follows_the_plan(
+  finding: Finding,
+  verdict: Verdict,
+  route: Route,
+  runs: [Run],
+  day: PortDay,
+) -> Bool {
+  trip = verdict.trip
   planned = plan_day(route, runs, day).offers
-  finding.date == day.date
-    and day.visits.has(trip.visit)
-    and if finding.verdict.is_offered() {
-      planned.has(trip) and finding.remedy == :not_needed and every other in planned {
-        if other.run == trip.run and other.visit != trip.visit { finding.is_shared }
-      }
-    } else {
-      not promises.is_offered(planned, trip.run, trip.visit)
-        and Case { route, runs, day, run: trip.run, visit: trip.visit }.is_true(finding.remedy)
+  if verdict.is_offered() {
+    planned.has(trip) and finding.remedy == :not_needed and every other in planned {
+      if other.run == trip.run and other.visit != trip.visit { finding.is_shared }
     }
+  } else {
+    not promises.is_offered(planned, trip.run, trip.visit)
+      and Case { route, runs, day, run: trip.run, visit: trip.visit }.is_true(finding.remedy)
+  }
 }
 
 pub fn offers(application: Application, season: [PortDay]) -> List<Trip> {
   claim every day in season {
-    every offer in plan_day(application.route, application.runs(), day).offers { result.has(offer) }
+    every offer in plan_day(application.route, application.runs_on(day.date), day).offers {
+      result.has(offer)
+    }
   }
 
   claim every offer in result {
     any day in season {
-      plan_day(application.route, application.runs(), day).offers.has(offer)
+      plan_day(application.route, application.runs_on(day.date), day).offers.has(offer)
     }
   }
 
   claim every offer in result { promises.everyone_is_back_in_time(offer) }
-  claim every offer in result { is_on_the_form(offer, application) }
+  claim every offer in result {
+    any day in season {
+      day.visits.has(offer.visit) and is_on_the_form(offer, day.date, application)
+    }
+  }
+
   claim if has_each_visit_once(season) { day_plan.has_no_repeats(result) }
 
-  offers_of(application.route, application.runs(), season)
+  offers_of(application.route, application.runs(), application.exceptions, season)
 }
 
 // The scores, the totals and the checklist count these, so none may be dropped, added or repeated.
-pub fn offers_of(route: Route, runs: [Run], season: [PortDay]) -> List<Trip> {
+pub fn offers_of(
+  route: Route,
+  usual: [Run],
+  exceptions: [Exception],
+  season: [PortDay],
+) -> List<Trip> {
   claim every day in season {
-    every offer in plan_day(route, runs, day).offers { result.has(offer) }
+    every offer in plan_day(route, runs_on(day.date, usual, exceptions), day).offers {
+      result.has(offer)
+    }
   }
 
   claim every offer in result {
-    any day in season { plan_day(route, runs, day).offers.has(offer) }
+    any day in season {
+      plan_day(route, runs_on(day.date, usual, exceptions), day).offers.has(offer)
+    }
   }
 
-  claim if runs.all_distinct(run => run.departure) and has_each_visit_once(season) {
+  claim if usual.all_distinct(run => run.departure) and has_each_visit_once(season) {
     day_plan.has_no_repeats(result)
   }
 
@@ -113,11 +189,11 @@ pub fn offers_of(route: Route, runs: [Run], season: [PortDay]) -> List<Trip> {
       any done in season[..days_done] { done.visits.has(offer.visit) }
     }
 
-    invariant if runs.all_distinct(run => run.departure) and has_each_visit_once(season) {
+    invariant if usual.all_distinct(run => run.departure) and has_each_visit_once(season) {
       day_plan.has_no_repeats(found)
     }
 
-    found.extend(plan_day(route, runs, day).offers)
+    found.extend(plan_day(route, runs_on(day.date, usual, exceptions), day).offers)
   }
 
   found
@@ -133,11 +209,13 @@ pub spec fn has_each_visit_once(season: [PortDay]) -> Bool {
   }
 }
 
-// The offer has a departure's letter and start, and is planned for all of its vehicle's seats.
-spec fn is_on_the_form(offer: Trip, application: Application) -> Bool {
+// The offer has a departure's letter and that date's start, and is planned for all of its vehicle's
+// seats.
+spec fn is_on_the_form(offer: Trip, date: time.Date, application: Application) -> Bool {
   run = offer.run
   (any departure in application.departures {
-    (departure.id, departure.start, departure.vehicle) == (run.departure, run.start, run.vehicle)
+    (departure.id, departure.vehicle) == (run.departure, run.vehicle)
+      and application.start_on(date, departure) == run.start
   })
     and every vehicle in application.vehicles {
       if vehicle.id == run.vehicle {
@@ -155,8 +233,8 @@ pub fn count_visits(trips: [Trip]) -> Int { Set.of(trips.map(trip => trip.visit.
 
 // A departure that two ships share on one day has its seats counted once.
 pub fn count_seats(application: Application, season: [PortDay]) -> Int {
-  runs = application.runs()
   season.sum(day => {
+    runs = application.runs_on(day.date)
     plan = plan_day(application.route, runs, day)
     runs.filter(run => plan.offers.any(offer => offer.run == run)).sum(run => run.seats)
   })
@@ -171,23 +249,29 @@ pub proof fn no_vehicle_is_double_booked(
   second: Int,
 ) {
   require 0 <= first < second < application.departures.size
-  claim if plan_day(application.route, application.runs(), day) returns plan {
+  claim if plan_day(application.route, application.runs_on(day.date), day) returns plan {
     every one in plan.offers {
       every other in plan.offers {
         (a, b) = (application.departures[first], application.departures[second])
         if (one.run.departure, other.run.departure) == (a.id, b.id) {
-          are_far_enough_apart(a, b, application)
+          are_far_enough_apart(a, b, day.date, application)
         }
       }
     }
   }
 }
 
-spec fn are_far_enough_apart(a: Departure, b: Departure, application: Application) -> Bool {
+spec fn are_far_enough_apart(
+  a: Departure,
+  b: Departure,
+  date: time.Date,
+  application: Application,
+) -> Bool {
   tour = application.route.stops.sum(stop => stop.drive + stop.stay) + application.route.drive_back
   every vehicle in application.vehicles {
     if a.vehicle == vehicle.id and b.vehicle == vehicle.id {
-      (a.start.minutes - b.start.minutes).abs() >= tour + vehicle.turnaround
+      (application.start_on(date, a), application.start_on(date, b)) is (some(one), some(other))
+        and (one.minutes - other.minutes).abs() >= tour + vehicle.turnaround
     }
   }
 }

@@ -1,14 +1,15 @@
 // The answers here come from a separate simulation of the example, and not from this code.
+import ../wording
 import ./example { example }
 import ./port
+import ./samples { august, june, may, not_running, own_start, with_exceptions }
+import ./worlds { world_from }
 
-fn findings_of(departure: Int) -> List<Finding> {
-  findings(example, example.runs()[departure], port.season)
-}
+fn findings_of(departure: Int) -> List<Finding> { findings(example, departure, port.season) }
 
 // A character for each visit, which is a dot if it's missed.
 fn pattern(departure: Int) -> Text {
-  findings_of(departure).map(it => if it.verdict.is_offered() { "Y" } else { "." }).join("")
+  findings_of(departure).map(it => if it.is_offered() { "Y" } else { "." }).join("")
 }
 
 fn remedies(departure: Int) -> List<Remedy> {
@@ -32,4 +33,62 @@ test "the season's totals count a shared visit, or a shared departure, once" {
   expect offers(example, port.season).size == 46
   expect count_visits(offers(example, port.season)) == 22
   expect count_seats(example, port.season) == 1136
+}
+
+fn totals(form: Application) -> (Int, Int) {
+  (offers(form, port.season).size, count_seats(form, port.season))
+}
+
+// When a departure is back aboard for each ship on a date, or else why it isn't offered.
+fn fate(form: Application, letter: u8, date: time.Date) -> List<Text> {
+  on_date = findings(form, letter - 'A', port.season).filter(it => it.date == date)
+  on_date.map(it => it.offer()?.back.done.text() else wording.why_not(form.route, it))
+}
+
+test "an own start takes its place in the queue for a vehicle" {
+  busy = with_exceptions(example, [own_start('C', may(4), 12, 49)])
+  expect fate(busy, 'C', may(4)) == ["Vehicle is busy with departure B"]
+  free = with_exceptions(example, [own_start('C', may(4), 12, 50)])
+  expect fate(free, 'C', may(4)) == ["16:50 island time"]
+
+  first = with_exceptions(example, [own_start('C', may(4), 8, 35)])
+  expect fate(first, 'C', may(4)) == ["12:35 island time"]
+  expect fate(first, 'B', may(4)) == ["Vehicle is busy with departure C"]
+  expect totals(first) == (45, 1120)
+}
+
+test "an own start takes its place in the queue for the boats" {
+  form = with_exceptions(example, [own_start('A', august(14), 8, 40)])
+  expect fate(example, 'A', august(14)) + fate(example, 'B', august(14))
+    == ["14:00 island time", "13:20 island time"]
+  expect fate(form, 'A', august(14)) + fate(form, 'B', august(14))
+    == ["13:20 island time", "13:40 island time"]
+}
+
+test "an own start applies to both of the day's ships" {
+  form = with_exceptions(example, [own_start('A', june(11), 10, 0)])
+  expect fate(form, 'A', june(11))
+    == ["Misses the safety margin by 45\u{a0}min", "14:30 island time"]
+  expect not findings(form, 0, port.season).any(finding => finding.is_shared)
+  expect totals(form) == (45, 1136)
+}
+
+test "a departure that isn't running leaves its vehicle to the others" {
+  form = with_exceptions(example, [not_running('B', may(8))])
+  expect fate(form, 'B', may(8)) == ["Not running this date"] and totals(form) == (45, 1120)
+  expect findings_of(2)[1].remedy == :crowded_out
+  expect findings(form, 2, port.season)[1].remedy == :shift(-30)
+}
+
+test "removing a date's exceptions changes nothing on the other date" (seed: u32) {
+  world = world_from(seed)
+  var form = copy world.form
+  for departure in world.form.departures {
+    form.remove_exception(departure.id, world.season[0].date)
+  }
+
+  for departure in world.form.departures {
+    expect findings(form, departure.id, world.season[1..])
+      == findings(world.form, departure.id, world.season[1..])
+  }
 }

@@ -4,6 +4,7 @@
 import time
 import ./application { Application, Departure, Vehicle }
 import ./clock { IslandTime }
+import ./exceptions { Instead }
 import ./route { Hours, Route, Weekday }
 import ./visit { PortDay, Shuttle, Visit }
 
@@ -131,7 +132,27 @@ fn Outcome.keeps_vehicle_from(self, later: Departure) -> Bool {
     and later.start.minutes + @visit.offset < @returns + @vehicle.turnaround
 }
 
+// What the form says of a departure on this date, if anything.
+pub fn exception_for(form: Application, departure: Int, date: time.Date) -> Instead? {
+  form.exceptions.last_where(it => it.departure == departure and it.date == date)?.instead
+}
+
+// Those of these departures that run on the date, each with that date's start.
+pub fn on_date(form: Application, departures: [Departure], date: time.Date) -> List<Departure> {
+  var running: List<Departure> = departures
+  for exception in form.exceptions {
+    if exception.date != date { continue }
+    match exception.instead {
+      :own_start(start) => running = moved(running, exception.departure, start.minutes)
+      :not_running => running.retain(it => it.id != exception.departure)
+    }
+  }
+
+  running
+}
+
 // Every one of these departures at every visit of the day, in the order that they get their turns.
+// They leave at just the starts that they're given.
 pub fn plan(form: Application, departures: [Departure], day: PortDay) -> List<Outcome> {
   var outcomes = List<Outcome>()
   for departure in departures.sorted_by(it => it.start.minutes * 100 + it.id) {
@@ -144,10 +165,15 @@ pub fn plan(form: Application, departures: [Departure], day: PortDay) -> List<Ou
   outcomes
 }
 
-// The pairs of a departure and a visit that are offered.
-pub fn served(form: Application, departures: [Departure], season: [PortDay]) -> List<(Int, Int)> {
-  offered = season.flat_map(day => plan(form, departures, day)).filter(it => it.is_offered())
+// The pairs of a departure and a visit that are offered, with these starts on one day.
+pub fn served_on(form: Application, departures: [Departure], day: PortDay) -> List<(Int, Int)> {
+  offered = plan(form, departures, day).filter(it => it.is_offered())
   offered.map(it => (it.departure.id, it.visit.id))
+}
+
+// The same for a season, with these usual starts and the form's exceptions.
+pub fn served(form: Application, departures: [Departure], season: [PortDay]) -> List<(Int, Int)> {
+  season.flat_map(day => served_on(form, on_date(form, departures, day.date), day))
 }
 
 pub fn moved(departures: [Departure], id: Int, minutes: Int) -> List<Departure> {
@@ -174,7 +200,8 @@ pub data Ruling { outcome: Outcome, result: Text, shift: Int? = none }
 
 fn rule_on(outcome: Outcome, form: Application, day: PortDay) -> Ruling {
   (id, visit) = (outcome.departure.id, outcome.visit.id)
-  before = served(form, form.departures, [day])
+  running = on_date(form, form.departures, day.date)
+  before = served_on(form, running, day)
   if outcome.is_offered() {
     is_shared = before.any(pair => pair.0 == id and pair.1 != visit)
     return Ruling { outcome, result: if is_shared { "Offered, seats shared" } else { "Offered" } }
@@ -182,7 +209,7 @@ fn rule_on(outcome: Outcome, form: Application, day: PortDay) -> Ruling {
 
   starts = starts_that_fit(outcome, form)
   for start in starts {
-    after = served(form, moved(form.departures, id, start), [day])
+    after = served_on(form, moved(running, id, start), day)
     if after.has((id, visit)) and before.all(pair => pair.1 != visit or after.has(pair)) {
       shift = start - outcome.departure.start.minutes
       way = if shift < 0 { "earlier" } else { "later" }
@@ -196,10 +223,25 @@ fn rule_on(outcome: Outcome, form: Application, day: PortDay) -> Ruling {
   }
 }
 
+// The outcome's times mean nothing, since there's no trip.
+fn not_running(form: Application, id: Int, date: time.Date, visit: Visit) -> Ruling {
+  departure = form.departures.first_where(it => it.id == id) else panic("no departure")
+  result = "Not running this date"
+  Ruling {
+    outcome: Outcome { ..try_trip(form, departure, date, visit, []), reasons: [result] },
+    result,
+  }
+}
+
 // One departure's ruling at each visit of the season.
 pub fn rulings(form: Application, departure: Int, season: [PortDay]) -> List<Ruling> {
   season.flat_map(day => {
-    own = plan(form, form.departures, day).filter(it => it.departure.id == departure)
+    if exception_for(form, departure, day.date) == Instead.not_running {
+      return day.visits.map(visit => not_running(form, departure, day.date, visit))
+    }
+
+    running = on_date(form, form.departures, day.date)
+    own = plan(form, running, day).filter(it => it.departure.id == departure)
     own.map(outcome => rule_on(outcome, form, day))
   })
 }

@@ -4,6 +4,7 @@ import random { Rng }
 import time
 import ./application { Application, Departure, Vehicle }
 import ./clock { IslandTime, ShipTime }
+import ./exceptions { Exception, Instead }
 import ./route { Hours, Route, Stop, Weekday }
 import ./visit { Landing, PortDay, Shuttle, Visit }
 
@@ -11,7 +12,7 @@ pub data World { form: Application, season: List<PortDay> }
 
 pub fn world_from(seed: Int) -> World {
   var rng = random.new(seed)
-  form = draw_form(edit rng)
+  var form = draw_form(edit rng)
   var season = List<PortDay>(), next_id = 0
   for week in 0..2 {
     var visits = List<Visit>()
@@ -24,7 +25,28 @@ pub fn world_from(seed: Int) -> World {
     season.push(PortDay { date, visits })
   }
 
+  // About half of the worlds have exceptions.
+  if rng.below(2) == 0 {
+    for day in season {
+      for departure in copy form.departures {
+        if rng.below(2) == 0 { continue }
+        instead = draw_instead(edit rng, form.departures)
+        form.set_exception(Exception { departure: departure.id, date: day.date, instead })
+      }
+    }
+  }
+
   World { form, season }
+}
+
+// An own start often ties with a usual one, which may be the same departure's.
+fn draw_instead(edit rng: Rng, departures: [Departure]) -> Instead {
+  match rng.below(8) {
+    0 | 1 => :not_running
+    2 | 3 => :own_start(departures[rng.below(departures.size)].start)
+    4 => :own_start(draw_time(edit rng, 0, 23))
+    else => :own_start(draw_time(edit rng, 7, 14))
+  }
 }
 
 // From `low` up to about `high`.

@@ -1,18 +1,20 @@
 // Draws a trip against its ship's day, in island time.
 import ../rules/clock { IslandTime }
-import ../rules/day_plan { Verdict }
+import ../rules/season { Finding }
 import ./scale { whole_day }
 
-pub view DayBar(verdict: Verdict) {
-  trip = verdict.trip
-  visit = trip.visit
+// A departure that isn't running has no trip, which leaves just the ship's day.
+pub view DayBar(finding: Finding) {
+  visit = finding.visit
 
-  <div class="day" class.is-offered={verdict.is_offered()} aria-hidden="true">
+  <div class="day" class.is-offered={finding.is_offered()} aria-hidden="true">
     <Stretch kind="in-port" from={visit.opens()} to={visit.deadline()}/>
     <Stretch kind="margin" from={visit.deadline()} to={visit.closes()}/>
-    <Stretch kind="tour" from={trip.run.start} to={trip.end}/>
-    <Stretch kind="ferry" from={visit.opens()} to={trip.gathered()}/>
-    <Stretch kind="ferry" from={trip.end} to={trip.back.done}/>
+    if finding.verdict?.trip is some(trip) {
+      <Stretch kind="tour" from={trip.run.start} to={trip.end}/>
+      <Stretch kind="ferry" from={visit.opens()} to={trip.gathered()}/>
+      <Stretch kind="ferry" from={trip.end} to={trip.back.done}/>
+    }
   </div>
 }
 

@@ -7,6 +7,7 @@
 .result[data-outcome="offered"] strong { color: var(--offered) }
 .result[data-outcome="rescuable"] strong { color: var(--rescue) }
 .result[data-outcome="out_of_reach"] strong { color: var(--missed) }
+.result[data-outcome="not_running"] strong { color: var(--muted-foreground) }
 
 h3 { font-size: 1rem }
 h3 small { font-weight: normal }

@@ -11,7 +11,7 @@ import ./scale { Ruler, whole_day }
 import ./times { OnIsland }
 import ./visit_dialog { VisitDialog }
 
-type Outcome = offered | rescuable | out_of_reach
+type Outcome = offered | rescuable | out_of_reach | not_running
 
 data Line { position: Int, date: time.Date, ship: Text, outcome: Outcome }
 Line is fields.Fields
@@ -21,18 +21,14 @@ fn outcome_of(finding: Finding) -> Outcome {
     :not_needed => :offered
     :shift(_) => :rescuable
     :crowded_out | :hopeless => :out_of_reach
+    :not_running => :not_running
   }
 }
 
 fn lines_of(findings: [Finding]) -> List<Line> {
   List.filled_by(findings.size, position => {
     finding = findings[position]
-    Line {
-      position,
-      date: finding.date,
-      ship: finding.verdict.trip.visit.ship,
-      outcome: outcome_of(finding),
-    }
+    Line { position, date: finding.date, ship: finding.visit.ship, outcome: outcome_of(finding) }
   })
 }
 
@@ -50,6 +46,7 @@ pub view FindingsTable(route: Route, findings: List<Finding>) {
         data_table.FilterOption { value: "offered", label: "Offered" },
         data_table.FilterOption { value: "rescuable", label: "A shift would rescue it" },
         data_table.FilterOption { value: "out_of_reach", label: "Out of reach" },
+        data_table.FilterOption { value: "not_running", label: "Not running" },
       ],
       cell_class: "wrap",
     ),
@@ -88,7 +85,7 @@ pub view FindingsTable(route: Route, findings: List<Finding>) {
 }
 
 view Cell(route: Route, finding: Finding, field: Str, on.open) {
-  visit = finding.verdict.trip.visit
+  visit = finding.visit
 
   match field {
     "date" => "{wording.short_date(finding.date)}"
@@ -102,7 +99,7 @@ view Cell(route: Route, finding: Finding, field: Str, on.open) {
       </button>
       <small>{wording.quirks(visit)}</small>
     </div>
-    "day" => <DayBar verdict={finding.verdict}/>
+    "day" => <DayBar finding={finding}/>
     else => <Result route={route} finding={finding}/>
   }
 }
@@ -114,15 +111,18 @@ view Result(route: Route, finding: Finding) {
         :offered => <Icon name={icons.check}/>
         :rescuable => <Icon name={icons.move_horizontal}/>
         :out_of_reach => <Icon name={icons.x}/>
+        :not_running => <Icon name={icons.minus}/>
       }
       {wording.result(finding)}
     </strong>
-    <small>
-      if finding.verdict.is_offered() {
-        "Aboard by " <OnIsland time={finding.verdict.trip.back.done}/>
-      } else {
-        {wording.obstacles(route, finding.verdict.obstacles)}
-      }
-    </small>
+    if finding.verdict is some(verdict) {
+      <small>
+        if verdict.is_offered() {
+          "Aboard by " <OnIsland time={verdict.trip.back.done}/>
+        } else {
+          {wording.why_not(route, finding)}
+        }
+      </small>
+    }
   </div>
 }

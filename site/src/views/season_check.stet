@@ -65,7 +65,7 @@ view Strip(departure: Int) {
 }
 
 view Season(run: Run) {
-  live findings = season.findings(draft.current, run, port.season)
+  live findings = season.findings(draft.current, run.departure, port.season)
 
   <div class="what-if">
     <StartChart run={run}/>

@@ -7,7 +7,7 @@ import ../rules/clock { span }
 import ../rules/moves
 import ../rules/port
 import ../rules/season { Finding }
-import ../rules/trip { Run }
+import ../rules/trip { Run, Trip }
 import ../wording
 import ./times { OnIsland, OnShip }
 
@@ -15,9 +15,9 @@ data Line { position: Int }
 Line is fields.Fields
 
 pub view SheetDeparture(run: Run) {
-  live findings = season.findings(draft.current, run, port.season)
-  live offered = @findings.filter(finding => finding.verdict.is_offered())
-  live missed = @findings.filter(finding => not finding.verdict.is_offered())
+  live findings = season.findings(draft.current, run.departure, port.season)
+  live offered = @findings.filter(finding => finding.is_offered())
+  live missed = @findings.filter(finding => not finding.is_offered())
 
   name = "Departure {letter(run.departure)}"
   vehicle = wording.vehicle_name(draft.current.vehicle(run.vehicle))
@@ -72,27 +72,42 @@ view Visits(label: Str, findings: List<Finding>, headings: List<Text>, ...div) {
 }
 
 view Cell(finding: Finding, heading: Str) {
-  trip = finding.verdict.trip
-  visit = trip.visit
+  visit = finding.visit
 
   match heading {
     "Date" => <span class="date">{wording.short_date(finding.date)}</span>
     "Ship" => <div class="two-lines">
       {visit.ship} if finding.is_shared { <small>"Seats shared with another ship"</small> }
     </div>
+    "Why not" => "{wording.why_not(draft.current.route, finding)}"
+    else => if finding.verdict?.trip is some(trip) {
+      <TripCell finding={finding} trip={trip} heading={heading}/>
+    } else {
+      "None"
+    }
+  }
+}
+
+view TripCell(finding: Finding, trip: Trip, heading: Str) {
+  visit = trip.visit
+
+  match heading {
     "Leaves" => <OnShip time={trip.run.start.on_ship(visit.offset)}/>
     "Back aboard" => <OnShip time={trip.back.done.on_ship(visit.offset)}/>
     "All aboard" => <OnShip time={visit.all_aboard}/>
-    "Why not" => "{wording.obstacles(draft.current.route, finding.verdict.obstacles)}"
     else => <div class="two-lines">
       {wording.result(finding)}
-      if finding.remedy is :shift(minutes) { <Effect run={trip.run} minutes={minutes}/> }
+      if finding.remedy is :shift(minutes) and finding.exception is none {
+        <Effect run={trip.run} minutes={minutes}/>
+      }
     </div>
   }
 }
 
 view Effect(run: Run, minutes: Int) {
-  live move = moves.move_by(minutes, run, draft.current.route, draft.runs, port.season)
+  live move = moves.move_by(
+    minutes, run, draft.current.route, draft.runs, draft.current.exceptions, port.season,
+  )
 
   <small>{wording.effect(@move)}</small>
 }

@@ -18,7 +18,7 @@ pub view ShiftList(run: Run, findings: List<Finding>) {
 
   <div class="shifts" tabindex="-1">
     <h3>"Smallest shifts that rescue a visit"</h3>
-    if findings.all(finding => finding.verdict.is_offered()) {
+    if findings.all(finding => finding.is_offered()) {
       <p class="hint">"This departure already serves every visit."</p>
     } else if @shifts.is_empty() {
       <p class="hint">"Moving this departure can't rescue any of the visits that it misses."</p>
@@ -35,7 +35,9 @@ pub view ShiftList(run: Run, findings: List<Finding>) {
 }
 
 pub view Shift(run: Run, minutes: Int, on.move) {
-  live move = moves.move_by(minutes, run, draft.current.route, draft.runs, port.season)
+  live move = moves.move_by(
+    minutes, run, draft.current.route, draft.runs, draft.current.exceptions, port.season,
+  )
 
   fn apply() {
     toasts.show("Departure {letter(run.departure)} now leaves at {@move.start.text()}.")

@@ -27,7 +27,8 @@ pub view StartChart(run: Run) {
   live departure = run.departure
   live route = draft.current.route
   live runs = with_start(draft.runs, @departure, whole_day.from)
-  live prospects = moves.prospects(starts, @departure, @route, @runs, port.season)
+  live exceptions = draft.current.exceptions
+  live prospects = moves.prospects(starts, @departure, @route, @runs, @exceptions, port.season)
   live useful = @prospects.filter(prospect => prospect.served > 0)
   live scale = scale_for(@useful)
 

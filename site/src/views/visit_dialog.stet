@@ -16,8 +16,7 @@ import ./shift_list { Shift }
 import ./times { OnIsland, OnShip }
 
 pub view VisitDialog(route: Route, finding: Finding, on.close) {
-  trip = finding.verdict.trip
-  visit = trip.visit
+  visit = finding.visit
 
   <Dialog
     class="visit"
@@ -38,22 +37,23 @@ pub view VisitDialog(route: Route, finding: Finding, on.close) {
     <Ruling route={route} finding={finding} on.move={on.close()}/>
     <div>
       <Ruler scale={whole_day}/>
-      <DayBar verdict={finding.verdict}/>
+      <DayBar finding={finding}/>
       <Ruler scale={whole_day} ship_offset={visit.offset}/>
     </div>
-    <Timetable
-      events={timetable.events(route, weekday_of(finding.date), trip)}
-      offset={visit.offset}
-    />
+    if finding.verdict is some(verdict) {
+      <Timetable
+        events={timetable.events(route, weekday_of(finding.date), verdict.trip)}
+        offset={visit.offset}
+      />
+    }
   </Dialog>
 }
 
 view Ruling(route: Route, finding: Finding, on.move) {
-  trip = finding.verdict.trip
-  departure = "Departure {letter(trip.run.departure)}"
+  departure = "Departure {letter(finding.departure)}"
 
-  <div class="ruling" class.is-offered={finding.verdict.is_offered()}>
-    if finding.verdict.is_offered() {
+  <div class="ruling" class.is-offered={finding.is_offered()}>
+    if finding.offer() is some(trip) {
       <p>
         <strong>"{departure} is offered. "</strong>
         if finding.is_shared {
@@ -67,12 +67,12 @@ view Ruling(route: Route, finding: Finding, on.move) {
     } else {
       <p>
         <strong>"{departure} isn't offered. "</strong>
-        "{wording.obstacles(route, finding.verdict.obstacles)}."
+        "{wording.why_not(route, finding)}."
       </p>
     }
     match finding.remedy {
-      :not_needed => {}
-      :shift(minutes) => {
+      :not_needed | :not_running => {}
+      :shift(minutes) => if finding.exception is none and finding.verdict?.trip is some(trip) {
         <p>"This is the smallest shift that rescues it. It would apply to the whole season."</p>
         <Shift run={trip.run} minutes={minutes} on.move={on.move()}/>
       }
