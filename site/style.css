@@ -59,6 +59,7 @@ html, body { background: var(--paper) }
 /* A table's cell with a second, quieter line. */
 .two-lines { display: grid; line-height: 1.35 }
 .two-lines small { color: var(--muted-foreground) }
+.two-lines .own-start { color: var(--primary-text); font-weight: 600 }
 
 @media (width < 40rem) {
   .page-width { width: calc(100% - 1.25rem) }

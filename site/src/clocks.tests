@@ -4,7 +4,7 @@ import ./rules/application { Application, Departure }
 import ./rules/example { example }
 import ./rules/port
 import ./rules/slow_model { Outcome, Ruling, in_words, letter_of }
-import ./steps { awkward, open_with, time_on }
+import ./steps { awkward, choose, irregular, open_with, time_on }
 
 with test_tabs
 
@@ -43,8 +43,10 @@ fn expect_times(tab: BrowserTab, whole: Str, regions: [(Text, List<Text>)]) {
   expect times_in(tab.texts(css(whole))[0]).size == regions.sum(region => region.1.size)
 }
 
-fn choose(tab: BrowserTab, position: Int) {
-  tab.click(css(".departures [role=tab]:nth-child({position + 1})"))
+// The time that marks an own start, if that's what the outcome has.
+fn own_start_of(outcome: Outcome, form: Application) -> List<Text> {
+  exception = slow_model.exception_for(form, outcome.departure.id, outcome.date)
+  if exception is some(:own_start(start)) { [island(start.minutes)] } else { [] }
 }
 
 // The times beside the form, while this departure is chosen.
@@ -55,7 +57,8 @@ fn season_times(
   rulings: [Ruling],
 ) -> List<(Text, List<Text>)> {
   start = chosen.start.minutes
-  shifts = List.filled_by(2 * 1440, it => it - 1440).filter(it => rulings.any(r => r.shift == it))
+  as_usual = rulings.filter(it => own_start_of(it.outcome, form).is_empty())
+  shifts = List.filled_by(2 * 1440, it => it - 1440).filter(it => as_usual.any(r => r.shift == it))
   offered = rulings.map(it => it.outcome).filter(it => it.is_offered())
 
   // The chart picks its own hours, which are whole ones between the slider's ends.
@@ -68,7 +71,8 @@ fn season_times(
     (".explorer .ruler", hours.map(island)),
     (".shifts", shifts.sorted_by(it => it.abs()).map(it => island(start + it))),
     (".findings thead", ticks.map(island)),
-    (".findings tbody", offered.map(it => island(it.aboard - it.visit.offset))),
+    (".findings .own-start", rulings.flat_map(it => own_start_of(it.outcome, form))),
+    (".findings .result", offered.map(it => island(it.aboard - it.visit.offset))),
   ]
 }
 
@@ -77,7 +81,7 @@ fn slider_end(tab: BrowserTab, name: Str) -> Int {
 }
 
 test "each departure's season is in island time, and has the model's results" {
-  form = each(example, awkward)
+  form = each(example, awkward, irregular)
   tab = open_with(form)
   tab.click("Departures")
   tour = form.route.stops.sum(stop => stop.drive + stop.stay) + form.route.drive_back
@@ -143,18 +147,30 @@ fn people_at(leaves: Int, boats: [Int]) -> Text {
 
 test "every visit's timetable has the model's steps, each on the right two clocks" {
   set_time_limit(120s)
-  (form, position) = each((example, 0), (example, 2), (awkward, 1), (awkward, 2), (awkward, 4))
+  (form, position) =
+    each((example, 0), (example, 2), (awkward, 1), (awkward, 2), (awkward, 4), (irregular, 0))
   tab = open_with(form)
   choose(tab, position)
   departure = form.departures[position]
   for row, ruling in slow_model.rulings(form, departure.id, port.season) {
     tab.click(css(".findings tbody tr:nth-child({row + 1}) .ship-name"))
-    (story, offset) = (steps_of(ruling.outcome, form), ruling.outcome.visit.offset)
+    story = if ruling.result == "Not running this date" {
+      []
+    } else {
+      steps_of(ruling.outcome, form)
+    }
+
+    offset = ruling.outcome.visit.offset
     expect tab.texts(css(".timetable .event")) == story.map(step => step.0)
     expect_times(tab, "dialog", [
+      (".exception", [island(departure.start.minutes)]),
       (
         ".ruling",
-        if ruling.shift is some(shift) { [island(departure.start.minutes + shift)] } else { [] },
+        if ruling.shift is some(shift) and own_start_of(ruling.outcome, form).is_empty() {
+          [island(departure.start.minutes + shift)]
+        } else {
+          []
+        },
       ),
       ("dialog .ruler", ticks.map(island) + ticks.map(tick => ship(tick + offset))),
       (".timetable", story.flat_map(step => [island(step.1 - offset), ship(step.1)])),

@@ -1,11 +1,11 @@
 import json
 import test_tabs { BrowserTab, css, open_blank_tab, open_tab, role, wait }
-import ./steps { awkward, enter }
+import ./steps { awkward, call_off, enter }
 
 with test_tabs
 
 // Each way in which the page saves.
-type Save = number | name | line | vehicle | shift | undo | redo | replace
+type Save = number | name | line | vehicle | shift | exception | undo | redo | replace
 
 // The form has the example, with a step to undo and one to redo.
 fn open_with_history() -> BrowserTab {
@@ -25,6 +25,7 @@ fn save_by(tab: BrowserTab, how: Save) {
       enter(tab, "Passenger seats, Blue coach", "45")
     }
     :shift => tab.click("Move 10 min later")
+    :exception => call_off(tab, "Lady Perpetua, Tue 4 May")
     :undo => tab.click("Undo")
     :redo => tab.click("Redo")
     :replace => {

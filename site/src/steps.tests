@@ -5,6 +5,7 @@ import time
 import ./rules/application { Application, Departure, Vehicle }
 import ./rules/clock { island_time }
 import ./rules/route { Hours, Route, Stop }
+import ./rules/samples { august, july, june, may, not_running, own_start, with_exceptions }
 import ./rules/slow_model
 
 // Types an entry and finishes it.
@@ -18,6 +19,33 @@ pub fn scores(tab: BrowserTab) -> List<Text> { tab.texts(css(".score strong")) }
 
 // The result for a visit, which is counted from 0 through the season.
 pub fn result_at(tab: BrowserTab, visit: Int) -> Text { tab.texts(css(".result"))[visit] }
+
+// Shows the season of the departure at this place in the row, counting from 0.
+pub fn choose(tab: BrowserTab, position: Int) {
+  tab.click(css(".departures [role=tab]:nth-child({position + 1})"))
+}
+
+// These two make an exception for the departure that's shown, in a visit's timetable.
+pub fn give_own_start(tab: BrowserTab, visit: Str, start: Str) {
+  tab.click(visit)
+  tab.click("Have its own start")
+  tab.type(css("dialog input[type=time]"), start)
+  tab.click("Close")
+}
+
+pub fn call_off(tab: BrowserTab, visit: Str) {
+  tab.click(visit)
+  tab.click("Not run")
+  tab.click("Close")
+}
+
+// The offers and the seats on the finished application.
+pub fn totals(tab: BrowserTab) -> List<Text> {
+  tab.click("Application")
+  found: List<Text> = tab.texts(css(".stats dd"))[1..3]
+  tab.click("Plan the tour")
+  found
+}
 
 // Opens the page with an application that has been saved.
 pub fn open_with(form: Application) -> BrowserTab {
@@ -76,6 +104,20 @@ pub const awkward: Application = application.filled_in(
   contact: "555 0100",
   tour: "Caves",
 ) else panic("the ids don't fit together")
+
+// The same, with own starts that serve, miss, displace and change nothing, and days off.
+pub const irregular: Application = with_exceptions(awkward, [
+  own_start('H', july(21), 9, 0),
+  own_start('B', may(13), 8, 7),
+  own_start('B', june(11), 13, 20),
+  own_start('C', may(28), 10, 30),
+  own_start('C', july(9), 23, 50),
+  own_start('F', august(14), 11, 8),
+  own_start('L', june(2), 9, 45),
+  not_running('B', july(21)),
+  not_running('C', june(11)),
+  not_running('F', may(8)),
+])
 
 const cave_hours = Hours {
   opens: island_time(8, 35),

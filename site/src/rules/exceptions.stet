@@ -5,6 +5,8 @@ import ./trip { Run }
 
 pub type Instead = own_start(IslandTime) | not_running
 
+pub fn Instead.start(self) -> IslandTime? { if self is :own_start(start) { start } else { none } }
+
 // It applies to every ship that's in port on its date.
 pub data Exception { departure: Int, date: time.Date, instead: Instead }
   where if instead is :own_start(start) { start.is_within_day() } else { true }

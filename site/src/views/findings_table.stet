@@ -8,7 +8,7 @@ import ../rules/season { Finding }
 import ../wording
 import ./day_bar { DayBar, Legend }
 import ./scale { Ruler, whole_day }
-import ./times { OnIsland }
+import ./times { OnIsland, OwnStart }
 import ./visit_dialog { VisitDialog }
 
 type Outcome = offered | rescuable | out_of_reach | not_running
@@ -55,7 +55,7 @@ pub view FindingsTable(route: Route, findings: List<Finding>) {
     data_table.table(lines_of(findings), line => "{line.position}", @columns, default_sort: "date")
 
   <div class="tools">
-    <h3>"Visit by visit " <small class="hint">"Choose one for its timetable."</small></h3>
+    <h3>"Visit by visit " <small class="hint">"Choose one for its timetable, or to make an exception."</small></h3>
     <div class="row">
       <data_table.Filter table={@table} field="outcome"/>
       <data_table.Filter table={@table} field="ship"/>
@@ -98,6 +98,7 @@ view Cell(route: Route, finding: Finding, field: Str, on.open) {
         {visit.ship}
       </button>
       <small>{wording.quirks(visit)}</small>
+      <OwnStart exception={finding.exception}/>
     </div>
     "day" => <DayBar finding={finding}/>
     else => <Result route={route} finding={finding}/>

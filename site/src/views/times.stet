@@ -1,5 +1,6 @@
 // Every time of day is drawn by one of these, which says whose clock it's on.
 import ../rules/clock { IslandTime, Offset, ShipTime }
+import ../rules/exceptions { Instead }
 
 pub view OnIsland(time: IslandTime) { <span class="clock">{time.text()}</span> }
 
@@ -13,4 +14,11 @@ pub view Tick(time: IslandTime, ship_offset: Offset?) {
   <span class="tick" class.ship={ship_offset is not none}>
     "{digits} " <small>{owner else ""}</small>
   </span>
+}
+
+// Marks a start that holds for one date only. It draws nothing for any other.
+pub view OwnStart(exception: Instead?) {
+  if exception?.start() is some(start) {
+    <small class="own-start">"Own start, " <OnIsland time={start}/></small>
+  }
 }

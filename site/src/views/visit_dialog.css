@@ -1,4 +1,5 @@
-.visit { display: grid; grid-template-columns: minmax(0, 1fr); gap: 1rem; width: min(44rem, 100% - 1rem); max-width: none; background: var(--sheet) }
+/* It hangs from the top, so that its fields stay put as an exception changes what's under them. */
+.visit { display: grid; grid-template-columns: minmax(0, 1fr); gap: 1rem; width: min(44rem, 100% - 1rem); max-width: none; margin-block-start: 1rem; background: var(--sheet) }
 .visit > * { margin: 0 }
 .heading { display: flex; align-items: start; justify-content: space-between; gap: 1rem }
 

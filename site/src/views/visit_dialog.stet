@@ -11,6 +11,7 @@ import ../rules/visit { safety_margin }
 import ../timetable { Event }
 import ../wording
 import ./day_bar { DayBar }
+import ./exception_fields { ExceptionFields }
 import ./scale { Ruler, whole_day }
 import ./shift_list { Shift }
 import ./times { OnIsland, OnShip }
@@ -34,6 +35,7 @@ pub view VisitDialog(route: Route, finding: Finding, on.close) {
         <Icon name={icons.x}/>
       </button>
     </div>
+    <ExceptionFields departure={finding.departure} date={finding.date}/>
     <Ruling route={route} finding={finding} on.move={on.close()}/>
     <div>
       <Ruler scale={whole_day}/>
