@@ -85,12 +85,15 @@ test "each departure's season is in island time, and has the model's results" {
   tab = open_with(form)
   tab.click("Departures")
   tour = form.route.stops.sum(stop => stop.drive + stop.stay) + form.route.drive_back
+  in_order = form.exceptions.sorted_by(it => (it.departure, it.date.day_number()))
+  listed =
+    (".exceptions", in_order.filter_map(it => it.instead.start()).map(it => island(it.minutes)))
   for position, departure in form.departures {
     choose(tab, position)
     if tab.count(css(".shifts .link"), showing: "Show all") > 0 { tab.click(css(".shifts .link")) }
     rulings = slow_model.rulings(form, departure.id, port.season)
-    returns = (".part", form.departures.map(it => island(it.start.minutes + tour)))
-    expect_times(tab, "body", season_times(tab, form, departure, rulings) + [returns])
+    returns = (".title .hint", form.departures.map(it => island(it.start.minutes + tour)))
+    expect_times(tab, "body", season_times(tab, form, departure, rulings) + [returns, listed])
     expect tab.texts(css(".result strong")) == rulings.map(it => it.result)
 
     start = island(departure.start.minutes)

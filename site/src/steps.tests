@@ -109,7 +109,7 @@ pub const awkward: Application = application.filled_in(
 pub const irregular: Application = with_exceptions(awkward, [
   own_start('H', july(21), 9, 0),
   own_start('B', may(13), 8, 7),
-  own_start('B', june(11), 13, 20),
+  own_start('B', june(11), 12, 20),
   own_start('C', may(28), 10, 30),
   own_start('C', july(9), 23, 50),
   own_start('F', august(14), 11, 8),

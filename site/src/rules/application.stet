@@ -241,6 +241,15 @@ pub fn Application.exception_on(self, date: time.Date, departure: Int) -> Instea
   @exceptions.first_where(it => it.is_for(departure, date))?.instead
 }
 
+// In order of date.
+pub fn Application.exceptions_of(self, departure: Int) -> List<Exception> {
+  @exceptions.filter(it => it.departure == departure).sorted_by(it => it.date.day_number())
+}
+
+pub fn Application.has_own_start(self, departure: Int) -> Bool {
+  @exceptions.any(it => it.departure == departure and it.instead is :own_start(_))
+}
+
 // It replaces any that the departure has on that date, and does nothing if there's no such
 // departure.
 pub fn Application.set_exception(edit self, exception: Exception) {

@@ -1,9 +1,16 @@
 import ../draft
 import ../rules/application { Departure, letter }
+import ../rules/exceptions { Exception }
+import ../rules/port
 import ../rules/trip { Run }
 import ../wording
 import ./inputs { AddButton, RemoveButton, TimeField }
 import ./times { OnIsland }
+
+fn serves_a_ship(exception: Exception) -> Bool {
+  day = port.day_on(exception.date) else panic("an exception's date has no ship")
+  draft.offers.any(it => it.run.departure == exception.departure and day.visits.has(it.visit))
+}
 
 fn add_departure() {
   draft.change(it => if it.add_departure() is some(id) { draft.choose(id) })
@@ -11,7 +18,10 @@ fn add_departure() {
 
 pub view DeparturesForm() {
   <div class="part" tabindex="-1">
-    <p class="hint">"A departure leaves the pier at the same island time all season."</p>
+    <p class="hint">
+      "A departure leaves the pier at this usual start, except on a date where you give it its own "
+      "start or it doesn't run. Choose a visit to make such an exception."
+    </p>
     for run in draft.runs key run.departure { <DepartureFields run={run}/> }
     if draft.current.vehicles.is_empty() {
       <p class="empty">"Add a vehicle first."</p>
@@ -24,12 +34,18 @@ pub view DeparturesForm() {
 view DepartureFields(run: Run) {
   id = run.departure
   name = "departure {letter(id)}"
+  exceptions = draft.current.exceptions_of(id)
 
   <div class="entry boxed">
     <div class="title">
       <span class="letter">{letter(id)}</span>
       <span class="hint">
-        "Back at the pier " <OnIsland time={run.start.plus(draft.current.route.duration())}/>
+        if draft.current.has_own_start(id) {
+          "Usually back at the pier "
+        } else {
+          "Back at the pier "
+        }
+        <OnIsland time={run.start.plus(draft.current.route.duration())}/>
       </span>
       <RemoveButton owner={name} on.remove={draft.change(it => it.remove_departure(id))}/>
     </div>
@@ -53,9 +69,37 @@ view DepartureFields(run: Run) {
     </label>
     if draft.current.rival_of(run) is some(rival) {
       <p class="whole hint warning overlap">
-        "This overlaps departure {letter(rival.departure)} in the same vehicle, so it's offered only on "
-        "days when {letter(rival.departure)} isn't."
+        "This overlaps departure {letter(rival.departure)} in the same vehicle. On dates when both keep "
+        "their usual starts, it's offered only if {letter(rival.departure)} isn't."
       </p>
     }
+    if not exceptions.is_empty() {
+      <ul class="whole exceptions" aria-label="Exceptions, {name}">
+        for exception in exceptions key exception.date { <ExceptionLine exception={exception}/> }
+      </ul>
+    }
   </div>
+}
+
+view ExceptionLine(exception: Exception) {
+  date = wording.short_date(exception.date)
+
+  <li>
+    <strong>{date}</strong>
+    <span class="two-lines">
+      match exception.instead {
+        :own_start(start) => {
+          <OnIsland time={start}/>
+          if not serves_a_ship(exception) {
+            <span class="warning">"This start serves no ship."</span>
+          }
+        }
+        :not_running => "Not running"
+      }
+    </span>
+    <RemoveButton
+      owner="the exception on {date}, departure {letter(exception.departure)}"
+      on.remove={draft.change(it => it.remove_exception(exception.departure, exception.date))}
+    />
+  </li>
 }
