@@ -4,7 +4,7 @@ import ./rules/application { Application, Departure }
 import ./rules/example { example }
 import ./rules/port
 import ./rules/slow_model { Outcome, Ruling, in_words, letter_of }
-import ./steps { awkward, choose, irregular, open_with, time_on }
+import ./steps { awkward, choose, effect_in_words, irregular, open_with, time_on }
 
 with test_tabs
 
@@ -169,8 +169,8 @@ test "every visit's timetable has the model's steps, each on the right two clock
       (".exception", [island(departure.start.minutes)]),
       (
         ".ruling",
-        if ruling.shift is some(shift) and own_start_of(ruling.outcome, form).is_empty() {
-          [island(departure.start.minutes + shift)]
+        if ruling.shift is some(shift) {
+          [island(ruling.outcome.departure.start.minutes + shift)]
         } else {
           []
         },
@@ -223,12 +223,12 @@ test "the finished application has each offer in its ship's time, and the rest i
 
 // A shift is followed by what taking it would do to every departure's offers.
 fn with_its_cost(ruling: Ruling, form: Application) -> Text {
-  shift = ruling.shift else return ruling.result
-  departure = ruling.outcome.departure
-  taken = slow_model.moved(form.departures, departure.id, departure.start.minutes + shift)
-  before = slow_model.served(form, form.departures, port.season)
-  after = slow_model.served(form, taken, port.season)
-  gained = after.count(pair => not before.has(pair)).with_noun("offer", "offers")
-  lost = before.count(pair => not after.has(pair))
-  "{ruling.result} Gains {gained} and loses {if lost == 0 { "none" } else { "{lost}" }} over the season"
+  if ruling.result == "Not running this date" { return "None" }
+
+  var cell = ruling.result
+  for way, (gained, lost) in slow_model.effects(ruling, form, port.season) {
+    cell.add(" {["For this date", "For the season"][way]}: {effect_in_words(gained, lost)}")
+  }
+
+  cell
 }

@@ -73,6 +73,10 @@ pub fn time_on(owner: Str, minutes: Int) -> Text {
   "{note}{(minutes.floor_mod(1440) / 60).zero_pad(2)}:{minutes.floor_mod(60).zero_pad(2)} {owner} time"
 }
 
+pub fn effect_in_words(gained: Int, lost: Int) -> Text {
+  "gains {gained} offer{if gained == 1 { "" } else { "s" }} and loses {if lost == 0 { "none" } else { "{lost}" }}"
+}
+
 // How the page should write a day of the season, which runs from May to September.
 pub fn date_in_words(date: time.Date) -> Text {
   month = ["May", "Jun", "Jul", "Aug", "Sep"][date.month - 5]

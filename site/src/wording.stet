@@ -66,9 +66,10 @@ pub fn shift(minutes: Int) -> Text {
   "{span(minutes.abs())} {if minutes < 0 { "earlier" } else { "later" }}"
 }
 
+// Such as "gains 1 offer and loses none".
 pub fn effect(move: Move) -> Text {
   lost = if move.lost == 0 { "none" } else { "{move.lost}" }
-  "Gains {move.gained.with_noun("offer", "offers")} and loses {lost} over the season"
+  "gains {move.gained.with_noun("offer", "offers")} and loses {lost}"
 }
 
 pub fn result(finding: Finding) -> Text {

@@ -128,6 +128,18 @@ test "what each listed shift gains and loses is the model's" (seed: u32) {
   compare_moves(world_from(seed))
 }
 
+test "what each shift gains and loses for its date is the model's" (seed: u32) {
+  World { form, season: days } = world_from(seed)
+  for day in days {
+    for run in form.runs_on(day.date) {
+      for ruling in slow_model.rulings(form, run.departure, [day]) {
+        move = moves.move_for_date(ruling.shift else continue, run, form, day)
+        expect (move.gained, move.lost) == slow_model.effects(ruling, form, days)[0]
+      }
+    }
+  }
+}
+
 test "the example's totals and shifts are the model's" {
   compare_totals(World { form: example, season: port.season })
   compare_moves(World { form: example, season: port.season })

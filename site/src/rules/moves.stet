@@ -31,6 +31,11 @@ pub fn move_by(
   Move { minutes, start, gained: count_missing(after, before), lost: count_missing(before, after) }
 }
 
+// Moves a departure on one day only. `run` has that day's start.
+pub fn move_for_date(minutes: Int, run: Run, application: Application, day: PortDay) -> Move {
+  move_by(minutes, run, application.route, application.runs_on(day.date), [], [day])
+}
+
 // What a move says is what the form would show once the departure had been given its new start.
 pub proof fn a_move_does_what_it_says(
   form: Application,

@@ -223,6 +223,27 @@ fn rule_on(outcome: Outcome, form: Application, day: PortDay) -> Ruling {
   }
 }
 
+// The offers that would be gained and lost, over the season, if a ruling's shift were taken. The
+// first pair is for its date, and any second is for the season.
+pub fn effects(ruling: Ruling, form: Application, season: [PortDay]) -> List<(Int, Int)> {
+  shift = ruling.shift else return []
+  (id, date) = (ruling.outcome.departure.id, ruling.outcome.date)
+  start = ruling.outcome.departure.start.minutes + shift
+  var afters: List<List<(Int, Int)>> = [
+    season.flat_map(day => {
+      running = on_date(form, form.departures, day.date)
+      served_on(form, if day.date == date { moved(running, id, start) } else { running }, day)
+    }),
+  ]
+
+  if exception_for(form, id, date) is none {
+    afters.push(served(form, moved(form.departures, id, start), season))
+  }
+
+  before = served(form, form.departures, season)
+  afters.map(after => (after.count(it => not before.has(it)), before.count(it => not after.has(it))))
+}
+
 // The outcome's times mean nothing, since there's no trip.
 fn not_running(form: Application, id: Int, date: time.Date, visit: Visit) -> Ruling {
   departure = form.departures.first_where(it => it.id == id) else panic("no departure")

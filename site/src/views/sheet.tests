@@ -39,7 +39,7 @@ test "the application lists each departure's visits, and the shifts for the rest
   expect offered[4] == "Fri 28 May Sapphire Tern 11:15 ship time 16:05 ship time 17:00 ship time"
   expect offered[7].starts_with("Fri 11 Jun Halcyon Star Seats shared with another ship 10:15")
   expect tab.texts(css(".missed tbody tr"))[2]
-    == "Tue 29 Jun Lady Perpetua Misses the safety margin by 30 min Fits 30 min earlier Gains 2 offers and loses 5 over the season"
+    == "Tue 29 Jun Lady Perpetua Misses the safety margin by 30 min Fits 30 min earlier For this date: gains 1 offer and loses none For the season: gains 2 offers and loses 5"
 }
 
 test "the spreadsheet has a line for each offer, in the order that they leave" {
@@ -262,7 +262,10 @@ test "a printed shift says what it gains and loses" {
   tab.click("Application")
   of_a = tab.texts(css(".departure:first-of-type .missed td:last-child"))
   expect of_a[0] == "No start time fits"
-  expect of_a[2] == "Fits 30 min earlier Gains 2 offers and loses 5 over the season"
+  expect of_a[2]
+    == "Fits 30 min earlier For this date: gains 1 offer and loses none For the season: gains 2 offers and loses 5"
   of_c = tab.texts(css(".departure:last-of-type .missed tr", showing: "23 Jun"))
-  expect of_c[0].ends_with("Fits 20 min earlier Gains 3 offers and loses none over the season")
+  expect of_c[0].ends_with(
+    "Fits 20 min earlier For this date: gains 1 offer and loses none For the season: gains 3 offers and loses none"
+  )
 }

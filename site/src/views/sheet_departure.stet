@@ -4,10 +4,10 @@ import extra/data_table
 import ../draft
 import ../rules/application { letter }
 import ../rules/clock { span }
-import ../rules/moves
 import ../rules/port
 import ../rules/season { Finding }
 import ../rules/trip { Run, Trip }
+import ../shifts
 import ../wording
 import ./times { OnIsland, OnShip }
 
@@ -97,17 +97,13 @@ view TripCell(finding: Finding, trip: Trip, heading: Str) {
     "All aboard" => <OnShip time={visit.all_aboard}/>
     else => <div class="two-lines">
       {wording.result(finding)}
-      if finding.remedy is :shift(minutes) and finding.exception is none {
-        <Effect run={trip.run} minutes={minutes}/>
-      }
+      if finding.remedy is :shift(_) { <Effects finding={finding}/> }
     </div>
   }
 }
 
-view Effect(run: Run, minutes: Int) {
-  live move = moves.move_by(
-    minutes, run, draft.current.route, draft.runs, draft.current.exceptions, port.season,
-  )
+view Effects(finding: Finding) {
+  live ways = shifts.ways_to_take(finding, draft.current)
 
-  <small>{wording.effect(@move)}</small>
+  for way in @ways { <small class="effect">"{way.reach.label}: {wording.effect(way.move)}"</small> }
 }

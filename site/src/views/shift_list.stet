@@ -2,7 +2,7 @@
 import widgets/toasts
 import ../draft
 import ../rules/application { letter }
-import ../rules/clock { glue }
+import ../rules/clock { IslandTime, glue }
 import ../rules/moves
 import ../rules/port
 import ../rules/season { Finding }
@@ -34,16 +34,16 @@ pub view ShiftList(run: Run, findings: List<Finding>) {
   </div>
 }
 
-pub view Shift(run: Run, minutes: Int, on.move) {
+pub fn move_for_season(departure: Int, start: IslandTime) {
+  leaves = if draft.current.has_own_start(departure) { "usually leaves" } else { "leaves" }
+  toasts.show("Departure {letter(departure)} now {leaves} at {start.text()}.")
+  draft.move_departure(departure, start)
+}
+
+view Shift(run: Run, minutes: Int) {
   live move = moves.move_by(
     minutes, run, draft.current.route, draft.runs, draft.current.exceptions, port.season,
   )
-
-  fn apply() {
-    toasts.show("Departure {letter(run.departure)} now leaves at {@move.start.text()}.")
-    draft.move_departure(run.departure, @move.start)
-    on.move()
-  }
 
   // A label is spoken and not laid out, so it has plain spaces.
   label = "Move {wording.shift(minutes)}".replace(glue, " ")
@@ -61,6 +61,8 @@ pub view Shift(run: Run, minutes: Int, on.move) {
         <small class="loss">"Loses {@move.lost}"</small>
       }
     </div>
-    <button class="small" aria-label={label} on.click={apply()}>"Move"</button>
+    <button class="small" aria-label={label} on.click={move_for_season(run.departure, @move.start)}>
+      "Move"
+    </button>
   </div>
 }

@@ -7,6 +7,11 @@
 .ruling.is-offered { --tone: var(--offered) }
 .ruling p > strong { color: var(--tone) }
 
+.way { display: grid; grid-template-columns: 8.5rem minmax(0, 1fr); align-items: center; gap: 0.7rem }
+.way button { background: var(--sheet) }
+.way span { color: var(--offered) }
+.way .loses { color: var(--missed) }
+
 .timetable { overflow-y: visible }
 .timetable :global(td) { height: auto; padding-block: 0.3rem }
 .timetable :global(tr) { height: auto }

@@ -3,17 +3,21 @@ import fields
 import icons { Icon }
 import extra/data_table { Query }
 import widgets/dialog { Dialog }
+import widgets/toasts
+import ../draft
 import ../rules/application { letter }
 import ../rules/clock { Offset, span }
+import ../rules/exceptions { Exception }
 import ../rules/route { Route, weekday_of }
 import ../rules/season { Finding }
 import ../rules/visit { safety_margin }
+import ../shifts { Way }
 import ../timetable { Event }
 import ../wording
 import ./day_bar { DayBar }
 import ./exception_fields { ExceptionFields }
 import ./scale { Ruler, whole_day }
-import ./shift_list { Shift }
+import ./shift_list { move_for_season }
 import ./times { OnIsland, OnShip }
 
 pub view VisitDialog(route: Route, finding: Finding, on.close) {
@@ -74,10 +78,7 @@ view Ruling(route: Route, finding: Finding, on.move) {
     }
     match finding.remedy {
       :not_needed | :not_running => {}
-      :shift(minutes) => if finding.exception is none and finding.verdict?.trip is some(trip) {
-        <p>"This is the smallest shift that rescues it. It would apply to the whole season."</p>
-        <Shift run={trip.run} minutes={minutes} on.move={on.move()}/>
-      }
+      :shift(_) => <Ways finding={finding} on.move={on.move()}/>
       :crowded_out => <p>
         "By itself it could serve this visit, but at every start that suits, another departure needs its vehicle or its seats in the boats."
       </p>
@@ -86,6 +87,42 @@ view Ruling(route: Route, finding: Finding, on.move) {
       </p>
     }
   </div>
+}
+
+view Ways(finding: Finding, on.move) {
+  live ways = shifts.ways_to_take(finding, draft.current)
+
+  fn take_shift(way: Way) {
+    (departure, date, start) = (finding.departure, finding.date, way.move.start)
+    match way.reach {
+      :date => {
+        day = wording.short_date(date)
+        toasts.show("On {day}, departure {letter(departure)} now leaves at {start.text()}.")
+        draft.change(it => it.set_exception(Exception {
+          departure,
+          date,
+          instead: :own_start(start),
+        }))
+      }
+      :season => move_for_season(departure, start)
+    }
+
+    on.move()
+  }
+
+  move = @ways.first()?.move else return
+
+  <p>
+    "Fits {wording.shift(move.minutes)}, at "
+    <OnIsland time={move.start}/>
+    ". That's the smallest shift that rescues it."
+  </p>
+  for way in @ways {
+    <div class="way">
+      <button class="small" on.click={take_shift(way)}>{way.reach.label}</button>
+      <span class.loses={way.move.lost > 0}>{wording.effect(way.move)}</span>
+    </div>
+  }
 }
 
 data Line { position: Int }

@@ -2,7 +2,10 @@ import test_tabs { css, open_tab }
 import ../rules/example { example }
 import ../rules/port
 import ../rules/slow_model { Ruling }
-import ../steps { result_at }
+import ../steps {
+  call_off, choose, effect_in_words, enter, give_own_start, irregular, open_with, result_at, scores,
+  time_on, totals,
+}
 
 with test_tabs
 
@@ -52,9 +55,12 @@ test "the step that goes wrong is marked" {
 test "a visit can be rescued from its timetable" {
   tab = open_tab("/")
   tab.click("Kittiwake, Fri 9 Jul")
-  tab.click(css("dialog .shift button"))
+  (way, score, usual) = each(("For this date", "18", "09:15"), ("For the season", "15", "09:00"))
+  tab.click(way)
   expect tab.count(css("dialog")) == 0
   expect result_at(tab, 14) == "Offered Aboard by 13:40 island time"
+  expect scores(tab)[0] == score
+    and tab.texts(css(".departures .clock"))[0] == "{usual} island time"
 }
 
 test "a filtered row opens its own visit" {
@@ -98,7 +104,11 @@ fn paragraphs_for(ruling: Ruling) -> List<Text> {
     "No start time fits" =>
       "No start time fits this visit. Only a change to the tour or its vehicle could help."
     "Other departures in the way" => "By itself it could serve this visit, but at every start that suits, another departure needs its vehicle or its seats in the boats."
-    else => "This is the smallest shift that rescues it. It would apply to the whole season."
+    "Not running this date" => return ["{name} isn't offered. Not running this date."]
+    else => {
+      start = outcome.departure.start.minutes + (ruling.shift else panic("there's no shift"))
+      "{ruling.result}, at {time_on("island", start)}. That's the smallest shift that rescues it."
+    }
   }
 
   ["{name} isn't offered. {outcome.reasons.join(". ")}.", advice]
@@ -106,11 +116,16 @@ fn paragraphs_for(ruling: Ruling) -> List<Text> {
 
 test "each visit's ruling is the slow model's" {
   set_time_limit(120s)
-  tab = open_tab("/")
-  tab.click(css(".departures [role=tab]:nth-child(2)"))
-  for row, ruling in slow_model.rulings(example, 1, port.season) {
+  (form, position) = each((example, 1), (irregular, 1))
+  tab = open_with(form)
+  choose(tab, position)
+  for row, ruling in slow_model.rulings(form, form.departures[position].id, port.season) {
     tab.click(css(".findings tbody tr:nth-child({row + 1}) .ship-name"))
     expect tab.texts(css(".ruling p")) == paragraphs_for(ruling)
+    effects = slow_model.effects(ruling, form, port.season)
+    labels: List<Text> = ["For this date", "For the season"]
+    expect tab.texts(css(".way button")) == labels[..effects.size]
+    expect tab.texts(css(".way span")) == effects.map(it => effect_in_words(it.0, it.1))
     tab.click("Close")
   }
 }
@@ -121,7 +136,7 @@ test "a step that's in time to the minute isn't marked" {
     // At the quay, the smallest shift leaves no minute to spare.
     tab.click(visit)
     expect tab.count(css(".problem")) == 1
-    tab.click(css("dialog .shift button"))
+    tab.click("For the season")
     tab.click(visit)
     expect tab.count(css("dialog .ruling.is-offered")) == 1 and tab.count(css(".problem")) == 0
     tab.click("Close")
@@ -151,4 +166,57 @@ test "a timetable has the same bar as its row" {
     expect tab.attribute(css("dialog {stretch}"), "style")
       == tab.attribute(css(".findings tr:nth-child(6) {stretch}"), "style")
   }
+}
+
+test "a shift that's taken for one date stays when the usual start is moved" {
+  tab = open_tab("/")
+  tab.click("Lady Perpetua, Tue 29 Jun")
+  expect tab.texts(css(".way"))
+    == ["For this date gains 1 offer and loses none", "For the season gains 2 offers and loses 5"]
+  tab.click("For this date")
+  expect tab.is_visible("On Tue 29 Jun, departure A now leaves at 08:45 island time.")
+  expect result_at(tab, 12) == "Offered Aboard by 12:45 island time"
+  expect totals(tab) == ["47", "1,180"]
+
+  tab.click("Move 10 min later")
+  expect tab.is_visible("Departure A now usually leaves at 09:25 island time.")
+  expect tab.texts(css(".own-start")) == ["Own start, 08:45 island time"]
+  expect result_at(tab, 12) == "Offered Aboard by 12:45 island time"
+  expect totals(tab) == ["47", "1,224"]
+}
+
+test "a shift from an own start is for that date only, and isn't in the list" {
+  tab = open_tab("/")
+  choose(tab, 2)
+  listed = tab.texts(css(".shift strong, .shifts .link"))
+  give_own_start(tab, "Lady Perpetua, Tue 4 May", "12:49")
+  expect tab.texts(css(".shift strong, .shifts .link")) == listed
+  tab.click("Lady Perpetua, Tue 4 May")
+  expect tab.texts(css(".way")) == ["For this date gains 1 offer and loses none"]
+  tab.click("For this date")
+  expect tab.texts(css(".own-start")) == ["Own start, 12:50 island time"]
+}
+
+test "a departure that doesn't run makes room for another's shift" {
+  tab = open_tab("/")
+  choose(tab, 1)
+  call_off(tab, "Halcyon Star, Sat 8 May")
+  choose(tab, 2)
+  expect totals(tab)[0] == "45" and result_at(tab, 1).starts_with("Fits 30 min earlier")
+  tab.click("Halcyon Star, Sat 8 May")
+  tab.click("For this date")
+  expect totals(tab)[0] == "46"
+  tab.click("Halcyon Star, Sat 8 May")
+  expect tab.texts(css(".timetable tr", showing: "leaves the pier"))
+    == ["The tour leaves the pier 12:45 island time 13:45 ship time"]
+}
+
+test "a shift for one date says that it loses the day's other ship" {
+  tab = open_tab("/")
+  enter(tab, "Stay, Black Sand Cove", "70")
+  tab.click("Departures")
+  for name in ["B", "C"] { tab.click("Remove departure {name}") }
+  expect result_at(tab, 17).starts_with("Fits 3 h 35 min later")
+  tab.click("Sapphire Tern, Wed 21 Jul")
+  expect tab.texts(css(".way"))[0] == "For this date gains 1 offer and loses 1"
 }
