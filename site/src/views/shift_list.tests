@@ -1,5 +1,5 @@
 import test_tabs { css, open_tab }
-import ../steps { enter, result_at, scores }
+import ../steps { enter, give_own_start, result_at, scores }
 
 with test_tabs
 
@@ -24,7 +24,7 @@ test "taking a shift does what it said, and can be undone" {
   tab.click("Move 20 min earlier")
   expect scores(tab) == ["17", "17", "15"]
   expect tab.is_visible("Departure C now leaves at 12:55 island time.")
-  expect tab.is_visible("Moving this departure can't rescue any of the visits that it misses.")
+  expect tab.is_visible("Moving its usual start can't rescue any of the visits that it misses.")
   tab.click("Undo")
   expect scores(tab) == ["17", "17", "12"]
 }
@@ -34,4 +34,19 @@ test "a double click takes only one shift" {
   tab.click(css(".departures [role=tab]:nth-child(3)"))
   tab.double_click("Move 5 min earlier")
   expect scores(tab) == ["17", "17", "13"]
+}
+
+test "the shifts count with the exceptions in place, and leave out those from their dates" {
+  tab = open_tab("/")
+
+  // This still misses, by 10 minutes. The shift of 30 minutes was for this date alone.
+  give_own_start(tab, "Lady Perpetua, Tue 29 Jun", "08:55")
+
+  // Leaving at 09:25 would have lost this visit.
+  give_own_start(tab, "Halcyon Star, Fri 11 Jun", "09:15")
+  expect tab.texts(css(".shift strong")) == ["10 min later", "15 min earlier", "2 h 55 min later"]
+  expect tab.texts(css(".shift"))[0]
+    == "10 min later 09:25 island time Gains 1 offer Loses none Move"
+  expect tab.is_visible("Show all 4 shifts")
+  expect tab.is_visible("These move its usual start, and not its exceptions.")
 }

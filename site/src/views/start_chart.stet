@@ -1,4 +1,4 @@
-// How many visits a departure would serve at each time of day, with a slider to move it.
+// How many visits a departure would serve with each usual start, with a slider to move it.
 import ../draft
 import ../rules/application { letter }
 import ../rules/clock { IslandTime, island_time }
@@ -12,8 +12,11 @@ import ./times { OnIsland }
 const step = 5
 const starts = List.filled_by(whole_day.length() / step, index => whole_day.from.plus(index * step))
 
-// The whole hours around the starts that serve a visit.
-fn scale_for(useful: [Prospect]) -> Scale {
+// The whole hours around the starts that serve a visit. What own starts serve is in every bar, so
+// it doesn't make a start useful.
+fn scale_for(prospects: [Prospect]) -> Scale {
+  least = prospects.map(prospect => prospect.served).min()
+  useful = prospects.filter(prospect => prospect.served != least)
   first = useful.first() else return whole_day
   last = useful[useful.size - 1]
   Scale {
@@ -29,14 +32,14 @@ pub view StartChart(run: Run) {
   live runs = with_start(draft.runs, @departure, whole_day.from)
   live exceptions = draft.current.exceptions
   live prospects = moves.prospects(starts, @departure, @route, @runs, @exceptions, port.season)
-  live useful = @prospects.filter(prospect => prospect.served > 0)
-  live scale = scale_for(@useful)
+  live scale = scale_for(@prospects)
+  live bars = @prospects.filter(it => it.served > 0 and @scale.from <= it.start <= @scale.to)
 
   <div class="explorer">
-    <h3>"Drag to try another start"</h3>
+    <h3>"Drag to try another usual start"</h3>
     <div class="chart">
       <span class="ceiling">"All {port.visit_count} visits"</span>
-      <Bars prospects={@useful} scale={@scale}/>
+      <Bars prospects={@bars} scale={@scale}/>
       <Slider run={run} scale={@scale} key={(@departure, @scale.from.minutes, @scale.to.minutes)}/>
     </div>
     <Ruler scale={@scale}/>

@@ -1,6 +1,8 @@
 import test_tabs { BrowserTab, css, open_tab }
 import ../rules/slow_model
-import ../steps { awkward, enter, open_on_phone, open_with, scores }
+import ../steps {
+  awkward, choose, enter, give_own_start, irregular, open_on_phone, open_with, scores,
+}
 
 with test_tabs
 
@@ -60,6 +62,31 @@ test "every bar is as high as the slow model says, among competing departures" {
     expect [bar_height(tab, "served", start), bar_height(tab, "displaced", start)]
       == [served, displaced]
   }
+}
+
+test "every bar counts with the exceptions in place" {
+  tab = open_with(irregular)
+  choose(tab, 0)
+  departures = irregular.departures
+  without = slow_model.served(irregular, departures.filter(it => it.id != 1), port.season)
+  slider = css("input[type=range]")
+  expect (tab.attribute(slider, "min"), tab.attribute(slider, "max")) == (some("480"), some("780"))
+  for start in 8 * 60..=13 * 60 by 20 {
+    after = slow_model.served(irregular, slow_model.moved(departures, 1, start), port.season)
+    served = after.count(pair => pair.0 == 1)
+    displaced = min(served, without.count(pair => not after.has(pair)))
+    expect [bar_height(tab, "served", start), bar_height(tab, "displaced", start)]
+      == [served, displaced]
+  }
+}
+
+test "an own start is in every bar, stays as the chart is dragged, and doesn't widen the chart" {
+  tab = open_tab("/")
+  give_own_start(tab, "Lady Perpetua, Tue 29 Jun", "08:45")
+  expect tab.texts(css(".explorer .tick")) == ["10:00 island time", "12:00 island time"]
+  expect [8 * 60, 9 * 60 + 15, 14 * 60].map(start => bar_height(tab, "served", start)) == [1, 18, 1]
+  tab.type("Start of departure A", "480")
+  expect scores(tab)[0] == "1" and tab.texts(css(".own-start")) == ["Own start, 08:45 island time"]
 }
 
 fn bar_height(tab: BrowserTab, kind: Str, start: Int) -> Int {
