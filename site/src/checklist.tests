@@ -1,6 +1,8 @@
 import extra/sortable/moves { Move, Place }
+import ./rules/clock
 import ./rules/example { example }
 import ./rules/port
+import ./rules/samples { may, not_running, own_start, with_exceptions }
 
 fn gaps_in(form: Application) -> List<(Text, Part)> {
   gaps(form, season.offers(form, port.season)).map(gap => (gap.request, gap.part))
@@ -30,6 +32,20 @@ test "a departure that never gets its vehicle holds the application back" {
   var form = copy example
   form.update_departure(application.Departure { ..example.departures[0], id: 2 })
   expect gaps_in(form) == [("Move or remove departure C, which serves no visit", :departures)]
+}
+
+test "a departure needs an offer on some date, from whichever start" {
+  idle: List<(Text, Part)> = [("Move or remove departure C, which serves no visit", :departures)]
+  expect gaps_in(with_exceptions(example, port.season.map(day => not_running('C', day.date))))
+    == idle
+
+  var form = with_exceptions(example, [own_start('C', may(4), 13, 15)])
+  form.update_departure(application.Departure {
+    ..example.departures[2],
+    start: clock.island_time(5, 0),
+  })
+
+  expect gaps_in(form).is_empty()
 }
 
 fn with_vehicles_named(first: Str, second: Str) -> Application {

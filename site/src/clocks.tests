@@ -200,22 +200,24 @@ test "the port's list has every visit on the right two clocks" {
 }
 
 test "the finished application has each offer in its ship's time, and the rest in the island's" {
-  form = each(example, awkward)
+  form = each(example, awkward, irregular)
   tab = open_with(form)
   tab.click("Application")
   rulings = form.departures.flat_map(it => slow_model.rulings(form, it.id, port.season))
   offered = rulings.map(it => it.outcome).filter(it => it.is_offered())
+  missed = rulings.filter(it => not it.outcome.is_offered())
   hours = form.route.stops.filter_map(stop => stop.hours)
   expect_times(tab, "body", [
     (".itinerary", hours.flat_map(it => [island(it.opens.minutes), island(it.closes.minutes)])),
     (".departure h3", form.departures.map(it => island(it.start.minutes))),
     (
-      ".offered",
+      ".offered td:nth-child(n+3)",
       offered.flat_map(it => [it.leaves, it.aboard, it.visit.all_aboard.reading].map(ship)),
     ),
+    (".offered .own-start", offered.flat_map(it => own_start_of(it, form))),
+    (".missed .own-start", missed.flat_map(it => own_start_of(it.outcome, form))),
   ])
 
-  missed = rulings.filter(it => not it.outcome.is_offered())
   expect tab.texts(css(".missed td:nth-child(3)"))
     == missed.map(it => it.outcome.reasons.join(". "))
   expect tab.texts(css(".missed td:nth-child(4)")) == missed.map(it => with_its_cost(it, form))

@@ -9,6 +9,7 @@ import ./wording
 const headings: List<Text> = [
   "Date", "Ship", "Departure", "Vehicle", "Seats", "Shared with another ship", "Leaves the pier",
   "Leaves, by the ship's clock", "Back aboard", "Back aboard, by the ship's clock", "All aboard",
+  "Own start",
 ]
 
 pub fn as_csv(application: Application) -> Text {
@@ -37,5 +38,6 @@ fn cells(application: Application, finding: Finding, trip: Trip) -> List<Text> {
     trip.back.done.text(),
     trip.back.done.on_ship(visit.offset).text(),
     visit.all_aboard.text(),
+    if finding.exception is some(:own_start(_)) { "yes" } else { "no" },
   ]
 }

@@ -1,9 +1,11 @@
 import csv
 import test_tabs { css, open_tab }
+import ../rules/application { Application }
 import ../rules/example { example }
 import ../rules/port
+import ../rules/samples { june, may, not_running, own_start, with_exceptions }
 import ../rules/slow_model { Ruling }
-import ../steps { awkward, date_in_words, enter, open_with, time_on }
+import ../steps { awkward, date_in_words, enter, irregular, open_with, time_on }
 
 with test_tabs
 
@@ -52,8 +54,8 @@ test "the spreadsheet has a line for each offer, in the order that they leave" {
   // On 11 June both ships have A and B, and on 21 July both have C.
   expect lines.count(line => line.contains(",yes,")) == 6
   expect lines[4..6] == [
-    "2027-05-08,Halcyon Star,B,Minibus,16,no,08:45 island time,09:45 ship time,12:45 island time,13:45 ship time,18:30 ship time",
-    "2027-05-08,Halcyon Star,A,Blue coach,44,no,09:15 island time,10:15 ship time,13:15 island time,14:15 ship time,18:30 ship time",
+    "2027-05-08,Halcyon Star,B,Minibus,16,no,08:45 island time,09:45 ship time,12:45 island time,13:45 ship time,18:30 ship time,no",
+    "2027-05-08,Halcyon Star,A,Blue coach,44,no,09:15 island time,10:15 ship time,13:15 island time,14:15 ship time,18:30 ship time,no",
   ]
 }
 
@@ -88,7 +90,7 @@ test "a blank application lists all that it needs" {
 }
 
 // A line of the spreadsheet, as the slow model has it.
-fn line_for(ruling: Ruling) -> List<Text> {
+fn line_for(ruling: Ruling, form: Application) -> List<Text> {
   offer = ruling.outcome
   [
     "{offer.date}",
@@ -102,11 +104,16 @@ fn line_for(ruling: Ruling) -> List<Text> {
     time_on("island", offer.aboard - offer.visit.offset),
     time_on("ship", offer.aboard),
     time_on("ship", offer.visit.all_aboard.reading),
+    if slow_model.exception_for(form, offer.departure.id, offer.date) is none {
+      "no"
+    } else {
+      "yes"
+    },
   ]
 }
 
 test "every cell of the spreadsheet is the model's, under the right heading" {
-  form = each(example, awkward)
+  form = each(example, awkward, irregular)
   tab = open_with(form)
   if form == awkward {
     // These two serve no visit, and so would hold the application back.
@@ -121,13 +128,15 @@ test "every cell of the spreadsheet is the model's, under the right heading" {
   expect rows[0] == [
     "Date", "Ship", "Departure", "Vehicle", "Seats", "Shared with another ship", "Leaves the pier",
     "Leaves, by the ship's clock", "Back aboard", "Back aboard, by the ship's clock", "All aboard",
+    "Own start",
   ]
 
   rulings = form.departures.flat_map(it => slow_model.rulings(form, it.id, port.season))
   offered = rulings.filter(it => it.outcome.is_offered())
   expect offered.count(it => it.outcome.visit.landing is :anchor(_)) >= 17
-  expect rows[1..]
-    == offered.sorted_by(it => (it.outcome.visit.id, it.outcome.leaves)).map(line_for)
+  expect rows[1..] == offered
+    .sorted_by(it => (it.outcome.visit.id, it.outcome.leaves))
+    .map(it => line_for(it, form))
 }
 
 test "a shuttle's line in the spreadsheet allows for the boats and the ship's clock" {
@@ -140,7 +149,7 @@ test "a shuttle's line in the spreadsheet allows for the boats and the ship's cl
     .text()
     .lines()
     .has(
-      "2027-05-28,Sapphire Tern,A,Blue coach,44,no,09:15 island time,11:15 ship time,14:05 island time,16:05 ship time,17:00 ship time"
+      "2027-05-28,Sapphire Tern,A,Blue coach,44,no,09:15 island time,11:15 ship time,14:05 island time,16:05 ship time,17:00 ship time,no"
     )
 }
 
@@ -268,4 +277,34 @@ test "a printed shift says what it gains and loses" {
   expect of_c[0].ends_with(
     "Fits 20 min earlier For this date: gains 1 offer and loses none For the season: gains 3 offers and loses none"
   )
+}
+
+test "the application marks each own start, offered or not, and says when a departure isn't running" {
+  tab = open_with(with_exceptions(example, [
+    own_start('A', june(11), 10, 0), not_running('B', may(8)),
+  ]))
+  tab.click("Application")
+  expect tab.texts(css(".departure h3")) == [
+    "A Usually leaves at 09:15 island time · Blue coach, 44 seats, 20 min turnaround",
+    "B Leaves at 08:45 island time · Minibus, 16 seats, 15 min turnaround",
+    "C Leaves at 13:15 island time · Minibus, 16 seats, 15 min turnaround",
+  ]
+
+  expect tab.texts(css(".offered tr:has(.own-start)")) == [
+    "Fri 11 Jun Marigold Queen Own start, 10:00 island time 10:00 ship time 14:30 ship time 19:00 ship time",
+  ]
+  expect tab.texts(css(".missed tr:has(.own-start)")) == [
+    "Fri 11 Jun Halcyon Star Own start, 10:00 island time Misses the safety margin by 45 min Fits 45 min earlier For this date: gains 1 offer and loses none",
+  ]
+  expect tab.texts(css(".departure:nth-of-type(2) .missed tbody tr"))[0]
+    == "Sat 8 May Halcyon Star Not running this date None"
+}
+
+test "the spreadsheet has a date's offers in the order of that date's starts, and marks own starts" {
+  tab = open_with(with_exceptions(example, [own_start('C', may(4), 8, 35)]))
+  tab.click("Application")
+  tab.click("Download the offers as CSV")
+  rows = csv.rows(tab.downloads()[0].text(), ',').filter(row => row[0] == "2027-05-04")
+  expect rows.map(row => "{row[2]} {row[6]} {row[row.size - 1]}")
+    == ["C 08:35 island time yes", "A 09:15 island time no"]
 }

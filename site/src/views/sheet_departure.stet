@@ -9,7 +9,7 @@ import ../rules/season { Finding }
 import ../rules/trip { Run, Trip }
 import ../shifts
 import ../wording
-import ./times { OnIsland, OnShip }
+import ./times { OnIsland, OnShip, OwnStart }
 
 data Line { position: Int }
 Line is fields.Fields
@@ -26,7 +26,7 @@ pub view SheetDeparture(run: Run) {
     <h3>
       <span class="letter">{letter(run.departure)}</span>
       <span>
-        "Leaves at "
+        if draft.current.has_own_start(run.departure) { "Usually leaves at " } else { "Leaves at " }
         <OnIsland time={run.start}/>
         " · {vehicle}, {run.seats.with_noun("seat", "seats")}, {span(run.turnaround)} turnaround"
       </span>
@@ -78,6 +78,7 @@ view Cell(finding: Finding, heading: Str) {
     "Date" => <span class="date">{wording.short_date(finding.date)}</span>
     "Ship" => <div class="two-lines">
       {visit.ship} if finding.is_shared { <small>"Seats shared with another ship"</small> }
+      <OwnStart exception={finding.exception}/>
     </div>
     "Why not" => "{wording.why_not(draft.current.route, finding)}"
     else => if finding.verdict?.trip is some(trip) {
