@@ -4,7 +4,7 @@
 import time
 import ./application { Application, Departure, Vehicle }
 import ./clock { IslandTime }
-import ./exceptions { Instead }
+import ./exceptions { Exception, Instead }
 import ./route { Hours, Route, Weekday }
 import ./visit { PortDay, Shuttle, Visit }
 
@@ -265,4 +265,23 @@ pub fn rulings(form: Application, departure: Int, season: [PortDay]) -> List<Rul
     own = plan(form, running, day).filter(it => it.departure.id == departure)
     own.map(outcome => rule_on(outcome, form, day))
   })
+}
+
+// The form after "Rescue dates".
+pub fn rescued(take form: Application, limit: Int, season: [PortDay]) -> Application {
+  for day in season {
+    loop {
+      letters = List.filled_by(12, id => id).filter(id => form.departures.any(it => it.id == id))
+      free = letters.filter(id => exception_for(form, id, day.date) is none)
+      qualifying = free.flat_map(id => rulings(form, id, [day])).filter(ruling => {
+        ruling.shift is some(shift) and -limit <= shift <= limit and effects(ruling, form, season)[0].1 == 0
+      })
+
+      Ruling { outcome, shift: some(shift), .. } = qualifying.first() else break
+      start = IslandTime { minutes: outcome.departure.start.minutes + shift }
+      form.set_exception(Exception { departure: outcome.departure.id, date: day.date, instead: :own_start(start) })
+    }
+  }
+
+  form
 }
