@@ -5,7 +5,7 @@ import ./steps { awkward, call_off, enter }
 with test_tabs
 
 // Each way in which the page saves.
-type Save = number | name | line | vehicle | shift | exception | undo | redo | replace
+type Save = number | name | line | vehicle | shift | exception | rescue | undo | redo | replace
 
 // The form has the example, with a step to undo and one to redo.
 fn open_with_history() -> BrowserTab {
@@ -26,6 +26,7 @@ fn save_by(tab: BrowserTab, how: Save) {
     }
     :shift => tab.click("Move 10 min later")
     :exception => call_off(tab, "Lady Perpetua, Tue 4 May")
+    :rescue => tab.click("Rescue dates")
     :undo => tab.click("Undo")
     :redo => tab.click("Redo")
     :replace => {

@@ -1,3 +1,5 @@
+.heading { display: flex; flex-wrap: wrap; align-items: center; justify-content: space-between; gap: 0.6rem 1.5rem }
+
 .departures { display: grid; grid-template-columns: repeat(auto-fill, minmax(15rem, 1fr)); gap: 0.6rem; overflow: visible; border: 0; box-shadow: none }
 
 .departures :global([role="tab"]) {

@@ -7,14 +7,20 @@ import ../rules/season
 import ../rules/trip { Run }
 import ../wording
 import ./findings_table { FindingsTable }
+import ./rescue_form { RescueForm }
 import ./shift_list { ShiftList }
 import ./start_chart { StartChart }
 import ./times { OnIsland }
 
 pub view SeasonCheck() {
+  live is_empty = draft.current.route.stops.is_empty() or draft.chosen is none
+
   <section class="panel">
-    <h2>"The season, departure by departure"</h2>
-    if draft.current.route.stops.is_empty() or draft.chosen is none {
+    <div class="heading">
+      <h2>"The season, departure by departure"</h2>
+      if not @is_empty { <RescueForm/> }
+    </div>
+    if @is_empty {
       <p class="empty">
         "Add a stop, a vehicle and a departure, and you'll see here which visits they can serve."
       </p>

@@ -1,0 +1,75 @@
+import test_tabs { css, open_tab }
+import ../steps { open_file, scores, totals }
+
+with test_tabs
+
+const field = css(".rescue input")
+
+test "dates are rescued in one go, and one Undo takes it all back" {
+  tab = open_tab("/")
+  expect tab.value(field) == "30"
+  tab.click("Rescue dates")
+  expect tab.is_visible("Set 8 own starts and gained 8 offers.") and totals(tab) == ["54", "1,348"]
+  tab.click("Rescue dates")
+  expect tab.is_visible("There's nothing to rescue within 30\u{a0}min.")
+  tab.click("Undo")
+  expect totals(tab) == ["46", "1,136"] and tab.is_disabled("Undo")
+  tab.click("Redo")
+  expect totals(tab) == ["54", "1,348"]
+}
+
+test "the limit is the one that's entered, even after a look at another screen" {
+  (minutes, offers, notice) = each(
+    ("29", "53", "Set 7 own starts and gained 7 offers."),
+    ("5", "47", "Set 1 own start and gained 1 offer."),
+    ("4", "46", "There's nothing to rescue within 4\u{a0}min."),
+  )
+
+  tab = open_tab("/")
+  tab.type(field, minutes)
+  expect totals(tab)[0] == "46"
+  tab.click("Rescue dates")
+  expect tab.is_visible(notice) and totals(tab)[0] == offers
+}
+
+test "nothing is rescued unless the limit is a whole number from 1 to 480" {
+  tab = open_tab("/")
+  minutes = each("", "0", "-30", "481", "30.5", "480")
+  tab.type(field, minutes)
+  tab.click("Rescue dates")
+  expect tab.is_disabled("Undo") == (minutes != "480")
+}
+
+test "rescued dates travel with a copy, and go with their departure" {
+  first = open_tab("/")
+  first.click("Rescue dates")
+  first.click("Save a copy")
+  tab = open_tab("/", browser: "laptop")
+  open_file(tab, first.downloads()[0].text())
+  tab.click("Departures")
+  expect tab.count(css(".exceptions li")) == 8 and totals(tab)[0] == "54"
+
+  of_c = css("[aria-label='Exceptions, departure C'] li")
+  tab.click("Remove departure C")
+  expect totals(tab)[0] == "39"
+  tab.click("Add a departure")
+  expect tab.texts(css(".departures .letter")) == ["A", "B", "C"] and tab.count(of_c) == 0
+  for _ in 0..2 { tab.click("Undo") }
+  expect tab.texts(of_c) == [
+    "Thu 13 May 13:00 island time",
+    "Sun 6 Jun 13:10 island time",
+    "Wed 23 Jun 12:55 island time",
+  ]
+}
+
+test "two tabs keep each other's exceptions, and a rescue doesn't alter them" {
+  (first, second) = (open_tab("/"), open_tab("/"))
+  first.click("Lady Perpetua, Tue 29 Jun")
+  second.click("Lady Perpetua, Tue 4 May")
+  first.click("Not run")
+  second.click("Not run")
+  second.click("Close")
+  second.click("Rescue dates")
+  expect first.texts(css(".exception label:has(:checked)")) == ["Not run"]
+  expect scores(first) == ["18", "19", "15"]
+}
