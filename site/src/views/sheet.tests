@@ -308,3 +308,17 @@ test "the spreadsheet has a date's offers in the order of that date's starts, an
   expect rows.map(row => "{row[2]} {row[6]} {row[row.size - 1]}")
     == ["C 08:35 island time yes", "A 09:15 island time no"]
 }
+
+test "each of a shift's counts has one line, on paper and on a wide screen, and the table fits" {
+  set_time_limit(120s)
+  tab = open_with(irregular)
+  tab.click("Application")
+  (width, is_printing) = each((680, true), (780, false), (1220, false))
+  tab.resize(width, 800)
+  tab.set_printing(is_printing)
+  counts = tab.bounding_boxes(css(".missed .effect"))
+  expect counts.size > 20 and counts.all(box => box.height < 20.0)
+  room = tab.bounding_box(css("article footer")).width
+  expect tab.bounding_boxes(css("article table")).all(box => box.width <= room + 0.5)
+  expect not tab.overflows_horizontally(css(".missed td"))
+}

@@ -7,11 +7,11 @@ h4 { margin: 1.1rem 0 0; font-size: 0.95rem; break-after: avoid }
 @media print, (width >= 48rem) {
   .departure :global(:is(tr, td)) { height: auto }
   .departure :global(td) { padding-block: 0.3rem }
-  .departure :global(td:nth-child(1)) { width: 7rem }
+  .departure :global(td:nth-child(1)) { width: 7rem; min-width: 0 }
   .departure :global(td:nth-child(2)) { width: 14rem }
 
   /* Each of a shift's two counts has a line to itself. */
-  .missed :global(td:nth-child(2)) { width: 10.5rem }
-  .missed :global(td:nth-child(4)) { width: 18rem }
+  .missed :global(td:nth-child(2)) { width: 10.5rem; min-width: 0 }
+  .missed :global(td:nth-child(4)) { width: 19.5em }
   .effect { white-space: nowrap }
 }
