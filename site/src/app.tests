@@ -3,6 +3,8 @@ import test_tabs { BrowserTab, css, open_tab }
 import ./rules/application { Application, Departure, Vehicle }
 import ./rules/clock { island_time }
 import ./rules/example { example }
+import ./rules/exceptions { Exception, Instead }
+import ./rules/port
 import ./rules/route { Hours, Route, Stop }
 import ./steps { open_on_phone, open_with, scores }
 
@@ -52,7 +54,7 @@ test "every time that's shown says whose clock it's on" {
 fn largest() -> Application {
   name = "W".repeat(60)
   hours = Hours { opens: island_time(9, 0), closes: island_time(18, 0), closed_on: [:monday] }
-  application.filled_in(
+  var form = application.filled_in(
     Route {
       stops: List.filled_by(12, id => Stop { id, name, drive: 3, stay: 5, hours }),
       drive_back: 5,
@@ -63,6 +65,16 @@ fn largest() -> Application {
     contact: example.contact,
     tour: name,
   ) else panic("the ids don't fit together")
+
+  // Every other date has an exception for each departure.
+  for day in 0..port.season.size by 2 {
+    for id in 0..12 {
+      instead = if id == day { Instead.not_running } else { :own_start(island_time(7, id * 40)) }
+      form.set_exception(Exception { departure: id, date: port.season[day].date, instead })
+    }
+  }
+
+  form
 }
 
 test "the largest application fits a phone, a tablet and a laptop" {
