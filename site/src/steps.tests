@@ -28,14 +28,14 @@ pub fn choose(tab: BrowserTab, position: Int) {
 // These two make an exception for the departure that's shown, in a visit's timetable.
 pub fn give_own_start(tab: BrowserTab, visit: Str, start: Str) {
   tab.click(visit)
-  tab.click("Have its own start")
+  tab.click("Own start")
   tab.type(css("dialog input[type=time]"), start)
   tab.click("Close")
 }
 
 pub fn call_off(tab: BrowserTab, visit: Str) {
   tab.click(visit)
-  tab.click("Not run")
+  tab.click("Not running")
   tab.click("Close")
 }
 

@@ -16,28 +16,27 @@ pub view ExceptionFields(departure: Int, date: time.Date) {
 
   usual = draft.runs.first_where(run => run.departure == departure) else return
   exception = draft.current.exception_on(date, departure)
-  name = "departure {letter(departure)}"
 
   <div class="exception">
     <fieldset>
-      <legend>"On this date, for every ship, {name} is to"</legend>
+      <legend>"Departure {letter(departure)} on this date, for every ship"</legend>
       <Choice
         is_chosen={exception is none}
         on.choose={draft.change(it => it.remove_exception(departure, date))}
       >
-        "Keep its usual start, " <OnIsland time={usual.start}/>
+        "Usual start, " <OnIsland time={usual.start}/>
       </Choice>
       <Choice is_chosen={exception is some(:own_start(_))} on.choose={set(:own_start(usual.start))}>
-        "Have its own start"
+        "Own start"
       </Choice>
       <Choice is_chosen={exception is some(:not_running)} on.choose={set(:not_running)}>
-        "Not run"
+        "Not running"
       </Choice>
     </fieldset>
     if exception is not some(:not_running) {
       <TimeField
         label="Leaves on this date"
-        owner={name}
+        owner="departure {letter(departure)}"
         at={exception?.start() else usual.start}
         on.set={set(:own_start(value), is_partial: true)}
       />

@@ -14,10 +14,10 @@ fn chosen(tab: BrowserTab) -> List<Text> { tab.texts(css(".exception label:has(:
 test "an own start is set, changed and removed in the timetable, which follows it" {
   tab = open_tab("/")
   tab.click("Lady Perpetua, Tue 29 Jun")
-  expect chosen(tab) == ["Keep its usual start, 09:15 island time"] and tab.value(field) == "09:15"
+  expect chosen(tab) == ["Usual start, 09:15 island time"] and tab.value(field) == "09:15"
 
   tab.type(field, "08:45")
-  expect chosen(tab) == ["Have its own start"]
+  expect chosen(tab) == ["Own start"]
   expect tab.texts(css(".ruling strong")) == ["Departure A is offered."]
   expect tab.texts(css(".timetable tr", showing: "leaves the pier"))
     == ["The tour leaves the pier 08:45 island time 08:45 ship time"]
@@ -25,7 +25,7 @@ test "an own start is set, changed and removed in the timetable, which follows i
   tab.type(field, "08:46")
   expect tab.has_text(css(".ruling"), "Misses the safety margin by 1\u{a0}min")
 
-  tab.click("Keep its usual start, 09:15 island time")
+  tab.click("Usual start, 09:15 island time")
   expect tab.value(field) == "09:15"
   tab.click("Close")
   expect tab.has_text(css(".top-bar"), "This is an example.")
@@ -62,10 +62,10 @@ test "a departure that isn't running has no tour and no shift, and can be put ba
   expect tab.count(css("tbody tr:nth-child(2) .stretch")) == 2 and marks(tab).is_empty()
 
   tab.click("Halcyon Star, Sat 8 May")
-  expect chosen(tab) == ["Not run"]
+  expect chosen(tab) == ["Not running"]
   expect tab.texts(css(".ruling")) == ["Departure B isn't offered. Not running this date."]
   expect tab.count(css(".timetable, dialog input[type=time]")) == 0
-  tab.click("Keep its usual start, 08:45 island time")
+  tab.click("Usual start, 08:45 island time")
   expect scores(tab) == ["17", "17", "12"]
 }
 

@@ -66,10 +66,10 @@ test "two tabs keep each other's exceptions, and a rescue doesn't alter them" {
   (first, second) = (open_tab("/"), open_tab("/"))
   first.click("Lady Perpetua, Tue 29 Jun")
   second.click("Lady Perpetua, Tue 4 May")
-  first.click("Not run")
-  second.click("Not run")
+  first.click("Not running")
+  second.click("Not running")
   second.click("Close")
   second.click("Rescue dates")
-  expect first.texts(css(".exception label:has(:checked)")) == ["Not run"]
+  expect first.texts(css(".exception label:has(:checked)")) == ["Not running"]
   expect scores(first) == ["18", "19", "15"]
 }

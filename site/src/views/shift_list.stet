@@ -22,8 +22,6 @@ pub view ShiftList(run: Run, findings: List<Finding>) {
       <p class="hint">"This departure already serves every visit."</p>
     } else if @shifts.is_empty() {
       <p class="hint">"Moving its usual start can't rescue any of the visits that it misses."</p>
-    } else if findings.any(finding => finding.exception is not none) {
-      <p class="hint">"These move its usual start, and not its exceptions."</p>
     }
     for position, minutes in @shifts key minutes {
       if @shows_all or position < shown_at_first { <Shift run={run} minutes={minutes}/> }

@@ -48,5 +48,4 @@ test "the shifts count with the exceptions in place, and leave out those from th
   expect tab.texts(css(".shift"))[0]
     == "10 min later 09:25 island time Gains 1 offer Loses none Move"
   expect tab.is_visible("Show all 4 shifts")
-  expect tab.is_visible("These move its usual start, and not its exceptions.")
 }

@@ -46,6 +46,9 @@ pub view StartChart(run: Run) {
     <p class="key">
       <span><i class="served"></i>"Visits it would serve"</span>
       <span><i class="displaced"></i>"At another departure's cost"</span>
+      if @exceptions.any(it => it.departure == @departure) {
+        <span>"Its exceptions stay as they are."</span>
+      }
     </p>
   </div>
 }

@@ -82,7 +82,9 @@ test "every bar counts with the exceptions in place" {
 
 test "an own start is in every bar, stays as the chart is dragged, and doesn't widen the chart" {
   tab = open_tab("/")
+  expect not tab.is_visible("Its exceptions stay as they are.")
   give_own_start(tab, "Lady Perpetua, Tue 29 Jun", "08:45")
+  expect tab.is_visible("Its exceptions stay as they are.")
   expect tab.texts(css(".explorer .tick")) == ["10:00 island time", "12:00 island time"]
   expect [8 * 60, 9 * 60 + 15, 14 * 60].map(start => bar_height(tab, "served", start)) == [1, 18, 1]
   tab.type("Start of departure A", "480")
