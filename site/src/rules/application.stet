@@ -3,7 +3,7 @@ import json { Json }
 import time
 import extra/sortable/moves { Move }
 import ./clock { IslandTime, island_time }
-import ./exceptions { Exception, Instead, have_no_repeats, runs_on }
+import ./exceptions { Exception, Instead, have_no_repeats, run_on, runs_on }
 import ./port
 import ./route { Minutes, Route, Stop }
 import ./trip { Run, Turnaround }
@@ -163,6 +163,22 @@ pub fn Application.runs_on(self, date: time.Date) -> List<Run> {
   runs_on(date, @runs(), @exceptions)
 }
 
+// Two forms that differ only in their exceptions on other dates have the same runs on this one, and
+// a day is planned from nothing else but the route.
+pub proof fn other_dates_change_nothing(form: Application, other: Application, date: time.Date) {
+  require other.differs_only_in_exceptions(form)
+  require every it: Exception {
+    if it.date == date { other.exceptions.has(it) == form.exceptions.has(it) }
+  }
+
+  claim other.runs_on(date) == form.runs_on(date)
+
+  prove other.runs() == form.runs()
+  prove every run in form.runs() {
+    run_on(date, run, other.exceptions) == run_on(date, run, form.exceptions)
+  }
+}
+
 // When the form says that a departure leaves on this date. It's none if it isn't running.
 pub spec fn Application.start_on(self, date: time.Date, departure: Departure) -> IslandTime? {
   exception = @exceptions.first_where(it => (it.departure, it.date) == (departure.id, date))
@@ -253,7 +269,7 @@ pub fn Application.has_own_start(self, departure: Int) -> Bool {
 // It replaces any that the departure has on that date, and does nothing if there's no such
 // departure.
 pub fn Application.set_exception(edit self, exception: Exception) {
-  claim identical(self, Application { ..old self, exceptions: @exceptions })
+  claim @differs_only_in_exceptions(old self)
   claim @exceptions.has(exception) == any it in @departures { it.id == exception.departure }
   claim every other: Exception {
     if (other.departure, other.date) != (exception.departure, exception.date) {
@@ -271,11 +287,18 @@ pub fn Application.set_exception(edit self, exception: Exception) {
 }
 
 pub fn Application.remove_exception(edit self, departure: Int, date: time.Date) {
-  claim every it in old @exceptions {
-    @exceptions.has(it) == ((it.departure, it.date) != (departure, date))
+  claim @differs_only_in_exceptions(old self)
+  claim every it: Exception {
+    @exceptions.has(it)
+      == ((old @exceptions).has(it) and (it.departure, it.date) != (departure, date))
   }
 
   @exceptions.retain(it => not it.is_for(departure, date))
+}
+
+pub spec fn Application.differs_only_in_exceptions(self, other: Application) -> Bool {
+  (@operator, @contact, @tour) == (other.operator, other.contact, other.tour)
+    and (@route, @vehicles, @departures) == (other.route, other.vehicles, other.departures)
 }
 
 // Sets the minutes of the drive to a stop, or to the pier, and whether they need a check. It does

@@ -1,8 +1,10 @@
 // A departure's usual start holds for most of the season, so a shift that rescues one visit may
 // lose others. This works out what a move would gain and what it would cost.
+import time
 import ./application { Application }
 import ./clock { IslandTime }
-import ./exceptions { Exception }
+import ./day_plan { plan_day }
+import ./exceptions { Exception, Instead, run_on }
 import ./rescue { with_start }
 import ./route { Route }
 import ./season { Finding, count_for, offers, offers_of }
@@ -33,7 +35,10 @@ pub fn move_by(
 
 // Moves a departure on one day only. `run` has that day's start.
 pub fn move_for_date(minutes: Int, run: Run, application: Application, day: PortDay) -> Move {
-  move_by(minutes, run, application.route, application.runs_on(day.date), [], [day])
+  (route, runs, start) = (application.route, application.runs_on(day.date), run.start.plus(minutes))
+  before = plan_day(route, runs, day).offers
+  after = plan_day(route, with_start(runs, run.departure, start), day).offers
+  Move { minutes, start, gained: count_missing(after, before), lost: count_missing(before, after) }
 }
 
 // What a move says is what the form would show once the departure had been given its new start.
@@ -72,8 +77,94 @@ pub proof fn a_move_does_what_it_says(
   prove taken.runs() == with_start(form.runs(), moved.id, moved.start)
 }
 
+// The same holds of a move for one date, once the departure has been given that start as its own.
+pub proof fn a_move_for_a_date_does_what_it_says(
+  form: Application,
+  taken: Application,
+  run: Run,
+  minutes: Int,
+  start: IslandTime,
+  day: PortDay,
+) {
+  require form.runs_on(day.date).has(run) and start.minutes == run.start.minutes + minutes
+  require has_given_own_start(taken, form, run.departure, day.date, start)
+  claim if move_for_date(minutes, run, form, day) returns move {
+    before = plan_day(form.route, form.runs_on(day.date), day).offers
+    after = plan_day(taken.route, taken.runs_on(day.date), day).offers
+    move.start == start
+      and move.gained == after.count(offer => not is_among(offer, before))
+      and move.lost == before.count(offer => not is_among(offer, after))
+  }
+
+  an_own_start_moves_one_run(form, taken, run, day.date, start)
+}
+
+// The form has this own start, and is otherwise as it was before.
+spec fn has_given_own_start(
+  form: Application,
+  before: Application,
+  departure: Int,
+  date: time.Date,
+  start: IslandTime,
+) -> Bool {
+  form.differs_only_in_exceptions(before)
+    and (any it in form.exceptions {
+      (it.departure, it.date, it.instead) == (departure, date, Instead.own_start(start))
+    })
+    and every it: Exception {
+      if (it.departure, it.date) != (departure, date) {
+        form.exceptions.has(it) == before.exceptions.has(it)
+      }
+    }
+}
+
+pub proof fn an_own_start_moves_one_run(
+  form: Application,
+  taken: Application,
+  run: Run,
+  date: time.Date,
+  start: IslandTime,
+) {
+  require form.runs_on(date).has(run)
+    and has_given_own_start(taken, form, run.departure, date, start)
+  claim taken.runs_on(date) == with_start(form.runs_on(date), run.departure, start)
+
+  prove taken.runs() == form.runs()
+  prove every usual in form.runs() {
+    if usual.departure == run.departure { run_on(date, usual, form.exceptions) is not none }
+  }
+
+  moves_one_run(form.runs(), form.exceptions, taken.exceptions, run.departure, date, start)
+}
+
+proof fn moves_one_run(
+  usual: [Run],
+  before: [Exception],
+  after: [Exception],
+  departure: Int,
+  date: time.Date,
+  start: IslandTime,
+) {
+  require every run in usual {
+    if run.departure == departure {
+      run_on(date, run, before) is not none and run_on(date, run, after) == Run { ..run, start }
+    } else {
+      run_on(date, run, after) == run_on(date, run, before)
+    }
+  }
+
+  claim usual.filter_map(run => run_on(date, run, after))
+    == usual
+      .filter_map(run => run_on(date, run, before))
+      .map(run => if run.departure == departure { Run { ..run, start } } else { run })
+
+  if usual.size > 0 {
+    moves_one_run(usual[..usual.size - 1], before, after, departure, date, start)
+  }
+}
+
 // The same departure is offered to the same visit, at whatever time.
-spec fn is_among(offer: Trip, others: [Trip]) -> Bool {
+pub spec fn is_among(offer: Trip, others: [Trip]) -> Bool {
   any other in others {
     other.run.departure == offer.run.departure and other.visit.id == offer.visit.id
   }

@@ -1,8 +1,14 @@
 // Gives departures their own starts wherever a small shift gains an offer and loses none.
+import time
 import ./application { Application }
+import ./clock { IslandTime }
+import ./day_plan { plan_day }
 import ./exceptions { Exception }
-import ./moves
+import ./moves { is_among }
+import ./rescue { with_start }
+import ./route { Route }
 import ./season { findings, offers }
+import ./trip { Run }
 import ./visit { PortDay }
 
 pub const max_limit = 480
@@ -13,10 +19,25 @@ pub type Limit = Int where 1 <= it <= max_limit, "Enter a whole number from 1 to
 pub data Rescued { own_starts: Int, offers_gained: Int }
 
 pub fn rescue_dates(edit form: Application, limit: Limit, season: [PortDay]) -> Rescued {
+  claim only_adds_own_starts(form, old form, limit)
+  claim if season.all_distinct(day => day.date) {
+    every day in season { keeps_every_offer(form, old form, day) }
+  }
+
   (exceptions_before, offers_before) = (form.exceptions.size, offers(form, season).size)
-  for day in season {
-    // This ends, since each turn leaves one fewer departure with no exception on that date.
-    while first_rescue(form, limit, day) is some(exception) { form.set_exception(exception) }
+  for days_done, day in season {
+    invariant only_adds_own_starts(form, old form, limit)
+    invariant if season.all_distinct(it => it.date) {
+      every position, it in season {
+        if position < days_done {
+          keeps_every_offer(form, old form, it)
+        } else {
+          form.runs_on(it.date) == (old form).runs_on(it.date)
+        }
+      }
+    }
+
+    rescue_date(edit form, limit, day)
   }
 
   Rescued {
@@ -25,8 +46,49 @@ pub fn rescue_dates(edit form: Application, limit: Limit, season: [PortDay]) -> 
   }
 }
 
-// The first shift that qualifies, by letter and then in the port's order of ships.
-fn first_rescue(form: Application, limit: Limit, day: PortDay) -> Exception? {
+fn rescue_date(edit form: Application, limit: Limit, day: PortDay) {
+  claim only_adds_own_starts(form, old form, limit)
+  claim keeps_every_offer(form, old form, day)
+  claim every date: time.Date {
+    if date != day.date { form.runs_on(date) == (old form).runs_on(date) }
+  }
+
+  // This ends, since each turn leaves one fewer departure with no exception on that date.
+  loop {
+    invariant only_adds_own_starts(form, old form, limit)
+    invariant keeps_every_offer(form, old form, day)
+    invariant every it in form.exceptions { it.date == day.date or (old form).exceptions.has(it) }
+
+    (run, start) = first_rescue(form, limit, day) else break
+    spec before = form
+    form.set_exception(Exception {
+      departure: run.departure,
+      date: day.date,
+      instead: :own_start(start),
+    })
+
+    proof moves.an_own_start_moves_one_run(before, form, run, day.date, start)
+    prove keeps_every_offer(form, before, day)
+  }
+
+  prove every date: time.Date {
+    if date != day.date { form.runs_on(date) == (old form).runs_on(date) }
+  } by {
+    application.other_dates_change_nothing(old form, form, date)
+  }
+}
+
+// The first shift that qualifies, by letter and then in the port's order of ships. It's given as
+// the run to move, and its new start.
+fn first_rescue(form: Application, limit: Limit, day: PortDay) -> (Run, IslandTime)? {
+  claim if result is some((run, start)) {
+    runs = form.runs_on(day.date)
+    runs.has(run)
+      and form.exception_on(day.date, run.departure) is none
+      and (start.minutes - run.start.minutes).abs() <= limit
+      and serves_as_much(form.route, with_start(runs, run.departure, start), runs, day)
+  }
+
   that_day = [day]
   for run in form.runs_on(day.date).sorted_by(it => it.departure) {
     if form.exception_on(day.date, run.departure) is not none { continue }
@@ -34,15 +96,34 @@ fn first_rescue(form: Application, limit: Limit, day: PortDay) -> Exception? {
       :shift(minutes) = finding.remedy else continue
       if minutes.abs() > limit { continue }
       move = moves.move_for_date(minutes, run, form, day)
-      if move.lost == 0 {
-        return Exception {
-          departure: run.departure,
-          date: day.date,
-          instead: :own_start(move.start),
-        }
-      }
+      if move.lost == 0 { return (run, move.start) }
     }
   }
 
   none
+}
+
+// The form has all that it had before. Anything more is an own start, within the limit of the
+// usual.
+spec fn only_adds_own_starts(form: Application, before: Application, limit: Int) -> Bool {
+  form.differs_only_in_exceptions(before)
+    and (every it in before.exceptions { form.exceptions.has(it) })
+    and every it in form.exceptions {
+      before.exceptions.has(it)
+        or (it.instead is :own_start(start) and any departure in form.departures {
+          departure.id == it.departure and (start.minutes - departure.start.minutes).abs() <= limit
+        })
+    }
+}
+
+spec fn keeps_every_offer(form: Application, before: Application, day: PortDay) -> Bool {
+  serves_as_much(before.route, form.runs_on(day.date), before.runs_on(day.date), day)
+}
+
+// Each departure still serves each ship that it did before, at whatever time.
+spec fn serves_as_much(route: Route, runs: [Run], before: [Run], day: PortDay) -> Bool {
+  if plan_day(route, before, day) returns was {
+    plan_day(route, runs, day) returns _
+      and every offer in was.offers { is_among(offer, plan_day(route, runs, day).offers) }
+  }
 }

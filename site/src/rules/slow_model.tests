@@ -241,7 +241,9 @@ pub fn effects(ruling: Ruling, form: Application, season: [PortDay]) -> List<(In
   }
 
   before = served(form, form.departures, season)
-  afters.map(after => (after.count(it => not before.has(it)), before.count(it => not after.has(it))))
+  afters.map(
+    after => (after.count(it => not before.has(it)), before.count(it => not after.has(it)))
+  )
 }
 
 // The outcome's times mean nothing, since there's no trip.
@@ -274,12 +276,18 @@ pub fn rescued(take form: Application, limit: Int, season: [PortDay]) -> Applica
       letters = List.filled_by(12, id => id).filter(id => form.departures.any(it => it.id == id))
       free = letters.filter(id => exception_for(form, id, day.date) is none)
       qualifying = free.flat_map(id => rulings(form, id, [day])).filter(ruling => {
-        ruling.shift is some(shift) and -limit <= shift <= limit and effects(ruling, form, season)[0].1 == 0
+        ruling.shift is some(shift)
+          and -limit <= shift <= limit
+          and effects(ruling, form, season)[0].1 == 0
       })
 
       Ruling { outcome, shift: some(shift), .. } = qualifying.first() else break
       start = IslandTime { minutes: outcome.departure.start.minutes + shift }
-      form.set_exception(Exception { departure: outcome.departure.id, date: day.date, instead: :own_start(start) })
+      form.set_exception(Exception {
+        departure: outcome.departure.id,
+        date: day.date,
+        instead: :own_start(start),
+      })
     }
   }
 

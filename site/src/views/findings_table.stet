@@ -55,7 +55,10 @@ pub view FindingsTable(route: Route, findings: List<Finding>) {
     data_table.table(lines_of(findings), line => "{line.position}", @columns, default_sort: "date")
 
   <div class="tools">
-    <h3>"Visit by visit " <small class="hint">"Choose one for its timetable, or to make an exception."</small></h3>
+    <h3>
+      "Visit by visit "
+      <small class="hint">"Choose one for its timetable, or to make an exception."</small>
+    </h3>
     <div class="row">
       <data_table.Filter table={@table} field="outcome"/>
       <data_table.Filter table={@table} field="ship"/>

@@ -106,5 +106,7 @@ view TripCell(finding: Finding, trip: Trip, heading: Str) {
 view Effects(finding: Finding) {
   live ways = shifts.ways_to_take(finding, draft.current)
 
-  for way in @ways { <small class="effect">"{way.reach.label}: {wording.effect(way.move)}"</small> }
+  for way in @ways {
+    <small class="effect">"{way.reach.label}: {wording.effect(way.move)}"</small>
+  }
 }
