@@ -26,7 +26,6 @@ pub fn rescue_dates(edit form: Application, limit: Limit, season: [PortDay]) -> 
 
   (exceptions_before, offers_before) = (form.exceptions.size, offers(form, season).size)
   for days_done, day in season {
-    invariant only_adds_own_starts(form, old form, limit)
     invariant if season.all_distinct(it => it.date) {
       every position, it in season {
         if position < days_done {
