@@ -41,19 +41,17 @@ MISTAKES = [
     ("crowded out is called hopeless", "prove", "rules/rescue.stet",
      "return :crowded_out", "return :hopeless"),
     ("the findings leave out a day with two ships", "prove", "rules/season.stet",
-     "found.append(findings_on(day, route, runs, run))",
-     "if day.visits.size < 2 { found.append(findings_on(day, route, runs, run)) }"),
+     "found.append(findings_on(", "if day.visits.size > 1 { continue }\n    found.append(findings_on("),
     ("seats are shared only among three ships", "prove", "rules/season.stet",
      "run.departure) > 1", "run.departure) > 2"),
     ("the offers leave out a busy day", "prove", "rules/season.stet",
-     "found.extend(plan_day(route, runs, day).offers)",
-     "if day.visits.size < 3 { found.extend(plan_day(route, runs, day).offers) }"),
+     "found.extend(plan_day(", "if day.visits.size > 2 { continue }\n    found.extend(plan_day("),
     ("a group lets a boat go that it could have caught", "prove", "rules/ferry.stet",
      "boats_missed * shuttle.seats", "(boats_missed + 1) * shuttle.seats"),
     ("departures take their turns by letter", "prove", "rules/trip.stet",
      "(@start.minutes, @departure)", "(@departure, @start.minutes)"),
     ("a vehicle leaves its departures behind", "prove", "rules/application.stet",
-     "  @departures.retain(departure => departure.vehicle != id)\n", ""),
+     "  @departures = staying\n", ""),
     ("a new departure takes an id that's in use", "prove", "rules/application.stet",
      "unused_id(@departures.map(departure => departure.id))",
      "unused_id(@departures.map(departure => departure.vehicle))"),
@@ -72,8 +70,7 @@ MISTAKES = [
 
     # Times that name a clock, but the wrong one.
     ("a row gives ship digits as island time", "test clocks.tests", "views/findings_table.stet",
-     "{finding.verdict.trip.back.done}",
-     "{finding.verdict.trip.back.done.plus(finding.verdict.trip.visit.offset)}"),
+     "{verdict.trip.back.done}", "{verdict.trip.back.done.plus(finding.visit.offset)}"),
     ("the sheet gives island digits as ship time", "test clocks.tests",
      "views/sheet_departure.stet", "trip.back.done.on_ship(visit.offset)",
      "trip.back.done.on_ship(max(0, visit.offset))"),
@@ -152,7 +149,7 @@ MISTAKES = [
     ("the contact's field renames the tour", "test draft.tests", "views/tour_form.stet",
      "it.contact = copy value", "it.tour = copy value"),
     ("a timetable has no bar", "test views/visit_dialog.tests", "views/visit_dialog.stet",
-     "<DayBar verdict={finding.verdict}/>", ""),
+     "<DayBar finding={finding}/>", ""),
     ("the filter's choices are swapped", "test views/season_check.tests",
      "views/findings_table.stet",
      'value: "offered", label: "Offered" },\n        data_table.FilterOption { value: "rescuable"',
@@ -204,9 +201,32 @@ MISTAKES = [
     ("equal times are open round the clock", "prove", "rules/route.stet",
      "{ @closes < @opens }", "{ @closes <= @opens }"),
     ("a printed shift has the cost of its opposite", "test clocks.tests",
-     "views/sheet_departure.stet", "move_by(minutes,", "move_by(minutes.abs(),"),
+     "shifts.stet", "move_by(minutes,", "move_by(minutes.abs(),"),
     ("the browser asks after Undo has returned to what's saved", "test draft.tests", "draft.stet",
      "@last_saved is some(saved) and saved != @current", "@last_saved is not none"),
+
+    # Mistakes in exceptions, and in rescuing dates.
+    ("an exception holds for its day of every month", "prove", "rules/exceptions.stet",
+     "exception.date == date)", "exception.date.day == date.day)"),
+    ("a departure's exceptions outlast it", "prove", "rules/application.stet",
+     "  @exceptions.retain(exception => exception.departure != id)\n", ""),
+    ("rescuing dates may lose an offer", "prove", "rules/rescue_dates.stet",
+     "move.lost == 0", "move.lost < move.gained"),
+    ("rescuing dates alters an own start", "prove", "rules/rescue_dates.stet",
+     "run.departure) is not none {", "run.departure) is some(:not_running) {"),
+    ("rescuing dates goes by start, and not by letter", "test rules/rescue_dates.tests",
+     "rules/rescue_dates.stet", "sorted_by(it => it.departure)", "sorted_by(it => it.rank())"),
+    ("rescuing dates takes the last ship first", "test rules/rescue_dates.tests",
+     "rules/rescue_dates.stet", "that_day) {", "that_day).reversed() {"),
+    ("the seats are counted from the usual starts", "test rules/agreement.tests",
+     "rules/season.stet", "    runs = application.runs_on(day.date)\n",
+     "    runs = application.runs()\n"),
+    ("a shift from an own start is given for the season", "test views/visit_dialog.tests",
+     "shifts.stet", "finding.exception is not none", "finding.exception is some(:not_running)"),
+    ("the chart forgets the exceptions", "test views/start_chart.tests", "views/start_chart.stet",
+     "@runs, @exceptions,", "@runs, [],"),
+    ("any departure's offer passes for an own start's", "test views/departures_form.tests",
+     "views/departures_form.stet", "it.run.departure == exception.departure and ", ""),
 ]
 
 

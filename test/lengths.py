@@ -9,10 +9,10 @@ from chromium import open_site
 
 WIDTHS = [320, 360, 414, 600, 780, 1024, 1220, 1440]
 
-# These are clicked in turn. The two timetables are of an offer and of a miss.
+# These are clicked in turn. The timetables are of an offer, a miss and a miss with a shift.
 PLACES = [
     "Show all 5 shifts", "Sapphire Tern, Fri 28 May", "Close", "Kittiwake, Sun 22 Aug", "Close",
-    "Ships' visits", "Application",
+    "Northern Lantern, Thu 17 Jun", "Close", "Ships' visits", "Application",
 ]
 
 # Each length that's drawn, and how many lines it's on.
