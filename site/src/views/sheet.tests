@@ -309,11 +309,11 @@ test "the spreadsheet has a date's offers in the order of that date's starts, an
     == ["C 08:35 island time yes", "A 09:15 island time no"]
 }
 
-test "each of a shift's counts has one line, on paper and on a wide screen, and the table fits" {
+test "each of a shift's counts has one line, on paper and on any screen, and the table fits" {
   set_time_limit(120s)
   tab = open_with(irregular)
   tab.click("Application")
-  (width, is_printing) = each((680, true), (780, false), (1220, false))
+  (width, is_printing) = each((680, true), (390, false), (780, false), (1220, false))
   tab.resize(width, 800)
   tab.set_printing(is_printing)
   counts = tab.bounding_boxes(css(".missed .effect"))

@@ -15,3 +15,8 @@ h4 { margin: 1.1rem 0 0; font-size: 0.95rem; break-after: avoid }
   .missed :global(td:nth-child(4)) { width: 19.5em }
   .effect { white-space: nowrap }
 }
+
+/* On a phone each row is a card, and the shift has a line of it to itself. */
+@media screen and (width < 48rem) {
+  .missed :global(td:nth-child(4)) { flex-basis: 100%; grid-column: 1 / -1 }
+}
