@@ -124,7 +124,7 @@ MISTAKES = [
      "closes: visit.closes().minutes", "closes: visit.all_aboard.reading"),
     ("the sheet marks the wrong ship as sharing", "test views/sheet.tests",
      "views/sheet_departure.stet", "if finding.is_shared {",
-     "if finding.is_shared or trip.visit.id == 16 {"),
+     "if finding.is_shared or visit.id == 16 {"),
     ("the sheet names the first vehicle throughout", "test views/sheet.tests",
      "views/sheet_departure.stet", "draft.current.vehicle(run.vehicle)",
      "draft.current.vehicles[0]"),
