@@ -13,8 +13,9 @@ h3 { font-size: 1rem }
 h3 small { font-weight: normal }
 .ship-name { justify-self: start; font-weight: 700 }
 
-/* On a phone each row is a card, whose parts need no labels. */
-@media (width < 48rem) {
+/* On a phone each row is a card, whose parts need no labels. "Sort by" takes the headings' place. */
+@media (width <= 48rem) {
+  .findings :global(thead .ruler) { display: none }
   .findings :global(tbody tr) { display: grid; grid-template-columns: minmax(0, 1fr); gap: 0.3rem }
   .findings :global(td)::before { display: none }
   .findings :global(:is(td, .day-cell)) { display: block; width: auto; min-width: 0 }

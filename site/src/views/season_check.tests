@@ -110,3 +110,11 @@ test "the chart's handle has the chosen departure's letter" {
   tab.click(css(".departures [role=tab]:nth-child(3)"))
   expect tab.texts(css(".explorer .handle")) == ["C · 13:15 island time"]
 }
+
+test "the ruler heads the table, and isn't drawn where Sort by takes the headings' place" {
+  tab = open_tab("/")
+  (width, has_cards) = each((320, true), (390, true), (768, true), (769, false), (1220, false))
+  tab.resize(width, 800)
+  expect tab.is_visible("Sort by") == has_cards
+  expect tab.is_visible(css(".findings thead .tick")) == not has_cards
+}
