@@ -7,7 +7,7 @@
 .ruling.is-offered { --tone: var(--offered) }
 .ruling p > strong { color: var(--tone) }
 
-.way { display: grid; grid-template-columns: 8.5rem minmax(0, 1fr); align-items: center; gap: 0.7rem }
+.way { display: grid; grid-template-columns: 8.5rem minmax(0, 1fr); align-items: center; gap: 0.2rem 0.7rem }
 .way button { background: var(--sheet) }
 .way span { color: var(--offered) }
 .way .loses { color: var(--missed) }
@@ -27,5 +27,9 @@
 
 @media (width < 40rem) {
   .visit { padding: 1rem }
+
+  /* A shift's gains and losses go under its button, where they fit on one line. */
+  .way { margin-block-start: 0.3rem }
+  .way span { grid-column: 1 / -1 }
   .when { flex-direction: column; font-size: 0.85rem; line-height: 1.3 }
 }

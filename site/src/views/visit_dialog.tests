@@ -220,3 +220,14 @@ test "a shift for one date says that it loses the day's other ship" {
   tab.click("Sapphire Tern, Wed 21 Jul")
   expect tab.texts(css(".way"))[0] == "For this date gains 1 offer and loses 1"
 }
+
+test "a shift's gains and losses have one line, on any screen" {
+  set_time_limit(120s)
+  tab = open_tab("/")
+  tab.resize(each(320, 390, 640, 1220), 800)
+  tab.click("Northern Lantern, Thu 17 Jun")
+  counts = css(".way span")
+  expect tab.texts(counts) == ["gains 1 offer and loses none", "gains 2 offers and loses 3"]
+  expect tab.bounding_boxes(counts).all(box => box.height < 30.0)
+  expect not tab.overflows_horizontally(css("dialog, .way"))
+}
