@@ -60,7 +60,11 @@ fn largest() -> Application {
       drive_back: 5,
     },
     List.filled_by(12, id => Vehicle { id, name, seats: 30, turnaround: 15 }),
-    List.filled_by(12, id => Departure { id, start: island_time(9, id * 30), vehicle: id / 2 }),
+    List.filled_by(12, id => Departure {
+      id,
+      start: island_time(9, id * 30).stated(),
+      vehicle: id / 2,
+    }),
     operator: example.operator,
     contact: example.contact,
     tour: name,

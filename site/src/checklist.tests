@@ -42,7 +42,7 @@ test "a departure needs an offer on some date, from whichever start" {
   var form = with_exceptions(example, [own_start('C', may(4), 13, 15)])
   form.update_departure(application.Departure {
     ..example.departures[2],
-    start: clock.island_time(5, 0),
+    start: clock.island_time(5, 0).stated(),
   })
 
   expect gaps_in(form).is_empty()

@@ -3,7 +3,7 @@ import router
 import storage
 import extra/undo { History }
 import ./rules/application { Application, Departure, Vehicle }
-import ./rules/clock { IslandTime }
+import ./rules/clock { StatedTime }
 import ./rules/example { example }
 import ./rules/port
 import ./rules/route { Stop }
@@ -110,7 +110,7 @@ pub fn change_departure(id: Int, make_change: fn(edit Departure), is_partial: Bo
   choose(id)
 }
 
-pub fn move_departure(id: Int, start: IslandTime, is_partial: Bool = false) {
+pub fn move_departure(id: Int, start: StatedTime, is_partial: Bool = false) {
   change_departure(id, it => it.start = start, is_partial: is_partial)
 }
 

@@ -17,7 +17,9 @@ pub fn as_csv(application: Application) -> Text {
   offered = findings.filter_map(finding => finding.offer().map(trip => (finding, trip)))
   var out = csv.Writer.for_people(',')
   out.write_row(headings)
-  for (finding, trip) in offered.sorted_by(((_, trip)) => (trip.visit.id, trip.run.rank())) {
+  for (finding, trip) in offered.sorted_by(
+    ((_, trip)) => (trip.visit.id, trip.run.rank(trip.visit.offset))
+  ) {
     out.write_row(cells(application, finding, trip))
   }
 
@@ -33,8 +35,8 @@ fn cells(application: Application, finding: Finding, trip: Trip) -> List<Text> {
     wording.vehicle_name(application.vehicle(run.vehicle)),
     "{run.seats}",
     if finding.is_shared { "yes" } else { "no" },
-    run.start.text(),
-    run.start.on_ship(visit.offset).text(),
+    trip.start.text(),
+    trip.start.on_ship(visit.offset).text(),
     trip.back.done.text(),
     trip.back.done.on_ship(visit.offset).text(),
     visit.all_aboard.text(),

@@ -11,14 +11,17 @@ pub table Reach | label: Str {
 
 pub data Way { key reach: Reach, move: Move }
 
-// There are none if the finding has no shift. Moving the usual start can't help on a date where the
-// departure has an exception.
+// There are none if the finding has no shift.
 pub fn ways_to_take(finding: Finding, application: Application) -> List<Way> {
   :shift(minutes) = finding.remedy else return []
   run = finding.verdict?.trip.run else panic("a departure that isn't running has no shift")
   day = port.day_on(finding.date) else panic("a finding's date has no ship")
-  for_date = Way { reach: :date, move: moves.move_for_date(minutes, run, application, day) }
-  if finding.exception is not none { return [for_date] }
+  for_date = Way {
+    reach: :date,
+    move: moves.move_for_date(minutes, run, finding.visit, application, day),
+  }
+
+  if finding.season_shift is none { return [for_date] }
 
   (route, runs, exceptions) = (application.route, application.runs(), application.exceptions)
   move = moves.move_by(minutes, run, route, runs, exceptions, port.season)

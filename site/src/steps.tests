@@ -98,11 +98,11 @@ pub const awkward: Application = application.filled_in(
     Vehicle { id: 2, name: "Jeep", seats: 7, turnaround: 5 },
   ],
   [
-    Departure { id: 1, start: island_time(11, 8), vehicle: 4 },
-    Departure { id: 2, start: island_time(0, 20), vehicle: 2 },
-    Departure { id: 5, start: island_time(11, 8), vehicle: 2 },
-    Departure { id: 7, start: island_time(12, 40), vehicle: 4 },
-    Departure { id: 11, start: island_time(23, 10), vehicle: 2 },
+    Departure { id: 1, start: island_time(11, 8).stated(), vehicle: 4 },
+    Departure { id: 2, start: island_time(0, 20).stated(), vehicle: 2 },
+    Departure { id: 5, start: island_time(11, 8).stated(), vehicle: 2 },
+    Departure { id: 7, start: island_time(12, 40).stated(), vehicle: 4 },
+    Departure { id: 11, start: island_time(23, 10).stated(), vehicle: 2 },
   ],
   operator: "Rua & Co",
   contact: "555 0100",

@@ -35,11 +35,9 @@ fn getting_ashore(trip: Trip) -> List<Event> {
 }
 
 fn touring(route: Route, weekday: Weekday, trip: Trip) -> List<Event> {
-  var found: List<Event> = [
-    Event { at: trip.run.start, leg: :tour, what: "The tour leaves the pier" },
-  ]
+  var found: List<Event> = [Event { at: trip.start, leg: :tour, what: "The tour leaves the pier" }]
   for position, stop in route.stops {
-    at = route.arrival(trip.run.start, position)
+    at = route.arrival(trip.start, position)
     found.push(Event {
       at,
       leg: :tour,

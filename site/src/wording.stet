@@ -43,7 +43,8 @@ pub fn quirks(visit: Visit) -> Text {
   "{ships_clock} · {if visit.landing is :berth { "quay" } else { "shuttle" }}"
 }
 
-pub fn obstacle(route: Route, what: Obstacle) -> Text {
+// `departure` is the one that the obstacle holds up.
+pub fn obstacle(route: Route, departure: Int, what: Obstacle) -> Text {
   match what {
     :no_stops => "The tour has no stops"
     :not_ashore(minutes) => "Leaves {span(minutes)} too soon"
@@ -51,6 +52,8 @@ pub fn obstacle(route: Route, what: Obstacle) -> Text {
     :stop_shut(position, :not_yet_open) => "{stop_name(route, position)} isn't open yet"
     :stop_shut(position, :closes_too_soon) => "{stop_name(route, position)} closes too soon"
     :back_too_late(minutes) => "Misses the safety margin by {span(minutes)}"
+    :vehicle_busy(other) if other.run.departure == departure =>
+      "Vehicle is busy with departure {letter(departure)} for {other.visit.ship}"
     :vehicle_busy(other) => "Vehicle is busy with departure {letter(other.run.departure)}"
   }
 }
@@ -58,7 +61,7 @@ pub fn obstacle(route: Route, what: Obstacle) -> Text {
 // Why a departure isn't offered.
 pub fn why_not(route: Route, finding: Finding) -> Text {
   verdict = finding.verdict else return result(finding)
-  verdict.obstacles.map(what => obstacle(route, what)).join(". ")
+  verdict.obstacles.map(what => obstacle(route, finding.departure, what)).join(". ")
 }
 
 // Such as "15 min earlier".
@@ -76,6 +79,7 @@ pub fn result(finding: Finding) -> Text {
   match finding.remedy {
     :not_needed if finding.is_shared => "Offered, seats shared"
     :not_needed => "Offered"
+    :shift(0) => "Fits as an own start"
     :shift(minutes) => "Fits {shift(minutes)}"
     :crowded_out => "Other departures in the way"
     :hopeless => "No start time fits"

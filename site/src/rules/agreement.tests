@@ -29,13 +29,15 @@ fn compare(finding: Finding, ruling: Ruling, world: World) {
   expect finding.exception
     == slow_model.exception_for(world.form, outcome.departure.id, outcome.date)
   expect as_read(wording.result(finding)) == ruling.result
+  expect finding.season_shift == if ruling.is_for_season { ruling.shift } else { none }
   expect (finding.verdict is none) == (ruling.result == "Not running this date")
   verdict = finding.verdict else return
   (trip, offset) = (verdict.trip, outcome.visit.offset)
   expect trip.visit == outcome.visit
-  expect verdict.obstacles.map(it => as_read(wording.obstacle(world.form.route, it)))
-    == outcome.reasons
-  expect [trip.gathered(), trip.run.start, trip.end, trip.back.done].map(it => it.minutes + offset)
+  expect verdict.obstacles.map(
+    it => as_read(wording.obstacle(world.form.route, finding.departure, it))
+  ) == outcome.reasons
+  expect [trip.gathered(), trip.start, trip.end, trip.back.done].map(it => it.minutes + offset)
     == [outcome.gathered, outcome.leaves, outcome.returns, outcome.aboard]
   expect (boats_of(trip, :ashore), boats_of(trip, :aboard)) == (outcome.out, outcome.back)
 }
@@ -52,6 +54,12 @@ fn compare_findings(world: World) -> List<Text> {
       outcome = expected[position].outcome
       kind = if outcome.visit.landing is :berth { "quay" } else { "anchor" }
       said.push("{kind}: {wording.result(finding)}. {outcome.reasons.join(". ")}")
+      if finding.exception is none
+          and finding.remedy is :shift(minutes)
+          and minutes != 0
+          and finding.season_shift is none {
+        said.push("{kind}: not for the season")
+      }
     }
   }
 
@@ -65,14 +73,14 @@ test "the example's findings are the model's" {
 test "any world's findings are the model's" (seed: u32) { _ = compare_findings(world_from(seed)) }
 
 // If the worlds stopped reaching some answer, the comparisons would pass without trying it.
-test "the findings of 200 worlds are the model's, and have every kind of answer" {
+test "the findings of 1,000 worlds are the model's, and have every kind of answer" {
   set_time_limit(120s)
-  said = List.filled_by(200, seed => compare_findings(world_from(seed))).flat_map(lines => lines)
+  said = List.filled_by(1000, seed => compare_findings(world_from(seed))).flat_map(lines => lines)
   for kind in ["quay", "anchor"] {
     for answer in [
       "Offered.", "seats shared", " earlier", " later", "in the way", "No start time", "no stops",
       "min too soon", "shut that day", "isn't open yet", "closes too soon", "safety margin", "busy",
-      "Not running",
+      "Not running", " for Ship", "as an own start", "not for the season",
     ] {
       expect said.count(line => line.starts_with(kind) and line.contains(answer)) >= 10
     }
@@ -91,9 +99,11 @@ fn compare_totals(world: World) {
   var visits = 0, seats = 0
   for day in days {
     visits += day.visits.count(visit => served.any(pair => pair.1 == visit.id))
+    outcomes = slow_model.plan(form, slow_model.on_date(form, form.departures, day.date), day)
     for departure in form.departures {
-      if not day.visits.any(visit => served.has((departure.id, visit.id))) { continue }
-      seats += form.vehicles.filter(it => it.id == departure.vehicle).sum(it => it.seats)
+      offered = outcomes.filter(it => it.is_offered() and it.departure.id == departure.id)
+      tours = Set.of(offered.map(it => it.start())).size
+      seats += tours * form.vehicles.filter(it => it.id == departure.vehicle).sum(it => it.seats)
     }
   }
 
@@ -133,7 +143,7 @@ test "what each shift gains and loses for its date is the model's" (seed: u32) {
   for day in days {
     for run in form.runs_on(day.date) {
       for ruling in slow_model.rulings(form, run.departure, [day]) {
-        move = moves.move_for_date(ruling.shift else continue, run, form, day)
+        move = moves.move_for_date(ruling.shift else continue, run, ruling.outcome.visit, form, day)
         expect (move.gained, move.lost) == slow_model.effects(ruling, form, days)[0]
       }
     }

@@ -2,7 +2,7 @@
 import json { Json }
 import time
 import extra/sortable/moves { Move }
-import ./clock { IslandTime, island_time }
+import ./clock { StatedTime, island_time }
 import ./exceptions { Exception, Instead, have_no_repeats, run_on, runs_on }
 import ./port
 import ./route { Minutes, Route, Stop }
@@ -17,7 +17,7 @@ pub type Id = Int where 0 <= it < max_lines
 pub data Vehicle { key id: Id, name: Text, seats: Seats, turnaround: Turnaround }
 
 // `start` is the usual one, which holds on each date where the departure has no exception.
-pub data Departure { key id: Id, start: IslandTime, vehicle: Id } where start.is_within_day()
+pub data Departure { key id: Id, start: StatedTime, vehicle: Id } where start.is_within_day()
 
 // Only this file can change the lines, and each edit has to prove that it keeps the claims below.
 pub type Application {
@@ -180,10 +180,10 @@ pub proof fn other_dates_change_nothing(form: Application, other: Application, d
 }
 
 // When the form says that a departure leaves on this date. It's none if it isn't running.
-pub spec fn Application.start_on(self, date: time.Date, departure: Departure) -> IslandTime? {
+pub spec fn Application.start_on(self, date: time.Date, departure: Departure) -> StatedTime? {
   exception = @exceptions.first_where(it => (it.departure, it.date) == (departure.id, date))
     else return departure.start
-  if exception.instead is :own_start(start) { start } else { none }
+  if exception.instead is :own_start(start) { start.stated() } else { none }
 }
 
 // A departure that comes first, and would still have this one's vehicle when it's due to leave, if
@@ -191,8 +191,9 @@ pub spec fn Application.start_on(self, date: time.Date, departure: Departure) ->
 pub fn Application.rival_of(self, run: Run) -> Run? {
   @runs().first_where(other => {
     other.vehicle == run.vehicle
-      and other.rank() < run.rank()
-      and run.start < other.start.plus(@route.duration() + other.turnaround)
+      and other.rank(0) < run.rank(0)
+      and run.start.on_island(0)
+        < other.start.on_island(0).plus(@route.duration() + other.turnaround)
   })
 }
 
@@ -214,7 +215,7 @@ pub fn Application.add_vehicle(edit self) -> Id? {
 pub fn Application.add_departure(edit self) -> Id? {
   id = try unused_id(@departures.map(departure => departure.id))
   vehicle = try @vehicles.min_by(vehicle => @departures_with(vehicle.id).size)
-  @departures.push(Departure { id, start: island_time(9, 30), vehicle: vehicle.id })
+  @departures.push(Departure { id, start: island_time(9, 30).stated(), vehicle: vehicle.id })
   @departures.sort_by(departure => departure.id)
   id
 }

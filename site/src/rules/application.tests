@@ -1,6 +1,7 @@
+import ./clock { IslandTime }
 import ./example { example }
 import ./route { Drive }
-import ./samples { june, may, not_running, own_start, with_exceptions }
+import ./samples { june, may, not_running, on_ships_clock, own_start, with_exceptions }
 
 test "removing a vehicle removes its departures, and the others keep their letters" {
   var application = example
@@ -36,6 +37,7 @@ test "a saved application reads back, unless it has been damaged" {
     (`"seats":44`, `"seats":0`),
     (`"minutes":795`, `"minutes":1440`),
     (`"drive":35`, `"drive":-35`),
+    (`"clock":"island"`, `"clock":"harbor"`),
   ]
 
   for (good, bad) in damage { expect read(saved.replace(good, bad)) is none }
@@ -129,7 +131,7 @@ test "a departure has one exception on a date, which is the latest that it was g
 
 test "an own start stays when the usual start is moved onto it" {
   var form = with_exceptions(example, one_each)
-  form.update_departure(Departure { ..example.departures[0], start: island_time(8, 45) })
+  form.update_departure(Departure { ..example.departures[0], start: island_time(8, 45).stated() })
   expect form.exceptions == one_each
 }
 
@@ -169,4 +171,15 @@ test "an application that was saved before there were exceptions opens with none
     """
   form = read(saved) else panic("it wasn't read")
   expect form.departures.size == 1 and form.exceptions.is_empty()
+}
+
+test "a departure's clock is saved, and one that was saved with none has the island's" {
+  form = on_ships_clock(example, 'A', 9, 15)
+  expect read(json.encode(form)) == form
+  saved = """
+    \{"operator":"Ana","contact":"555","tour":"Caves","route":\{"stops":[],"drive_back":22},
+    "vehicles":[\{"id":0,"name":"Jeep","seats":7,"turnaround":5}],"exceptions":[],
+    "departures":[\{"id":1,"start":\{"minutes":600},"vehicle":0}]}
+    """
+  expect read(saved)?.departures[0].start.text() == "10:00 island time"
 }

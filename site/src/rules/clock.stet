@@ -16,6 +16,16 @@ pub IslandTime is Json
 // A reading of a ship's clock. It has no order, so it has to be converted before it's compared.
 pub data ShipTime { reading: Int }
 
+pub table WhoseClock | label: Str {
+  island             | "Island's clock"
+  ship               | "Ship's clock"
+}
+
+// A time as an operator states it. On the ship's clock, it's another moment for each ship. So it
+// has no order either, and has to be converted for some ship before it's compared.
+pub data StatedTime { minutes: Int, clock: WhoseClock = :island }
+pub StatedTime is Json
+
 pub fn island_time(hour: Int, minute: Int) -> IslandTime {
   IslandTime { minutes: hour * 60 + minute }
 }
@@ -42,6 +52,23 @@ pub fn ShipTime.on_island(self, offset: Offset) -> IslandTime {
 
   IslandTime { minutes: @reading - offset }
 }
+
+pub fn IslandTime.stated(self) -> StatedTime { StatedTime { minutes: @minutes, clock: :island } }
+
+pub fn StatedTime.plus(self, minutes: Int) -> StatedTime {
+  StatedTime { ..self, minutes: @minutes + minutes }
+}
+
+pub fn StatedTime.is_within_day(self) -> Bool { 0 <= @minutes < minutes_a_day }
+
+pub fn StatedTime.on_island(self, offset: Offset) -> IslandTime {
+  match @clock {
+    :island => IslandTime { minutes: @minutes }
+    :ship => ShipTime { reading: @minutes }.on_island(offset)
+  }
+}
+
+pub fn StatedTime.text(self) -> Text { "{face(@minutes)} {@clock.name} time" }
 
 pub fn IslandTime.text(self) -> Text { "{face(@minutes)} island time" }
 

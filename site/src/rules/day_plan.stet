@@ -1,7 +1,8 @@
 // Decides which departures are offered to which ships on one day.
 //
 // Departures compete for vehicles and for seats in the boats. The earlier one always comes first,
-// and one that isn't offered holds nothing, so a later one can stand in for it.
+// and one that isn't offered holds nothing, so a later one can stand in for it. A departure on the
+// ship's clock leaves at two times for ships whose clocks differ, and so competes with itself.
 import ./promises
 import ./route { Closure, Route, Weekday, weekday_of }
 import ./trip { FreeSeats, Run, Trip, plan_trip }
@@ -22,7 +23,7 @@ pub type DayPlan { pub readonly offers: List<Trip>, pub readonly misses: List<Ve
   claim every offer in @offers { promises.nobody_is_left_at_the_pier(offer) }
   claim every later in 0..@offers.size {
     every earlier in 0..later {
-      promises.comes_no_later(@offers[earlier].run, @offers[later].run)
+      promises.comes_no_later(@offers[earlier], @offers[later])
         and promises.vehicle_is_not_shared(@offers[earlier], @offers[later])
         and promises.seats_are_not_shared(@offers[earlier], @offers[later])
     }
@@ -31,7 +32,7 @@ pub type DayPlan { pub readonly offers: List<Trip>, pub readonly misses: List<Ve
 
   // No vehicle is held past midnight, so the plans of two days can't clash.
   claim every offer in @offers {
-    0 <= offer.run.start.minutes and offer.end.minutes + offer.run.turnaround <= 24 * 60
+    0 <= offer.start.minutes and offer.end.minutes + offer.run.turnaround <= 24 * 60
   }
 
 pub fn Verdict.is_offered(self) -> Bool { @obstacles.is_empty() }
@@ -49,33 +50,45 @@ pub fn plan_day(route: Route, runs: [Run], day: PortDay) -> DayPlan {
   claim have_earliest_seats(result.offers)
 
   weekday = weekday_of(day.date)
-  in_order = runs.sorted_by(run => run.rank())
+  turns = turns_in_order(runs, day)
 
   var plan = DayPlan { offers: [], misses: [] }
-  for runs_done, run in in_order {
-    invariant is_planned_up_to(plan.offers, in_order, runs_done, route, day)
-    invariant every offer in plan.offers { in_order[..runs_done].has(offer.run) }
-    invariant if are_told_apart(in_order, day) { has_no_repeats(plan.offers) }
-
-    for visits_done, visit in day.visits {
-      invariant every offer in plan.offers { is_as_applied_for(offer, route, runs, day) }
-      invariant plan.offers.size + plan.misses.size == runs_done * day.visits.size + visits_done
-      invariant is_planned_up_to(plan.offers, in_order, runs_done, route, day)
-      invariant every offer in plan.offers {
-        in_order[..runs_done].has(offer.run)
-          or (offer.run == run and day.visits[..visits_done].has(offer.visit))
-      }
-
-      invariant if are_told_apart(in_order, day) { has_no_repeats(plan.offers) }
-      invariant every done in day.visits[..visits_done] {
-        had_its_turn(plan.offers, run, done, route, weekday)
-      }
-
-      plan.consider(route, weekday, run, visit)
+  for done, turn in turns {
+    invariant every offer in plan.offers { is_as_applied_for(offer, route, runs, day) }
+    invariant plan.offers.size + plan.misses.size == done
+    invariant have_earliest_seats(plan.offers)
+    invariant every it in turns[..done] {
+      had_its_turn(plan.offers, it.run, it.visit, route, weekday)
     }
+
+    invariant every offer in plan.offers {
+      every later in turns[done..] { is_ahead_of(offer, later) }
+    }
+
+    invariant every offer in plan.offers {
+      any it in turns[..done] { (it.run, it.visit) == (offer.run, offer.visit) }
+    }
+
+    invariant if are_told_apart(runs, day) { has_no_repeats(plan.offers) }
+
+    plan.consider(route, weekday, turn)
   }
 
   plan
+}
+
+// One departure, to be tried for one ship.
+data Turn { rank: (Int, Int), run: Run, visit: Visit }
+
+// Where the rank is the same, the ships keep the port's order.
+fn turns_in_order(runs: [Run], day: PortDay) -> List<Turn> {
+  turns =
+    runs.flat_map(run => day.visits.map(visit => Turn { rank: run.rank(visit.offset), run, visit }))
+  turns.sorted_by(turn => turn.rank)
+}
+
+spec fn is_ahead_of(offer: Trip, turn: Turn) -> Bool {
+  (offer.start.minutes, offer.run.departure) <= turn.rank
 }
 
 spec fn are_told_apart(runs: [Run], day: PortDay) -> Bool {
@@ -115,23 +128,6 @@ spec fn have_earliest_seats(offers: [Trip]) -> Bool {
   every position, offer in offers { promises.has_earliest_seats(offer, offers[..position]) }
 }
 
-// The first `done` runs have had their turns, and nothing that's offered comes after the rest.
-spec fn is_planned_up_to(
-  offers: [Trip],
-  runs: [Run],
-  done: Int,
-  route: Route,
-  day: PortDay,
-) -> Bool {
-  require 0 <= done <= runs.size
-
-  have_had_their_turns(offers, runs[..done], route, day)
-    and have_earliest_seats(offers)
-    and every offer in offers {
-      every later in runs[done..] { promises.comes_no_later(offer.run, later) }
-    }
-}
-
 // An offer is for one of these departures and ships, and breaks no promise by itself.
 spec fn is_as_applied_for(offer: Trip, route: Route, runs: [Run], day: PortDay) -> Bool {
   runs.has(offer.run)
@@ -144,7 +140,7 @@ pub proof fn no_stay_is_outside_its_hours(route: Route, runs: [Run], day: PortDa
   claim if plan_day(route, runs, day) returns plan {
     every offer in plan.offers {
       every position, stop in route.stops {
-        leaves = offer.run.start.minutes + route.stops[..position + 1].sum(it => it.drive + it.stay)
+        leaves = offer.start.minutes + route.stops[..position + 1].sum(it => it.drive + it.stay)
         if stop.hours is some(hours) and leaves - stop.stay <= minute <= leaves {
           promises.is_within_hours(minute, hours)
         }
@@ -171,12 +167,13 @@ pub fn DayPlan.verdict(self, run: Run, visit: Visit) -> Verdict? {
   @misses.first_where(miss => miss.trip.run == run and miss.trip.visit == visit)
 }
 
-fn DayPlan.consider(edit self, route: Route, weekday: Weekday, run: Run, visit: Visit) {
-  proved require every offer in @offers { promises.comes_no_later(offer.run, run) }
-  claim had_its_turn(@offers, run, visit, route, weekday)
+fn DayPlan.consider(edit self, route: Route, weekday: Weekday, turn: Turn) {
+  proved require turn.rank == turn.run.rank(turn.visit.offset)
+  proved require every offer in @offers { is_ahead_of(offer, turn) }
+  claim had_its_turn(@offers, turn.run, turn.visit, route, weekday)
   claim if have_earliest_seats(old @offers) { have_earliest_seats(@offers) }
 
-  trip = plan_trip(route, run, visit, free_seats(@offers, visit))
+  trip = plan_trip(route, turn.run, turn.visit, free_seats(@offers, turn.visit))
   obstacles = find_obstacles(route, weekday, trip, @offers)
   if obstacles.is_empty() { @offers.push(trip) } else { @misses.push(Verdict { trip, obstacles }) }
 }
@@ -212,14 +209,14 @@ fn find_obstacles(route: Route, weekday: Weekday, trip: Trip, offers: [Trip]) ->
   claim result.is_empty()
     == (route.stops.size > 0
       and trip.spare_at_start() >= 0
-      and route.is_open(weekday, trip.run.start)
+      and route.is_open(weekday, trip.start)
       and trip.spare_at_end() >= 0
       and every offer in offers { promises.vehicle_is_not_shared(offer, trip) })
 
   var found = List<Obstacle>()
   if route.stops.is_empty() { found.push(:no_stops) }
   if trip.spare_at_start() < 0 { found.push(:not_ashore(-trip.spare_at_start())) }
-  if route.first_closure(weekday, trip.run.start) is some((position, closure)) {
+  if route.first_closure(weekday, trip.start) is some((position, closure)) {
     found.push(:stop_shut(position, closure))
   }
 

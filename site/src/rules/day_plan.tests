@@ -1,4 +1,4 @@
-import ./clock { island_time }
+import ./clock { StatedTime, island_time }
 import ./samples { at_anchor, beach_route, day_of, run_of, visit_of }
 
 // Each offer's departure and visit.
@@ -53,4 +53,21 @@ test "two groups can't both have the first boat ashore" {
 test "a tour with no stops is offered to nobody" {
   plan = plan_day(Route {}, [run_of(0, island_time(10, 0))], day_of([visit_of(:berth)]))
   expect plan.misses.map(miss => miss.obstacles) == [[:no_stops]]
+}
+
+fn on_ship(run: Run) -> Run {
+  Run { ..run, start: StatedTime { ..run.start, clock: :ship } }
+}
+
+test "departures on two clocks take their turns by the island's" {
+  // The first leaves at 09:00 island time for a ship that's ahead, and otherwise at 10:00.
+  runs = [on_ship(run_of(0, island_time(10, 0))), run_of(1, island_time(9, 30))]
+  expect offered(runs, [visit_of(:berth, offset: 60)]) == [(0, 1)]
+  expect offered(runs, [visit_of(:berth)]) == [(1, 1)]
+}
+
+test "on the ship's clock, two ships share a departure only if their clocks agree" {
+  (offset, served) = each((0, [1, 2].map(id => id)), (1, [2]), (-1, [1]))
+  ships = [visit_of(:berth, id: 1), visit_of(:berth, offset: offset, id: 2)]
+  expect offered([on_ship(run_of(0, island_time(10, 0)))], ships).map(it => it.1) == served
 }

@@ -23,9 +23,9 @@ pub const example: Application = application.filled_in(
     Vehicle { id: 1, name: "Minibus", seats: 16, turnaround: 15 },
   ],
   [
-    Departure { id: 0, start: island_time(9, 15), vehicle: 0 },
-    Departure { id: 1, start: island_time(8, 45), vehicle: 1 },
-    Departure { id: 2, start: island_time(13, 15), vehicle: 1 },
+    Departure { id: 0, start: island_time(9, 15).stated(), vehicle: 0 },
+    Departure { id: 1, start: island_time(8, 45).stated(), vehicle: 1 },
+    Departure { id: 2, start: island_time(13, 15).stated(), vehicle: 1 },
   ],
   operator: "Duarte & Daughters",
   contact: "tours@duarte.example",

@@ -36,7 +36,7 @@ pub fn runs_on(date: time.Date, usual: [Run], exceptions: [Exception]) -> List<R
   that_day = exceptions.filter(exception => exception.date == date)
   usual.filter_map(run => match that_day.first_where(it => it.departure == run.departure)?.instead {
     none => some(run)
-    some(:own_start(start)) => some(Run { ..run, start })
+    some(:own_start(start)) => some(Run { ..run, start: start.stated() })
     some(:not_running) => none
   })
 }
@@ -44,5 +44,5 @@ pub fn runs_on(date: time.Date, usual: [Run], exceptions: [Exception]) -> List<R
 pub spec fn run_on(date: time.Date, usual: Run, exceptions: [Exception]) -> Run? {
   exception = exceptions.first_where(it => (it.departure, it.date) == (usual.departure, date))
     else return usual
-  if exception.instead is :own_start(start) { Run { ..usual, start } } else { none }
+  if exception.instead is :own_start(start) { Run { ..usual, start: start.stated() } } else { none }
 }

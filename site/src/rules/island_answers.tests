@@ -9,7 +9,7 @@ import ./moves
 import ./port
 import ./rescue_dates { rescue_dates }
 import ./season
-import ./worlds { World, world_from }
+import ./worlds { World, island_world_from }
 
 fn answers(world: World) -> Text {
   (form, days, runs) = (world.form, world.season, world.form.runs())
@@ -45,6 +45,6 @@ test "the example's answers are as they were" {
 
 test "the answers in 500 worlds are as they were" {
   set_time_limit(120s)
-  expect digest(List.filled_by(500, seed => answers(world_from(seed))).join(""))
+  expect digest(List.filled_by(500, seed => answers(island_world_from(seed))).join(""))
     == "b517aeaf999304c7"
 }

@@ -1,6 +1,6 @@
 // Compares the day's plan with a slow model, which keeps a list of boats and puts the passengers
 // into them one at a time.
-import ./clock { IslandTime, Offset }
+import ./clock { Offset, StatedTime }
 import ./day_plan { plan_day }
 import ./route { Route, Stop }
 import ./samples { day_of, visit_of }
@@ -70,7 +70,7 @@ test "the offers are the model's" (wishes: List<Wish>, boats: Boats, stay: Digit
   for departure, wish in wishes {
     runs.push(Run {
       departure,
-      start: IslandTime { minutes: 8 * 60 - offset + wish.slot * 35 + wish.delay },
+      start: StatedTime { minutes: 8 * 60 - offset + wish.slot * 35 + wish.delay },
       vehicle: if wish.is_second_vehicle { 1 } else { 0 },
       seats: 5 + wish.size * 5,
       turnaround: 10,

@@ -2,23 +2,24 @@
 // lose others. This works out what a move would gain and what it would cost.
 import time
 import ./application { Application }
-import ./clock { IslandTime }
+import ./clock { IslandTime, StatedTime }
 import ./day_plan { plan_day }
 import ./exceptions { Exception, Instead, run_on }
+import ./promises
 import ./rescue { with_start }
 import ./route { Route }
 import ./season { Finding, count_for, offers, offers_of }
 import ./trip { Run, Trip }
-import ./visit { PortDay }
+import ./visit { PortDay, Visit }
 
 // The gains and losses are offers, and may be another departure's.
-pub data Move { minutes: Int, start: IslandTime, gained: Int, lost: Int }
+pub data Move { minutes: Int, start: StatedTime, gained: Int, lost: Int }
 
 // The visits that a departure would serve if `start` were its usual one, and the offers that the
 // other departures would have to give up for it.
-pub data Prospect { start: IslandTime, served: Int, displaced: Int }
+pub data Prospect { start: StatedTime, served: Int, displaced: Int }
 
-// Moves a usual start. The exceptions stay as they are.
+// Moves a usual start. Its clock and the exceptions stay as they are.
 pub fn move_by(
   minutes: Int,
   run: Run,
@@ -33,9 +34,16 @@ pub fn move_by(
   Move { minutes, start, gained: count_missing(after, before), lost: count_missing(before, after) }
 }
 
-// Moves a departure on one day only. `run` has that day's start.
-pub fn move_for_date(minutes: Int, run: Run, application: Application, day: PortDay) -> Move {
-  (route, runs, start) = (application.route, application.runs_on(day.date), run.start.plus(minutes))
+// Gives a departure its own start on one day, this far from the visit's. `run` is that day's.
+pub fn move_for_date(
+  minutes: Int,
+  run: Run,
+  visit: Visit,
+  application: Application,
+  day: PortDay,
+) -> Move {
+  (route, runs) = (application.route, application.runs_on(day.date))
+  start = run.start.on_island(visit.offset).plus(minutes).stated()
   before = plan_day(route, runs, day).offers
   after = plan_day(route, with_start(runs, run.departure, start), day).offers
   Move { minutes, start, gained: count_missing(after, before), lost: count_missing(before, after) }
@@ -55,7 +63,8 @@ pub proof fn a_move_does_what_it_says(
   require taken.departures.size == form.departures.size
   require every at, departure in form.departures {
     moved = taken.departures[at]
-    (moved.id, moved.vehicle) == (departure.id, departure.vehicle)
+    (moved.id, moved.vehicle, moved.start.clock)
+        == (departure.id, departure.vehicle, departure.start.clock)
       and moved.start.minutes == departure.start.minutes + if at == position { minutes } else { 0 }
   }
 
@@ -82,16 +91,18 @@ pub proof fn a_move_for_a_date_does_what_it_says(
   form: Application,
   taken: Application,
   run: Run,
+  visit: Visit,
   minutes: Int,
   start: IslandTime,
   day: PortDay,
 ) {
-  require form.runs_on(day.date).has(run) and start.minutes == run.start.minutes + minutes
+  require form.runs_on(day.date).has(run)
+    and start.minutes == promises.on_island(run.start, visit) + minutes
   require has_given_own_start(taken, form, run.departure, day.date, start)
-  claim if move_for_date(minutes, run, form, day) returns move {
+  claim if move_for_date(minutes, run, visit, form, day) returns move {
     before = plan_day(form.route, form.runs_on(day.date), day).offers
     after = plan_day(taken.route, taken.runs_on(day.date), day).offers
-    move.start == start
+    move.start == start.stated()
       and move.gained == after.count(offer => not is_among(offer, before))
       and move.lost == before.count(offer => not is_among(offer, after))
   }
@@ -127,14 +138,14 @@ pub proof fn an_own_start_moves_one_run(
 ) {
   require form.runs_on(date).has(run)
     and has_given_own_start(taken, form, run.departure, date, start)
-  claim taken.runs_on(date) == with_start(form.runs_on(date), run.departure, start)
+  claim taken.runs_on(date) == with_start(form.runs_on(date), run.departure, start.stated())
 
   prove taken.runs() == form.runs()
   prove every usual in form.runs() {
     if usual.departure == run.departure { run_on(date, usual, form.exceptions) is not none }
   }
 
-  moves_one_run(form.runs(), form.exceptions, taken.exceptions, run.departure, date, start)
+  moves_one_run(form.runs(), form.exceptions, taken.exceptions, run.departure, date, start.stated())
 }
 
 proof fn moves_one_run(
@@ -143,7 +154,7 @@ proof fn moves_one_run(
   after: [Exception],
   departure: Int,
   date: time.Date,
-  start: IslandTime,
+  start: StatedTime,
 ) {
   require every run in usual {
     if run.departure == departure {
@@ -174,15 +185,14 @@ pub spec fn is_among(offer: Trip, others: [Trip]) -> Bool {
 pub fn shifts_needed(findings: [Finding]) -> List<Int> {
   var shifts = List<Int>()
   for finding in findings {
-    if finding.exception is not none { continue }
-    if finding.remedy is :shift(minutes) and not shifts.has(minutes) { shifts.push(minutes) }
+    if finding.season_shift is some(minutes) and not shifts.has(minutes) { shifts.push(minutes) }
   }
 
   shifts.sorted_by(minutes => (minutes.abs(), minutes))
 }
 
 pub fn prospects(
-  starts: [IslandTime],
+  starts: [StatedTime],
   departure: Int,
   route: Route,
   runs: [Run],

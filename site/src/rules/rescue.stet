@@ -1,19 +1,27 @@
 // Finds the smallest change of time that would let a departure serve a visit that it misses.
-import ./clock { IslandTime }
+import ./clock { IslandTime, StatedTime }
 import ./day_plan { DayPlan, plan_day }
 import ./promises
 import ./route { Route, weekday_of }
 import ./trip { Run, Trip }
 import ./visit { PortDay, Visit }
 
-// A departure that misses a visit, with all that its day is planned from.
-pub data Case { route: read Route, runs: [Run], day: read PortDay, run: Run, visit: read Visit }
+// A departure that misses a visit, with all that its day is planned from. Shifts are counted from
+// `start`, which is the one that the visit has now, and are tried as own starts for all the ships.
+pub data Case {
+  route: read Route,
+  runs: [Run],
+  day: read PortDay,
+  run: Run,
+  visit: read Visit,
+  start: IslandTime,
+}
 
 // A departure is `crowded_out` if no shift rescues the visit, though one would if it ran alone.
 pub type Remedy = not_needed | shift(minutes: Int) | crowded_out | hopeless | not_running
 
 // The same runs, but for one departure's time.
-pub fn with_start(runs: [Run], departure: Int, start: IslandTime) -> List<Run> {
+pub fn with_start(runs: [Run], departure: Int, start: StatedTime) -> List<Run> {
   claim result.size == runs.size
   claim every position, run in runs {
     result[position] == if run.departure == departure { Run { ..run, start } } else { run }
@@ -34,13 +42,13 @@ pub fn Case.remedy(self) -> Remedy {
 
   alone = Case { ..self, runs: [@run] }
   if alone.smallest_shift() is some(minutes) {
-    proof a_rescue_suits(alone, @run.start.plus(minutes))
+    proof a_rescue_suits(alone, @start.plus(minutes))
     return :crowded_out
   }
 
   // By itself the departure would be rescued by any start that suits, so none does.
   prove every trip: Trip {
-    if @suits(trip) { alone.rescues(trip.run.start) }
+    if @suits(trip) { alone.rescues(trip.start) }
   } by {
     alone_is_served(alone, trip)
   }
@@ -54,12 +62,12 @@ pub fn Case.smallest_shift(self) -> Int? {
   claim if result is some(shift) { @is_smallest_rescue(shift) } else { @has_no_rescue() }
 
   // Taking the shift never moves a departure to another day, which the form couldn't hold.
-  claim if result is some(shift) { 0 <= @run.start.minutes + shift < 24 * 60 }
+  claim if result is some(shift) { 0 <= @start.minutes + shift < 24 * 60 }
 
   // It gives up only once it has planned the day for every start that might suit.
   claim if result is none {
     every trip: Trip {
-      if @suits(trip) { @can_be_planned(trip.run.start) }
+      if @suits(trip) { @can_be_planned(trip.start.stated()) }
     }
   }
 
@@ -68,39 +76,49 @@ pub fn Case.smallest_shift(self) -> Int? {
 
   // This is why the search can leave out the other shifts.
   prove every trip: Trip {
-    if @suits(trip) {
-      earliest <= trip.run.start.minutes - @run.start.minutes <= latest
-    }
+    if @suits(trip) { earliest <= trip.start.minutes - @start.minutes <= latest }
   }
 
   prove every start: IslandTime {
-    if @rescues(start) { earliest <= start.minutes - @run.start.minutes <= latest }
+    if @rescues(start) { earliest <= start.minutes - @start.minutes <= latest }
   }
 
   for size in 0..=max(-earliest, latest) {
     // Every smaller shift has been ruled out, so the first that works is the smallest.
     invariant every start: IslandTime {
-      if (start.minutes - @run.start.minutes).abs() < size { not @rescues(start) }
+      if (start.minutes - @start.minutes).abs() < size { not @rescues(start) }
     }
 
     invariant every start: IslandTime {
-      shift = start.minutes - @run.start.minutes
-      if shift.abs() < size and earliest <= shift <= latest { @can_be_planned(start) }
+      shift = start.minutes - @start.minutes
+      if shift.abs() < size and earliest <= shift <= latest { @can_be_planned(start.stated()) }
     }
 
-    if earliest <= -size <= latest and @is_rescued_by(-size, before) { return -size }
-    if earliest <= size <= latest and @is_rescued_by(size, before) { return size }
+    if earliest <= -size <= latest and @is_rescued_by(@start.plus(-size).stated(), before) {
+      return -size
+    }
+
+    if earliest <= size <= latest and @is_rescued_by(@start.plus(size).stated(), before) {
+      return size
+    }
   }
 
   none
 }
 
-fn Case.is_rescued_by(self, shift: Int, before: DayPlan) -> Bool {
-  proved require plan_day(@route, @runs, @day) returns _ and before == plan_day(@route, @runs, @day)
-  claim result == @rescues(@run.start.plus(shift))
-  claim @can_be_planned(@run.start.plus(shift))
+// Whether the shift also rescues the visit if the departure keeps its clock. On the ship's, its
+// tour for the day's other ship is then at another time, and may be in the way.
+pub fn Case.works_on_its_clock(self, shift: Int) -> Bool {
+  claim result == @rescues_at(@run.start.plus(shift))
 
-  start = @run.start.plus(shift)
+  @is_rescued_by(@run.start.plus(shift), plan_day(@route, @runs, @day))
+}
+
+fn Case.is_rescued_by(self, start: StatedTime, before: DayPlan) -> Bool {
+  proved require plan_day(@route, @runs, @day) returns _ and before == plan_day(@route, @runs, @day)
+  claim result == @rescues_at(start)
+  claim @can_be_planned(start)
+
   moved = plan_day(@route, with_start(@runs, @run.departure, start), @day)
   if not moved.offers.any(offer => offer.run == Run { ..@run, start } and offer.visit == @visit) {
     return false
@@ -113,8 +131,8 @@ fn Case.is_rescued_by(self, shift: Int, before: DayPlan) -> Bool {
 // The least and the greatest shift that keep the tour between the first passenger's leaving the
 // ship and the deadline.
 fn Case.shifts_in_port(self) -> (Int, Int) {
-  earliest = @run.start.minutes_until(@visit.opens())
-  latest = @run.start.minutes_until(@visit.deadline()) - @route.duration()
+  earliest = @start.minutes_until(@visit.opens())
+  latest = @start.minutes_until(@visit.deadline()) - @route.duration()
   (earliest, latest)
 }
 
@@ -140,7 +158,7 @@ pub spec fn Case.is_true(self, remedy: Remedy) -> Bool {
 
 // The trip is this departure's at this visit, from any start, and by itself would break no promise.
 spec fn Case.suits(self, trip: Trip) -> Bool {
-  trip.run == Run { ..@run, start: trip.run.start }
+  trip.run == Run { ..@run, start: trip.start.stated() }
     and trip.visit == @visit
     and promises.is_workable(trip, @route, weekday_of(@day.date))
 }
@@ -155,13 +173,16 @@ spec fn Case.meets_another(self, trip: Trip) -> Bool {
 
 // A start rescues the visit if the departure then serves it, and every other departure that served
 // it still does. Taking another's vehicle or boat would only move the problem.
-pub spec fn Case.rescues(self, start: IslandTime) -> Bool {
+pub spec fn Case.rescues_at(self, start: StatedTime) -> Bool {
   @can_be_planned(start)
     and promises.is_offered(@offers_if(start), Run { ..@run, start }, @visit)
     and not @costs_another_the_visit(start)
 }
 
-spec fn Case.costs_another_the_visit(self, start: IslandTime) -> Bool {
+// The same, of an own start.
+pub spec fn Case.rescues(self, start: IslandTime) -> Bool { @rescues_at(start.stated()) }
+
+spec fn Case.costs_another_the_visit(self, start: StatedTime) -> Bool {
   any offer in plan_day(@route, @runs, @day).offers {
     offer.visit == @visit and every kept in @offers_if(start) {
       (kept.run.departure, kept.visit.id) != (offer.run.departure, @visit.id)
@@ -169,12 +190,12 @@ spec fn Case.costs_another_the_visit(self, start: IslandTime) -> Bool {
   }
 }
 
-spec fn Case.offers_if(self, start: IslandTime) -> [Trip] {
+spec fn Case.offers_if(self, start: StatedTime) -> [Trip] {
   plan_day(@route, with_start(@runs, @run.departure, start), @day).offers
 }
 
 // This leaves out only a start so far from the day that its minutes overflow.
-spec fn Case.can_be_planned(self, start: IslandTime) -> Bool {
+spec fn Case.can_be_planned(self, start: StatedTime) -> Bool {
   plan_day(@route, @runs, @day) returns _
     and plan_day(@route, with_start(@runs, @run.departure, start), @day) returns _
 }
@@ -184,11 +205,9 @@ pub spec fn Case.has_no_rescue(self) -> Bool {
 }
 
 pub spec fn Case.is_smallest_rescue(self, shift: Int) -> Bool {
-  (any start: IslandTime {
-    start.minutes == @run.start.minutes + shift and @rescues(start)
-  })
+  (any start: IslandTime { start.minutes == @start.minutes + shift and @rescues(start) })
     and every start: IslandTime {
-      other = start.minutes - @run.start.minutes
+      other = start.minutes - @start.minutes
       if @rescues(start) {
         shift.abs() < other.abs() or (shift.abs() == other.abs() and shift <= other)
       }
@@ -202,8 +221,8 @@ proof fn a_rescue_suits(case: Case, start: IslandTime) {
 
 proof fn alone_is_served(case: Case, trip: Trip) {
   require case.runs == [case.run] and case.day.visits.has(case.visit)
-  require case.suits(trip) and case.can_be_planned(trip.run.start)
-  claim case.rescues(trip.run.start)
+  require case.suits(trip) and case.can_be_planned(trip.start.stated())
+  claim case.rescues(trip.start)
 
   prove with_start(case.runs, case.run.departure, trip.run.start) == [trip.run]
 }

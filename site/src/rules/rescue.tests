@@ -5,7 +5,8 @@ import ./samples { at_anchor, beach_route, day_of, run_of, visit_of }
 // The smallest shift for the last of the runs.
 fn shift_for(runs: [Run], visit: Visit, route: Route = beach_route) -> Int? {
   day = day_of([visit])
-  Case { route, runs, day, run: runs[runs.size - 1], visit }.smallest_shift()
+  run = runs[runs.size - 1]
+  Case { route, runs, day, run, visit, start: run.start.on_island(visit.offset) }.smallest_shift()
 }
 
 test "a departure that's too early moves later, and one that's too late moves earlier" {

@@ -1,10 +1,11 @@
 // Gives departures their own starts wherever a small shift gains an offer and loses none.
 import time
 import ./application { Application }
-import ./clock { IslandTime }
+import ./clock { IslandTime, StatedTime }
 import ./day_plan { plan_day }
 import ./exceptions { Exception }
 import ./moves { is_among }
+import ./promises
 import ./rescue { with_start }
 import ./route { Route }
 import ./season { findings, offers }
@@ -19,7 +20,7 @@ pub type Limit = Int where 1 <= it <= max_limit, "Enter a whole number from 1 to
 pub data Rescued { own_starts: Int, offers_gained: Int }
 
 pub fn rescue_dates(edit form: Application, limit: Limit, season: [PortDay]) -> Rescued {
-  claim only_adds_own_starts(form, old form, limit)
+  claim only_adds_own_starts(form, old form, limit, season)
   claim if season.all_distinct(day => day.date) {
     every day in season { keeps_every_offer(form, old form, day) }
   }
@@ -46,7 +47,7 @@ pub fn rescue_dates(edit form: Application, limit: Limit, season: [PortDay]) -> 
 }
 
 fn rescue_date(edit form: Application, limit: Limit, day: PortDay) {
-  claim only_adds_own_starts(form, old form, limit)
+  claim only_adds_own_starts(form, old form, limit, [day])
   claim keeps_every_offer(form, old form, day)
   claim every date: time.Date {
     if date != day.date { form.runs_on(date) == (old form).runs_on(date) }
@@ -54,7 +55,7 @@ fn rescue_date(edit form: Application, limit: Limit, day: PortDay) {
 
   // This ends, since each turn leaves one fewer departure with no exception on that date.
   loop {
-    invariant only_adds_own_starts(form, old form, limit)
+    invariant only_adds_own_starts(form, old form, limit, [day])
     invariant keeps_every_offer(form, old form, day)
     invariant every it in form.exceptions { it.date == day.date or (old form).exceptions.has(it) }
 
@@ -84,8 +85,8 @@ fn first_rescue(form: Application, limit: Limit, day: PortDay) -> (Run, IslandTi
     runs = form.runs_on(day.date)
     runs.has(run)
       and form.exception_on(day.date, run.departure) is none
-      and (start.minutes - run.start.minutes).abs() <= limit
-      and serves_as_much(form.route, with_start(runs, run.departure, start), runs, day)
+      and is_within_limit(start, run.start, limit, day)
+      and serves_as_much(form.route, with_start(runs, run.departure, start.stated()), runs, day)
   }
 
   that_day = [day]
@@ -94,8 +95,8 @@ fn first_rescue(form: Application, limit: Limit, day: PortDay) -> (Run, IslandTi
     for finding in findings(form, run.departure, that_day) {
       :shift(minutes) = finding.remedy else continue
       if minutes.abs() > limit { continue }
-      move = moves.move_for_date(minutes, run, form, day)
-      if move.lost == 0 { return (run, move.start) }
+      move = moves.move_for_date(minutes, run, finding.visit, form, day)
+      if move.lost == 0 { return (run, move.start.on_island(finding.visit.offset)) }
     }
   }
 
@@ -103,16 +104,29 @@ fn first_rescue(form: Application, limit: Limit, day: PortDay) -> (Run, IslandTi
 }
 
 // The form has all that it had before. Anything more is an own start, within the limit of the
-// usual.
-spec fn only_adds_own_starts(form: Application, before: Application, limit: Int) -> Bool {
+// usual start of one of that date's visits.
+spec fn only_adds_own_starts(
+  form: Application,
+  before: Application,
+  limit: Int,
+  days: [PortDay],
+) -> Bool {
   form.differs_only_in_exceptions(before)
     and (every it in before.exceptions { form.exceptions.has(it) })
     and every it in form.exceptions {
       before.exceptions.has(it)
         or (it.instead is :own_start(start) and any departure in form.departures {
-          departure.id == it.departure and (start.minutes - departure.start.minutes).abs() <= limit
+          departure.id == it.departure and any day in days {
+            day.date == it.date and is_within_limit(start, departure.start, limit, day)
+          }
         })
     }
+}
+
+spec fn is_within_limit(start: IslandTime, usual: StatedTime, limit: Int, day: PortDay) -> Bool {
+  any visit in day.visits {
+    (start.minutes - promises.on_island(usual, visit)).abs() <= limit
+  }
 }
 
 spec fn keeps_every_offer(form: Application, before: Application, day: PortDay) -> Bool {

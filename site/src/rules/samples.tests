@@ -1,7 +1,7 @@
 // Small visits, tours and exceptions that the tests share.
 import time
-import ./application { Application }
-import ./clock { IslandTime, Offset, island_time, ship_time }
+import ./application { Application, Departure }
+import ./clock { IslandTime, Offset, StatedTime, island_time, ship_time }
 import ./exceptions { Exception }
 import ./route { Route, Stop }
 import ./trip { Run }
@@ -30,7 +30,7 @@ pub const beach_route = Route {
 
 // Its vehicle needs 15 minutes between tours.
 pub fn run_of(departure: Int, start: IslandTime, vehicle: Int = 0, seats: Seats = 20) -> Run {
-  Run { departure, start, vehicle, seats, turnaround: 15 }
+  Run { departure, start: start.stated(), vehicle, seats, turnaround: 15 }
 }
 
 // The day is a Friday.
@@ -56,5 +56,14 @@ pub fn not_running(letter: u8, date: time.Date) -> Exception {
 
 pub fn with_exceptions(take form: Application, exceptions: [Exception]) -> Application {
   for exception in exceptions { form.set_exception(exception) }
+  form
+}
+
+// The departure keeps its vehicle and its exceptions.
+pub fn on_ships_clock(take form: Application, letter: u8, hour: Int, minute: Int) -> Application {
+  departure =
+    copy form.departures.first_where(it => it.id == letter - 'A') else panic("no departure")
+  start = StatedTime { minutes: hour * 60 + minute, clock: :ship }
+  form.update_departure(Departure { ..departure, start })
   form
 }

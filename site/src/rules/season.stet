@@ -10,8 +10,8 @@ import ./trip { Run, Trip }
 import ./visit { PortDay, Visit }
 
 // How one departure fares at one visit. There's no verdict if it isn't running on that date. It
-// `is_shared` if it's offered to another ship that day too, in which case the two sell the same
-// seats.
+// `is_shared` if it's offered to another ship at the same moment, in which case the two sell the
+// same seats. `season_shift` is the remedy's shift, if moving the usual start by it would do too.
 pub data Finding {
   date: time.Date,
   visit: Visit,
@@ -19,6 +19,7 @@ pub data Finding {
   exception: Instead?,
   verdict: Verdict?,
   remedy: Remedy,
+  season_shift: Int?,
   is_shared: Bool,
 }
 
@@ -86,6 +87,7 @@ fn findings_on(
       exception,
       verdict: none,
       remedy: :not_running,
+      season_shift: none,
       is_shared: false,
     }
   })
@@ -94,11 +96,22 @@ fn findings_on(
   day.visits.map(visit => {
     verdict =
       plan.verdict(run, visit) else panic("the plan has a verdict for every departure and ship")
-    case = Case { route, runs, day, run, visit }
+    case = Case { route, runs, day, run, visit, start: verdict.trip.start }
     remedy = if verdict.is_offered() { Remedy.not_needed } else { case.remedy() }
-    is_shared = verdict.is_offered() and count_for(plan.offers, run.departure) > 1
-    Finding { date, visit, departure, exception, verdict, remedy, is_shared }
+    is_shared = verdict.is_offered() and plan.offers.count(it => it.is_same_tour(verdict.trip)) > 1
+    season_shift = if exception is none { shift_for_season(case, remedy) } else { none }
+    Finding { date, visit, departure, exception, verdict, remedy, season_shift, is_shared }
   })
+}
+
+// The form can't hold a usual start that's on another day.
+fn shift_for_season(case: Case, remedy: Remedy) -> Int? {
+  :shift(minutes) = remedy else return none
+  if case.run.start.plus(minutes).is_within_day() and case.works_on_its_clock(minutes) {
+    minutes
+  } else {
+    none
+  }
 }
 
 // A finding says that the departure isn't running just if it's not among the day's runs.
@@ -127,11 +140,15 @@ spec fn follows_the_plan(
   planned = plan_day(route, runs, day).offers
   if verdict.is_offered() {
     planned.has(trip) and finding.remedy == :not_needed and every other in planned {
-      if other.run == trip.run and other.visit != trip.visit { finding.is_shared }
+      if (other.run, other.start) == (trip.run, trip.start) and other.visit != trip.visit {
+        finding.is_shared
+      }
     }
   } else {
     not promises.is_offered(planned, trip.run, trip.visit)
-      and Case { route, runs, day, run: trip.run, visit: trip.visit }.is_true(finding.remedy)
+      and Case { route, runs, day, run: trip.run, visit: trip.visit, start: trip.start }.is_true(
+        finding.remedy
+      )
   }
 }
 
@@ -231,30 +248,31 @@ pub fn count_for(trips: [Trip], departure: Int) -> Int {
 // The visits that have at least one offer.
 pub fn count_visits(trips: [Trip]) -> Int { Set.of(trips.map(trip => trip.visit.id)).size }
 
-// A departure that two ships share on one day has its seats counted once.
+// A tour that two ships share has its seats counted once.
 pub fn count_seats(application: Application, season: [PortDay]) -> Int {
   season.sum(day => {
-    runs = application.runs_on(day.date)
-    plan = plan_day(application.route, runs, day)
-    runs.filter(run => plan.offers.any(offer => offer.run == run)).sum(run => run.seats)
+    plan = plan_day(application.route, application.runs_on(day.date), day)
+    tours = Set.of(plan.offers.map(offer => (offer.run, offer.start)))
+    tours.keys().sum(((run, _)) => run.seats)
   })
 }
 
 // The vehicle rule, in terms of the form alone. If two of its lines name one vehicle, and both
-// letters are offered on one day, one is back and turned round before the other leaves.
+// letters are offered on one day, one is back and turned round before the other leaves. So it is
+// with one line that's offered to two ships, unless both leave at the same moment.
 pub proof fn no_vehicle_is_double_booked(
   application: Application,
   day: PortDay,
   first: Int,
   second: Int,
 ) {
-  require 0 <= first < second < application.departures.size
+  require 0 <= first <= second < application.departures.size
   claim if plan_day(application.route, application.runs_on(day.date), day) returns plan {
     every one in plan.offers {
       every other in plan.offers {
         (a, b) = (application.departures[first], application.departures[second])
         if (one.run.departure, other.run.departure) == (a.id, b.id) {
-          are_far_enough_apart(a, b, day.date, application)
+          are_far_enough_apart(a, one.visit, b, other.visit, day.date, application)
         }
       }
     }
@@ -263,15 +281,17 @@ pub proof fn no_vehicle_is_double_booked(
 
 spec fn are_far_enough_apart(
   a: Departure,
+  a_visit: Visit,
   b: Departure,
+  b_visit: Visit,
   date: time.Date,
   application: Application,
 ) -> Bool {
   tour = application.route.stops.sum(stop => stop.drive + stop.stay) + application.route.drive_back
-  every vehicle in application.vehicles {
-    if a.vehicle == vehicle.id and b.vehicle == vehicle.id {
-      (application.start_on(date, a), application.start_on(date, b)) is (some(one), some(other))
-        and (one.minutes - other.minutes).abs() >= tour + vehicle.turnaround
-    }
+  (some(one), some(other)) =
+    (application.start_on(date, a), application.start_on(date, b)) else return false
+  gap = (promises.on_island(one, a_visit) - promises.on_island(other, b_visit)).abs()
+  (a == b and gap == 0) or every vehicle in application.vehicles {
+    if a.vehicle == vehicle.id and b.vehicle == vehicle.id { gap >= tour + vehicle.turnaround }
   }
 }

@@ -1,8 +1,13 @@
 // The answers here come from a separate simulation of the example, and not from this code.
 import ../wording
+import ./clock { island_time, ship_time }
 import ./example { example }
 import ./port
-import ./samples { august, june, may, not_running, own_start, with_exceptions }
+import ./route { Hours, Route, Stop }
+import ./samples {
+  august, day_of, july, june, may, not_running, on_ships_clock, own_start, visit_of,
+  with_exceptions,
+}
 import ./worlds { world_from }
 
 fn findings_of(departure: Int) -> List<Finding> { findings(example, departure, port.season) }
@@ -91,4 +96,56 @@ test "removing a date's exceptions changes nothing on the other date" (seed: u32
     expect findings(form, departure.id, world.season[1..])
       == findings(world.form, departure.id, world.season[1..])
   }
+}
+
+test "on the ship's clock, a departure leaves at the same digits for every ship" {
+  form = on_ships_clock(example, 'A', 9, 15)
+  trips = findings(form, 0, port.season).filter_map(it => it.verdict?.trip)
+  expect trips.map(it => it.start.on_ship(it.visit.offset).text())
+    == List.filled(24, "09:15 ship time")
+  expect [may(4), may(19), june(2)].flat_map(date => fate(form, 'A', date))
+    == ["13:15 island time", "14:15 island time", "14:30 island time"]
+}
+
+test "an own start is in island time, whatever the usual start's clock" {
+  form = on_ships_clock(with_exceptions(example, [own_start('A', july(9), 9, 0)]), 'A', 9, 15)
+  expect fate(form, 'A', july(9)) == ["13:40 island time"]
+}
+
+// On 11 June, Halcyon Star is an hour ahead, and Marigold Queen keeps the island's clock.
+test "a vehicle doesn't leave twice at once for two ships whose clocks differ" {
+  expect fate(on_ships_clock(example, 'A', 9, 45), 'A', june(11))
+    == ["12:45 island time", "Vehicle is busy with departure A for Halcyon Star"]
+
+  // The earlier tour holds nothing if it isn't offered.
+  expect fate(on_ships_clock(example, 'A', 9, 15), 'A', june(11))
+    == ["Old Wall Vineyard isn't open yet", "13:45 island time"]
+}
+
+test "a vehicle that's back in time takes both ships' tours, each with seats of its own" {
+  // With the coach's turnaround, this takes an hour, or a minute more.
+  (stay, seats) = each((20, 88), (21, 44))
+  route = Route { stops: [Stop { id: 0, name: "Fort", drive: 10, stay }], drive_back: 10 }
+  short = application.filled_in(route, example.vehicles, example.departures[..1])
+    else panic("the ids don't fit together")
+  form = on_ships_clock(short, 'A', 10, 0)
+  that_day = port.season.filter(day => day.date == june(11))
+  expect count_seats(form, that_day) == seats
+  expect not findings(form, 0, that_day).any(finding => finding.is_shared)
+}
+
+test "a visit that's missed for the other ship's tour fits as an own start, and not for the season" {
+  finding = findings(on_ships_clock(example, 'A', 9, 45), 0, port.season)[9]
+  expect (finding.remedy, finding.season_shift) == (Remedy.shift(0), none)
+}
+
+test "no shift for the season puts the usual start on another day" {
+  // This ship is three hours ahead. The stop opens at 21:30 island time, which is its 00:30.
+  visit = Visit { ..visit_of(:berth, offset: 180), all_aboard: ship_time(26, 0) }
+  hours = Hours { opens: island_time(21, 30), closes: island_time(23, 0) }
+  route = Route { stops: [Stop { id: 0, name: "Stars", drive: 0, stay: 10, hours }] }
+  late = application.filled_in(route, example.vehicles, example.departures[..1])
+    else panic("the ids don't fit together")
+  finding = findings(on_ships_clock(late, 'A', 23, 30), 0, [day_of([visit])])[0]
+  expect (finding.remedy, finding.season_shift) == (Remedy.shift(60), none)
 }

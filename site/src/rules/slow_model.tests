@@ -3,7 +3,7 @@
 // form and the port's list, and mustn't call the code that it checks.
 import time
 import ./application { Application, Departure, Vehicle }
-import ./clock { IslandTime }
+import ./clock { IslandTime, StatedTime }
 import ./exceptions { Exception, Instead }
 import ./route { Hours, Route, Weekday }
 import ./visit { PortDay, Shuttle, Visit }
@@ -25,6 +25,14 @@ pub data Outcome {
 }
 
 pub fn Outcome.is_offered(self) -> Bool { @reasons.is_empty() }
+
+// When it leaves, by the island's clock.
+pub fn Outcome.start(self) -> Int { @leaves - @visit.offset }
+
+// What the ship's clock shows when its passengers leave the pier.
+fn leaves_at(departure: Departure, visit: Visit) -> Int {
+  departure.start.minutes + if departure.start.clock == :ship { 0 } else { visit.offset }
+}
 
 pub fn letter_of(departure: Departure) -> Text { "{Char(u8('A' + departure.id))}" }
 
@@ -91,8 +99,9 @@ fn try_trip(
   ahead: [Outcome],
 ) -> Outcome {
   vehicle = form.vehicles.first_where(it => it.id == departure.vehicle) else panic("no vehicle")
-  (end, shut) = drive(form.route, date, departure.start.minutes)
-  (leaves, returns) = (departure.start.minutes + visit.offset, end + visit.offset)
+  leaves = leaves_at(departure, visit)
+  (end, shut) = drive(form.route, date, leaves - visit.offset)
+  returns = end + visit.offset
   var out = List<Int>(), back = List<Int>(), landed = visit.first_off.reading, aboard = returns + 10
   if visit.landing is :anchor(boats) {
     var booked_out = List<Int>(), booked_back = List<Int>()
@@ -118,18 +127,21 @@ fn try_trip(
 
   if shut is some(reason) { reasons.push(reason) }
   if late > 0 { reasons.push("Misses the safety margin by {in_words(late)}") }
-  if ahead.first_where(other => other.keeps_vehicle_from(departure)) is some(other) {
-    reasons.push("Vehicle is busy with departure {letter_of(other.departure)}")
+  if ahead.first_where(other => other.keeps_vehicle_from(departure, leaves - visit.offset))
+      is some(other) {
+    whose = if other.departure.id == departure.id { " for {other.visit.ship}" } else { "" }
+    reasons.push("Vehicle is busy with departure {letter_of(other.departure)}{whose}")
   }
 
   Outcome { date, visit, departure, vehicle, leaves, returns, out, back, gathered, aboard, reasons }
 }
 
-fn Outcome.keeps_vehicle_from(self, later: Departure) -> Bool {
+// `start` is the later one's, by the island's clock.
+fn Outcome.keeps_vehicle_from(self, later: Departure, start: Int) -> Bool {
   @is_offered()
-    and @departure.id != later.id
+    and (@departure.id, @start()) != (later.id, start)
     and @vehicle.id == later.vehicle
-    and later.start.minutes + @visit.offset < @returns + @vehicle.turnaround
+    and start + @visit.offset < @returns + @vehicle.turnaround
 }
 
 // What the form says of a departure on this date, if anything.
@@ -143,7 +155,7 @@ pub fn on_date(form: Application, departures: [Departure], date: time.Date) -> L
   for exception in form.exceptions {
     if exception.date != date { continue }
     match exception.instead {
-      :own_start(start) => running = moved(running, exception.departure, start.minutes)
+      :own_start(start) => running = on_own_start(running, exception.departure, start.minutes)
       :not_running => running.retain(it => it.id != exception.departure)
     }
   }
@@ -155,11 +167,12 @@ pub fn on_date(form: Application, departures: [Departure], date: time.Date) -> L
 // They leave at just the starts that they're given.
 pub fn plan(form: Application, departures: [Departure], day: PortDay) -> List<Outcome> {
   var outcomes = List<Outcome>()
-  for departure in departures.sorted_by(it => it.start.minutes * 100 + it.id) {
-    for visit in day.visits {
-      outcome = try_trip(form, departure, day.date, visit, outcomes)
-      outcomes.push(outcome)
-    }
+  waiting = day.visits.flat_map(visit => departures.map(departure => (departure, visit)))
+  for (departure, visit) in waiting.sorted_by(
+    ((it, visit)) => (leaves_at(it, visit) - visit.offset) * 100 + it.id
+  ) {
+    outcome = try_trip(form, departure, day.date, visit, outcomes)
+    outcomes.push(outcome)
   }
 
   outcomes
@@ -176,44 +189,70 @@ pub fn served(form: Application, departures: [Departure], season: [PortDay]) -> 
   season.flat_map(day => served_on(form, on_date(form, departures, day.date), day))
 }
 
+// The departure keeps its clock.
 pub fn moved(departures: [Departure], id: Int, minutes: Int) -> List<Departure> {
   departures.map(it => if it.id == id {
-    Departure { ..it, start: IslandTime { minutes } }
+    Departure { ..it, start: StatedTime { minutes, clock: it.start.clock } }
   } else {
     it
   })
 }
 
-// The starts at which the departure would serve the visit if it ran alone, from the nearest.
+fn on_own_start(departures: [Departure], id: Int, minutes: Int) -> List<Departure> {
+  departures.map(it => if it.id == id {
+    Departure { ..it, start: StatedTime { minutes, clock: :island } }
+  } else {
+    it
+  })
+}
+
+// The own starts at which the departure would serve the visit if it ran alone, from the nearest.
 fn starts_that_fit(outcome: Outcome, form: Application) -> List<Int> {
   fitting = List.filled_by(24 * 60, minute => minute).filter(minutes => {
-    lone = Departure { ..outcome.departure, start: IslandTime { minutes } }
+    lone = Departure { ..outcome.departure, start: StatedTime { minutes, clock: :island } }
     try_trip(form, lone, outcome.date, outcome.visit, []).is_offered()
   })
 
-  fitting.sorted_by(minute => (minute - outcome.departure.start.minutes).abs())
+  fitting.sorted_by(minute => (minute - outcome.start()).abs())
 }
 
 // What the page should say of an outcome, such as "Offered" or "Fits 15 min earlier". `shift` is
-// the smallest that rescues a miss.
-pub data Ruling { outcome: Outcome, result: Text, shift: Int? = none }
+// the smallest that rescues a miss, and `is_for_season` if moving the usual start by it does so
+// too.
+pub data Ruling { outcome: Outcome, result: Text, shift: Int? = none, is_for_season: Bool = false }
+
+fn is_rescue(before: [(Int, Int)], after: [(Int, Int)], id: Int, visit: Int) -> Bool {
+  after.has((id, visit)) and before.all(pair => pair.1 != visit or after.has(pair))
+}
 
 fn rule_on(outcome: Outcome, form: Application, day: PortDay) -> Ruling {
   (id, visit) = (outcome.departure.id, outcome.visit.id)
   running = on_date(form, form.departures, day.date)
   before = served_on(form, running, day)
   if outcome.is_offered() {
-    is_shared = before.any(pair => pair.0 == id and pair.1 != visit)
+    together =
+      plan(form, running, day).filter(it => it.is_offered() and it.start() == outcome.start())
+    is_shared = together.any(it => it.departure.id == id and it.visit.id != visit)
     return Ruling { outcome, result: if is_shared { "Offered, seats shared" } else { "Offered" } }
   }
 
   starts = starts_that_fit(outcome, form)
   for start in starts {
-    after = served_on(form, moved(running, id, start), day)
-    if after.has((id, visit)) and before.all(pair => pair.1 != visit or after.has(pair)) {
-      shift = start - outcome.departure.start.minutes
+    after = served_on(form, on_own_start(running, id, start), day)
+    if is_rescue(before, after, id, visit) {
+      shift = start - outcome.start()
       way = if shift < 0 { "earlier" } else { "later" }
-      return Ruling { outcome, result: "Fits {in_words(shift.abs())} {way}", shift }
+      result = if shift == 0 {
+        "Fits as an own start"
+      } else {
+        "Fits {in_words(shift.abs())} {way}"
+      }
+
+      usual = outcome.departure.start.minutes + shift
+      is_for_season = exception_for(form, id, day.date) is none
+        and 0 <= usual < 24 * 60
+        and is_rescue(before, served_on(form, moved(running, id, usual), day), id, visit)
+      return Ruling { outcome, result, shift, is_for_season }
     }
   }
 
@@ -228,16 +267,21 @@ fn rule_on(outcome: Outcome, form: Application, day: PortDay) -> Ruling {
 pub fn effects(ruling: Ruling, form: Application, season: [PortDay]) -> List<(Int, Int)> {
   shift = ruling.shift else return []
   (id, date) = (ruling.outcome.departure.id, ruling.outcome.date)
-  start = ruling.outcome.departure.start.minutes + shift
+  start = ruling.outcome.start() + shift
   var afters: List<List<(Int, Int)>> = [
     season.flat_map(day => {
       running = on_date(form, form.departures, day.date)
-      served_on(form, if day.date == date { moved(running, id, start) } else { running }, day)
+      served_on(
+        form,
+        if day.date == date { on_own_start(running, id, start) } else { running },
+        day,
+      )
     }),
   ]
 
-  if exception_for(form, id, date) is none {
-    afters.push(served(form, moved(form.departures, id, start), season))
+  if ruling.is_for_season {
+    usual = ruling.outcome.departure.start.minutes + shift
+    afters.push(served(form, moved(form.departures, id, usual), season))
   }
 
   before = served(form, form.departures, season)
@@ -265,7 +309,7 @@ pub fn rulings(form: Application, departure: Int, season: [PortDay]) -> List<Rul
 
     running = on_date(form, form.departures, day.date)
     own = plan(form, running, day).filter(it => it.departure.id == departure)
-    own.map(outcome => rule_on(outcome, form, day))
+    own.sorted_by(it => it.visit.id).map(outcome => rule_on(outcome, form, day))
   })
 }
 
@@ -282,7 +326,7 @@ pub fn rescued(take form: Application, limit: Int, season: [PortDay]) -> Applica
       })
 
       Ruling { outcome, shift: some(shift), .. } = qualifying.first() else break
-      start = IslandTime { minutes: outcome.departure.start.minutes + shift }
+      start = IslandTime { minutes: outcome.start() + shift }
       form.set_exception(Exception {
         departure: outcome.departure.id,
         date: day.date,

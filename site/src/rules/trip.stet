@@ -1,5 +1,5 @@
 // One departure tried against one ship's visit.
-import ./clock { IslandTime }
+import ./clock { IslandTime, Offset, StatedTime }
 import ./ferry { Passage }
 import ./promises
 import ./route { Route }
@@ -12,25 +12,36 @@ pub type Turnaround = Int where 0 <= it <= max_turnaround
 // A departure, with what the rules need to know of its vehicle. It's always planned as if full.
 pub data Run {
   departure: Int,
-  start: IslandTime,
+  start: StatedTime,
   vehicle: Int,
   seats: Seats,
   turnaround: Turnaround,
 }
 
-// Vehicles and seats are given out in this order.
-pub fn Run.rank(self) -> (Int, Int) { (@start.minutes, @departure) }
+// Vehicles and seats are given out in this order, which may depend on the ship's clock.
+pub fn Run.rank(self, offset: Offset) -> (Int, Int) {
+  (@start.on_island(offset).minutes, @departure)
+}
 
-// `end` is when the vehicle is back at the pier.
-pub data Trip { run: Run, visit: Visit, end: IslandTime, out: Passage, back: Passage }
+// `start` is when the vehicle leaves with this ship's passengers, and `end` when it's back at the
+// pier.
+pub data Trip {
+  run: Run,
+  visit: Visit,
+  start: IslandTime,
+  end: IslandTime,
+  out: Passage,
+  back: Passage,
+}
 
 // The first shuttle seat in each direction that no earlier group has been given.
 pub data FreeSeats { out: Int = 0, back: Int = 0 } where out >= 0, back >= 0
 
 pub fn plan_trip(route: Route, run: Run, visit: Visit, free: FreeSeats) -> Trip {
   claim result.run == run and result.visit == visit
+  claim promises.leaves_as_entered(result)
   claim result.end.minutes
-    == run.start.minutes + route.stops.sum(it => it.drive + it.stay) + route.drive_back
+    == result.start.minutes + route.stops.sum(it => it.drive + it.stay) + route.drive_back
   claim result.out.passengers == run.seats and result.back.passengers == run.seats
   claim result.out.first_seat == free.out and result.back.first_seat >= free.back
 
@@ -51,15 +62,16 @@ pub fn plan_trip(route: Route, run: Run, visit: Visit, free: FreeSeats) -> Trip 
     }
   }
 
-  end = run.start.plus(route.duration())
+  start = run.start.on_island(visit.offset)
+  end = start.plus(route.duration())
   out = ferry.bring_ashore(visit, run.seats, free.out)
   back = ferry.bring_aboard(visit, run.seats, free.back, end.plus(pier_walk))
-  Trip { run, visit, end, out, back }
+  Trip { run, visit, start, end, out, back }
 }
 
 // The same tour for the same ship, in any of the seats that are free.
 pub spec fn is_alternative(other: Trip, trip: Trip, free: FreeSeats) -> Bool {
-  (other.run, other.visit, other.end) == (trip.run, trip.visit, trip.end)
+  (other.run, other.visit, other.start, other.end) == (trip.run, trip.visit, trip.start, trip.end)
     and other.out.first_seat >= free.out
     and other.back.first_seat >= free.back
 }
@@ -68,17 +80,19 @@ pub spec fn is_alternative(other: Trip, trip: Trip, free: FreeSeats) -> Bool {
 pub fn Trip.gathered(self) -> IslandTime { @out.done.plus(pier_walk) }
 
 // The minutes in hand at the start. It's negative if the vehicle would leave people behind.
-pub fn Trip.spare_at_start(self) -> Int { @gathered().minutes_until(@run.start) }
+pub fn Trip.spare_at_start(self) -> Int { @gathered().minutes_until(@start) }
 
 // The minutes in hand beyond the safety margin. It's negative if the trip cuts into the margin.
 pub fn Trip.spare_at_end(self) -> Int { @back.done.minutes_until(@visit.deadline()) }
 
 pub fn Trip.vehicle_free(self) -> IslandTime { @end.plus(@run.turnaround) }
 
-// One departure may carry passengers from two ships, so it doesn't clash with itself.
+// A departure carries two ships' passengers together only if it leaves at one moment for both.
+pub fn Trip.is_same_tour(self, other: Trip) -> Bool { @start == other.start and @run == other.run }
+
 pub fn Trip.clashes_with(self, other: Trip) -> Bool {
-  @run != other.run
+  not @is_same_tour(other)
     and @run.vehicle == other.run.vehicle
-    and @run.start < other.vehicle_free()
-    and other.run.start < @vehicle_free()
+    and @start < other.vehicle_free()
+    and other.start < @vehicle_free()
 }

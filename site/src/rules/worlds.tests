@@ -3,15 +3,34 @@
 import random { Rng }
 import time
 import ./application { Application, Departure, Vehicle }
-import ./clock { IslandTime, ShipTime }
+import ./clock { IslandTime, ShipTime, StatedTime }
 import ./exceptions { Exception, Instead }
 import ./route { Hours, Route, Stop, Weekday }
 import ./visit { Landing, PortDay, Shuttle, Visit }
 
 pub data World { form: Application, season: List<PortDay> }
 
+// None, some or all of the departures are on the ship's clock.
 pub fn world_from(seed: Int) -> World {
   var rng = random.new(seed)
+  var world = draw_world(edit rng)
+  share = rng.below(3)
+  for departure in copy world.form.departures {
+    if rng.below(2) >= share { continue }
+    start = StatedTime { ..departure.start, clock: :ship }
+    world.form.update_departure(Departure { ..departure, start })
+  }
+
+  world
+}
+
+// The same, with every departure on the island's clock.
+pub fn island_world_from(seed: Int) -> World {
+  var rng = random.new(seed)
+  draw_world(edit rng)
+}
+
+fn draw_world(edit rng: Rng) -> World {
   var form = draw_form(edit rng)
   var season = List<PortDay>(), next_id = 0
   for week in 0..2 {
@@ -43,7 +62,8 @@ pub fn world_from(seed: Int) -> World {
 fn draw_instead(edit rng: Rng, departures: [Departure]) -> Instead {
   match rng.below(8) {
     0 | 1 => :not_running
-    2 | 3 => :own_start(departures[rng.below(departures.size)].start)
+    2 | 3 =>
+      :own_start(IslandTime { minutes: departures[rng.below(departures.size)].start.minutes })
     4 => :own_start(draw_time(edit rng, 0, 23))
     else => :own_start(draw_time(edit rng, 7, 14))
   }
@@ -78,7 +98,12 @@ fn draw_form(edit rng: Rng) -> Application {
   var departures = List<Departure>(), start = draw_time(edit rng, 7, 14)
   departure_count = 1 + rng.below(5)
   for id in draw_ids(edit rng, departure_count) {
-    departures.push(Departure { id, start, vehicle: vehicles[rng.below(vehicles.size)].id })
+    departures.push(Departure {
+      id,
+      start: start.stated(),
+      vehicle: vehicles[rng.below(vehicles.size)].id,
+    })
+
     start = match rng.below(8) {
       0 | 1 => start
       2 => draw_time(edit rng, 0, 23)

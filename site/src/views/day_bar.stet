@@ -11,7 +11,7 @@ pub view DayBar(finding: Finding) {
     <Stretch kind="in-port" from={visit.opens()} to={visit.deadline()}/>
     <Stretch kind="margin" from={visit.deadline()} to={visit.closes()}/>
     if finding.verdict?.trip is some(trip) {
-      <Stretch kind="tour" from={trip.run.start} to={trip.end}/>
+      <Stretch kind="tour" from={trip.start} to={trip.end}/>
       <Stretch kind="ferry" from={visit.opens()} to={trip.gathered()}/>
       <Stretch kind="ferry" from={trip.end} to={trip.back.done}/>
     }

@@ -5,7 +5,7 @@ import ../rules/port
 import ../rules/trip { Run }
 import ../wording
 import ./inputs { AddButton, RemoveButton, TimeField }
-import ./times { OnIsland }
+import ./times { AsStated, OnIsland }
 
 fn serves_a_ship(exception: Exception) -> Bool {
   day = port.day_on(exception.date) else panic("an exception's date has no ship")
@@ -45,15 +45,15 @@ view DepartureFields(run: Run) {
         } else {
           "Back at the pier "
         }
-        <OnIsland time={run.start.plus(draft.current.route.duration())}/>
+        <AsStated time={run.start.plus(draft.current.route.duration())}/>
       </span>
       <RemoveButton owner={name} on.remove={draft.change(it => it.remove_departure(id))}/>
     </div>
     <TimeField
       label="Leaves"
       owner={name}
-      at={run.start}
-      on.set={draft.move_departure(id, value, is_partial: true)}
+      at={run.start.on_island(0)}
+      on.set={draft.move_departure(id, value.stated(), is_partial: true)}
     />
     <label>
       "Vehicle"

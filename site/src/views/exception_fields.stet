@@ -4,7 +4,7 @@ import ../draft
 import ../rules/application { letter }
 import ../rules/exceptions { Exception, Instead }
 import ./inputs { TimeField }
-import ./times { OnIsland }
+import ./times { AsStated }
 
 pub view ExceptionFields(departure: Int, date: time.Date) {
   fn set(instead: Instead, is_partial: Bool = false) {
@@ -24,9 +24,12 @@ pub view ExceptionFields(departure: Int, date: time.Date) {
         is_chosen={exception is none}
         on.choose={draft.change(it => it.remove_exception(departure, date))}
       >
-        "Usual start, " <OnIsland time={usual.start}/>
+        "Usual start, " <AsStated time={usual.start}/>
       </Choice>
-      <Choice is_chosen={exception is some(:own_start(_))} on.choose={set(:own_start(usual.start))}>
+      <Choice
+        is_chosen={exception is some(:own_start(_))}
+        on.choose={set(:own_start(usual.start.on_island(0)))}
+      >
         "Own start"
       </Choice>
       <Choice is_chosen={exception is some(:not_running)} on.choose={set(:not_running)}>
@@ -37,7 +40,7 @@ pub view ExceptionFields(departure: Int, date: time.Date) {
       <TimeField
         label="Leaves on this date"
         owner="departure {letter(departure)}"
-        at={exception?.start() else usual.start}
+        at={exception?.start() else usual.start.on_island(0)}
         on.set={set(:own_start(value), is_partial: true)}
       />
     }

@@ -10,7 +10,7 @@ import ./findings_table { FindingsTable }
 import ./rescue_form { RescueForm }
 import ./shift_list { ShiftList }
 import ./start_chart { StartChart }
-import ./times { OnIsland }
+import ./times { AsStated }
 
 pub view SeasonCheck() {
   live is_empty = draft.current.route.stops.is_empty() or draft.chosen is none
@@ -47,7 +47,7 @@ pub view SeasonCheck() {
 view Summary(run: Run) {
   <span class="letter">{letter(run.departure)}</span>
   <span class="two-lines">
-    <strong><OnIsland time={run.start}/></strong>
+    <strong><AsStated time={run.start}/></strong>
     <small>{wording.vehicle_name(draft.current.vehicle(run.vehicle))}</small>
   </span>
   <span class="two-lines score">

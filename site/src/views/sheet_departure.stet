@@ -9,7 +9,7 @@ import ../rules/season { Finding }
 import ../rules/trip { Run, Trip }
 import ../shifts
 import ../wording
-import ./times { OnIsland, OnShip, OwnStart }
+import ./times { AsStated, OnShip, OwnStart }
 
 data Line { position: Int }
 Line is fields.Fields
@@ -27,7 +27,7 @@ pub view SheetDeparture(run: Run) {
       <span class="letter">{letter(run.departure)}</span>
       <span>
         if draft.current.has_own_start(run.departure) { "Usually leaves at " } else { "Leaves at " }
-        <OnIsland time={run.start}/>
+        <AsStated time={run.start}/>
         " · {vehicle}, {run.seats.with_noun("seat", "seats")}, {span(run.turnaround)} turnaround"
       </span>
     </h3>
@@ -93,7 +93,7 @@ view TripCell(finding: Finding, trip: Trip, heading: Str) {
   visit = trip.visit
 
   match heading {
-    "Leaves" => <OnShip time={trip.run.start.on_ship(visit.offset)}/>
+    "Leaves" => <OnShip time={trip.start.on_ship(visit.offset)}/>
     "Back aboard" => <OnShip time={trip.back.done.on_ship(visit.offset)}/>
     "All aboard" => <OnShip time={visit.all_aboard}/>
     else => <div class="two-lines">

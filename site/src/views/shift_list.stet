@@ -2,15 +2,19 @@
 import widgets/toasts
 import ../draft
 import ../rules/application { letter }
-import ../rules/clock { IslandTime, glue }
+import ../rules/clock { StatedTime, glue }
 import ../rules/moves
 import ../rules/port
 import ../rules/season { Finding }
 import ../rules/trip { Run }
 import ../wording
-import ./times { OnIsland }
+import ./times { AsStated }
 
 const shown_at_first = 3
+
+fn needs_own_start(finding: Finding) -> Bool {
+  finding.exception is none and finding.remedy is :shift(_)
+}
 
 pub view ShiftList(run: Run, findings: List<Finding>) {
   var shows_all = false
@@ -20,6 +24,8 @@ pub view ShiftList(run: Run, findings: List<Finding>) {
     <h3>"Smallest shifts that rescue a visit"</h3>
     if findings.all(finding => finding.is_offered()) {
       <p class="hint">"This departure already serves every visit."</p>
+    } else if @shifts.is_empty() and findings.any(needs_own_start) {
+      <p class="hint">"Its shifts work only as own starts. Choose a visit to take one."</p>
     } else if @shifts.is_empty() {
       <p class="hint">"Moving its usual start can't rescue any of the visits that it misses."</p>
     }
@@ -34,7 +40,7 @@ pub view ShiftList(run: Run, findings: List<Finding>) {
   </div>
 }
 
-pub fn move_for_season(departure: Int, start: IslandTime) {
+pub fn move_for_season(departure: Int, start: StatedTime) {
   leaves = if draft.current.has_own_start(departure) { "usually leaves" } else { "leaves" }
   toasts.show("Departure {letter(departure)} now {leaves} at {start.text()}.")
   draft.move_departure(departure, start)
@@ -51,7 +57,7 @@ view Shift(run: Run, minutes: Int) {
   <div class="shift">
     <div class="two-lines">
       <strong>{wording.shift(minutes)}</strong>
-      <small><OnIsland time={@move.start}/></small>
+      <small><AsStated time={@move.start}/></small>
     </div>
     <div class="two-lines effect">
       <span class="gain">"Gains {@move.gained.with_noun("offer", "offers")}"</span>

@@ -1,16 +1,18 @@
 // How many visits a departure would serve with each usual start, with a slider to move it.
 import ../draft
 import ../rules/application { letter }
-import ../rules/clock { IslandTime, island_time }
+import ../rules/clock { StatedTime, island_time }
 import ../rules/moves { Prospect }
 import ../rules/port
 import ../rules/rescue { with_start }
 import ../rules/trip { Run }
 import ./scale { Ruler, Scale, whole_day }
-import ./times { OnIsland }
+import ./times { AsStated }
 
 const step = 5
-const starts = List.filled_by(whole_day.length() / step, index => whole_day.from.plus(index * step))
+
+const starts =
+  List.filled_by(whole_day.length() / step, index => whole_day.from.plus(index * step).stated())
 
 // The whole hours around the starts that serve a visit. What own starts serve is in every bar, so
 // it doesn't make a start useful.
@@ -29,11 +31,12 @@ pub view StartChart(run: Run) {
   // None of these depends on where the departure is now, so dragging doesn't redo the chart.
   live departure = run.departure
   live route = draft.current.route
-  live runs = with_start(draft.runs, @departure, whole_day.from)
+  live runs = with_start(draft.runs, @departure, starts[0])
   live exceptions = draft.current.exceptions
   live prospects = moves.prospects(starts, @departure, @route, @runs, @exceptions, port.season)
   live scale = scale_for(@prospects)
-  live bars = @prospects.filter(it => it.served > 0 and @scale.from <= it.start <= @scale.to)
+  live bars =
+    @prospects.filter(it => it.served > 0 and @scale.from <= it.start.on_island(0) <= @scale.to)
 
   <div class="explorer">
     <h3>"Drag to try another usual start"</h3>
@@ -67,7 +70,7 @@ view Slider(run: Run, scale: Scale) {
     }
 
     @finger = :settled
-    draft.move_departure(run.departure, IslandTime { minutes }, is_partial: true)
+    draft.move_departure(run.departure, StatedTime { ..run.start, minutes }, is_partial: true)
   }
 
   fn lift() {
@@ -75,11 +78,11 @@ view Slider(run: Run, scale: Scale) {
     @finger = :settled
   }
 
-  place = scale.place(run.start)
+  place = scale.place(run.start.on_island(0))
 
   <span class="marker" style.left="{place}%"></span>
   <span class="handle" style.left="{place}%" style.translate="{-place}% -80%">
-    "{letter(run.departure)} · " <OnIsland time={run.start}/>
+    "{letter(run.departure)} · " <AsStated time={run.start}/>
   </span>
   <input
     type="range"

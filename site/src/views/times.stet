@@ -1,10 +1,14 @@
 // Every time of day is drawn by one of these, which says whose clock it's on.
-import ../rules/clock { IslandTime, Offset, ShipTime }
+import ../rules/clock { IslandTime, Offset, ShipTime, StatedTime }
 import ../rules/exceptions { Instead }
 
 pub view OnIsland(time: IslandTime) { <span class="clock">{time.text()}</span> }
 
 pub view OnShip(time: ShipTime) { <span class="clock ship">{time.text()}</span> }
+
+pub view AsStated(time: StatedTime) {
+  <span class="clock" class.ship={time.clock == :ship}>{time.text()}</span>
+}
 
 // A label on a ruler, which has the clock's name under its digits.
 pub view Tick(time: IslandTime, ship_offset: Offset?) {

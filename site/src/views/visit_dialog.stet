@@ -18,7 +18,7 @@ import ./day_bar { DayBar }
 import ./exception_fields { ExceptionFields }
 import ./scale { Ruler, whole_day }
 import ./shift_list { move_for_season }
-import ./times { OnIsland, OnShip }
+import ./times { AsStated, OnIsland, OnShip }
 
 pub view VisitDialog(route: Route, finding: Finding, on.close) {
   visit = finding.visit
@@ -101,7 +101,7 @@ view Ways(finding: Finding, on.move) {
         draft.change(it => it.set_exception(Exception {
           departure,
           date,
-          instead: :own_start(start),
+          instead: :own_start(start.on_island(finding.visit.offset)),
         }))
       }
       :season => move_for_season(departure, start)
@@ -113,9 +113,13 @@ view Ways(finding: Finding, on.move) {
   move = @ways.first()?.move else return
 
   <p>
-    "Fits {wording.shift(move.minutes)}, at "
-    <OnIsland time={move.start}/>
-    ". That's the smallest shift that rescues it."
+    "{wording.result(finding)}, at "
+    <AsStated time={move.start}/>
+    if move.minutes == 0 {
+      ". The day's ships then have one start between them."
+    } else {
+      ". That's the smallest shift that rescues it."
+    }
   </p>
   for way in @ways {
     <div class="way">
