@@ -25,6 +25,13 @@ pub fn choose(tab: BrowserTab, position: Int) {
   tab.click(css(".departures [role=tab]:nth-child({position + 1})"))
 }
 
+// Shows the departures' part of the form, and puts one of them on the ship's clock.
+pub fn keep_ships_clock(tab: BrowserTab, letter: Str, start: Str? = none) {
+  tab.click("Departures")
+  tab.type("Clock, departure {letter}", "Ship's clock")
+  if start is some(text) { enter(tab, "Leaves (ship time), departure {letter}", text) }
+}
+
 // These two make an exception for the departure that's shown, in a visit's timetable.
 pub fn give_own_start(tab: BrowserTab, visit: Str, start: Str) {
   tab.click(visit)

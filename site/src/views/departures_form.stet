@@ -1,10 +1,11 @@
 import ../draft
 import ../rules/application { Departure, letter }
+import ../rules/clock { WhoseClock }
 import ../rules/exceptions { Exception }
 import ../rules/port
 import ../rules/trip { Run }
 import ../wording
-import ./inputs { AddButton, RemoveButton, TimeField }
+import ./inputs { AddButton, RemoveButton, StatedTimeField }
 import ./times { AsStated, OnIsland }
 
 fn serves_a_ship(exception: Exception) -> Bool {
@@ -49,13 +50,29 @@ view DepartureFields(run: Run) {
       </span>
       <RemoveButton owner={name} on.remove={draft.change(it => it.remove_departure(id))}/>
     </div>
-    <TimeField
+    <StatedTimeField
       label="Leaves"
       owner={name}
-      at={run.start.on_island(0)}
-      on.set={draft.move_departure(id, value.stated(), is_partial: true)}
+      at={run.start}
+      on.set={draft.move_departure(id, value, is_partial: true)}
     />
     <label>
+      "Clock"
+      <select
+        aria-label="Clock, {name}"
+        value={run.start.clock}
+        on.change={draft.change_departure(id, it => it.start.clock = value)}
+      >
+        for whose in WhoseClock.all { <option value={whose.name}>{whose.label}</option> }
+      </select>
+    </label>
+    if run.start.clock == :ship {
+      <p class="whole hint">
+        "Passengers leave when their ship's clock shows this time, so two ships whose clocks differ "
+        "can't share a tour."
+      </p>
+    }
+    <label class="whole">
       "Vehicle"
       <select
         aria-label="Vehicle, {name}"

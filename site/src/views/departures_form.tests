@@ -1,5 +1,8 @@
 import test_tabs { css, open_tab }
-import ../steps { call_off, choose, enter, give_own_start, irregular, open_with, result_at, scores }
+import ../steps {
+  call_off, choose, enter, give_own_start, irregular, keep_ships_clock, open_file, open_with,
+  result_at, scores, totals,
+}
 
 with test_tabs
 
@@ -125,4 +128,85 @@ test "the form removes one exception, and Undo brings it back" {
   expect scores(tab) == ["15", "16", "12"] and tab.count(css(".exceptions li")) == 3
   tab.click("Undo")
   expect scores(tab) == ["15", "15", "12"]
+}
+
+test "a departure that's put on the ship's clock keeps its digits, and is shown in ship time" {
+  tab = open_tab("/")
+  keep_ships_clock(tab, "A")
+  expect tab.value("Leaves (ship time), departure A") == "09:15"
+  expect tab.texts(css(".title .hint")) == [
+    "Back at the pier 13:05 ship time",
+    "Back at the pier 12:35 island time",
+    "Back at the pier 17:05 island time",
+  ]
+  expect tab.texts(css(".departures .clock"))
+    == ["09:15 ship time", "08:45 island time", "13:15 island time"]
+  expect tab.texts(css(".explorer .handle")) == ["A · 09:15 ship time"]
+  expect [0, 3, 6].map(visit => result_at(tab, visit)) == [
+    "Offered Aboard by 13:15 island time",
+    "Offered Aboard by 14:15 island time",
+    "Offered Aboard by 14:30 island time",
+  ]
+
+  for (visit, times) in [
+    ("Northern Lantern, Wed 19 May", "10:15 island time 09:15 ship time"),
+    ("Kittiwake, Wed 2 Jun", "09:45 island time 09:15 ship time"),
+  ] {
+    tab.click(visit)
+    expect tab.texts(css(".timetable tr", showing: "leaves the pier"))
+      == ["The tour leaves the pier {times}"]
+    tab.click("Close")
+  }
+
+  tab.click("Application")
+  expect tab.texts(css(".departure h3"))[0]
+    == "A Leaves at 09:15 ship time · Blue coach, 44 seats, 20 min turnaround"
+  leaves = tab.texts(css(".departure:first-of-type .offered td:nth-child(3)"))
+  expect leaves == List.filled(9, "09:15 ship time")
+  expect tab.count(css(".own-start")) == 0
+}
+
+test "changing the clock keeps the departure's exceptions" {
+  tab = open_tab("/")
+  give_own_start(tab, "Kittiwake, Fri 9 Jul", "09:00")
+  call_off(tab, "Lady Perpetua, Tue 4 May")
+  keep_ships_clock(tab, "A")
+  expect result_at(tab, 14) == "Offered Aboard by 13:40 island time"
+  expect tab.texts(css(".title .hint"))[0] == "Usually back at the pier 13:05 ship time"
+  for clock in ["Island's clock", "Ship's clock"] {
+    tab.type("Clock, departure A", clock)
+    expect tab.texts(css(".exceptions li"))
+      == ["Tue 4 May Not running", "Fri 9 Jul 09:00 island time"]
+  }
+}
+
+test "the clock is undone, redone, saved and copied, and a new departure has the island's" {
+  tab = open_tab("/")
+  keep_ships_clock(tab, "A")
+  tab.click("Undo")
+  expect tab.value("Leaves (island time), departure A") == "09:15" and tab.is_disabled("Undo")
+  expect tab.value("Clock, departure A") == "island" and totals(tab) == ["46", "1,136"]
+  tab.click("Redo")
+  expect tab.value("Clock, departure A") == "ship"
+  tab.reload()
+  expect tab.texts(css(".departures .clock"))[0] == "09:15 ship time"
+
+  tab.click("Save a copy")
+  other = open_tab("/", browser: "laptop")
+  open_file(other, tab.downloads()[0].text())
+  other.click("Departures")
+  other.click("Add a departure")
+  expect ["A", "B", "C", "D"].map(name => other.value("Clock, departure {name}"))
+    == ["ship", "island", "island", "island"]
+}
+
+test "a copy that was saved before there was a choice of clock is on the island's" {
+  tab = open_tab("/")
+  open_file(tab, """
+    \{"operator":"Ana","contact":"555","tour":"Caves","exceptions":[],
+    "route":\{"stops":[\{"id":3,"name":"Caves","drive":17,"stay":41}],"drive_back":22},
+    "vehicles":[\{"id":0,"name":"Jeep","seats":7,"turnaround":5}],
+    "departures":[\{"id":1,"start":\{"minutes":600},"vehicle":0}]}
+    """)
+  expect tab.texts(css(".departures .clock")) == ["10:00 island time"]
 }

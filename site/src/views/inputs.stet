@@ -5,7 +5,7 @@ import icons { Icon }
 import time { TimeOfDay }
 import widgets/toasts
 import ../rules/application { max_lines }
-import ../rules/clock { IslandTime, island_time }
+import ../rules/clock { IslandTime, StatedTime }
 
 // What's being typed in a number's field, and the number that it had before.
 data Entry { text: Text, before: Int }
@@ -65,19 +65,23 @@ pub view NumberField(
   </label>
 }
 
+pub view TimeField(label: Str, owner: Str, at: IslandTime, on.set: IslandTime, note: Str? = none) {
+  <StatedTimeField label={label} owner={owner} at={at.stated()} note={note} on.set={on.set(IslandTime { minutes: value.minutes })}/>
+}
+
 // The browser reports a change at each digit. That's kept from the page's own handler, which would
 // end the step to undo, so the step lasts until the focus leaves.
-pub view TimeField(label: Str, owner: Str, at: IslandTime, on.set: IslandTime, note: Str? = none) {
+pub view StatedTimeField(label: Str, owner: Str, at: StatedTime, on.set: StatedTime, note: Str? = none) {
   <label>
-    {label} " (island time)"
+    {label} " ({at.clock.name} time)"
     <input
       type="time"
-      aria-label="{label} (island time), {owner}"
+      aria-label="{label} ({at.clock.name} time), {owner}"
       aria-description={note}
       value={TimeOfDay.from_ms_since_midnight(at.minutes * 60_000)}
       on.change={
         event.stop_propagation()
-        on.set(island_time(value.hour, value.minute))
+        on.set(StatedTime { ..at, minutes: value.hour * 60 + value.minute })
       }
     />
     if note is some(text) { <small class="note">{text}</small> }

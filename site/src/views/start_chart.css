@@ -22,6 +22,7 @@ rect { fill: var(--color) }
   font-weight: 600;
   white-space: nowrap;
 }
+.handle :global(.clock) { color: inherit }
 
 /* The slider can't be seen, and covers the chart. It's wider by its thumb, so that the two line up. */
 input { position: absolute; inset: -1.3rem -20px 0; width: calc(100% + 40px); max-width: none; height: calc(100% + 1.3rem); margin: 0; opacity: 0; cursor: ew-resize; appearance: none }

@@ -1,7 +1,7 @@
 // How many visits a departure would serve with each usual start, with a slider to move it.
 import ../draft
 import ../rules/application { letter }
-import ../rules/clock { StatedTime, island_time }
+import ../rules/clock { IslandTime, StatedTime, WhoseClock, island_time }
 import ../rules/moves { Prospect }
 import ../rules/port
 import ../rules/rescue { with_start }
@@ -11,8 +11,14 @@ import ./times { AsStated }
 
 const step = 5
 
-const starts =
-  List.filled_by(whole_day.length() / step, index => whole_day.from.plus(index * step).stated())
+fn starts_on(clock: WhoseClock) -> List<StatedTime> {
+  first = StatedTime { minutes: whole_day.from.minutes, clock }
+  List.filled_by(whole_day.length() / step, index => first.plus(index * step))
+}
+
+// A chart on the ship's clock is laid out as for a ship that keeps the island's, so that on either
+// clock a start stands at its digits.
+fn on_scale(start: StatedTime) -> IslandTime { start.on_island(0) }
 
 // The whole hours around the starts that serve a visit. What own starts serve is in every bar, so
 // it doesn't make a start useful.
@@ -31,12 +37,14 @@ pub view StartChart(run: Run) {
   // None of these depends on where the departure is now, so dragging doesn't redo the chart.
   live departure = run.departure
   live route = draft.current.route
-  live runs = with_start(draft.runs, @departure, starts[0])
+  live clock = run.start.clock
+  live starts = starts_on(@clock)
+  live runs = with_start(draft.runs, @departure, @starts[0])
   live exceptions = draft.current.exceptions
-  live prospects = moves.prospects(starts, @departure, @route, @runs, @exceptions, port.season)
+  live prospects = moves.prospects(@starts, @departure, @route, @runs, @exceptions, port.season)
   live scale = scale_for(@prospects)
   live bars =
-    @prospects.filter(it => it.served > 0 and @scale.from <= it.start.on_island(0) <= @scale.to)
+    @prospects.filter(it => it.served > 0 and @scale.from <= on_scale(it.start) <= @scale.to)
 
   <div class="explorer">
     <h3>"Drag to try another usual start"</h3>
@@ -45,7 +53,7 @@ pub view StartChart(run: Run) {
       <Bars prospects={@bars} scale={@scale}/>
       <Slider run={run} scale={@scale} key={(@departure, @scale.from.minutes, @scale.to.minutes)}/>
     </div>
-    <Ruler scale={@scale}/>
+    <Ruler scale={@scale} ship_offset={if @clock == :ship { 0 } else { none }}/>
     <p class="key">
       <span><i class="served"></i>"Visits it would serve"</span>
       <span><i class="displaced"></i>"At another departure's cost"</span>
@@ -78,7 +86,7 @@ view Slider(run: Run, scale: Scale) {
     @finger = :settled
   }
 
-  place = scale.place(run.start.on_island(0))
+  place = scale.place(on_scale(run.start))
 
   <span class="marker" style.left="{place}%"></span>
   <span class="handle" style.left="{place}%" style.translate="{-place}% -80%">

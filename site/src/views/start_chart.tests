@@ -1,7 +1,10 @@
 import test_tabs { BrowserTab, css, open_tab }
+import ../rules/example { example }
+import ../rules/samples { on_ships_clock }
 import ../rules/slow_model
 import ../steps {
-  awkward, choose, enter, give_own_start, irregular, open_on_phone, open_with, scores,
+  awkward, choose, enter, give_own_start, irregular, keep_ships_clock, open_on_phone, open_with,
+  scores,
 }
 
 with test_tabs
@@ -137,4 +140,20 @@ test "the chart has a time on its ruler when the useful starts are all within an
   enter(tab, "Closes (island time), Old Wall Vineyard", "12:05")
   expect tab.count(css("rect.served")) == 5
   expect tab.count(css(".explorer .tick")) > 0
+}
+
+test "on the ship's clock, the chart is in ship time, and moving along it keeps that clock" {
+  tab = open_tab("/")
+  keep_ships_clock(tab, "A")
+  expect tab.texts(css(".explorer .tick"))
+    == ["08:00 ship time", "10:00 ship time", "12:00 ship time", "14:00 ship time"]
+  form = on_ships_clock(example, 'A', 9, 15)
+  for start in 6 * 60..22 * 60 by 25 {
+    after = slow_model.served(form, slow_model.moved(form.departures, 0, start), port.season)
+    expect bar_height(tab, "served", start) == after.count(pair => pair.0 == 0)
+  }
+
+  tab.type("Start of departure A", "645")
+  expect tab.value("Leaves (ship time), departure A") == "10:45"
+  expect tab.attribute("Start of departure A", "aria-valuetext") == "10:45 ship time"
 }
