@@ -74,7 +74,7 @@ html, body { background: var(--paper) }
 .entry > .title > input { flex: 1; min-width: 0; font-weight: 600 }
 .entry > .title > .hint { flex: 1 }
 .entry label { align-content: start; row-gap: 0.15rem; font-size: 0.87rem }
-.entry .note { color: var(--rescue); font-size: inherit; font-weight: 600 }
+:is(.entry, .exception) .note { color: var(--rescue); font-size: inherit; font-weight: 600 }
 .boxed { padding: 0.7rem; border: 1px solid var(--rule); border-radius: 0.7rem; background: var(--sheet) }
 .unit { flex: none; color: var(--muted-foreground); font-size: 0.8rem; font-weight: normal; white-space: nowrap }
 .hint { color: var(--muted-foreground); font-size: 0.87rem }

@@ -1,5 +1,7 @@
 import test_tabs { BrowserTab, css, open_tab }
-import ../steps { call_off, choose, give_own_start, open_file, result_at, scores, totals }
+import ../steps {
+  call_off, choose, give_own_start, keep_ships_clock, open_file, result_at, scores, totals,
+}
 
 with test_tabs
 
@@ -102,4 +104,40 @@ test "a file with an exception on a date with no ship, or two on one date, isn't
   expect scores(other)[0] == score
   expect other.is_visible("That file isn't a saved application, so nothing has changed.")
     == (score == "17")
+}
+
+test "on the ship's clock, an own start begins at that visit's start, in island time" {
+  tab = open_tab("/")
+  keep_ships_clock(tab, "A")
+  expect result_at(tab, 18) == "Offered Aboard by 14:15 island time"
+  tab.click("Northern Lantern, Tue 27 Jul")
+  expect chosen(tab) == ["Usual start, 09:15 ship time"] and tab.value(field) == "10:15"
+  if each(true, false) { tab.click("Not running") }
+  tab.click("Own start")
+  tab.click("Close")
+  expect tab.texts(css(".own-start")) == ["Own start, 10:15 island time"]
+  expect result_at(tab, 18) == "Offered Aboard by 14:15 island time"
+}
+
+test "of a day's two ships, it's the one whose timetable is open that an own start begins from" {
+  tab = open_tab("/")
+  keep_ships_clock(tab, "A")
+  (ship, start) = each(("Halcyon Star", "08:15"), ("Marigold Queen", "09:15"))
+  tab.click("{ship}, Fri 11 Jun")
+  tab.click("Own start")
+  expect tab.texts(css(".own-start")) == List.filled(2, "Own start, {start} island time")
+}
+
+test "a start that falls on another day says so, and an own start begins at the nearest minute" {
+  (usual, visit, shown, note, own) = each(
+    ("00:30", "Sapphire Tern, Fri 28 May", "22:30", "the day before", "00:00"),
+    ("23:00", "Northern Lantern, Wed 19 May", "00:00", "next day", "23:59"),
+  )
+
+  tab = open_tab("/")
+  keep_ships_clock(tab, "A", start: usual)
+  tab.click(visit)
+  expect tab.value(field) == shown and tab.texts(css(".exception .note")) == [note]
+  tab.click("Own start")
+  expect tab.value(field) == own and tab.count(css(".exception .note")) == 0
 }

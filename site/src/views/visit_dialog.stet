@@ -39,7 +39,7 @@ pub view VisitDialog(route: Route, finding: Finding, on.close) {
         <Icon name={icons.x}/>
       </button>
     </div>
-    <ExceptionFields departure={finding.departure} date={finding.date}/>
+    <ExceptionFields departure={finding.departure} date={finding.date} offset={visit.offset}/>
     <Ruling route={route} finding={finding} on.move={on.close()}/>
     <div>
       <Ruler scale={whole_day}/>
