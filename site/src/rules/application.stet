@@ -187,14 +187,17 @@ pub spec fn Application.start_on(self, date: time.Date, departure: Departure) ->
 }
 
 // A departure that comes first, and would still have this one's vehicle when it's due to leave, if
-// both keep their usual starts.
-pub fn Application.rival_of(self, run: Run) -> Run? {
-  @runs().first_where(other => {
-    other.vehicle == run.vehicle
-      and other.rank(0) < run.rank(0)
-      and run.start.on_island(0)
-        < other.start.on_island(0).plus(@route.duration() + other.turnaround)
-  })
+// both keep their usual starts. Between two clocks that depends on the ship, so it's the one that
+// does so at most visits, and is given with how many those are.
+pub fn Application.rival_of(self, run: Run) -> (Run, Int)? {
+  offsets = port.season.flat_map(day => day.visits.map(visit => visit.offset))
+  (others, tour) = (@runs().filter(other => other.vehicle == run.vehicle), @route.duration())
+  counted = others.map(other => (other, offsets.count(offset => {
+    free = other.start.on_island(offset).plus(tour + other.turnaround)
+    other.rank(offset) < run.rank(offset) and run.start.on_island(offset) < free
+  })))
+
+  counted.filter(((_, visits)) => visits > 0).min_by(((_, visits)) => -visits)
 }
 
 pub fn Application.add_stop(edit self) -> Id? {

@@ -84,18 +84,28 @@ view DepartureFields(run: Run) {
         }
       </select>
     </label>
-    if draft.current.rival_of(run) is some(rival) {
-      <p class="whole hint warning overlap">
-        "This overlaps departure {letter(rival.departure)} in the same vehicle. On dates when both keep "
-        "their usual starts, it's offered only if {letter(rival.departure)} isn't."
-      </p>
-    }
+    <Overlap run={run}/>
     if not exceptions.is_empty() {
       <ul class="whole exceptions" aria-label="Exceptions, {name}">
         for exception in exceptions key exception.date { <ExceptionLine exception={exception}/> }
       </ul>
     }
   </div>
+}
+
+view Overlap(run: Run) {
+  (rival, visits) = draft.current.rival_of(run) else return
+  other = letter(rival.departure)
+
+  <p class="whole hint warning overlap">
+    if run.start.clock == :island and rival.start.clock == :island {
+      "This overlaps departure {other} in the same vehicle. On dates when both keep their usual "
+      "starts, it's offered only if {other} isn't."
+    } else {
+      "At {visits} of the {port.visit_count} visits, this overlaps departure {other} in the same "
+      "vehicle. If both keep their usual starts there, it's offered only if {other} isn't."
+    }
+  </p>
 }
 
 view ExceptionLine(exception: Exception) {

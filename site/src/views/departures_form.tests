@@ -210,3 +210,32 @@ test "a copy that was saved before there was a choice of clock is on the island'
     """)
   expect tab.texts(css(".departures .clock")) == ["10:00 island time"]
 }
+
+test "between two clocks, an overlap is counted visit by visit" {
+  tab = open_tab("/")
+  keep_ships_clock(tab, "C")
+
+  // The minibus is free at 12:50 island time. Six ships are an hour ahead, and three are two.
+  expect tab.texts(css(".overlap")) == [
+    "At 9 of the 24 visits, this overlaps departure B in the same vehicle. If both keep their usual starts there, it's offered only if B isn't.",
+  ]
+  enter(tab, "Leaves (ship time), departure C", "14:49")
+  expect tab.has_text(css(".overlap"), "At 3 of the 24 visits")
+  enter(tab, "Leaves (ship time), departure C", "14:50")
+  expect tab.count(css(".overlap")) == 0
+
+  // Which of the two comes first now depends on the ship, so each is warned of the other.
+  enter(tab, "Leaves (ship time), departure C", "09:00")
+  expect tab.texts(css(".overlap")).map(text => text.cut_text(" in the same").0) == [
+    "At 9 of the 24 visits, this overlaps departure C",
+    "At 15 of the 24 visits, this overlaps departure B",
+  ]
+}
+
+test "of two departures that come first, the warning names the earlier letter" {
+  tab = open_tab("/")
+  tab.click("Departures")
+  for name in ["B", "C"] { tab.type("Vehicle, departure {name}", "Blue coach") }
+  enter(tab, "Leaves (island time), departure C", "10:00")
+  expect tab.texts(css(".overlap"))[1].starts_with("This overlaps departure A ")
+}
