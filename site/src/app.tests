@@ -6,6 +6,7 @@ import ./rules/example { example }
 import ./rules/exceptions { Exception, Instead }
 import ./rules/port
 import ./rules/route { Hours, Route, Stop }
+import ./rules/samples { on_ships_clock }
 import ./steps { open_on_phone, open_with, scores }
 
 with test_tabs
@@ -69,6 +70,9 @@ fn largest() -> Application {
     contact: example.contact,
     tour: name,
   ) else panic("the ids don't fit together")
+
+  // Every other departure is on the ship's clock.
+  for id in 0..12 by 2 { form = on_ships_clock(form, u8('A' + id), 9, id * 30) }
 
   // Every other date has an exception for each departure.
   for day in 0..port.season.size by 2 {

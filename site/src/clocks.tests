@@ -4,7 +4,7 @@ import ./rules/application { Application, Departure }
 import ./rules/example { example }
 import ./rules/port
 import ./rules/slow_model { Outcome, Ruling, in_words, letter_of }
-import ./steps { awkward, choose, effect_in_words, irregular, open_with, time_on }
+import ./steps { awkward, choose, effect_in_words, irregular, open_with, time_on, two_clocks }
 
 with test_tabs
 
@@ -14,6 +14,13 @@ const ticks: List<Int> = [8 * 60, 12 * 60, 16 * 60, 20 * 60]
 fn island(minutes: Int) -> Text { time_on("island", minutes) }
 
 fn ship(minutes: Int) -> Text { time_on("ship", minutes) }
+
+// A time on the clock of the departure's usual start.
+fn stated(departure: Departure, minutes: Int) -> Text {
+  if departure.start.clock == :ship { ship(minutes) } else { island(minutes) }
+}
+
+fn usual(departure: Departure) -> Text { stated(departure, departure.start.minutes) }
 
 // Whatever looks like a time, with any note of its day and the two words that follow it.
 fn times_in(text: Str) -> List<Text> {
@@ -57,8 +64,9 @@ fn season_times(
   rulings: [Ruling],
 ) -> List<(Text, List<Text>)> {
   start = chosen.start.minutes
-  as_usual = rulings.filter(it => own_start_of(it.outcome, form).is_empty())
-  shifts = List.filled_by(2 * 1440, it => it - 1440).filter(it => as_usual.any(r => r.shift == it))
+  for_season = rulings.filter(it => it.is_for_season)
+  shifts =
+    List.filled_by(2 * 1440, it => it - 1440).filter(it => for_season.any(r => r.shift == it))
   offered = rulings.map(it => it.outcome).filter(it => it.is_offered())
 
   // The chart picks its own hours, which are whole ones between the slider's ends.
@@ -66,10 +74,10 @@ fn season_times(
   gap = ((to - from) / 60).ceil_div(5)
   hours = List.filled_by(24, it => it * 60).filter(it => from < it < to and it / 60 % gap == 0)
   [
-    (".departures", form.departures.map(it => island(it.start.minutes))),
-    (".explorer .handle", [island(start)]),
-    (".explorer .ruler", hours.map(island)),
-    (".shifts", shifts.sorted_by(it => it.abs()).map(it => island(start + it))),
+    (".departures", form.departures.map(usual)),
+    (".explorer .handle", [usual(chosen)]),
+    (".explorer .ruler", hours.map(it => stated(chosen, it))),
+    (".shifts", shifts.sorted_by(it => it.abs()).map(it => stated(chosen, start + it))),
     (".findings thead", ticks.map(island)),
     (".findings .own-start", rulings.flat_map(it => own_start_of(it.outcome, form))),
     (".findings .result", offered.map(it => island(it.aboard - it.visit.offset))),
@@ -80,8 +88,8 @@ fn slider_end(tab: BrowserTab, name: Str) -> Int {
   tab.attribute(css("input[type=range]"), name)?.to_int() else panic("the slider has no {name}")
 }
 
-test "each departure's season is in island time, and has the model's results" {
-  form = each(example, awkward, irregular)
+test "each departure's season is on the right clocks, and has the model's results" {
+  form = each(example, awkward, irregular, two_clocks)
   tab = open_with(form)
   tab.click("Departures")
   tour = form.route.stops.sum(stop => stop.drive + stop.stay) + form.route.drive_back
@@ -92,13 +100,13 @@ test "each departure's season is in island time, and has the model's results" {
     choose(tab, position)
     if tab.count(css(".shifts .link"), showing: "Show all") > 0 { tab.click(css(".shifts .link")) }
     rulings = slow_model.rulings(form, departure.id, port.season)
-    returns = (".title .hint", form.departures.map(it => island(it.start.minutes + tour)))
+    returns = (".title .hint", form.departures.map(it => stated(it, it.start.minutes + tour)))
     expect_times(tab, "body", season_times(tab, form, departure, rulings) + [returns, listed])
     expect tab.texts(css(".result strong")) == rulings.map(it => it.result)
 
-    start = island(departure.start.minutes)
+    start = usual(departure)
     expect tab.attribute(css("input[type=range]"), "aria-valuetext") == start
-    expect tab.value("Leaves (island time), departure {letter_of(departure)}") == start[..5]
+    expect tab.value("Leaves ({start[6..]}), departure {letter_of(departure)}") == start[..5]
   }
 }
 
@@ -150,8 +158,16 @@ fn people_at(leaves: Int, boats: [Int]) -> Text {
 
 test "every visit's timetable has the model's steps, each on the right two clocks" {
   set_time_limit(120s)
-  (form, position) =
-    each((example, 0), (example, 2), (awkward, 1), (awkward, 2), (awkward, 4), (irregular, 0))
+  (form, position) = each(
+    (example, 0),
+    (example, 2),
+    (awkward, 1),
+    (awkward, 2),
+    (awkward, 4),
+    (irregular, 0),
+    (two_clocks, 1),
+    (two_clocks, 2),
+  )
   tab = open_with(form)
   choose(tab, position)
   departure = form.departures[position]
@@ -166,14 +182,10 @@ test "every visit's timetable has the model's steps, each on the right two clock
     offset = ruling.outcome.visit.offset
     expect tab.texts(css(".timetable .event")) == story.map(step => step.0)
     expect_times(tab, "dialog", [
-      (".exception", [island(departure.start.minutes)]),
+      (".exception", [usual(departure)]),
       (
         ".ruling",
-        if ruling.shift is some(shift) {
-          [island(ruling.outcome.departure.start.minutes + shift)]
-        } else {
-          []
-        },
+        if ruling.shift is some(shift) { [island(ruling.outcome.start() + shift)] } else { [] },
       ),
       ("dialog .ruler", ticks.map(island) + ticks.map(tick => ship(tick + offset))),
       (".timetable", story.flat_map(step => [island(step.1 - offset), ship(step.1)])),
@@ -199,8 +211,8 @@ test "the port's list has every visit on the right two clocks" {
   expect_times(tab, "body", [("tbody", times)])
 }
 
-test "the finished application has each offer in its ship's time, and the rest in the island's" {
-  form = each(example, awkward, irregular)
+test "the finished application has each offer in its ship's time, and the rest on their own clocks" {
+  form = each(example, awkward, irregular, two_clocks)
   tab = open_with(form)
   tab.click("Application")
   rulings = form.departures.flat_map(it => slow_model.rulings(form, it.id, port.season))
@@ -209,7 +221,7 @@ test "the finished application has each offer in its ship's time, and the rest i
   hours = form.route.stops.filter_map(stop => stop.hours)
   expect_times(tab, "body", [
     (".itinerary", hours.flat_map(it => [island(it.opens.minutes), island(it.closes.minutes)])),
-    (".departure h3", form.departures.map(it => island(it.start.minutes))),
+    (".departure h3", form.departures.map(usual)),
     (
       ".offered td:nth-child(n+3)",
       offered.flat_map(it => [it.leaves, it.aboard, it.visit.all_aboard.reading].map(ship)),

@@ -5,7 +5,9 @@ import time
 import ./rules/application { Application, Departure, Vehicle }
 import ./rules/clock { island_time }
 import ./rules/route { Hours, Route, Stop }
-import ./rules/samples { august, july, june, may, not_running, own_start, with_exceptions }
+import ./rules/samples {
+  august, july, june, may, not_running, on_ships_clock, own_start, with_exceptions,
+}
 import ./rules/slow_model
 
 // Types an entry and finishes it.
@@ -129,6 +131,17 @@ pub const irregular: Application = with_exceptions(awkward, [
   not_running('C', june(11)),
   not_running('F', may(8)),
 ])
+
+// The same again, with three departures on the ship's clock. On 11 June, F is in its own way. C's
+// start falls on the day before for a ship that's ahead, and it serves only by its own start.
+pub const two_clocks: Application = with_two_clocks()
+
+fn with_two_clocks() -> Application {
+  var form = with_exceptions(irregular, [own_start('C', may(4), 9, 0)])
+  form = on_ships_clock(form, 'B', 11, 8)
+  form = on_ships_clock(form, 'C', 0, 20)
+  on_ships_clock(form, 'F', 11, 8)
+}
 
 const cave_hours = Hours {
   opens: island_time(8, 35),

@@ -192,10 +192,15 @@ pub spec fn Application.start_on(self, date: time.Date, departure: Departure) ->
 pub fn Application.rival_of(self, run: Run) -> (Run, Int)? {
   offsets = port.season.flat_map(day => day.visits.map(visit => visit.offset))
   (others, tour) = (@runs().filter(other => other.vehicle == run.vehicle), @route.duration())
-  counted = others.map(other => (other, offsets.count(offset => {
-    free = other.start.on_island(offset).plus(tour + other.turnaround)
-    other.rank(offset) < run.rank(offset) and run.start.on_island(offset) < free
-  })))
+  counted = others.map(
+    other => (
+      other,
+      offsets.count(offset => {
+        free = other.start.on_island(offset).plus(tour + other.turnaround)
+        other.rank(offset) < run.rank(offset) and run.start.on_island(offset) < free
+      }),
+    )
+  )
 
   counted.filter(((_, visits)) => visits > 0).min_by(((_, visits)) => -visits)
 }

@@ -66,12 +66,24 @@ pub view NumberField(
 }
 
 pub view TimeField(label: Str, owner: Str, at: IslandTime, on.set: IslandTime, note: Str? = none) {
-  <StatedTimeField label={label} owner={owner} at={at.stated()} note={note} on.set={on.set(IslandTime { minutes: value.minutes })}/>
+  <StatedTimeField
+    label={label}
+    owner={owner}
+    at={at.stated()}
+    note={note}
+    on.set={on.set(IslandTime { minutes: value.minutes })}
+  />
 }
 
 // The browser reports a change at each digit. That's kept from the page's own handler, which would
 // end the step to undo, so the step lasts until the focus leaves.
-pub view StatedTimeField(label: Str, owner: Str, at: StatedTime, on.set: StatedTime, note: Str? = none) {
+pub view StatedTimeField(
+  label: Str,
+  owner: Str,
+  at: StatedTime,
+  on.set: StatedTime,
+  note: Str? = none,
+) {
   <label>
     {label} " ({at.clock.name} time)"
     <input

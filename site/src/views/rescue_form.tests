@@ -1,5 +1,5 @@
 import test_tabs { css, open_tab }
-import ../steps { open_file, scores, totals }
+import ../steps { keep_ships_clock, open_file, result_at, scores, totals }
 
 with test_tabs
 
@@ -72,4 +72,15 @@ test "two tabs keep each other's exceptions, and a rescue doesn't alter them" {
   second.click("Rescue dates")
   expect first.texts(css(".exception label:has(:checked)")) == ["Not running"]
   expect scores(first) == ["18", "19", "15"]
+}
+
+test "on the ship's clock, a date is rescued from the start that its visit would have" {
+  tab = open_tab("/")
+  keep_ships_clock(tab, "A", start: "10:45")
+  expect result_at(tab, 10).starts_with("Fits 25 min later")
+  expect result_at(tab, 11).starts_with("Fits 5 min later")
+  tab.click("Rescue dates")
+  of_a = tab.texts(css("[aria-label='Exceptions, departure A'] li"))
+  expect of_a.has("Thu 17 Jun 12:10 island time") and of_a.has("Wed 23 Jun 08:50 island time")
+  expect tab.value("Leaves (ship time), departure A") == "10:45"
 }

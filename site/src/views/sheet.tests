@@ -5,7 +5,9 @@ import ../rules/example { example }
 import ../rules/port
 import ../rules/samples { june, may, not_running, own_start, with_exceptions }
 import ../rules/slow_model { Ruling }
-import ../steps { awkward, date_in_words, enter, irregular, open_with, time_on }
+import ../steps {
+  awkward, date_in_words, enter, irregular, keep_ships_clock, open_with, time_on, two_clocks,
+}
 
 with test_tabs
 
@@ -99,7 +101,7 @@ fn line_for(ruling: Ruling, form: Application) -> List<Text> {
     offer.vehicle.name,
     "{offer.vehicle.seats}",
     if ruling.result == "Offered" { "no" } else { "yes" },
-    time_on("island", offer.departure.start.minutes),
+    time_on("island", offer.start()),
     time_on("ship", offer.leaves),
     time_on("island", offer.aboard - offer.visit.offset),
     time_on("ship", offer.aboard),
@@ -113,7 +115,7 @@ fn line_for(ruling: Ruling, form: Application) -> List<Text> {
 }
 
 test "every cell of the spreadsheet is the model's, under the right heading" {
-  form = each(example, awkward, irregular)
+  form = each(example, awkward, irregular, two_clocks)
   tab = open_with(form)
   if form == awkward {
     // These two serve no visit, and so would hold the application back.
@@ -321,4 +323,15 @@ test "each of a shift's counts has one line, on paper and on any screen, and the
   room = tab.bounding_box(css("article footer")).width
   expect tab.bounding_boxes(css("article table")).all(box => box.width <= room + 0.5)
   expect not tab.overflows_horizontally(css(".missed td"))
+}
+
+test "the spreadsheet has a start on the ship's clock on both clocks, and not as an own start" {
+  tab = open_tab("/")
+  keep_ships_clock(tab, "A", start: "10:45")
+  tab.click("Application")
+  tab.click("Download the offers as CSV")
+  lines = tab.downloads()[0].text().lines().filter(line => line.contains(",A,"))
+  expect lines.filter(line => line.starts_with("2027-05-28")) == [
+    "2027-05-28,Sapphire Tern,A,Blue coach,44,no,08:45 island time,10:45 ship time,13:35 island time,15:35 ship time,17:00 ship time,no",
+  ]
 }

@@ -1,5 +1,9 @@
 import test_tabs { css, open_tab }
-import ../steps { enter, give_own_start, result_at, scores }
+import ../rules/application
+import ../rules/example { example }
+import ../rules/route { Route, Stop }
+import ../rules/samples { on_ships_clock }
+import ../steps { call_off, enter, give_own_start, keep_ships_clock, open_with, result_at, scores }
 
 with test_tabs
 
@@ -48,4 +52,27 @@ test "the shifts count with the exceptions in place, and leave out those from th
   expect tab.texts(css(".shift"))[0]
     == "10 min later 09:25 island time Gains 1 offer Loses none Move"
   expect tab.is_visible("Show all 4 shifts")
+}
+
+test "on the ship's clock, the shifts are in ship time, and taking one keeps that clock" {
+  tab = open_tab("/")
+  keep_ships_clock(tab, "A")
+
+  // On 11 June, Halcyon Star would then have the coach before Marigold Queen.
+  expect tab.texts(css(".shift"))[1] == "20 min later 09:35 ship time Gains 6 offers Loses 1 Move"
+  tab.click("Move 20 min later")
+  expect scores(tab)[0] == "14" and tab.value("Leaves (ship time), departure A") == "09:35"
+}
+
+test "the list says so if the only shifts are those that have to be own starts" {
+  // This short tour misses a late ship, an early one, and the second ship on 11 June.
+  route = Route { stops: [Stop { id: 0, name: "Fort", drive: 10, stay: 25 }], drive_back: 10 }
+  short = application.filled_in(route, example.vehicles, example.departures[..1])
+    else panic("the ids don't fit together")
+  tab = open_with(on_ships_clock(short, 'A', 11, 10))
+  hint = "Its shifts work only as own starts. Choose a visit to take one."
+  expect scores(tab) == ["21"] and not tab.is_visible(hint)
+  give_own_start(tab, "Sapphire Tern, Wed 21 Jul", "13:00")
+  call_off(tab, "Kittiwake, Sun 22 Aug")
+  expect scores(tab) == ["22"] and tab.is_visible(hint)
 }

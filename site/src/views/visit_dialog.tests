@@ -3,8 +3,8 @@ import ../rules/example { example }
 import ../rules/port
 import ../rules/slow_model { Ruling }
 import ../steps {
-  call_off, choose, effect_in_words, enter, give_own_start, irregular, open_with, result_at, scores,
-  time_on, totals,
+  call_off, choose, effect_in_words, enter, give_own_start, irregular, keep_ships_clock, open_with,
+  result_at, scores, time_on, totals, two_clocks,
 }
 
 with test_tabs
@@ -104,9 +104,10 @@ fn paragraphs_for(ruling: Ruling) -> List<Text> {
     "No start time fits" =>
       "No start time fits this visit. Only a change to the tour or its vehicle could help."
     "Other departures in the way" => "By itself it could serve this visit, but at every start that suits, another departure needs its vehicle or its seats in the boats."
+    "Fits as an own start" => "Fits as an own start, at {time_on("island", outcome.start())}. The day's ships then have one start between them."
     "Not running this date" => return ["{name} isn't offered. Not running this date."]
     else => {
-      start = outcome.departure.start.minutes + (ruling.shift else panic("there's no shift"))
+      start = outcome.start() + (ruling.shift else panic("there's no shift"))
       "{ruling.result}, at {time_on("island", start)}. That's the smallest shift that rescues it."
     }
   }
@@ -116,7 +117,7 @@ fn paragraphs_for(ruling: Ruling) -> List<Text> {
 
 test "each visit's ruling is the slow model's" {
   set_time_limit(120s)
-  (form, position) = each((example, 1), (irregular, 1))
+  (form, position) = each((example, 1), (irregular, 1), (two_clocks, 2))
   tab = open_with(form)
   choose(tab, position)
   for row, ruling in slow_model.rulings(form, form.departures[position].id, port.season) {
@@ -230,4 +231,50 @@ test "a shift's gains and losses have one line, on any screen" {
   expect tab.texts(counts) == ["gains 1 offer and loses none", "gains 2 offers and loses 3"]
   expect tab.bounding_boxes(counts).all(box => box.height < 30.0)
   expect not tab.overflows_horizontally(css("dialog, .way"))
+}
+
+test "on the ship's clock, a shift for one date is in island time, and for the season in ship time" {
+  tab = open_tab("/")
+  keep_ships_clock(tab, "A")
+  expect result_at(tab, 1) == "Fits 20 min later Old Wall Vineyard isn't open yet"
+  tab.click("Halcyon Star, Sat 8 May")
+  tab.click("For this date")
+  expect tab.texts(css(".own-start")) == ["Own start, 08:35 island time"]
+  expect result_at(tab, 1) == "Offered Aboard by 12:35 island time"
+
+  tab.click("Undo")
+  tab.click("Halcyon Star, Sat 8 May")
+  tab.click("For the season")
+  expect tab.is_visible("Departure A now leaves at 09:35 ship time.")
+  expect tab.value("Leaves (ship time), departure A") == "09:35"
+  tab.click("Northern Lantern, Wed 19 May")
+  expect tab.texts(css(".timetable tr", showing: "leaves the pier"))
+    == ["The tour leaves the pier 10:35 island time 09:35 ship time"]
+}
+
+test "a start that falls on the day before isn't offered, and its shift is counted from then" {
+  tab = open_tab("/")
+  keep_ships_clock(tab, "A", start: "00:30")
+  expect result_at(tab, 5).starts_with("Fits 10 h 5 min later Leaves 9 h 50 min too soon")
+  tab.click("Sapphire Tern, Fri 28 May")
+  expect tab.texts(css(".timetable tr", showing: "leaves the pier"))
+    == ["The tour leaves the pier (−1 day) 22:30 island time 00:30 ship time"]
+  tab.click("For this date")
+  expect tab.texts(css(".own-start")) == ["Own start, 08:35 island time"]
+}
+
+test "a ship that waits for the other's tour is rescued by an own start, and not for the season" {
+  tab = open_tab("/")
+  keep_ships_clock(tab, "A", start: "10:00")
+  expect [result_at(tab, 8), result_at(tab, 9)] == [
+    "Offered Aboard by 13:00 island time",
+    "Fits as an own start Vehicle is busy with departure A for Halcyon Star",
+  ]
+
+  // Halcyon Star can't have a start as late as Marigold Queen's.
+  tab.click("Marigold Queen, Fri 11 Jun")
+  expect tab.texts(css(".way")) == ["For this date gains 1 offer and loses 1"]
+  tab.click("For this date")
+  expect result_at(tab, 9) == "Offered Aboard by 14:30 island time"
+  expect result_at(tab, 8).ends_with("Misses the safety margin by 45 min")
 }
