@@ -78,13 +78,19 @@ pub fn plan_day(route: Route, runs: [Run], day: PortDay) -> DayPlan {
 }
 
 // One departure, to be tried for one ship.
-data Turn { rank: (Int, Int), run: Run, visit: Visit }
+data Turn { rank: (Int, Int), run: read Run, visit: read Visit }
 
 // Where the rank is the same, the ships keep the port's order.
 fn turns_in_order(runs: [Run], day: PortDay) -> List<Turn> {
-  turns =
-    runs.flat_map(run => day.visits.map(visit => Turn { rank: run.rank(visit.offset), run, visit }))
-  turns.sorted_by(turn => turn.rank)
+  var turns = List<Turn>()
+  for run in runs {
+    for visit in day.visits {
+      turns.push(Turn { rank: run.rank(visit.offset), run, visit })
+    }
+  }
+
+  turns.sort_by(turn => turn.rank)
+  turns
 }
 
 spec fn is_ahead_of(offer: Trip, turn: Turn) -> Bool {
