@@ -28,7 +28,10 @@ pub type DayPlan { pub readonly offers: List<Trip>, pub readonly misses: List<Ve
         and promises.seats_are_not_shared(@offers[earlier], @offers[later])
     }
   }
-  claim every miss in @misses { not miss.is_offered() }
+  claim every miss in @misses {
+    not miss.is_offered() and promises.leaves_as_entered(miss.trip)
+  }
+  claim every offer in @offers { promises.leaves_as_entered(offer) }
 
   // No vehicle is held past midnight, so the plans of two days can't clash.
   claim every offer in @offers {
@@ -82,15 +85,50 @@ data Turn { rank: (Int, Int), run: read Run, visit: read Visit }
 
 // Where the rank is the same, the ships keep the port's order.
 fn turns_in_order(runs: [Run], day: PortDay) -> List<Turn> {
+  claim result.size == runs.size * day.visits.size
+  claim every turn in result {
+    runs.has(turn.run) and day.visits.has(turn.visit) and is_ranked(turn)
+  }
+
+  claim every run in runs {
+    every visit in day.visits {
+      any turn in result { turn.run == run and turn.visit == visit }
+    }
+  }
+
+  claim every later in 0..result.size {
+    every earlier in 0..later { result[earlier].rank <= result[later].rank }
+  }
+
+  claim if are_told_apart(runs, day) { are_different(result) }
+
   var turns = List<Turn>()
-  for run in runs {
-    for visit in day.visits {
+  for runs_done, run in runs {
+    invariant every turn in turns { runs[..runs_done].has(turn.run) }
+    invariant if are_told_apart(runs, day) { are_different(turns) }
+
+    for visits_done, visit in day.visits {
+      invariant every turn in turns {
+        runs[..runs_done].has(turn.run)
+          or (turn.run == run and day.visits[..visits_done].has(turn.visit))
+      }
+
+      invariant if are_told_apart(runs, day) { are_different(turns) }
+
       turns.push(Turn { rank: run.rank(visit.offset), run, visit })
     }
   }
 
   turns.sort_by(turn => turn.rank)
   turns
+}
+
+spec fn is_ranked(turn: Turn) -> Bool {
+  turn.rank == (promises.on_island(turn.run.start, turn.visit), turn.run.departure)
+}
+
+spec fn are_different(turns: [Turn]) -> Bool {
+  turns.all_distinct(turn => (turn.run.departure, turn.visit.id))
 }
 
 spec fn is_ahead_of(offer: Trip, turn: Turn) -> Bool {
@@ -174,7 +212,7 @@ pub fn DayPlan.verdict(self, run: Run, visit: Visit) -> Verdict? {
 }
 
 fn DayPlan.consider(edit self, route: Route, weekday: Weekday, turn: Turn) {
-  proved require turn.rank == turn.run.rank(turn.visit.offset)
+  proved require is_ranked(turn)
   proved require every offer in @offers { is_ahead_of(offer, turn) }
   claim had_its_turn(@offers, turn.run, turn.visit, route, weekday)
   claim if have_earliest_seats(old @offers) { have_earliest_seats(@offers) }

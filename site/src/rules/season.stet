@@ -1,6 +1,7 @@
 // Tries an application against every day of a season.
 import time
 import ./application { Application, Departure }
+import ./clock { StatedTime }
 import ./day_plan { Verdict, plan_day }
 import ./exceptions { Exception, Instead, runs_on }
 import ./promises
@@ -118,9 +119,11 @@ fn shift_for_season(case: Case, remedy: Remedy) -> Int? {
 spec fn is_true(finding: Finding, route: Route, runs: [Run], day: PortDay) -> Bool {
   finding.date == day.date
     and day.visits.has(finding.visit)
+    and (if finding.season_shift is some(minutes) { finding.remedy == :shift(minutes) })
     and if finding.verdict is some(verdict) {
       runs.has(verdict.trip.run)
         and (verdict.trip.run.departure, verdict.trip.visit) == (finding.departure, finding.visit)
+        and promises.leaves_as_entered(verdict.trip)
         and follows_the_plan(finding, verdict, route, runs, day)
     } else {
       finding.remedy == :not_running and every run in runs { run.departure != finding.departure }
@@ -145,10 +148,19 @@ spec fn follows_the_plan(
       }
     }
   } else {
+    case = Case { route, runs, day, run: trip.run, visit: trip.visit, start: trip.start }
     not promises.is_offered(planned, trip.run, trip.visit)
-      and Case { route, runs, day, run: trip.run, visit: trip.visit, start: trip.start }.is_true(
-        finding.remedy
-      )
+      and case.is_true(finding.remedy)
+      and (finding.season_shift is not none) == has_season_shift(finding, case)
+  }
+}
+
+// A shift is given for the season just if the usual start, moved by it, would rescue the visit.
+spec fn has_season_shift(finding: Finding, case: Case) -> Bool {
+  finding.exception is none and finding.remedy is :shift(minutes) and any usual: StatedTime {
+    (usual.minutes, usual.clock) == (case.run.start.minutes + minutes, case.run.start.clock)
+      and 0 <= usual.minutes < 24 * 60
+      and case.rescues_at(usual)
   }
 }
 
@@ -234,11 +246,26 @@ spec fn is_on_the_form(offer: Trip, date: time.Date, application: Application) -
     (departure.id, departure.vehicle) == (run.departure, run.vehicle)
       and application.start_on(date, departure) == run.start
   })
+    and promises.leaves_as_entered(offer)
     and every vehicle in application.vehicles {
       if vehicle.id == run.vehicle {
         (vehicle.seats, vehicle.turnaround) == (run.seats, run.turnaround)
       }
     }
+}
+
+// What the brochure promises: on the ship's clock, and with no exception that date, an offer leaves
+// when that ship's clock shows the time on the form.
+pub proof fn the_ships_clock_is_kept(application: Application, day: PortDay, departure: Departure) {
+  require application.departures.has(departure) and departure.start.clock == :ship
+  require application.exception_on(day.date, departure.id) is none
+  claim if plan_day(application.route, application.runs_on(day.date), day) returns plan {
+    every offer in plan.offers {
+      if offer.run.departure == departure.id {
+        offer.start.minutes + offer.visit.offset == departure.start.minutes
+      }
+    }
+  }
 }
 
 pub fn count_for(trips: [Trip], departure: Int) -> Int {
