@@ -107,12 +107,7 @@ fn turns_in_order(runs: [Run], day: PortDay) -> List<Turn> {
     invariant every turn in turns { runs[..runs_done].has(turn.run) }
     invariant if are_told_apart(runs, day) { are_different(turns) }
 
-    for visits_done, visit in day.visits {
-      invariant every turn in turns {
-        runs[..runs_done].has(turn.run)
-          or (turn.run == run and day.visits[..visits_done].has(turn.visit))
-      }
-
+    for visit in day.visits {
       invariant if are_told_apart(runs, day) { are_different(turns) }
 
       turns.push(Turn { rank: run.rank(visit.offset), run, visit })

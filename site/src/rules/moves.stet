@@ -140,7 +140,6 @@ pub proof fn an_own_start_moves_one_run(
     and has_given_own_start(taken, form, run.departure, date, start)
   claim taken.runs_on(date) == with_start(form.runs_on(date), run.departure, start.stated())
 
-  prove taken.runs() == form.runs()
   prove every usual in form.runs() {
     if usual.departure == run.departure { run_on(date, usual, form.exceptions) is not none }
   }

@@ -57,7 +57,6 @@ fn rescue_date(edit form: Application, limit: Limit, day: PortDay) {
   loop {
     invariant only_adds_own_starts(form, old form, limit, [day])
     invariant keeps_every_offer(form, old form, day)
-    invariant every it in form.exceptions { it.date == day.date or (old form).exceptions.has(it) }
 
     (run, start) = first_rescue(form, limit, day) else break
     spec before = form
