@@ -13,7 +13,7 @@ from pathlib import Path
 MISTAKES = [
     # The kinds that got past the tests while the page was being built.
     ("the bar for getting ashore runs until the tour leaves", "test views/season_check.tests",
-     "views/day_bar.stet", "to={trip.gathered()}", "to={trip.run.start}"),
+     "views/day_bar.stet", "to={trip.gathered()}", "to={trip.start}"),
     ("the bar for getting aboard runs until the deadline", "test views/season_check.tests",
      "views/day_bar.stet", "to={trip.back.done}", "to={visit.deadline()}"),
     ("a row swaps quay and shuttle", "test views/season_check.tests",
@@ -28,7 +28,7 @@ MISTAKES = [
      "checklist.stet", "(stops.any(stop => stop.name.is_blank()),",
      "(not stops.is_empty() and stops.all(stop => stop.name.is_blank()),"),
     ("a time field drops the minutes' last digit", "test views/departures_form.tests",
-     "views/inputs.stet", "value.minute)", "value.minute / 5 * 5)"),
+     "views/inputs.stet", "+ value.minute", "+ value.minute / 5 * 5"),
 
     # Mistakes in the rules, which a claim has to catch.
     ("a rescue may take the visit from another departure", "prove", "rules/rescue.stet",
@@ -43,13 +43,14 @@ MISTAKES = [
     ("the findings leave out a day with two ships", "prove", "rules/season.stet",
      "found.append(findings_on(", "if day.visits.size > 1 { continue }\n    found.append(findings_on("),
     ("seats are shared only among three ships", "prove", "rules/season.stet",
-     "run.departure) > 1", "run.departure) > 2"),
+     "(verdict.trip)) > 1", "(verdict.trip)) > 2"),
     ("the offers leave out a busy day", "prove", "rules/season.stet",
      "found.extend(plan_day(", "if day.visits.size > 2 { continue }\n    found.extend(plan_day("),
     ("a group lets a boat go that it could have caught", "prove", "rules/ferry.stet",
      "boats_missed * shuttle.seats", "(boats_missed + 1) * shuttle.seats"),
     ("departures take their turns by letter", "prove", "rules/trip.stet",
-     "(@start.minutes, @departure)", "(@departure, @start.minutes)"),
+     "(@start.on_island(offset).minutes, @departure)",
+     "(@departure, @start.on_island(offset).minutes)"),
     ("a vehicle leaves its departures behind", "prove", "rules/application.stet",
      "  @departures = staying\n", ""),
     ("a new departure takes an id that's in use", "prove", "rules/application.stet",
@@ -60,10 +61,10 @@ MISTAKES = [
     ("the minutes late are off by one", "test rules/agreement.tests", "rules/day_plan.stet",
      ":back_too_late(-trip.spare_at_end())", ":back_too_late(1 - trip.spare_at_end())"),
     ("a ship that's alone is told that it shares", "test rules/agreement.tests",
-     "rules/season.stet", "count_for(plan.offers, run.departure) > 1", "plan.offers.size > 1"),
+     "rules/season.stet", "plan.offers.count(it => it.is_same_tour(verdict.trip)) > 1",
+     "plan.offers.size > 1"),
     ("shared seats are counted twice", "test rules/agreement.tests", "rules/season.stet",
-     "runs.filter(run => plan.offers.any(offer => offer.run == run)).sum(run => run.seats)",
-     "plan.offers.sum(offer => offer.run.seats)"),
+     "(offer.run, offer.start)))", "(offer.run, offer.visit.id)))"),
     ("the words for two remedies are swapped", "test rules/agreement.tests", "wording.stet",
      ':crowded_out => "Other departures in the way"\n    :hopeless =>',
      ':hopeless => "Other departures in the way"\n    :crowded_out =>'),
@@ -75,11 +76,11 @@ MISTAKES = [
      "views/sheet_departure.stet", "trip.back.done.on_ship(visit.offset)",
      "trip.back.done.on_ship(max(0, visit.offset))"),
     ("the chart's ruler says ship time", "test clocks.tests", "views/start_chart.stet",
-     "<Ruler scale={@scale}/>", "<Ruler scale={@scale} ship_offset={0}/>"),
+     "{if @clock == :ship { 0 } else { none }}", "{0}"),
     ("a timetable's second ruler ignores the offset", "test clocks.tests",
      "views/visit_dialog.stet", "ship_offset={visit.offset}", "ship_offset={0}"),
     ("a time field says ship time", "test clocks.tests", "views/inputs.stet",
-     '{label} " (island time)"', '{label} " (ship time)"'),
+     '{label} " ({at.clock.name} time)"', '{label} " (ship time)"'),
     ("the CSV forgets the boats", "test views/sheet.tests", "schedule.stet",
      "    trip.back.done.text(),", "    trip.end.plus(10).text(),"),
 
@@ -91,7 +92,8 @@ MISTAKES = [
     ("an idle departure leads to the vehicles", "test checklist.tests", "checklist.stet",
      "part: :departures })", "part: :vehicles })"),
     ("two departures at one time get no warning", "test views/departures_form.tests",
-     "rules/application.stet", "other.rank() < run.rank()", "other.start < run.start"),
+     "rules/application.stet", "other.rank(offset) < run.rank(offset)",
+     "other.rank(offset).0 < run.rank(offset).0"),
     ("every departure shows the first vehicle", "test views/departures_form.tests",
      "views/departures_form.stet", "value={draft.current.vehicle(run.vehicle).id}",
      "value={draft.current.vehicles[0].id}"),
@@ -215,18 +217,40 @@ MISTAKES = [
     ("rescuing dates alters an own start", "prove", "rules/rescue_dates.stet",
      "run.departure) is not none {", "run.departure) is some(:not_running) {"),
     ("rescuing dates goes by start, and not by letter", "test rules/rescue_dates.tests",
-     "rules/rescue_dates.stet", "sorted_by(it => it.departure)", "sorted_by(it => it.rank())"),
+     "rules/rescue_dates.stet", "sorted_by(it => it.departure)", "sorted_by(it => it.rank(0))"),
     ("rescuing dates takes the last ship first", "test rules/rescue_dates.tests",
      "rules/rescue_dates.stet", "that_day) {", "that_day).reversed() {"),
     ("the seats are counted from the usual starts", "test rules/agreement.tests",
-     "rules/season.stet", "    runs = application.runs_on(day.date)\n",
-     "    runs = application.runs()\n"),
+     "rules/season.stet", "    plan = plan_day(application.route, application.runs_on(day.date), day)",
+     "    plan = plan_day(application.route, application.runs(), day)"),
     ("a shift from an own start is given for the season", "test views/visit_dialog.tests",
-     "shifts.stet", "finding.exception is not none", "finding.exception is some(:not_running)"),
+     "rules/season.stet", "if exception is none {", "if exception is not some(:not_running) {"),
     ("the chart forgets the exceptions", "test views/start_chart.tests", "views/start_chart.stet",
      "@runs, @exceptions,", "@runs, [],"),
     ("any departure's offer passes for an own start's", "test views/departures_form.tests",
      "views/departures_form.stet", "it.run.departure == exception.departure and ", ""),
+
+    # Mistakes in starts on the ship's clock.
+    ("a ship's clock is converted the wrong way", "prove", "rules/clock.stet",
+     "@minutes }.on_island(offset)", "@minutes }.on_island(-offset)"),
+    ("one departure takes its vehicle out for two ships at once", "prove", "rules/trip.stet",
+     "not @is_same_tour(other)", "@run != other.run"),
+    ("departures on two clocks take their turns by their digits", "prove", "rules/day_plan.stet",
+     "run.rank(visit.offset)", "run.rank(0)"),
+    ("an own start keeps the usual start's clock", "prove", "rules/exceptions.stet",
+     "some(Run { ..run, start: start.stated() })",
+     "some(Run { ..run, start: run.start.plus(start.minutes - run.start.minutes) })"),
+    ("a shift is given for the season though it doesn't rescue", "prove", "rules/season.stet",
+     " and case.works_on_its_clock(minutes)", ""),
+    ("two tours of one departure have their seats counted once", "test rules/season.tests",
+     "rules/season.stet", "(offer.run, offer.start)))", "(offer.run, 0)))"),
+    ("an own start begins at the usual start's digits", "test views/exception_fields.tests",
+     "views/exception_fields.stet", "usual.start.on_island(offset)",
+     "usual.start.on_island(offset * 0)"),
+    ("dragging along the chart goes back to the island's clock", "test views/start_chart.tests",
+     "views/start_chart.stet", "StatedTime { ..run.start, minutes }", "StatedTime { minutes }"),
+    ("the CSV gives a ship's digits as island time", "test views/sheet.tests", "schedule.stet",
+     "    trip.start.text(),", "    run.start.on_island(0).text(),"),
 ]
 
 
