@@ -32,6 +32,7 @@ pub fn have_no_repeats(exceptions: [Exception]) -> Bool {
 // no vehicle and no seats.
 pub fn runs_on(date: time.Date, usual: [Run], exceptions: [Exception]) -> List<Run> {
   claim result == usual.filter_map(run => run_on(date, run, exceptions))
+  claim if usual.all_distinct(run => run.departure) { result.all_distinct(run => run.departure) }
 
   that_day = exceptions.filter(exception => exception.date == date)
   usual.filter_map(run => match that_day.first_where(it => it.departure == run.departure)?.instead {

@@ -56,6 +56,11 @@ pub fn findings(application: Application, departure: Int, season: [PortDay]) -> 
   for days_done, day in season {
     invariant found.map(finding => (finding.date, finding.visit))
       == season[..days_done].flat_map(it => it.visits.map(visit => (it.date, visit)))
+    invariant every finding in found {
+      any it in season {
+        is_true(finding, application.route, application.runs_on(it.date), it)
+      }
+    }
 
     (runs, exception) =
       (application.runs_on(day.date), application.exception_on(day.date, departure))
