@@ -4,6 +4,7 @@ import test_tabs { BrowserTab, css, open_blank_tab, open_tab }
 import time
 import ./rules/application { Application, Departure, Vehicle }
 import ./rules/clock { island_time }
+import ./rules/example { example }
 import ./rules/route { Hours, Route, Stop }
 import ./rules/samples {
   august, july, june, may, not_running, on_ships_clock, own_start, with_exceptions,
@@ -61,6 +62,24 @@ pub fn open_with(form: Application) -> BrowserTab {
   tab = open_tab("/")
   tab.store(:unsent, "application", json.encode(form))
   tab
+}
+
+// The example with no departure, and so no season to work out, for a test that takes many steps.
+// It's put where older pages saved, since that can be done before the page loads.
+pub fn open_without_departures(browser: Str = "tab") -> BrowserTab {
+  var form = copy example
+  for departure in example.departures { form.remove_departure(departure.id) }
+  tab = open_blank_tab(browser: browser)
+  tab.store(:local, "application", json.encode(form))
+  tab.visit("/")
+  tab
+}
+
+// What a reload would bring back.
+pub fn saved(tab: BrowserTab) -> Application {
+  text =
+    tab.stored(:unsent, "application") else tab.stored(:local, "application") else return example
+  application.read(text) else panic("what was saved can't be read")
 }
 
 pub fn open_file(tab: BrowserTab, text: Str) {

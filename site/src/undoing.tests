@@ -1,6 +1,9 @@
 // Undo and Redo by key, wherever the focus is. The browser's own are in test/browser_undo.py.
+import random
 import test_tabs { BrowserTab, css, open_tab }
-import ./steps { scores }
+import ./rules/application { Application }
+import ./rules/example { example }
+import ./steps { enter, open_without_departures, saved, scores }
 
 with test_tabs
 
@@ -57,4 +60,134 @@ test "a time is undone from its own field, and the drive that was typed before i
   tab.type(opens, "11:00")
   tab.press_in(opens, "ctrl+z")
   expect (tab.value(opens), tab.value(cove_drive)) == ("10:00", "30")
+}
+
+// The second text is refused, or is what the field had.
+const entries: List<(Text, Text, Text, Text)> = [
+  ("Tour", "Name of the tour", "Vines", example.tour),
+  ("Tour", "Operator", "Ana", example.operator),
+  ("Tour", "Phone or e-mail", "555", example.contact),
+  ("Stops", css("#stop-0"), "Ash Hill", "Ember Crater"),
+  ("Stops", "Drive here, Old Wall Vineyard", "36", "500"),
+  ("Stops", "Stay, Old Wall Vineyard", "31", ""),
+  ("Stops", drive_back, "45", "500"),
+  ("Stops", "Opens (island time), Old Wall Vineyard", "11:15", "10:00"),
+  ("Stops", "Closes (island time), Old Wall Vineyard", "15:45", "16:00"),
+  ("Vehicles", css("#vehicle-1"), "Van", "Minibus"),
+  ("Vehicles", "Passenger seats, Minibus", "17", "0"),
+  ("Vehicles", "Turnaround, Minibus", "16", "91"),
+  ("Departures", "Leaves (island time), departure A", "10:30", "09:30"),
+  ("Departures", "Vehicle, departure A", "Minibus", "Blue coach"),
+  ("Departures", css(".rescue input"), "45", "30"),
+]
+
+test "in every field, the keys do just what the buttons do" {
+  set_time_limit(120s)
+  (part, field, accepted, idle) = each(entries)
+  text = each(accepted, idle)
+  (by_key, by_button) = (open_without_departures(), open_without_departures(browser: "laptop"))
+  for tab in [by_key, by_button] {
+    // This marks the drive back, and gives Undo something earlier to reach.
+    tab.click("Remove Black Sand Cove")
+    tab.click(part)
+    if part == "Departures" { tab.click("Add a departure") }
+    tab.type(field, text)
+  }
+
+  for (keys, button) in [("ctrl+z", "Undo"), ("ctrl+shift+z", "Redo")] {
+    by_key.press(keys)
+    by_button.click(button)
+    expect saved(by_key) == saved(by_button)
+    expect by_key.screen() == by_button.screen()
+  }
+}
+
+test "a time that's half typed or cleared is undone by key as it is by the button" {
+  set_time_limit(120s)
+  opens = "Opens (island time), Old Wall Vineyard"
+  keys: List<Text> = each(["0"], ["1"], ["0", "9", "3"], ["9", "backspace"], ["backspace"])
+  (by_key, by_button) = (open_without_departures(), open_without_departures(browser: "laptop"))
+  for tab in [by_key, by_button] {
+    tab.type(cove_drive, "30")
+    tab.focus(opens)
+    for key in keys { tab.press(key) }
+  }
+
+  by_key.press("ctrl+z")
+  by_key.focus("Save a copy")
+  by_button.click("Undo")
+  expect saved(by_key) == saved(by_button)
+    and saved(by_key).route.stops[1] == example.route.stops[1]
+
+  // A time that's only been cleared may stay blank, as README.md says.
+  if keys != ["backspace"] { expect by_key.value(opens) == "10:00" }
+}
+
+type Step = entry | add_stop | undo_key | undo_button | redo_key | redo_button
+
+// The first stop's name and stay, and the drive back.
+const fields: List<Text> = [
+  css("#stop-0"),
+  css(".stops li:first-child [aria-label^=Stay]"),
+  drive_back,
+]
+
+// An entry is left unfinished, with the focus in its field, unless a click or an entry follows it.
+test "whatever was entered, Undo and Redo go through the whole entries in order" {
+  set_time_limit(120s)
+  var rng = random.new(each(0..20))
+  tab = open_without_departures()
+  var versions: List<Application> = [saved(tab)], at = 0, is_typing = false
+  for _ in 0..25 {
+    step = if rng.below(3) == 0 { Step.entry } else { Step.all[rng.below(Step.all.size)] }
+    can_redo = at + 1 < versions.size
+    match step {
+      :entry => {
+        if is_typing { tab.focus("Save a copy") }
+
+        // Some of these are too large, and are refused.
+        tab.type(fields[rng.below(fields.size)], "{rng.below(600)}")
+      }
+      :add_stop => tab.click("Add a stop")
+      :undo_key => tab.press("ctrl+z")
+      :undo_button => if at > 0 { tab.click("Undo") } else { continue }
+      :redo_key => tab.press("ctrl+shift+z")
+      :redo_button => if can_redo { tab.click("Redo") } else { continue }
+    }
+
+    match step {
+      :undo_key | :undo_button => (at, is_typing) = (max(0, at - 1), false)
+      :redo_key | :redo_button => if can_redo { (at, is_typing) = (at + 1, false) }
+      :entry | :add_stop => {
+        is_typing = step == :entry
+        if saved(tab) != versions[at] {
+          (versions, at) = (versions[..at + 1] + [saved(tab)], at + 1)
+        }
+      }
+    }
+
+    expect saved(tab) == versions[at]
+    if is_typing { continue }
+    route = versions[at].route
+    expect fields.map(field => tab.value(field))
+      == [route.stops[0].name, "{route.stops[0].stay}", "{route.drive_back}"]
+  }
+}
+
+test "an entry that follows an Undo in its field doesn't go back to what was undone" {
+  tab = open_tab("/")
+  enter(tab, drive_back, "45")
+  tab.click("Remove Black Sand Cove")
+  tab.type(drive_back, "50")
+  for _ in 0..3 { tab.press("ctrl+z") }
+  tab.type(drive_back, "500")
+  tab.press("enter")
+  expect saved(tab) == example and tab.value(drive_back) == "20"
+}
+
+test "Redo with nothing to redo doesn't cut an entry in two" {
+  tab = open_tab("/")
+  tab.type(cove_drive, "3")
+  for key in ["ctrl+shift+z", "0", "ctrl+z"] { tab.press(key) }
+  expect tab.value(cove_drive) == "25" and tab.is_disabled("Undo")
 }
