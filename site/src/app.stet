@@ -1,13 +1,13 @@
 // The page's frame. The rules are in rules/, what's been entered is in draft.stet, and the rest of
 // what's drawn is in views/.
 import widgets/dialog
-import widgets/shortcuts { Command }
 import widgets/tabs
 import widgets/toasts
 import widgets/tooltips
 import ./draft
 import ./rules/example { example }
 import ./screens { Screen }
+import ./undoing
 import ./views/masthead { Masthead }
 import ./views/port_list { PortList }
 import ./views/season_check { SeasonCheck }
@@ -15,28 +15,8 @@ import ./views/sheet { Sheet }
 import ./views/toolbar { Toolbar }
 import ./views/tour_form { TourForm }
 
-type Shortcut = undo | redo
-
-const commands = [
-  Command { id: Shortcut.undo, label: "Undo", keys: "mod+z" },
-  Command { id: Shortcut.redo, label: "Redo", keys: "mod+shift+z" },
-]
-
-fn run(shortcut: Shortcut) {
-  match shortcut {
-    :undo => draft.undo()
-    :redo => draft.redo()
-  }
-}
-
 view Page() {
-  var listener = shortcuts.Listener()
-
-  <div
-    on.keydown={if @listener.press(event, commands) is some(shortcut) { run(shortcut) }}
-    on.change={draft.end_step()}
-    on.focusout={draft.end_step()}
-  >
+  <div on.keydown={undoing.hear(event)} on.change={draft.end_step()} on.focusout={draft.end_step()}>
     <Masthead/>
     <main class="page-width"><Screens/></main>
     <dialog.ConfirmDialog/>

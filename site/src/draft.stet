@@ -27,7 +27,7 @@ var history = History<Application>.new(max_steps: 200)
 
 // The application as it was before some typing or dragging that hasn't ended.
 var step_start: Application? = none
-live is_midway = @step_start is some(start) and start != @current
+pub live is_midway = @step_start is some(start) and start != @current
 
 // What a reload would bring back, if the latest save failed. An Undo may have returned to it.
 var last_saved: Application? = none

@@ -6,6 +6,15 @@ import time { TimeOfDay }
 import widgets/toasts
 import ../rules/application { max_lines }
 import ../rules/clock { IslandTime, StatedTime }
+import ../undoing
+
+pub view TextField(text: Str, on.set: Text, ...input) {
+  <input
+    ...
+    value={text}
+    on.input={if not undoing.is_browsers_own(event.input_type) { on.set(value) }}
+  />
+}
 
 // What's being typed in a number's field, and the number that it had before.
 data Entry { text: Text, before: Int }
@@ -56,7 +65,7 @@ pub view NumberField(
         max={most}
         aria-label="{label}, {owner}"
         value={@entry?.text else "{number}"}
-        on.input={take_text(value)}
+        on.input={if not undoing.is_browsers_own(event.input_type) { take_text(value) }}
         on.change={finish()}
         on.blur={finish()}
       />

@@ -6,7 +6,7 @@ import ../rules/application { Application }
 import ../rules/clock { island_time, span }
 import ../rules/route { Drive, Hours, Stop, Weekday, max_minutes }
 import ../wording
-import ./inputs { AddButton, NumberField, RemoveButton, TimeField }
+import ./inputs { AddButton, NumberField, RemoveButton, TextField, TimeField }
 
 const usual_hours = Hours { opens: island_time(9, 0), closes: island_time(17, 0) }
 
@@ -67,13 +67,13 @@ pub view StopsForm() {
 view StopFields(stop: Stop, name: Str) {
   <div class="entry">
     <div class="title">
-      <input
+      <TextField
         id="stop-{stop.id}"
         aria-label="Name, {name}"
         placeholder="Name of the stop"
         maxlength="60"
-        value={stop.name}
-        on.input={draft.change_stop(stop.id, it => it.name = copy value, is_partial: true)}
+        text={stop.name}
+        on.set={draft.change_stop(stop.id, it => it.name = copy value, is_partial: true)}
       />
       <RemoveButton owner={name} on.remove={rearrange(it => it.remove_stop(stop.id))}/>
     </div>

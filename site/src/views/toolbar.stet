@@ -10,6 +10,7 @@ import ../draft
 import ../rules/application { Application }
 import ../rules/example { example }
 import ../screens
+import ../undoing
 
 // Undo is forgotten at a reload, so work of the person's own is replaced only after asking. If
 // another tab changes it meanwhile, they're asked again.
@@ -57,7 +58,7 @@ pub view Toolbar() {
       aria-label="Undo"
       data-tip="Undo"
       disabled={not draft.can_undo}
-      on.click={draft.undo()}
+      on.click={undoing.go(:undo)}
     >
       <Icon name={icons.undo_2}/>
     </button>
@@ -66,7 +67,7 @@ pub view Toolbar() {
       aria-label="Redo"
       data-tip="Redo"
       disabled={not draft.can_redo}
-      on.click={draft.redo()}
+      on.click={undoing.go(:redo)}
     >
       <Icon name={icons.redo_2}/>
     </button>

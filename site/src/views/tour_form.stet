@@ -3,6 +3,7 @@ import widgets/tabs
 import ../draft
 import ../screens { Part }
 import ./departures_form { DeparturesForm }
+import ./inputs { TextField }
 import ./stops_form { StopsForm }
 import ./vehicles_form { VehiclesForm }
 
@@ -35,27 +36,27 @@ view DetailsForm() {
   <div class="part">
     <label>
       "Name of the tour"
-      <input
+      <TextField
         maxlength="80"
-        value={draft.current.tour}
-        on.input={draft.change(it => it.tour = copy value, is_partial: true)}
+        text={draft.current.tour}
+        on.set={draft.change(it => it.tour = copy value, is_partial: true)}
       />
     </label>
     <label>
       "Operator"
-      <input
+      <TextField
         maxlength="80"
         autocomplete="organization"
-        value={draft.current.operator}
-        on.input={draft.change(it => it.operator = copy value, is_partial: true)}
+        text={draft.current.operator}
+        on.set={draft.change(it => it.operator = copy value, is_partial: true)}
       />
     </label>
     <label>
       "Phone or e-mail"
-      <input
+      <TextField
         maxlength="80"
-        value={draft.current.contact}
-        on.input={draft.change(it => it.contact = copy value, is_partial: true)}
+        text={draft.current.contact}
+        on.set={draft.change(it => it.contact = copy value, is_partial: true)}
       />
     </label>
     <p class="hint">"What you enter is saved in this browser as you go, and is sent nowhere."</p>

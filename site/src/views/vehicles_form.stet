@@ -4,7 +4,7 @@ import ../rules/application { Vehicle, letter }
 import ../rules/trip { max_turnaround }
 import ../rules/visit { max_seats }
 import ../wording
-import ./inputs { AddButton, NumberField, RemoveButton }
+import ./inputs { AddButton, NumberField, RemoveButton, TextField }
 
 fn add_vehicle() {
   draft.change(it => _ = it.add_vehicle())
@@ -52,13 +52,13 @@ view VehicleFields(vehicle: Vehicle) {
 
   <div class="entry boxed">
     <div class="title">
-      <input
+      <TextField
         id="vehicle-{vehicle.id}"
         aria-label="Name, {name}"
         placeholder="Name of the vehicle"
         maxlength="60"
-        value={vehicle.name}
-        on.input={draft.change_vehicle(vehicle.id, it => it.name = copy value, is_partial: true)}
+        text={vehicle.name}
+        on.set={draft.change_vehicle(vehicle.id, it => it.name = copy value, is_partial: true)}
       />
       <RemoveButton owner={name} on.remove={remove(vehicle)}/>
     </div>
