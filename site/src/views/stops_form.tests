@@ -1,7 +1,7 @@
 import json
-import test_tabs { BrowserTab, css, open_tab, role }
+import test_tabs { BrowserTab, css, open_tab, role, wait }
 import ../rules/example { example }
-import ../steps { awkward, enter, open_file, open_with, result_at, scores }
+import ../steps { awkward, enter, open_file, open_with, result_at, scores, totals }
 
 with test_tabs
 
@@ -294,4 +294,39 @@ test "a tab doesn't clear a mark for a road that it hasn't shown" {
   tab.store(:unsent, "application", json.encode(theirs), is_heard: false)
   if is_answered { tab.click("Still right, to the pier") } else { enter(tab, drive_back, "500") }
   expect tab.texts(css(".total strong")) == ["1 h 25 min"] and marked(tab) == [drive_back]
+}
+
+const vineyard_box = "Has opening hours, Old Wall Vineyard"
+
+// When a stop opens and closes, and then the days that it's shut.
+fn hours_of(tab: BrowserTab, stop: Str) -> List<Text> {
+  ["Opens", "Closes"].map(label => tab.value("{label} (island time), {stop}"))
+    + tab.texts(css("[aria-label='Days that {stop} is shut'] [aria-pressed=true]"))
+}
+
+test "a double click on the box leaves the hours as they were" {
+  tab = open_tab("/")
+  tab.double_click(vineyard_box)
+  expect hours_of(tab, "Old Wall Vineyard") == ["10:00", "16:00", "Mo"]
+  expect tab.has_text(css(".top-bar"), "This is an example.")
+}
+
+test "unticked hours don't count, come back after other edits, and go with their stop" {
+  tab = open_tab("/")
+  tab.click(vineyard_box)
+  expect totals(tab)[0] == "49"
+  tab.click("Tour")
+  tab.type("Name of the tour", "Vines")
+  tab.click("Stops")
+  tab.click(vineyard_box)
+  expect hours_of(tab, "Old Wall Vineyard") == ["10:00", "16:00", "Mo"] and totals(tab)[0] == "46"
+  expect result_at(tab, 4) == "No start time fits Old Wall Vineyard is shut that day"
+
+  for target in [vineyard_box, "Remove Old Wall Vineyard", "Remove Black Sand Cove", "Add a stop"] {
+    wait(1s)
+    tab.click(target)
+  }
+
+  tab.click("Has opening hours, Stop 2")
+  expect hours_of(tab, "Stop 2") == ["09:00", "17:00"]
 }
