@@ -1,7 +1,12 @@
 import json
+import random
 import test_tabs { BrowserTab, css, open_tab, role, wait }
+import ../rules/application
+import ../rules/clock { island_time }
 import ../rules/example { example }
-import ../steps { awkward, enter, open_file, open_with, result_at, scores, totals }
+import ../steps {
+  awkward, enter, open_file, open_with, open_without_departures, result_at, saved, scores, totals,
+}
 
 with test_tabs
 
@@ -329,4 +334,85 @@ test "unticked hours don't count, come back after other edits, and go with their
 
   tab.click("Has opening hours, Stop 2")
   expect hours_of(tab, "Stop 2") == ["09:00", "17:00"]
+}
+
+// What the operator last entered for a stop, whether or not its box is ticked now.
+data Entered { hours: Hours, is_ticked: Bool }
+
+const never_entered = Entered {
+  hours: Hours { opens: island_time(9, 0), closes: island_time(17, 0) },
+  is_ticked: false,
+}
+
+fn entered_in(form: Application) -> List<Entered> {
+  form.route.stops.map(
+    stop => stop.hours.map(hours => Entered { hours, is_ticked: true }) else never_entered
+  )
+}
+
+// A new stop takes the id of one that was removed, and `awkward` has an id of the example's.
+test "whatever happens to the stops, a ticked one has the hours that were last entered for it" {
+  set_time_limit(120s)
+  var rng = random.new(each(0..12))
+  tab = open_without_departures()
+  var stops = entered_in(example), earlier = List<List<Entered>>()
+  for _ in 0..40 {
+    wait(1s)
+    (before, form) = (copy stops, saved(tab))
+    at = rng.below(stops.size)
+    row = ".stops li:nth-child({at + 1})"
+    match rng.below(12) {
+      0 | 1 if stops[at].is_ticked => {
+        hour = 1 + rng.below(8)
+        enter(tab, css("{row} [aria-label^=Opens]"), "0{hour}:00")
+        stops[at].hours.opens = island_time(hour, 0)
+      }
+      2 if stops[at].is_ticked and stops[at].hours.closed_on.is_empty() => {
+        tab.click(css("{row} [aria-label^='Shut on Friday']"))
+        stops[at].hours.closed_on = [:friday]
+      }
+      3 | 4 if stops.size > 1 => {
+        tab.click(css("{row} [aria-label^=Remove]"))
+        _ = stops.remove(at)
+      }
+      5 | 6 if stops.size < 3 => {
+        tab.click("Add a stop")
+        stops.push(never_entered)
+      }
+      7 if earlier.pop() is some(undone) => {
+        tab.click("Undo")
+        stops = undone
+        continue
+      }
+      8 => {
+        other = application.filled_in(awkward.route, [], [], tour: "Caves")
+          else panic("the ids don't fit")
+        tab.click("Open")
+        open_file(tab, json.encode(other))
+        if form != other { tab.click("Replace") }
+        stops = entered_in(other)
+      }
+      else => {
+        tab.click(css("{row} [type=checkbox]"))
+        stops[at].is_ticked = not stops[at].is_ticked
+      }
+    }
+
+    tab.focus("Save a copy")
+    if saved(tab) != form { earlier.push(before) }
+    expect saved(tab).route.stops.map(stop => stop.hours)
+      == stops.map(it => if it.is_ticked { some(it.hours) } else { none })
+  }
+}
+
+test "a tab keeps the hours that another has entered or unticked, unheard" {
+  (first, second) = (open_tab("/"), open_tab("/", browser: "laptop"))
+  is_ticked = each(true, false)
+  if not is_ticked { first.click(vineyard_box) }
+  enter(second, "Opens (island time), Old Wall Vineyard", "11:00")
+  if is_ticked { second.click(vineyard_box) }
+  first.store(:unsent, "application", second.stored(:unsent, "application"), is_heard: false)
+  first.click(vineyard_box)
+  if is_ticked { first.click(vineyard_box) }
+  expect hours_of(first, "Old Wall Vineyard") == ["11:00", "16:00", "Mo"]
 }
