@@ -1,7 +1,7 @@
 // The drive around the island, and the hours of the places on the way.
 import json { Json }
 import time
-import ./clock { IslandTime, minutes_a_day }
+import ./clock { IslandTime, island_time, minutes_a_day }
 
 pub const max_minutes = 480
 
@@ -23,7 +23,10 @@ pub fn weekday_of(date: time.Date) -> Weekday { Weekday.all[date.weekday() - 1] 
 pub data Hours { opens: IslandTime, closes: IslandTime, closed_on: List<Weekday> = [] }
   where opens.is_within_day(), closes.is_within_day()
 
-// `drive` is from the stop before, or from the pier. A stop with no hours is always open.
+const usual_hours = Hours { opens: island_time(9, 0), closes: island_time(17, 0) }
+
+// `drive` is from the stop before, or from the pier. A stop with no hours is always open. Its
+// `hours_set_aside` count for nothing, and are only kept so that they can be brought back.
 pub data Stop {
   key id: Int,
   name: Text,
@@ -31,6 +34,7 @@ pub data Stop {
   stay: Minutes,
   hours: Hours? = none,
   drive_needs_check: Bool = false,
+  hours_set_aside: Hours? = none,
 }
 
 pub data Route {
@@ -53,6 +57,25 @@ pub fn Hours.end(self) -> IslandTime {
 
 pub fn Hours.toggle(edit self, day: Weekday) {
   @closed_on = Weekday.all.filter(other => @closed_on.has(other) != (other == day))
+}
+
+// Sets a stop's hours aside, or brings them back. One that never had any gets the usual ones.
+pub fn Stop.set_has_hours(edit self, has_hours: Bool) {
+  claim (@hours is not none) == has_hours
+  claim @last_hours() == (old self).last_hours()
+  claim self == Stop { ..old self, hours: @hours, hours_set_aside: @hours_set_aside }
+
+  last = @last_hours()
+  @hours = if has_hours { last } else { none }
+
+  // Ticking and unticking a stop that had no hours leaves the application just as it was.
+  @hours_set_aside = if has_hours or last == usual_hours { none } else { last }
+}
+
+fn Stop.last_hours(self) -> Hours {
+  claim if @hours is some(hours) { result == hours }
+
+  @hours else @hours_set_aside else usual_hours
 }
 
 // The minutes from leaving the pier to leaving the last of these stops.

@@ -3,12 +3,10 @@ import extra/sortable { Sortable }
 import widgets/toasts
 import ../draft
 import ../rules/application { Application }
-import ../rules/clock { island_time, span }
+import ../rules/clock { span }
 import ../rules/route { Drive, Hours, Stop, Weekday, max_minutes }
 import ../wording
 import ./inputs { AddButton, NumberField, RemoveButton, TextField, TimeField }
-
-const usual_hours = Hours { opens: island_time(9, 0), closes: island_time(17, 0) }
 
 fn name_of(stop: Stop) -> Text {
   route = draft.current.route
@@ -90,10 +88,7 @@ view StopFields(stop: Stop, name: Str) {
         type="checkbox"
         aria-label="Has opening hours, {name}"
         checked={stop.hours is not none}
-        on.change={draft.change_stop(
-          stop.id,
-          it => it.hours = if checked { usual_hours } else { none },
-        )}
+        on.change={draft.change_stop(stop.id, it => it.set_has_hours(checked))}
       />
       "Has opening hours"
     </label>
