@@ -212,6 +212,32 @@ test "a vehicle that's entered twice can't be handed in with two overlapping dep
     == ["Give each vehicle a name of its own, and list it only once"]
 }
 
+test "spacing and unseen characters don't make a vehicle another, but punctuation does" {
+  (first, second, is_same) = each(
+    ("Mini bus", "Minibus", true),
+    ("Minibus\u{200b}", "Minibus", true),
+    ("AB12 CDE", "ab12cde", true),
+    ("Minibus 2", "Minibus", false),
+    ("Mini-bus", "Minibus", false),
+  )
+
+  tab = open_tab("/")
+  tab.click("Vehicles")
+  tab.type(css("#vehicle-0"), first)
+  tab.type(css("#vehicle-1"), second)
+  tab.click("Application")
+  expect tab.texts(css(".gaps li"))
+    == if is_same {
+      ["Give each vehicle a name of its own, and list it only once"]
+    } else {
+      []
+    }
+
+  for button in ["Print or save as PDF", "Download the offers as CSV"] {
+    expect tab.is_disabled(button) == is_same
+  }
+}
+
 test "the application's heading has the season, the operator and the contact" {
   tab = open_tab("/")
   tab.click("Application")
