@@ -1,3 +1,4 @@
+import random { Rng }
 import extra/sortable/moves { Move, Place }
 import ./rules/clock
 import ./rules/example { example }
@@ -64,6 +65,67 @@ test "two vehicles can't have names that read alike" {
 test "vehicles that are numbered, by the operator or by the page, can be handed in" {
   (first, second) = each(("Van 1", "Van 2"), ("Van", "Van 2"), ("", ""))
   expect gaps_in(with_vehicles_named(first, second)).is_empty()
+}
+
+fn are_one_vehicle(first: Str, second: Str) -> Bool {
+  gaps(with_vehicles_named(first, second), []).any(gap => gap.part == :vehicles)
+}
+
+// Each row has the ways to write one thing that can be seen. No two rows look alike.
+const spellings: List<List<Text>> = [
+  ["b", "B"],
+  ["e", "E"],
+  ["é", "É", "e\u{301}", "E\u{200b}\u{301}"],
+  ["è"],
+  ["ß", "ẞ"],
+  ["σ", "ς", "Σ"],
+  ["车"],
+  ["🚌", "🚌\u{fe0f}"],
+  ["1"],
+  ["2"],
+  ["-"],
+  ["."],
+  ["'"],
+]
+
+// Spaces of several widths, joiners, marks of direction, a soft hyphen, fillers and controls.
+const unseen: List<Text> = [
+  "", "", " ", "  ", "\t", "\u{a0}", "\u{2009}", "\u{3000}", "\u{200b}", "\u{200d}", "\u{2060}",
+  "\u{feff}", "\u{200f}", "\u{ad}", "\u{3164}", "\u{2800}", "\u{fffc}", "\u{e0041}", "\u{7f}",
+]
+
+fn write_name(rows: [Int], edit rng: Rng) -> Text {
+  var name = unseen[rng.below(unseen.size)]
+  for row in rows {
+    name.add(spellings[row][rng.below(spellings[row].size)])
+    name.add(unseen[rng.below(unseen.size)])
+  }
+
+  name
+}
+
+test "however two names are written, they're the same just if they look it" (seed: u32) {
+  var rng = random.new(seed)
+  first = List.filled_by(1 + rng.below(5), _ => rng.below(spellings.size))
+  var second = copy first
+  match rng.below(4) {
+    0 => second[rng.below(first.size)] = rng.below(spellings.size)
+    1 => second.insert(rng.below(first.size + 1), rng.below(spellings.size))
+    else => {}
+  }
+
+  expect are_one_vehicle(write_name(first, edit rng), write_name(second, edit rng))
+    == (first == second)
+}
+
+test "nothing that Unicode lists as a space, a control or invisible makes a name different" {
+  ranges = unicode.property_ranges(each("White_Space", "Cc", "Default_Ignorable_Code_Point"))
+    else panic("there's no such property")
+  for range in ranges.chunks(2) {
+    for code in range[0]..=range[1] {
+      expect are_one_vehicle("Mini{Char.of(code) else panic("not a character")}bus", "Minibus")
+    }
+  }
 }
 
 // A stop is given by its id, and is moved to just before the other, or else to the end.
