@@ -23,6 +23,7 @@ pub fn gaps(application: Application, offers: [Trip]) -> List<Gap> {
   // name that stands for two vehicles.
   claim if result.is_empty() {
     application.vehicles.all_distinct(vehicle => wording.vehicle_name(vehicle))
+      and application.vehicles.all_distinct(vehicle => as_read(wording.vehicle_name(vehicle)))
   }
 
   // Nothing is handed in while a drive has the minutes of another road.
@@ -84,6 +85,7 @@ pub fn gaps(application: Application, offers: [Trip]) -> List<Gap> {
 fn have_own_names(vehicles: [Vehicle]) -> Bool {
   claim if result {
     vehicles.all_distinct(vehicle => wording.vehicle_name(vehicle))
+      and vehicles.all_distinct(vehicle => as_read(wording.vehicle_name(vehicle)))
   }
 
   names = vehicles.map(vehicle => as_read(wording.vehicle_name(vehicle)))
@@ -94,5 +96,22 @@ fn have_own_names(vehicles: [Vehicle]) -> Bool {
   true
 }
 
-// A reader doesn't tell two names apart by their capitals or their spacing.
-fn as_read(name: Str) -> Text { unicode.name_key(unicode.words(name).join(" ")) }
+// A reader doesn't tell two names apart by their capitals, or by what can't be seen.
+fn as_read(name: Str) -> Text {
+  var seen = ""
+  for character in name.chars {
+    if not is_unseen(character) { seen.push_char(character) }
+  }
+
+  unicode.name_key(seen)
+}
+
+fn is_unseen(character: Char) -> Bool {
+  // Unicode doesn't list these as invisible, but they're drawn as nothing: the blank braille cell,
+  // the marks for annotations and embedded objects, and the null notehead.
+  is_blank = character is '\u{2800}' | '\u{fff9}'..='\u{fffc}' | '\u{1d159}'
+  is_blank
+    or character.is_space()
+    or unicode.is_default_ignorable(character)
+    or unicode.category(character) == :control
+}
