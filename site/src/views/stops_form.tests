@@ -246,6 +246,29 @@ test "moving a stop marks just the drives that start elsewhere, and a copy keeps
   expect marked(other) == ["Drive here, Ember Crater", drive_back]
 }
 
+test "a drive of 0 minutes is marked like any other when it starts elsewhere" {
+  tab = open_tab("/")
+  cove = "Drive here, Black Sand Cove"
+  enter(tab, cove, "0")
+  tab.click("Remove Old Wall Vineyard")
+  expect tab.value(cove) == "0" and marked(tab) == [cove] and tab.is_visible(drive_warning)
+  expect hand_in(tab)[0] == "Still to do"
+  tab.click("Still right, Black Sand Cove")
+  expect hand_in(tab)[..2] == ["Ready to hand in", "57"]
+  expect tab.texts(css(".total strong")) == ["2 h 5 min"]
+}
+
+test "on a blank form, a first stop and then a second mark nothing" {
+  tab = open_with(application.blank())
+  for _ in 0..2 {
+    wait(1s)
+    tab.click("Add a stop")
+  }
+
+  expect tab.count(css(".stops .entry")) == 2
+  expect tab.count(css(".check")) == 0 and not tab.is_visible(drive_warning)
+}
+
 // Each of these drives takes 20 minutes.
 const removals: List<(Text, Text)> = [
   ("Remove Black Sand Cove", drive_back),
