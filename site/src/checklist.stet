@@ -32,6 +32,9 @@ pub fn gaps(application: Application, offers: [Trip]) -> List<Gap> {
       and every stop in application.route.stops { not stop.drive_needs_check }
   }
 
+  // A drive back of 0 is never marked, so it has to be asked for.
+  claim if result.is_empty() { application.route.drive_back > 0 }
+
   stops = application.route.stops
   checks: List<(Bool, Text, Part)> = [
     (application.tour.is_blank(), "Name the tour", :tour),
@@ -67,6 +70,7 @@ pub fn gaps(application: Application, offers: [Trip]) -> List<Gap> {
     invariant if found.is_empty() {
       stops.size > 0
         and application.departures.size > 0
+        and application.route.drive_back > 0
         and not application.route.needs_check()
         and have_own_names(application.vehicles)
         and every earlier in application.departures[..done] {

@@ -138,12 +138,14 @@ fn starts_of(form: Application) -> Map<Int, Int> {
   Map.of(List.filled_by(places.size - 1, at => at), at => (places[at + 1], places[at]))
 }
 
-test "however the stops are rearranged, a check is asked for just while a timed drive has moved" (
+test "however the stops are rearranged, a check is asked for just while a drive has moved" (
   changes: List<Rearrangement>,
   is_timed_back: Bool,
+  next_door: List<Line>,
 ) {
   var form = copy example, moved = Set<Int>()
   if not is_timed_back { form.set_drive(none, 0) }
+  for id in next_door { form.set_drive(Int(id), 0) }
   for change in changes {
     before = starts_of(form)
     match change {

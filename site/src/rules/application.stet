@@ -360,8 +360,8 @@ fn Application.set_stops(edit self, take stops: List<Stop>) {
   @route = Route { ..@route, stops }.marked_since(@route)
 }
 
-// Each drive keeps its minutes. It needs a check just if it did before, or if it takes any time and
-// now starts from somewhere else.
+// Each drive keeps its minutes. It needs a check just if it did before, or if it now starts from
+// somewhere else. A drive back of 0 is let off, since nothing can be handed in with one.
 spec fn marks_follow(route: Route, before: Route) -> Bool {
   has_new_last = start_of(route, route.stops.size) != start_of(before, before.stops.size)
   route.drive_back == before.drive_back
@@ -372,8 +372,7 @@ spec fn marks_follow(route: Route, before: Route) -> Bool {
         has_new_start = start_of(route, position) != start_of(before, was_at)
         if stop.id == was.id {
           stop.drive == was.drive
-            and stop.drive_needs_check
-              == (was.drive_needs_check or (was.drive > 0 and has_new_start))
+            and stop.drive_needs_check == (was.drive_needs_check or has_new_start)
         }
       }
     }
