@@ -100,10 +100,12 @@ pub fn Route.drive_to(self, to: Int?) -> Drive? {
   Drive { from, to, minutes: stop.drive, needs_check: stop.drive_needs_check }
 }
 
-// Whether the drive to this place had been timed, and now starts from somewhere else.
+// Whether the drive to this place had been timed, and now starts from somewhere else. A stop may be
+// 0 minutes away, but a drive back of 0 is one that the form has yet to be given.
 fn Route.has_moved(self, to: Int?, before: Route) -> Bool {
   was = before.drive_to(to) else return false
-  was.minutes > 0 and @drive_to(to) is some(drive) and drive.from != was.from
+  was_timed = to is not none or was.minutes > 0
+  was_timed and @drive_to(to) is some(drive) and drive.from != was.from
 }
 
 pub fn Route.has_moved_a_drive(self, before: Route) -> Bool {
