@@ -1,5 +1,5 @@
-import test_tabs { css, open_tab }
-import ../steps { keep_ships_clock, open_file, result_at, scores, totals }
+import test_tabs { BrowserTab, css, open_tab }
+import ../steps { enter, keep_ships_clock, open_file, result_at, saved, scores, totals }
 
 with test_tabs
 
@@ -83,4 +83,42 @@ test "on the ship's clock, a date is rescued from the start that its visit would
   of_a = tab.texts(css("[aria-label='Exceptions, departure A'] li"))
   expect of_a.has("Thu 17 Jun 12:10 island time") and of_a.has("Wed 23 Jun 08:50 island time")
   expect tab.value("Leaves (ship time), departure A") == "10:45"
+}
+
+// The lines of departure A's exceptions for 11 June, when Halcyon Star's clock is an hour ahead of
+// Marigold Queen's.
+fn on_11_june(tab: BrowserTab) -> List<Text> {
+  tab.texts(css("[aria-label='Exceptions, departure A'] li", showing: "11 Jun"))
+}
+
+test "a shift is passed over if it would move the other ship's offer by more than the limit" {
+  set_time_limit(120s)
+  tab = open_tab("/")
+  keep_ships_clock(tab, "A", start: "10:30")
+  (minutes, count) = each(("30", 7), ("74", 8), ("75", 9))
+  tab.type(field, minutes)
+  tab.click("Rescue dates")
+  expect tab.count(css(".exceptions li")) == count
+  expect on_11_june(tab) == if minutes == "75" { ["Fri 11 Jun 09:15 island time"] } else { [] }
+  if minutes != "30" { return }
+
+  expect tab.is_visible("Set 7 own starts and gained 7 offers.") and totals(tab)[0] == "51"
+  expect result_at(tab, 8).starts_with("Fits 15 min earlier")
+  expect result_at(tab, 9).starts_with("Offered")
+
+  // It can still be taken by hand.
+  tab.click("Halcyon Star, Fri 11 Jun")
+  tab.click("For this date")
+  expect on_11_june(tab) == ["Fri 11 Jun 09:15 island time"]
+}
+
+test "an own start with no shift isn't taken if it would move the other ship's offer" {
+  tab = open_tab("/")
+  enter(tab, "Stay, Ember Crater", "20")
+  enter(tab, "Stay, Black Sand Cove", "0")
+  keep_ships_clock(tab, "A", start: "10:00")
+  before = saved(tab)
+  tab.type(field, "1")
+  tab.click("Rescue dates")
+  expect saved(tab) == before and result_at(tab, 8).starts_with("Offered")
 }
