@@ -25,6 +25,10 @@ pub fn rescue_dates(edit form: Application, limit: Limit, season: [PortDay]) -> 
     every day in season { keeps_every_offer(form, old form, day) }
   }
 
+  claim if season.all_distinct(day => day.date) {
+    every day in season { moves_no_offer_far(form, old form, limit, day) }
+  }
+
   (exceptions_before, offers_before) = (form.exceptions.size, offers(form, season).size)
   for days_done, day in season {
     invariant if season.all_distinct(it => it.date) {
@@ -130,6 +134,26 @@ spec fn is_within_limit(start: IslandTime, usual: StatedTime, limit: Int, day: P
 
 spec fn keeps_every_offer(form: Application, before: Application, day: PortDay) -> Bool {
   serves_as_much(before.route, form.runs_on(day.date), before.runs_on(day.date), day)
+}
+
+// Wherever a departure served a ship before, it now leaves within the limit of when it did.
+spec fn moves_no_offer_far(
+  form: Application,
+  before: Application,
+  limit: Int,
+  day: PortDay,
+) -> Bool {
+  if plan_day(before.route, before.runs_on(day.date), day) returns was
+      and plan_day(form.route, form.runs_on(day.date), day) returns now
+      and day.visits.all_distinct(visit => visit.id) {
+    every earlier in was.offers {
+      every offer in now.offers {
+        if (offer.run.departure, offer.visit.id) == (earlier.run.departure, earlier.visit.id) {
+          (offer.start.minutes - earlier.start.minutes).abs() <= limit
+        }
+      }
+    }
+  }
 }
 
 // Each departure still serves each ship that it did before, at whatever time.

@@ -69,6 +69,12 @@ fn compare_with_model(seed: Int, limit: Limit) -> Rescued {
   world = world_from(seed)
   var form = copy world.form
   rescued = rescue_dates(edit form, limit, world.season)
+  for day in world.season {
+    was = slow_model.on_date(world.form, world.form.departures, day.date)
+    now = slow_model.on_date(form, form.departures, day.date)
+    expect slow_model.furthest_move(form, was, now, day) <= limit
+  }
+
   expect form == slow_model.rescued(world.form, limit, world.season)
 
   before = slow_model.served(world.form, world.form.departures, world.season)

@@ -313,16 +313,33 @@ pub fn rulings(form: Application, departure: Int, season: [PortDay]) -> List<Rul
   })
 }
 
+// The most minutes by which an offer leaves earlier or later with the second starts than it does
+// with the first.
+pub fn furthest_move(form: Application, before: [Departure], after: [Departure], day: PortDay) -> Int {
+  var furthest = 0
+  for was in plan(form, before, day) {
+    for now in plan(form, after, day) {
+      is_same = (now.departure.id, now.visit.id) == (was.departure.id, was.visit.id)
+      if is_same and was.is_offered() { furthest = max(furthest, (now.leaves - was.leaves).abs()) }
+    }
+  }
+
+  furthest
+}
+
 // The form after "Rescue dates".
 pub fn rescued(take form: Application, limit: Int, season: [PortDay]) -> Application {
   for day in season {
     loop {
       letters = List.filled_by(12, id => id).filter(id => form.departures.any(it => it.id == id))
       free = letters.filter(id => exception_for(form, id, day.date) is none)
+      running = on_date(form, form.departures, day.date)
       qualifying = free.flat_map(id => rulings(form, id, [day])).filter(ruling => {
-        ruling.shift is some(shift)
-          and -limit <= shift <= limit
+        shift = ruling.shift else return false
+        taken = on_own_start(running, ruling.outcome.departure.id, ruling.outcome.start() + shift)
+        -limit <= shift <= limit
           and effects(ruling, form, season)[0].1 == 0
+          and furthest_move(form, running, taken, day) <= limit
       })
 
       Ruling { outcome, shift: some(shift), .. } = qualifying.first() else break
