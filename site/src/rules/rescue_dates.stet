@@ -1,4 +1,5 @@
-// Gives departures their own starts wherever a small shift gains an offer and loses none.
+// Gives departures their own starts wherever a small shift gains an offer, loses none and
+// moves none far.
 import time
 import ./application { Application }
 import ./clock { IslandTime, StatedTime }
@@ -14,7 +15,7 @@ import ./visit { PortDay }
 
 pub const max_limit = 480
 
-// The largest shift to take, in minutes.
+// The largest shift to take, and the furthest that it may move an offer, in minutes.
 pub type Limit = Int where 1 <= it <= max_limit, "Enter a whole number from 1 to 480."
 
 pub data Rescued { own_starts: Int, offers_gained: Int }
@@ -34,7 +35,7 @@ pub fn rescue_dates(edit form: Application, limit: Limit, season: [PortDay]) -> 
     invariant if season.all_distinct(it => it.date) {
       every position, it in season {
         if position < days_done {
-          keeps_every_offer(form, old form, it)
+          keeps_every_offer(form, old form, it) and moves_no_offer_far(form, old form, limit, it)
         } else {
           form.runs_on(it.date) == (old form).runs_on(it.date)
         }
@@ -53,6 +54,7 @@ pub fn rescue_dates(edit form: Application, limit: Limit, season: [PortDay]) -> 
 fn rescue_date(edit form: Application, limit: Limit, day: PortDay) {
   claim only_adds_own_starts(form, old form, limit, [day])
   claim keeps_every_offer(form, old form, day)
+  claim moves_no_offer_far(form, old form, limit, day)
   claim every date: time.Date {
     if date != day.date { form.runs_on(date) == (old form).runs_on(date) }
   }
@@ -61,6 +63,13 @@ fn rescue_date(edit form: Application, limit: Limit, day: PortDay) {
   loop {
     invariant only_adds_own_starts(form, old form, limit, [day])
     invariant keeps_every_offer(form, old form, day)
+    invariant moves_no_offer_far(form, old form, limit, day)
+
+    // A departure is moved at most once, so small moves can't add up.
+    invariant every run in form.runs_on(day.date) {
+      (old form).runs_on(day.date).has(run)
+        or form.exception_on(day.date, run.departure) is not none
+    }
 
     (run, start) = first_rescue(form, limit, day) else break
     spec before = form
@@ -72,6 +81,23 @@ fn rescue_date(edit form: Application, limit: Limit, day: PortDay) {
 
     proof moves.an_own_start_moves_one_run(before, form, run, day.date, start)
     prove keeps_every_offer(form, before, day)
+    prove (old form).runs_on(day.date).has(run)
+    prove every it in before.runs_on(day.date) {
+      if before.exception_on(day.date, it.departure) is not none {
+        form.exception_on(day.date, it.departure) is not none
+      }
+    }
+
+    prove form.exception_on(day.date, run.departure) is not none
+    proof a_first_move_stays_near(
+      form.route,
+      (old form).runs_on(day.date),
+      before.runs_on(day.date),
+      run,
+      start,
+      limit,
+      day,
+    )
   }
 
   prove every date: time.Date {
@@ -90,6 +116,7 @@ fn first_rescue(form: Application, limit: Limit, day: PortDay) -> (Run, IslandTi
       and form.exception_on(day.date, run.departure) is none
       and is_within_limit(start, run.start, limit, day)
       and serves_as_much(form.route, with_start(runs, run.departure, start.stated()), runs, day)
+      and is_near_its_offers(start, run, limit, form, day)
   }
 
   that_day = [day]
@@ -99,11 +126,25 @@ fn first_rescue(form: Application, limit: Limit, day: PortDay) -> (Run, IslandTi
       :shift(minutes) = finding.remedy else continue
       if minutes.abs() > limit { continue }
       move = moves.move_for_date(minutes, run, finding.visit, form, day)
-      if move.lost == 0 { return (run, move.start.on_island(finding.visit.offset)) }
+      start = move.start.on_island(finding.visit.offset)
+      if move.lost == 0 and is_near_its_offers(start, run, limit, form, day) { return (run, start) }
     }
   }
 
   none
+}
+
+// An own start is for all of the day's ships. On the ship's clock they may each have had another
+// start, so a small shift for one can be a large one for the next.
+fn is_near_its_offers(
+  start: IslandTime,
+  run: Run,
+  limit: Limit,
+  form: Application,
+  day: PortDay,
+) -> Bool {
+  plan = plan_day(form.route, form.runs_on(day.date), day)
+  plan.offers.all(offer => offer.run != run or offer.start.minutes_until(start).abs() <= limit)
 }
 
 // The form has all that it had before. Anything more is an own start, within the limit of the
@@ -136,15 +177,19 @@ spec fn keeps_every_offer(form: Application, before: Application, day: PortDay) 
   serves_as_much(before.route, form.runs_on(day.date), before.runs_on(day.date), day)
 }
 
-// Wherever a departure served a ship before, it now leaves within the limit of when it did.
 spec fn moves_no_offer_far(
   form: Application,
   before: Application,
   limit: Int,
   day: PortDay,
 ) -> Bool {
-  if plan_day(before.route, before.runs_on(day.date), day) returns was
-      and plan_day(form.route, form.runs_on(day.date), day) returns now
+  leaves_near(before.route, form.runs_on(day.date), before.runs_on(day.date), limit, day)
+}
+
+// Wherever a departure served a ship before, it now leaves within the limit of when it did.
+spec fn leaves_near(route: Route, runs: [Run], before: [Run], limit: Int, day: PortDay) -> Bool {
+  if plan_day(route, before, day) returns was
+      and plan_day(route, runs, day) returns now
       and day.visits.all_distinct(visit => visit.id) {
     every earlier in was.offers {
       every offer in now.offers {
@@ -154,6 +199,28 @@ spec fn moves_no_offer_far(
       }
     }
   }
+}
+
+// `run` still has the start that it had among the `first` runs.
+proof fn a_first_move_stays_near(
+  route: Route,
+  first: [Run],
+  runs: [Run],
+  run: Run,
+  start: IslandTime,
+  limit: Int,
+  day: PortDay,
+) {
+  require first.all_distinct(it => it.departure) and runs.all_distinct(it => it.departure)
+  require first.has(run) and runs.has(run)
+  require serves_as_much(route, runs, first, day) and leaves_near(route, runs, first, limit, day)
+  require if plan_day(route, runs, day) returns plan {
+    every offer in plan.offers {
+      if offer.run == run { (start.minutes - offer.start.minutes).abs() <= limit }
+    }
+  }
+
+  claim leaves_near(route, with_start(runs, run.departure, start.stated()), first, limit, day)
 }
 
 // Each departure still serves each ship that it did before, at whatever time.

@@ -315,7 +315,12 @@ pub fn rulings(form: Application, departure: Int, season: [PortDay]) -> List<Rul
 
 // The most minutes by which an offer leaves earlier or later with the second starts than it does
 // with the first.
-pub fn furthest_move(form: Application, before: [Departure], after: [Departure], day: PortDay) -> Int {
+pub fn furthest_move(
+  form: Application,
+  before: [Departure],
+  after: [Departure],
+  day: PortDay,
+) -> Int {
   var furthest = 0
   for was in plan(form, before, day) {
     for now in plan(form, after, day) {
