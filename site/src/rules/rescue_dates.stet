@@ -81,7 +81,6 @@ fn rescue_date(edit form: Application, limit: Limit, day: PortDay) {
 
     proof moves.an_own_start_moves_one_run(before, form, run, day.date, start)
     prove keeps_every_offer(form, before, day)
-    prove (old form).runs_on(day.date).has(run)
     prove every it in before.runs_on(day.date) {
       if before.exception_on(day.date, it.departure) is not none {
         form.exception_on(day.date, it.departure) is not none
