@@ -171,8 +171,8 @@ MISTAKES = [
      '"Walk off at the quay"', '"Boats"'),
     ("a file replaces work without asking", "test views/toolbar.tests", "views/toolbar.stet",
      "await replace_with(opened)", "draft.change(it => it = copy opened)"),
-    ("the key for Redo undoes", "test views/toolbar.tests", "app.stet", ":redo => draft.redo()",
-     ":redo => draft.undo()"),
+    ("the key for Redo undoes", "test views/toolbar.tests", "undoing.stet",
+     "id: Direction.redo", "id: Direction.undo"),
     ("a hopeless visit loses its ship's name", "test views/sheet.tests",
      "views/sheet_departure.stet", "{visit.ship} if",
      "{if finding.remedy == :hopeless { port.name } else { visit.ship }} if"),
@@ -251,6 +251,18 @@ MISTAKES = [
      "views/start_chart.stet", "StatedTime { ..run.start, minutes }", "StatedTime { minutes }"),
     ("the CSV gives a ship's digits as island time", "test views/sheet.tests", "schedule.stet",
      "    trip.start.text(),", "    run.start.on_island(0).text(),"),
+
+    # Mistakes that would put something that wasn't meant into a finished application.
+    ("Ctrl+Z doesn't end the entry that's being typed", "test undoing.tests", "undoing.stet",
+     "    field.blur()\n", ""),
+    ("hours that are set aside lose their shut days", "prove", "rules/route.stet",
+     "{ none } else { last }", "{ none } else { Hours { ..last, closed_on: [] } }"),
+    ("a name's controls count", "test checklist.tests", "checklist.stet",
+     "== :control", "== :surrogate"),
+    ("only a first stop's drive of 0 is marked", "prove", "rules/route.stet",
+     "to is not none or was.minutes", "was.from is none or was.minutes"),
+    ("rescuing dates may move an offer earlier by any amount", "prove", "rules/rescue_dates.stet",
+     "minutes_until(start).abs()", "minutes_until(start)"),
 ]
 
 
