@@ -258,7 +258,7 @@ MISTAKES = [
     ("hours that are set aside lose their shut days", "prove", "rules/route.stet",
      "{ none } else { last }", "{ none } else { Hours { ..last, closed_on: [] } }"),
     ("a name's controls count", "test checklist.tests", "checklist.stet",
-     "== :control", "== :surrogate"),
+     "is_blank or is_control or", "(is_blank and not is_control) or"),
     ("only a first stop's drive of 0 is marked", "prove", "rules/route.stet",
      "to is not none or was.minutes", "was.from is none or was.minutes"),
     ("rescuing dates may move an offer earlier by any amount", "prove", "rules/rescue_dates.stet",

@@ -114,8 +114,6 @@ fn is_unseen(character: Char) -> Bool {
   // Unicode doesn't list these as invisible, but they're drawn as nothing: the blank braille cell,
   // the marks for annotations and embedded objects, and the null notehead.
   is_blank = character is '\u{2800}' | '\u{fff9}'..='\u{fffc}' | '\u{1d159}'
-  is_blank
-    or character.is_space()
-    or unicode.is_default_ignorable(character)
-    or unicode.category(character) == :control
+  is_control = character is '\u{0}'..='\u{1f}' | '\u{7f}'..='\u{9f}'
+  is_blank or is_control or character.is_space() or unicode.is_default_ignorable(character)
 }
