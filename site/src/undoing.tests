@@ -191,3 +191,12 @@ test "Redo with nothing to redo doesn't cut an entry in two" {
   for key in ["ctrl+shift+z", "0", "ctrl+z"] { tab.press(key) }
   expect tab.value(cove_drive) == "25" and tab.is_disabled("Undo")
 }
+
+test "only the last 200 changes can be undone" {
+  set_time_limit(120s)
+  tab = open_without_departures()
+  for _ in 0..201 { tab.click("Shut on Sunday, Old Wall Vineyard") }
+  for _ in 0..200 { tab.click("Undo") }
+  expect tab.is_disabled("Undo")
+  expect saved(tab).route.stops[1].hours?.closed_on == some([:monday, :sunday])
+}

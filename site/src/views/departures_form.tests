@@ -239,3 +239,18 @@ test "of two departures that come first, the warning names the earlier letter" {
   enter(tab, "Leaves (island time), departure C", "10:00")
   expect tab.texts(css(".overlap"))[1].starts_with("This overlaps departure A ")
 }
+
+test "of two departures that come first, the warning names the one that overlaps at most visits" {
+  tab = open_tab("/")
+  keep_ships_clock(tab, "A")
+  tab.type("Vehicle, departure A", "Minibus")
+  expect tab.texts(css(".overlap")).map(text => text.cut_text(" in the same").0) == [
+    "At 15 of the 24 visits, this overlaps departure B",
+    "At 9 of the 24 visits, this overlaps departure A",
+    "At 15 of the 24 visits, this overlaps departure A",
+  ]
+
+  // C now overlaps A at 15 visits, and B at all 24.
+  enter(tab, "Leaves (island time), departure C", "12:30")
+  expect tab.texts(css(".overlap"))[2].starts_with("This overlaps departure B in the same vehicle.")
+}

@@ -122,3 +122,15 @@ test "an own start with no shift isn't taken if it would move the other ship's o
   tab.click("Rescue dates")
   expect saved(tab) == before and result_at(tab, 8).starts_with("Offered")
 }
+
+test "the limit isn't part of the application, so it's neither undone nor saved" {
+  tab = open_tab("/")
+  tab.type(field, "10")
+  expect tab.is_disabled("Undo")
+  tab.click("Rescue dates")
+  expect tab.is_visible("Set 3 own starts and gained 3 offers.")
+  tab.click("Undo")
+  expect totals(tab)[0] == "46" and tab.value(field) == "10"
+  tab.reload()
+  expect tab.value(field) == "30"
+}

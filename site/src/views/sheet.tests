@@ -361,3 +361,22 @@ test "the spreadsheet has a start on the ship's clock on both clocks, and not as
     "2027-05-28,Sapphire Tern,A,Blue coach,44,no,08:45 island time,10:45 ship time,13:35 island time,15:35 ship time,17:00 ship time,no",
   ]
 }
+
+test "a vehicle with no name is given its number, and a name loses the spaces around it" {
+  tab = open_tab("/")
+  tab.click("Vehicles")
+  tab.type(css("#vehicle-0"), "  Blue coach ")
+  tab.type(css("#vehicle-1"), "")
+  tab.click("Application")
+  expect tab.is_visible("Ready to hand in")
+  expect tab.texts(css(".departure h3")) == [
+    "A Leaves at 09:15 island time · Blue coach, 44 seats, 20 min turnaround",
+    "B Leaves at 08:45 island time · Vehicle 2, 16 seats, 15 min turnaround",
+    "C Leaves at 13:15 island time · Vehicle 2, 16 seats, 15 min turnaround",
+  ]
+
+  tab.click("Download the offers as CSV")
+  rows = csv.rows(tab.downloads()[0].text(), ',')[1..]
+  expect Set.of(rows.map(row => "{row[2]}: {row[3]}")).keys().sorted()
+    == ["A: Blue coach", "B: Vehicle 2", "C: Vehicle 2"]
+}

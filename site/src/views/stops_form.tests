@@ -439,3 +439,16 @@ test "a tab keeps the hours that another has entered or unticked, unheard" {
   if is_ticked { first.click(vineyard_box) }
   expect hours_of(first, "Old Wall Vineyard") == ["11:00", "16:00", "Mo"]
 }
+
+test "unticked hours outlast a reload, and come back in a copy" {
+  tab = open_tab("/")
+  tab.click(vineyard_box)
+  tab.reload()
+  expect scores(tab) == ["18", "18", "13"]
+  tab.click("Save a copy")
+  other = open_tab("/", browser: "laptop")
+  open_file(other, tab.downloads()[0].text())
+  other.click(vineyard_box)
+  expect hours_of(other, "Old Wall Vineyard") == ["10:00", "16:00", "Mo"]
+  expect scores(other) == ["17", "17", "12"]
+}

@@ -278,3 +278,36 @@ test "a ship that waits for the other's tour is rescued by an own start, and not
   expect result_at(tab, 9) == "Offered Aboard by 14:30 island time"
   expect result_at(tab, 8).ends_with("Misses the safety margin by 45 min")
 }
+
+test "each way to take a shift has its own cost and clock, for a ship that's behind" {
+  tab = open_tab("/")
+  keep_ships_clock(tab, "A")
+  tab.click("Kittiwake, Fri 9 Jul")
+  expect tab.texts(css(".ruling p"))[1].starts_with("Fits 45 min earlier, at 09:00 island time.")
+  expect tab.texts(css(".way"))
+    == ["For this date gains 1 offer and loses none", "For the season gains 1 offer and loses 6"]
+  tab.click("For this date")
+  expect tab.texts(css(".own-start")) == ["Own start, 09:00 island time"]
+  expect tab.value("Leaves (ship time), departure A") == "09:15"
+
+  tab.click("Undo")
+  tab.click("Kittiwake, Fri 9 Jul")
+  tab.click("For the season")
+  expect tab.count(css(".own-start")) == 0
+  expect tab.value("Leaves (ship time), departure A") == "08:30"
+}
+
+test "a long timetable shows all of its steps at once" {
+  tab = open_tab("/")
+  tab.click("Vehicles")
+  enter(tab, "Passenger seats, Blue coach", "120")
+  tab.click("Kittiwake, Wed 2 Jun")
+  rows = tab.texts(css(".timetable tbody tr"))
+  expect rows.size == 31 and rows[30] == "All aboard 18:30 island time 18:00 ship time"
+
+  landings = rows.filter(row => row.starts_with("A boat lands"))
+  expect landings.size == 11
+  expect landings[0].starts_with("A boat lands 8 passengers 08:20 island time")
+  expect landings[10].starts_with("A boat lands 4 passengers 10:00 island time")
+  expect rows.count(row => row.starts_with("A boat takes 12 passengers back")) == 10
+}
