@@ -23,7 +23,6 @@ pub fn ways_to_take(finding: Finding, application: Application) -> List<Way> {
 
   if finding.season_shift is none { return [for_date] }
 
-  (route, runs, exceptions) = (application.route, application.runs(), application.exceptions)
-  move = moves.move_by(minutes, run, route, runs, exceptions, port.season)
+  move = moves.move_by(minutes, run, application, port.season)
   [for_date, Way { reach: :season, move }]
 }

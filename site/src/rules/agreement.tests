@@ -120,12 +120,12 @@ fn compare_moves(world: World) {
     for minutes in moves.shifts_needed(season.findings(form, id, days)) {
       start = run.start.minutes + minutes
       after = slow_model.served(form, slow_model.moved(form.departures, id, start), days)
-      move = moves.move_by(minutes, run, form.route, runs, form.exceptions, days)
+      move = moves.move_by(minutes, run, form, days)
       expect move.start.minutes == start and move.gained >= 1
       expect move.gained == after.count(pair => not before.has(pair))
       expect move.lost == before.count(pair => not after.has(pair))
 
-      bar = moves.prospects([move.start], id, form.route, runs, form.exceptions, days)[0]
+      bar = moves.prospects([move.start], id, moves.basis_of_prospects(form, id), days)[0]
       expect bar.served == after.count(pair => pair.0 == id)
       expect bar.displaced == without.count(pair => not after.has(pair))
     }

@@ -3,11 +3,12 @@ import json { Json }
 import time
 import extra/sortable/moves { Move }
 import ./clock { StatedTime, island_time }
+import ./day_plan { DayPlan, plan_day }
 import ./exceptions { Exception, Instead, have_no_repeats, run_on, runs_on }
 import ./port
 import ./route { Minutes, Route, Stop }
 import ./trip { Run, Turnaround }
-import ./visit { Seats }
+import ./visit { PortDay, Seats }
 
 // The port's form has this many lines for stops, for vehicles and for departures.
 pub const max_lines = 12
@@ -163,6 +164,13 @@ pub fn Application.runs_on(self, date: time.Date) -> List<Run> {
   runs_on(date, @runs(), @exceptions)
 }
 
+// Which departures are offered to this day's ships, and why the rest aren't.
+pub fn Application.plan(self, day: PortDay) -> DayPlan {
+  claim result == plan_day(@route, @runs_on(day.date), day)
+
+  plan_day(@route, @runs_on(day.date), day)
+}
+
 // Two forms that differ only in their exceptions on other dates have the same runs on this one, and
 // a day is planned from nothing else but the route.
 pub proof fn other_dates_change_nothing(form: Application, other: Application, date: time.Date) {
@@ -256,6 +264,14 @@ pub fn Application.update_departure(edit self, departure: Departure) {
   if not @vehicles.any(vehicle => vehicle.id == departure.vehicle) { return }
   position = @departures.find_where(other => other.id == departure.id) else return
   @departures[position] = departure
+}
+
+// It does nothing if there's no such departure.
+pub fn Application.set_usual_start(edit self, departure: Int, start: StatedTime) {
+  require start.is_within_day()
+
+  position = @departures.find_where(it => it.id == departure) else return
+  @departures[position] = Departure { ..@departures[position], start }
 }
 
 // This is none if the departure keeps its usual start on that date.

@@ -23,7 +23,7 @@ fn answers(world: World) -> Text {
     }
 
     for minutes in moves.shifts_needed(findings) {
-      move = moves.move_by(minutes, run, form.route, runs, form.exceptions, days)
+      move = moves.move_by(minutes, run, form, days)
       said.add("{move.start.text()} {wording.effect(move)}\n")
     }
   }

@@ -1,14 +1,13 @@
 // A departure's usual start holds for most of the season, so a shift that rescues one visit may
 // lose others. This works out what a move would gain and what it would cost.
 import time
-import ./application { Application }
+import ./application { Application, Vehicle }
 import ./clock { IslandTime, StatedTime }
 import ./day_plan { plan_day }
 import ./exceptions { Exception, Instead, run_on }
 import ./promises
 import ./rescue { with_start }
-import ./route { Route }
-import ./season { Finding, count_for, offers, offers_of }
+import ./season { Finding, count_for, offers }
 import ./trip { Run, Trip }
 import ./visit { PortDay, Visit }
 
@@ -20,17 +19,11 @@ pub data Move { minutes: Int, start: StatedTime, gained: Int, lost: Int }
 pub data Prospect { start: StatedTime, served: Int, displaced: Int }
 
 // Moves a usual start. Its clock and the exceptions stay as they are.
-pub fn move_by(
-  minutes: Int,
-  run: Run,
-  route: Route,
-  runs: [Run],
-  exceptions: [Exception],
-  season: [PortDay],
-) -> Move {
+pub fn move_by(minutes: Int, run: Run, application: Application, season: [PortDay]) -> Move {
   start = run.start.plus(minutes)
-  before = offers_of(route, runs, exceptions, season)
-  after = offers_of(route, with_start(runs, run.departure, start), exceptions, season)
+  var moved = copy application
+  moved.set_usual_start(run.departure, start)
+  (before, after) = (offers(application, season), offers(moved, season))
   Move { minutes, start, gained: count_missing(after, before), lost: count_missing(before, after) }
 }
 
@@ -68,22 +61,12 @@ pub proof fn a_move_does_what_it_says(
       and moved.start.minutes == departure.start.minutes + if at == position { minutes } else { 0 }
   }
 
-  claim if move_by(
-    minutes,
-    form.runs()[position],
-    form.route,
-    form.runs(),
-    form.exceptions,
-    season,
-  ) returns move {
+  claim if move_by(minutes, form.runs()[position], form, season) returns move {
     (before, after) = (offers(form, season), offers(taken, season))
     move.start == taken.departures[position].start
       and move.gained == after.count(offer => not is_among(offer, before))
       and move.lost == before.count(offer => not is_among(offer, after))
   }
-
-  moved = taken.departures[position]
-  prove taken.runs() == with_start(form.runs(), moved.id, moved.start)
 }
 
 // The same holds of a move for one date, once the departure has been given that start as its own.
@@ -100,8 +83,8 @@ pub proof fn a_move_for_a_date_does_what_it_says(
     and start.minutes == promises.on_island(run.start, visit) + minutes
   require has_given_own_start(taken, form, run.departure, day.date, start)
   claim if move_for_date(minutes, run, visit, form, day) returns move {
-    before = plan_day(form.route, form.runs_on(day.date), day).offers
-    after = plan_day(taken.route, taken.runs_on(day.date), day).offers
+    before = form.plan(day).offers
+    after = taken.plan(day).offers
     move.start == start.stated()
       and move.gained == after.count(offer => not is_among(offer, before))
       and move.lost == before.count(offer => not is_among(offer, after))
@@ -193,20 +176,39 @@ pub fn shifts_needed(findings: [Finding]) -> List<Int> {
 pub fn prospects(
   starts: [StatedTime],
   departure: Int,
-  route: Route,
-  runs: [Run],
-  exceptions: [Exception],
+  application: Application,
   season: [PortDay],
 ) -> List<Prospect> {
-  without = offers_of(route, runs.filter(run => run.departure != departure), exceptions, season)
+  var others = copy application, moved = copy application
+  others.remove_departure(departure)
+  without = offers(others, season)
   starts.map(start => {
-    offers = offers_of(route, with_start(runs, departure, start), exceptions, season)
+    moved.set_usual_start(departure, start)
+    found = offers(moved, season)
     Prospect {
       start,
-      served: count_for(offers, departure),
-      displaced: count_missing(without, offers),
+      served: count_for(found, departure),
+      displaced: count_missing(without, found),
     }
   })
+}
+
+// The application without what makes no difference to a departure's prospects: its usual start, the
+// details of the tour, the vehicles' names and any idle vehicle. While this stays the same, they
+// needn't be worked out again.
+pub fn basis_of_prospects(application: Application, departure: Int) -> Application {
+  var basis = copy application
+  basis.set_usual_start(departure, StatedTime { minutes: 0 })
+  (basis.operator, basis.contact, basis.tour) = ("", "", "")
+  for vehicle in application.vehicles {
+    if application.departures_with(vehicle.id).is_empty() {
+      basis.remove_vehicle(vehicle.id)
+    } else {
+      basis.update_vehicle(Vehicle { ..vehicle, name: "" })
+    }
+  }
+
+  basis
 }
 
 // How many of the offers' pairs of a departure and a visit aren't among the others.

@@ -4,8 +4,7 @@ import ./example { example }
 import ./port
 
 test "a move's losses include those of the other departures" {
-  runs = example.runs()
-  move = move_by(30, runs[1], example.route, runs, [], port.season)
+  move = move_by(30, example.runs()[1], example, port.season)
   expect move == Move { minutes: 30, start: island_time(9, 15).stated(), gained: 2, lost: 11 }
 }
 
@@ -16,6 +15,17 @@ test "the shifts are listed from the smallest, in either direction" {
 
 test "a start's prospects count what it takes from the others" {
   starts = [island_time(8, 30), island_time(8, 45), island_time(9, 15)].map(it => it.stated())
-  found = prospects(starts, 1, example.route, example.runs(), [], port.season)
+  found = prospects(starts, 1, example, port.season)
   expect found.map(it => (it.served, it.displaced)) == [(0, 0), (17, 0), (18, 10)]
+}
+
+// The chart's bars are worked out again whenever this changes.
+test "the basis of a departure's prospects outlasts a drag, a new name and an idle vehicle" {
+  var form = copy example
+  form.set_usual_start(1, island_time(12, 0).stated())
+  (form.operator, form.contact, form.tour) = ("Ana", "555", "Vines")
+  form.update_vehicle(Vehicle { ..example.vehicles[0], name: "Red coach" })
+  _ = form.add_vehicle()
+  expect basis_of_prospects(form, 1) == basis_of_prospects(example, 1)
+  expect basis_of_prospects(form, 0) != basis_of_prospects(example, 0)
 }

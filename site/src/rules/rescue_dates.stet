@@ -142,7 +142,7 @@ fn is_near_its_offers(
   form: Application,
   day: PortDay,
 ) -> Bool {
-  plan = plan_day(form.route, form.runs_on(day.date), day)
+  plan = form.plan(day)
   plan.offers.all(offer => offer.run != run or offer.start.minutes_until(start).abs() <= limit)
 }
 

@@ -3,11 +3,10 @@ import time
 import ./application { Application, Departure }
 import ./clock { StatedTime }
 import ./day_plan { Verdict, plan_day }
-import ./exceptions { Exception, Instead, runs_on }
+import ./exceptions { Instead, runs_on }
 import ./promises
 import ./rescue { Case, Remedy }
-import ./route { Route }
-import ./trip { Run, Trip }
+import ./trip { Trip }
 import ./visit { PortDay, Visit }
 
 // How one departure fares at one visit. There's no verdict if it isn't running on that date. It
@@ -43,9 +42,7 @@ pub fn findings(application: Application, departure: Int, season: [PortDay]) -> 
 
   // Each departure's offers are taken from the same plans, so those of two departures never clash.
   claim every finding in result {
-    any day in season {
-      is_true(finding, application.route, application.runs_on(day.date), day)
-    }
+    any day in season { is_true(finding, application, day) }
   }
 
   claim every finding in result {
@@ -57,34 +54,26 @@ pub fn findings(application: Application, departure: Int, season: [PortDay]) -> 
     invariant found.map(finding => (finding.date, finding.visit))
       == season[..days_done].flat_map(it => it.visits.map(visit => (it.date, visit)))
     invariant every finding in found {
-      any it in season {
-        is_true(finding, application.route, application.runs_on(it.date), it)
-      }
+      any it in season { is_true(finding, application, it) }
     }
 
-    (runs, exception) =
-      (application.runs_on(day.date), application.exception_on(day.date, departure))
-    found.append(findings_on(day, application.route, runs, departure, exception))
+    found.append(findings_on(day, application, departure))
   }
 
   found
 }
 
-fn findings_on(
-  day: PortDay,
-  route: Route,
-  runs: [Run],
-  departure: Int,
-  exception: Instead?,
-) -> List<Finding> {
+fn findings_on(day: PortDay, application: Application, departure: Int) -> List<Finding> {
   claim result.map(finding => (finding.date, finding.visit))
     == day.visits.map(visit => (day.date, visit))
   claim every finding in result {
-    (finding.departure, finding.exception) == (departure, exception)
-      and is_true(finding, route, runs, day)
+    finding.departure == departure
+      and finding.exception == application.exception_on(day.date, departure)
+      and is_true(finding, application, day)
   }
 
   date = day.date
+  (runs, exception) = (application.runs_on(date), application.exception_on(date, departure))
   run = runs.first_where(it => it.departure == departure) else return day.visits.map(visit => {
     Finding {
       date,
@@ -98,11 +87,11 @@ fn findings_on(
     }
   })
 
-  plan = plan_day(route, runs, day)
+  plan = application.plan(day)
   day.visits.map(visit => {
     verdict =
       plan.verdict(run, visit) else panic("the plan has a verdict for every departure and ship")
-    case = Case { route, runs, day, run, visit, start: verdict.trip.start }
+    case = Case { route: application.route, runs, day, run, visit, start: verdict.trip.start }
     remedy = if verdict.is_offered() { Remedy.not_needed } else { case.remedy() }
     is_shared = verdict.is_offered() and plan.offers.count(it => it.is_same_tour(verdict.trip)) > 1
     season_shift = if exception is none { shift_for_season(case, remedy) } else { none }
@@ -121,7 +110,8 @@ fn shift_for_season(case: Case, remedy: Remedy) -> Int? {
 }
 
 // A finding says that the departure isn't running just if it's not among the day's runs.
-spec fn is_true(finding: Finding, route: Route, runs: [Run], day: PortDay) -> Bool {
+spec fn is_true(finding: Finding, application: Application, day: PortDay) -> Bool {
+  runs = application.runs_on(day.date)
   finding.date == day.date
     and day.visits.has(finding.visit)
     and (if finding.season_shift is some(minutes) { finding.remedy == :shift(minutes) })
@@ -129,7 +119,7 @@ spec fn is_true(finding: Finding, route: Route, runs: [Run], day: PortDay) -> Bo
       runs.has(verdict.trip.run)
         and (verdict.trip.run.departure, verdict.trip.visit) == (finding.departure, finding.visit)
         and promises.leaves_as_entered(verdict.trip)
-        and follows_the_plan(finding, verdict, route, runs, day)
+        and follows_the_plan(finding, verdict, application, day)
     } else {
       finding.remedy == :not_running and every run in runs { run.departure != finding.departure }
     }
@@ -140,12 +130,11 @@ spec fn is_true(finding: Finding, route: Route, runs: [Run], day: PortDay) -> Bo
 spec fn follows_the_plan(
   finding: Finding,
   verdict: Verdict,
-  route: Route,
-  runs: [Run],
+  application: Application,
   day: PortDay,
 ) -> Bool {
   trip = verdict.trip
-  planned = plan_day(route, runs, day).offers
+  planned = application.plan(day).offers
   if verdict.is_offered() {
     planned.has(trip) and finding.remedy == :not_needed and every other in planned {
       if (other.run, other.start) == (trip.run, trip.start) and other.visit != trip.visit {
@@ -153,6 +142,7 @@ spec fn follows_the_plan(
       }
     }
   } else {
+    (route, runs) = (application.route, application.runs_on(day.date))
     case = Case { route, runs, day, run: trip.run, visit: trip.visit, start: trip.start }
     not promises.is_offered(planned, trip.run, trip.visit)
       and case.is_true(finding.remedy)
@@ -169,17 +159,14 @@ spec fn has_season_shift(finding: Finding, case: Case) -> Bool {
   }
 }
 
+// The scores, the totals and the checklist count these, so none may be dropped, added or repeated.
 pub fn offers(application: Application, season: [PortDay]) -> List<Trip> {
   claim every day in season {
-    every offer in plan_day(application.route, application.runs_on(day.date), day).offers {
-      result.has(offer)
-    }
+    every offer in application.plan(day).offers { result.has(offer) }
   }
 
   claim every offer in result {
-    any day in season {
-      plan_day(application.route, application.runs_on(day.date), day).offers.has(offer)
-    }
+    any day in season { application.plan(day).offers.has(offer) }
   }
 
   claim every offer in result { promises.everyone_is_back_in_time(offer) }
@@ -191,43 +178,18 @@ pub fn offers(application: Application, season: [PortDay]) -> List<Trip> {
 
   claim if has_each_visit_once(season) { day_plan.has_no_repeats(result) }
 
-  offers_of(application.route, application.runs(), application.exceptions, season)
-}
-
-// The scores, the totals and the checklist count these, so none may be dropped, added or repeated.
-pub fn offers_of(
-  route: Route,
-  usual: [Run],
-  exceptions: [Exception],
-  season: [PortDay],
-) -> List<Trip> {
-  claim every day in season {
-    every offer in plan_day(route, runs_on(day.date, usual, exceptions), day).offers {
-      result.has(offer)
-    }
-  }
-
-  claim every offer in result {
-    any day in season {
-      plan_day(route, runs_on(day.date, usual, exceptions), day).offers.has(offer)
-    }
-  }
-
-  claim if usual.all_distinct(run => run.departure) and has_each_visit_once(season) {
-    day_plan.has_no_repeats(result)
-  }
-
+  // The chart calls this for each of its bars, so it finds the usual runs once and not once a day.
+  usual = application.runs()
   var found = List<Trip>()
   for days_done, day in season {
     invariant every offer in found {
       any done in season[..days_done] { done.visits.has(offer.visit) }
     }
 
-    invariant if usual.all_distinct(run => run.departure) and has_each_visit_once(season) {
-      day_plan.has_no_repeats(found)
-    }
+    invariant if has_each_visit_once(season) { day_plan.has_no_repeats(found) }
 
-    found.extend(plan_day(route, runs_on(day.date, usual, exceptions), day).offers)
+    runs = runs_on(day.date, usual, application.exceptions)
+    found.extend(plan_day(application.route, runs, day).offers)
   }
 
   found
@@ -264,7 +226,7 @@ spec fn is_on_the_form(offer: Trip, date: time.Date, application: Application) -
 pub proof fn the_ships_clock_is_kept(application: Application, day: PortDay, departure: Departure) {
   require application.departures.has(departure) and departure.start.clock == :ship
   require application.exception_on(day.date, departure.id) is none
-  claim if plan_day(application.route, application.runs_on(day.date), day) returns plan {
+  claim if application.plan(day) returns plan {
     every offer in plan.offers {
       if offer.run.departure == departure.id {
         offer.start.minutes + offer.visit.offset == departure.start.minutes
@@ -283,8 +245,7 @@ pub fn count_visits(trips: [Trip]) -> Int { Set.of(trips.map(trip => trip.visit.
 // A tour that two ships share has its seats counted once.
 pub fn count_seats(application: Application, season: [PortDay]) -> Int {
   season.sum(day => {
-    plan = plan_day(application.route, application.runs_on(day.date), day)
-    tours = Set.of(plan.offers.map(offer => (offer.run, offer.start)))
+    tours = Set.of(application.plan(day).offers.map(offer => (offer.run, offer.start)))
     tours.keys().sum(((run, _)) => run.seats)
   })
 }
@@ -299,7 +260,7 @@ pub proof fn no_vehicle_is_double_booked(
   second: Int,
 ) {
   require 0 <= first <= second < application.departures.size
-  claim if plan_day(application.route, application.runs_on(day.date), day) returns plan {
+  claim if application.plan(day) returns plan {
     every one in plan.offers {
       every other in plan.offers {
         (a, b) = (application.departures[first], application.departures[second])

@@ -47,9 +47,7 @@ pub fn move_for_season(departure: Int, start: StatedTime) {
 }
 
 view Shift(run: Run, minutes: Int) {
-  live move = moves.move_by(
-    minutes, run, draft.current.route, draft.runs, draft.current.exceptions, port.season,
-  )
+  live move = moves.move_by(minutes, run, draft.current, port.season)
 
   // A label is spoken and not laid out, so it has plain spaces.
   label = "Move {wording.shift(minutes)}".replace(glue, " ")

@@ -4,7 +4,6 @@ import ../rules/application { letter }
 import ../rules/clock { IslandTime, StatedTime, WhoseClock, island_time }
 import ../rules/moves { Prospect }
 import ../rules/port
-import ../rules/rescue { with_start }
 import ../rules/trip { Run }
 import ./scale { Ruler, Scale, whole_day }
 import ./times { AsStated }
@@ -36,12 +35,10 @@ fn scale_for(prospects: [Prospect]) -> Scale {
 pub view StartChart(run: Run) {
   // None of these depends on where the departure is now, so dragging doesn't redo the chart.
   live departure = run.departure
-  live route = draft.current.route
   live clock = run.start.clock
   live starts = starts_on(@clock)
-  live runs = with_start(draft.runs, @departure, @starts[0])
-  live exceptions = draft.current.exceptions
-  live prospects = moves.prospects(@starts, @departure, @route, @runs, @exceptions, port.season)
+  live basis = moves.basis_of_prospects(draft.current, @departure)
+  live prospects = moves.prospects(@starts, @departure, @basis, port.season)
   live scale = scale_for(@prospects)
   live bars =
     @prospects.filter(it => it.served > 0 and @scale.from <= on_scale(it.start) <= @scale.to)
@@ -57,7 +54,7 @@ pub view StartChart(run: Run) {
     <p class="key">
       <span><i class="served"></i>"Visits it would serve"</span>
       <span><i class="displaced"></i>"At another departure's cost"</span>
-      if @exceptions.any(it => it.departure == @departure) {
+      if @basis.exceptions.any(it => it.departure == @departure) {
         <span>"Its exceptions stay as they are."</span>
       }
     </p>
