@@ -3,7 +3,7 @@ import time
 import ./rules/application { Vehicle, letter }
 import ./rules/clock { glue, span }
 import ./rules/day_plan { Obstacle }
-import ./rules/moves { Move }
+import ./rules/moves { Effect }
 import ./rules/route { Route, weekday_of }
 import ./rules/season { Finding }
 import ./rules/visit { Landing, Visit }
@@ -70,9 +70,9 @@ pub fn shift(minutes: Int) -> Text {
 }
 
 // Such as "gains 1 offer and loses none".
-pub fn effect(move: Move) -> Text {
-  lost = if move.lost == 0 { "none" } else { "{move.lost}" }
-  "gains {move.gained.with_noun("offer", "offers")} and loses {lost}"
+pub fn effect(counts: Effect) -> Text {
+  lost = if counts.lost == 0 { "none" } else { "{counts.lost}" }
+  "gains {counts.gained.with_noun("offer", "offers")} and loses {lost}"
 }
 
 pub fn result(finding: Finding) -> Text {

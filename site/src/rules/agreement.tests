@@ -120,10 +120,10 @@ fn compare_moves(world: World) {
     for minutes in moves.shifts_needed(season.findings(form, id, days)) {
       start = run.start.minutes + minutes
       after = slow_model.served(form, slow_model.moved(form.departures, id, start), days)
-      move = moves.move_by(minutes, run, form, days)
-      expect move.start.minutes == start and move.gained >= 1
-      expect move.gained == after.count(pair => not before.has(pair))
-      expect move.lost == before.count(pair => not after.has(pair))
+      move = moves.move_for_season(minutes, run, form, days)
+      expect move.start.minutes == start and move.effect.gained >= 1
+      expect move.effect.gained == after.count(pair => not before.has(pair))
+      expect move.effect.lost == before.count(pair => not after.has(pair))
 
       bar = moves.prospects([move.start], id, moves.basis_of_prospects(form, id), days)[0]
       expect bar.served == after.count(pair => pair.0 == id)
@@ -144,7 +144,7 @@ test "what each shift gains and loses for its date is the model's" (seed: u32) {
     for run in form.runs_on(day.date) {
       for ruling in slow_model.rulings(form, run.departure, [day]) {
         move = moves.move_for_date(ruling.shift else continue, run, ruling.outcome.visit, form, day)
-        expect (move.gained, move.lost) == slow_model.effects(ruling, form, days)[0]
+        expect (move.effect.gained, move.effect.lost) == slow_model.effects(ruling, form, days)[0]
       }
     }
   }

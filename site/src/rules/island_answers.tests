@@ -23,8 +23,8 @@ fn answers(world: World) -> Text {
     }
 
     for minutes in moves.shifts_needed(findings) {
-      move = moves.move_by(minutes, run, form, days)
-      said.add("{move.start.text()} {wording.effect(move)}\n")
+      move = moves.move_for_season(minutes, run, form, days)
+      said.add("{move.start.text()} {wording.effect(move.effect)}\n")
     }
   }
 

@@ -12,38 +12,51 @@ import ./trip { Run, Trip }
 import ./visit { PortDay, Visit }
 
 // The gains and losses are offers, and may be another departure's.
-pub data Move { minutes: Int, start: StatedTime, gained: Int, lost: Int }
+pub data Effect { gained: Int, lost: Int }
+
+// A shift can be taken in two ways. For one date it gives an own start, which is in island time.
+// For the season it moves the usual start, which keeps its clock.
+pub data DateMove { departure: Int, date: time.Date, start: IslandTime, effect: Effect }
+pub data SeasonMove { departure: Int, start: StatedTime, effect: Effect }
 
 // The visits that a departure would serve if `start` were its usual one, and the offers that the
 // other departures would have to give up for it.
 pub data Prospect { start: StatedTime, served: Int, displaced: Int }
 
-// Moves a usual start. Its clock and the exceptions stay as they are.
-pub fn move_by(minutes: Int, run: Run, application: Application, season: [PortDay]) -> Move {
-  start = run.start.plus(minutes)
-  var moved = copy application
-  moved.set_usual_start(run.departure, start)
-  (before, after) = (offers(application, season), offers(moved, season))
-  Move { minutes, start, gained: count_missing(after, before), lost: count_missing(before, after) }
-}
-
-// Gives a departure its own start on one day, this far from the visit's. `run` is that day's.
+// The minutes are counted from the start that this visit has. `run` is that day's.
 pub fn move_for_date(
   minutes: Int,
   run: Run,
   visit: Visit,
   application: Application,
   day: PortDay,
-) -> Move {
-  (route, runs) = (application.route, application.runs_on(day.date))
-  start = run.start.on_island(visit.offset).plus(minutes).stated()
-  before = plan_day(route, runs, day).offers
-  after = plan_day(route, with_start(runs, run.departure, start), day).offers
-  Move { minutes, start, gained: count_missing(after, before), lost: count_missing(before, after) }
+) -> DateMove {
+  start = run.start.on_island(visit.offset).plus(minutes)
+  moved = with_start(application.runs_on(day.date), run.departure, start.stated())
+  effect = effect_of(application.plan(day).offers, plan_day(application.route, moved, day).offers)
+  DateMove { departure: run.departure, date: day.date, start, effect }
+}
+
+// The minutes are counted from the usual start, which `run` has. The exceptions stay as they are.
+pub fn move_for_season(
+  minutes: Int,
+  run: Run,
+  application: Application,
+  season: [PortDay],
+) -> SeasonMove {
+  start = run.start.plus(minutes)
+  var moved = copy application
+  moved.set_usual_start(run.departure, start)
+  effect = effect_of(offers(application, season), offers(moved, season))
+  SeasonMove { departure: run.departure, start, effect }
+}
+
+fn effect_of(before: [Trip], after: [Trip]) -> Effect {
+  Effect { gained: count_missing(after, before), lost: count_missing(before, after) }
 }
 
 // What a move says is what the form would show once the departure had been given its new start.
-pub proof fn a_move_does_what_it_says(
+pub proof fn a_move_for_the_season_does_what_it_says(
   form: Application,
   taken: Application,
   position: Int,
@@ -61,11 +74,12 @@ pub proof fn a_move_does_what_it_says(
       and moved.start.minutes == departure.start.minutes + if at == position { minutes } else { 0 }
   }
 
-  claim if move_by(minutes, form.runs()[position], form, season) returns move {
+  claim if move_for_season(minutes, form.runs()[position], form, season) returns move {
     (before, after) = (offers(form, season), offers(taken, season))
-    move.start == taken.departures[position].start
-      and move.gained == after.count(offer => not is_among(offer, before))
-      and move.lost == before.count(offer => not is_among(offer, after))
+    (move.departure, move.start)
+        == (taken.departures[position].id, taken.departures[position].start)
+      and move.effect.gained == after.count(offer => not is_among(offer, before))
+      and move.effect.lost == before.count(offer => not is_among(offer, after))
   }
 }
 
@@ -85,9 +99,9 @@ pub proof fn a_move_for_a_date_does_what_it_says(
   claim if move_for_date(minutes, run, visit, form, day) returns move {
     before = form.plan(day).offers
     after = taken.plan(day).offers
-    move.start == start.stated()
-      and move.gained == after.count(offer => not is_among(offer, before))
-      and move.lost == before.count(offer => not is_among(offer, after))
+    (move.departure, move.date, move.start) == (run.departure, day.date, start)
+      and move.effect.gained == after.count(offer => not is_among(offer, before))
+      and move.effect.lost == before.count(offer => not is_among(offer, after))
   }
 
   an_own_start_moves_one_run(form, taken, run, day.date, start)

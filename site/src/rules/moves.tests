@@ -4,8 +4,9 @@ import ./example { example }
 import ./port
 
 test "a move's losses include those of the other departures" {
-  move = move_by(30, example.runs()[1], example, port.season)
-  expect move == Move { minutes: 30, start: island_time(9, 15).stated(), gained: 2, lost: 11 }
+  move = move_for_season(30, example.runs()[1], example, port.season)
+  expect (move.departure, move.start) == (1, island_time(9, 15).stated())
+  expect move.effect == Effect { gained: 2, lost: 11 }
 }
 
 test "the shifts are listed from the smallest, in either direction" {

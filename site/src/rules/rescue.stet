@@ -48,7 +48,7 @@ pub fn Case.remedy(self) -> Remedy {
 
   // By itself the departure would be rescued by any start that suits, so none does.
   prove every trip: Trip {
-    if @suits(trip) { alone.rescues(trip.start) }
+    if @suits(trip) { alone.rescues_as_own_start(trip.start) }
   } by {
     alone_is_served(alone, trip)
   }
@@ -80,13 +80,13 @@ pub fn Case.smallest_shift(self) -> Int? {
   }
 
   prove every start: IslandTime {
-    if @rescues(start) { earliest <= start.minutes - @start.minutes <= latest }
+    if @rescues_as_own_start(start) { earliest <= start.minutes - @start.minutes <= latest }
   }
 
   for size in 0..=max(-earliest, latest) {
     // Every smaller shift has been ruled out, so the first that works is the smallest.
     invariant every start: IslandTime {
-      if (start.minutes - @start.minutes).abs() < size { not @rescues(start) }
+      if (start.minutes - @start.minutes).abs() < size { not @rescues_as_own_start(start) }
     }
 
     invariant every start: IslandTime {
@@ -109,14 +109,14 @@ pub fn Case.smallest_shift(self) -> Int? {
 // Whether the shift also rescues the visit if the departure keeps its clock. On the ship's, its
 // tour for the day's other ship is then at another time, and may be in the way.
 pub fn Case.works_on_its_clock(self, shift: Int) -> Bool {
-  claim result == @rescues_at(@run.start.plus(shift))
+  claim result == @rescues_as_stated(@run.start.plus(shift))
 
   @is_rescued_by(@run.start.plus(shift), plan_day(@route, @runs, @day))
 }
 
 fn Case.is_rescued_by(self, start: StatedTime, before: DayPlan) -> Bool {
   proved require plan_day(@route, @runs, @day) returns _ and before == plan_day(@route, @runs, @day)
-  claim result == @rescues_at(start)
+  claim result == @rescues_as_stated(start)
   claim @can_be_planned(start)
 
   moved = plan_day(@route, with_start(@runs, @run.departure, start), @day)
@@ -172,15 +172,18 @@ spec fn Case.meets_another(self, trip: Trip) -> Bool {
 }
 
 // A start rescues the visit if the departure then serves it, and every other departure that served
-// it still does. Taking another's vehicle or boat would only move the problem.
-pub spec fn Case.rescues_at(self, start: StatedTime) -> Bool {
+// it still does. Taking another's vehicle or boat would only move the problem. The start
+// may be on either clock, and so may differ between the day's ships.
+pub spec fn Case.rescues_as_stated(self, start: StatedTime) -> Bool {
   @can_be_planned(start)
     and promises.is_offered(@offers_if(start), Run { ..@run, start }, @visit)
     and not @costs_another_the_visit(start)
 }
 
-// The same, of an own start.
-pub spec fn Case.rescues(self, start: IslandTime) -> Bool { @rescues_at(start.stated()) }
+// The same of an own start, which is in island time, and so is one moment for all of them.
+pub spec fn Case.rescues_as_own_start(self, start: IslandTime) -> Bool {
+  @rescues_as_stated(start.stated())
+}
 
 spec fn Case.costs_another_the_visit(self, start: StatedTime) -> Bool {
   any offer in plan_day(@route, @runs, @day).offers {
@@ -201,28 +204,30 @@ spec fn Case.can_be_planned(self, start: StatedTime) -> Bool {
 }
 
 pub spec fn Case.has_no_rescue(self) -> Bool {
-  every start: IslandTime { not @rescues(start) }
+  every start: IslandTime { not @rescues_as_own_start(start) }
 }
 
 pub spec fn Case.is_smallest_rescue(self, shift: Int) -> Bool {
-  (any start: IslandTime { start.minutes == @start.minutes + shift and @rescues(start) })
+  (any start: IslandTime {
+    start.minutes == @start.minutes + shift and @rescues_as_own_start(start)
+  })
     and every start: IslandTime {
       other = start.minutes - @start.minutes
-      if @rescues(start) {
+      if @rescues_as_own_start(start) {
         shift.abs() < other.abs() or (shift.abs() == other.abs() and shift <= other)
       }
     }
 }
 
 proof fn a_rescue_suits(case: Case, start: IslandTime) {
-  require case.rescues(start)
+  require case.rescues_as_own_start(start)
   claim any trip: Trip { case.suits(trip) }
 }
 
 proof fn alone_is_served(case: Case, trip: Trip) {
   require case.runs == [case.run] and case.day.visits.has(case.visit)
   require case.suits(trip) and case.can_be_planned(trip.start.stated())
-  claim case.rescues(trip.start)
+  claim case.rescues_as_own_start(trip.start)
 
   prove with_start(case.runs, case.run.departure, trip.run.start) == [trip.run]
 }

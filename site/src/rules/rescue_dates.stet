@@ -125,8 +125,15 @@ fn first_rescue(form: Application, limit: Limit, day: PortDay) -> (Run, IslandTi
       :shift(minutes) = finding.remedy else continue
       if minutes.abs() > limit { continue }
       move = moves.move_for_date(minutes, run, finding.visit, form, day)
-      start = move.start.on_island(finding.visit.offset)
-      if move.lost == 0 and is_near_its_offers(start, run, limit, form, day) { return (run, start) }
+      if move.effect.lost == 0 and is_near_its_offers(move.start, run, limit, form, day) {
+        prove move.start.minutes == promises.on_island(run.start, finding.visit) + minutes
+        spec moved = with_start(form.runs_on(day.date), run.departure, move.start.stated())
+        prove every offer in form.plan(day).offers {
+          is_among(offer, plan_day(form.route, moved, day).offers)
+        }
+
+        return (run, move.start)
+      }
     }
   }
 

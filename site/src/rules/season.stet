@@ -155,7 +155,7 @@ spec fn has_season_shift(finding: Finding, case: Case) -> Bool {
   finding.exception is none and finding.remedy is :shift(minutes) and any usual: StatedTime {
     (usual.minutes, usual.clock) == (case.run.start.minutes + minutes, case.run.start.clock)
       and 0 <= usual.minutes < 24 * 60
-      and case.rescues_at(usual)
+      and case.rescues_as_stated(usual)
   }
 }
 

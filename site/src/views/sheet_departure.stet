@@ -4,10 +4,11 @@ import extra/data_table
 import ../draft
 import ../rules/application { letter }
 import ../rules/clock { span }
+import ../rules/moves { Effect }
 import ../rules/port
 import ../rules/season { Finding }
 import ../rules/trip { Run, Trip }
-import ../shifts
+import ../shifts { Reach, Ways }
 import ../wording
 import ./times { AsStated, OnShip, OwnStart }
 
@@ -106,7 +107,12 @@ view TripCell(finding: Finding, trip: Trip, heading: Str) {
 view Effects(finding: Finding) {
   live ways = shifts.ways_to_take(finding, draft.current)
 
-  for way in @ways {
-    <small class="effect">"{way.reach.label}: {wording.effect(way.move)}"</small>
-  }
+  Ways { for_date, for_season } = @ways else return
+
+  <EffectLine reach={:date} effect={for_date.effect}/>
+  if for_season is some(move) { <EffectLine reach={:season} effect={move.effect}/> }
+}
+
+view EffectLine(reach: Reach, effect: Effect) {
+  <small class="effect">"{reach.label}: {wording.effect(effect)}"</small>
 }

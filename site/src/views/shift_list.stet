@@ -1,12 +1,11 @@
 // The shifts that would rescue a departure's missed visits, and what each would cost.
-import widgets/toasts
 import ../draft
-import ../rules/application { letter }
-import ../rules/clock { StatedTime, glue }
+import ../rules/clock { glue }
 import ../rules/moves
 import ../rules/port
 import ../rules/season { Finding }
 import ../rules/trip { Run }
+import ../shifts
 import ../wording
 import ./times { AsStated }
 
@@ -18,36 +17,30 @@ fn needs_own_start(finding: Finding) -> Bool {
 
 pub view ShiftList(run: Run, findings: List<Finding>) {
   var shows_all = false
-  live shifts = moves.shifts_needed(findings)
+  live needed = moves.shifts_needed(findings)
 
   <div class="shifts" tabindex="-1">
     <h3>"Smallest shifts that rescue a visit"</h3>
     if findings.all(finding => finding.is_offered()) {
       <p class="hint">"This departure already serves every visit."</p>
-    } else if @shifts.is_empty() and findings.any(needs_own_start) {
+    } else if @needed.is_empty() and findings.any(needs_own_start) {
       <p class="hint">"Its shifts work only as own starts. Choose a visit to take one."</p>
-    } else if @shifts.is_empty() {
+    } else if @needed.is_empty() {
       <p class="hint">"Moving its usual start can't rescue any of the visits that it misses."</p>
     }
-    for position, minutes in @shifts key minutes {
+    for position, minutes in @needed key minutes {
       if @shows_all or position < shown_at_first { <Shift run={run} minutes={minutes}/> }
     }
-    if @shifts.size > shown_at_first {
+    if @needed.size > shown_at_first {
       <button class="link" on.click={@shows_all = not @shows_all}>
-        if @shows_all { "Show fewer" } else { "Show all {@shifts.size} shifts" }
+        if @shows_all { "Show fewer" } else { "Show all {@needed.size} shifts" }
       </button>
     }
   </div>
 }
 
-pub fn move_for_season(departure: Int, start: StatedTime) {
-  leaves = if draft.current.has_own_start(departure) { "usually leaves" } else { "leaves" }
-  toasts.show("Departure {letter(departure)} now {leaves} at {start.text()}.")
-  draft.move_departure(departure, start)
-}
-
 view Shift(run: Run, minutes: Int) {
-  live move = moves.move_by(minutes, run, draft.current, port.season)
+  live move = moves.move_for_season(minutes, run, draft.current, port.season)
 
   // A label is spoken and not laid out, so it has plain spaces.
   label = "Move {wording.shift(minutes)}".replace(glue, " ")
@@ -58,14 +51,14 @@ view Shift(run: Run, minutes: Int) {
       <small><AsStated time={@move.start}/></small>
     </div>
     <div class="two-lines effect">
-      <span class="gain">"Gains {@move.gained.with_noun("offer", "offers")}"</span>
-      if @move.lost == 0 {
+      <span class="gain">"Gains {@move.effect.gained.with_noun("offer", "offers")}"</span>
+      if @move.effect.lost == 0 {
         <small>"Loses none"</small>
       } else {
-        <small class="loss">"Loses {@move.lost}"</small>
+        <small class="loss">"Loses {@move.effect.lost}"</small>
       }
     </div>
-    <button class="small" aria-label={label} on.click={move_for_season(run.departure, @move.start)}>
+    <button class="small" aria-label={label} on.click={shifts.take_for_season(@move)}>
       "Move"
     </button>
   </div>

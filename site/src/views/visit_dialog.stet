@@ -3,22 +3,20 @@ import fields
 import icons { Icon }
 import extra/data_table { Query }
 import widgets/dialog { Dialog }
-import widgets/toasts
 import ../draft
 import ../rules/application { letter }
 import ../rules/clock { Offset, span }
-import ../rules/exceptions { Exception }
+import ../rules/moves { Effect }
 import ../rules/route { Route, weekday_of }
 import ../rules/season { Finding }
 import ../rules/visit { safety_margin }
-import ../shifts { Way }
+import ../shifts { Reach, Ways }
 import ../timetable { Event }
 import ../wording
 import ./day_bar { DayBar }
 import ./exception_fields { ExceptionFields }
 import ./scale { Ruler, whole_day }
-import ./shift_list { move_for_season }
-import ./times { AsStated, OnIsland, OnShip }
+import ./times { OnIsland, OnShip }
 
 pub view VisitDialog(route: Route, finding: Finding, on.close) {
   visit = finding.visit
@@ -78,7 +76,7 @@ view Ruling(route: Route, finding: Finding, on.move) {
     }
     match finding.remedy {
       :not_needed | :not_running => {}
-      :shift(_) => <Ways finding={finding} on.move={on.move()}/>
+      :shift(_) => <SmallestShift finding={finding} on.move={on.move()}/>
       :crowded_out => <p>
         "By itself it could serve this visit, but at every start that suits, another departure needs its vehicle or its seats in the boats."
       </p>
@@ -89,44 +87,45 @@ view Ruling(route: Route, finding: Finding, on.move) {
   </div>
 }
 
-view Ways(finding: Finding, on.move) {
+view SmallestShift(finding: Finding, on.move) {
   live ways = shifts.ways_to_take(finding, draft.current)
 
-  fn take_shift(way: Way) {
-    (departure, date, start) = (finding.departure, finding.date, way.move.start)
-    match way.reach {
-      :date => {
-        day = wording.short_date(date)
-        toasts.show("On {day}, departure {letter(departure)} now leaves at {start.text()}.")
-        draft.change(it => it.set_exception(Exception {
-          departure,
-          date,
-          instead: :own_start(start.on_island(finding.visit.offset)),
-        }))
-      }
-      :season => move_for_season(departure, start)
-    }
-
-    on.move()
-  }
-
-  move = @ways.first()?.move else return
+  Ways { for_date, for_season } = @ways else return
 
   <p>
     "{wording.result(finding)}, at "
-    <AsStated time={move.start}/>
-    if move.minutes == 0 {
+    <OnIsland time={for_date.start}/>
+    if finding.remedy == :shift(0) {
       ". The day's ships then have one start between them."
     } else {
       ". That's the smallest shift that rescues it."
     }
   </p>
-  for way in @ways {
-    <div class="way">
-      <button class="small" on.click={take_shift(way)}>{way.reach.label}</button>
-      <span class.loses={way.move.lost > 0}>{wording.effect(way.move)}</span>
-    </div>
+  <Way
+    reach={:date}
+    effect={for_date.effect}
+    on.choose={
+      shifts.take_for_date(for_date)
+      on.move()
+    }
+  />
+  if for_season is some(move) {
+    <Way
+      reach={:season}
+      effect={move.effect}
+      on.choose={
+        shifts.take_for_season(move)
+        on.move()
+      }
+    />
   }
+}
+
+view Way(reach: Reach, effect: Effect, on.choose) {
+  <div class="way">
+    <button class="small" on.click={on.choose()}>{reach.label}</button>
+    <span class.loses={effect.lost > 0}>{wording.effect(effect)}</span>
+  </div>
 }
 
 data Line { position: Int }
