@@ -6,14 +6,23 @@ import time { TimeOfDay }
 import widgets/toasts
 import ../rules/application { max_lines }
 import ../rules/clock { IslandTime, StatedTime }
-import ../undoing
+
+// Every text and number is typed in one of these. `text` is what it goes back to if the browser's
+// own Undo changes it, which undoing.stet sees to.
+view Input(text: Str, ...input) {<input ... data-text={text}/>}
 
 pub view TextField(text: Str, on.set: Text, ...input) {
-  <input
-    ...
-    value={text}
-    on.input={if not undoing.is_browsers_own(event.input_type) { on.set(value) }}
-  />
+  <Input ... text={text} value={text} on.input={on.set(value)}/>
+}
+
+pub view NumberInput(label: Str, unit: Str, text: Str, ...input) {
+  <label>
+    {label}
+    <span class="input">
+      <Input ... type="number" text={text}/>
+      <span class="unit">{unit}</span>
+    </span>
+  </label>
 }
 
 // What's being typed in a number's field, and the number that it had before.
@@ -56,22 +65,20 @@ pub view NumberField(
     )
   }
 
-  <label>
-    {label}
-    <span class="input">
-      <input
-        type="number"
-        min={least}
-        max={most}
-        aria-label="{label}, {owner}"
-        value={@entry?.text else "{number}"}
-        on.input={if not undoing.is_browsers_own(event.input_type) { take_text(value) }}
-        on.change={finish()}
-        on.blur={finish()}
-      />
-      <span class="unit">{unit}</span>
-    </span>
-  </label>
+  shown = @entry?.text else "{number}"
+
+  <NumberInput
+    label={label}
+    unit={unit}
+    text={shown}
+    min={least}
+    max={most}
+    aria-label="{label}, {owner}"
+    value={shown}
+    on.input={take_text(value)}
+    on.change={finish()}
+    on.blur={finish()}
+  />
 }
 
 pub view TimeField(label: Str, owner: Str, at: IslandTime, on.set: IslandTime, note: Str? = none) {

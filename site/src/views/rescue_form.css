@@ -1,3 +1,3 @@
 .rescue { display: flex; flex-wrap: wrap; align-items: center; gap: 0.5rem; width: auto }
-label { display: flex; align-items: center; gap: 0.5rem; font-size: 0.87rem; white-space: nowrap }
-.input { width: 6.5rem }
+.rescue :global(label) { display: flex; align-items: center; gap: 0.5rem; font-size: 0.87rem; white-space: nowrap }
+.rescue :global(.input) { width: 6.5rem }

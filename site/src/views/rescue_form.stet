@@ -4,7 +4,7 @@ import ../draft
 import ../rules/clock { span }
 import ../rules/port
 import ../rules/rescue_dates { Limit, max_limit, rescue_dates }
-import ../undoing
+import ./inputs { NumberInput }
 
 // It's none while the field holds anything else, and the form then can't be sent.
 var limit: Limit? = 30
@@ -26,30 +26,16 @@ fn rescue() {
 }
 
 pub view RescueForm() {
-  // The field stores an edit before its handler hears of it, so this is what to go back to.
-  var typed = @limit
-
   <form class="rescue" on.submit={rescue()}>
-    <label>
-      "Shift by up to"
-      <span class="input">
-        <input
-          type="number"
-          required
-          min={1}
-          max={max_limit}
-          value={edit @limit}
-          on.input={
-            if undoing.is_browsers_own(event.input_type) {
-              @limit = @typed
-            } else {
-              @typed = @limit
-            }
-          }
-        />
-        <span class="unit">"min"</span>
-      </span>
-    </label>
+    <NumberInput
+      label="Shift by up to"
+      unit="min"
+      text={@limit.map(minutes => "{minutes}") else ""}
+      required
+      min={1}
+      max={max_limit}
+      value={edit @limit}
+    />
     <button data-tip="Gives any departure its own start on each date where that gains an offer and loses none.">
       "Rescue dates"
     </button>
