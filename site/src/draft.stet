@@ -7,18 +7,19 @@ import ./rules/clock { StatedTime }
 import ./rules/example { example }
 import ./rules/port
 import ./rules/route { Stop }
+import ./rules/saving
 import ./rules/season
 
 const storage_key = "application"
 
 // Older versions of the page saved here. It's only read, and counts until the first change.
-live older_store = storage.slot(storage_key, example, from_text: application.read)
+live older_store = storage.slot(storage_key, example, from_text: saving.read)
 
 // This is the area that outlasts a killed browser.
 live store = storage.slot(
   storage_key,
   example,
-  from_text: application.read,
+  from_text: saving.read,
   area: :unsent,
   on.outside_change: forget_history(),
 )

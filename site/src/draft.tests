@@ -139,7 +139,7 @@ fn other_tabs_work() -> Application {
 }
 
 fn has_other_tabs_work(tab: BrowserTab) -> Bool {
-  form = application.read(tab.stored(:unsent, "application") else "") else return false
+  form = saving.read(tab.stored(:unsent, "application") else "") else return false
   form.tour == "Theirs"
     and form.route.stops[0].drive == 36
     and form.vehicles[0].turnaround == 21

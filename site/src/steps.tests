@@ -9,6 +9,7 @@ import ./rules/route { Hours, Route, Stop }
 import ./rules/samples {
   august, july, june, may, not_running, on_ships_clock, own_start, with_exceptions,
 }
+import ./rules/saving
 import ./rules/slow_model
 
 // Types an entry and finishes it.
@@ -79,7 +80,7 @@ pub fn open_without_departures(browser: Str = "tab") -> BrowserTab {
 pub fn saved(tab: BrowserTab) -> Application {
   text =
     tab.stored(:unsent, "application") else tab.stored(:local, "application") else return example
-  application.read(text) else panic("what was saved can't be read")
+  saving.read(text) else panic("what was saved can't be read")
 }
 
 pub fn open_file(tab: BrowserTab, text: Str) {

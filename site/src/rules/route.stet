@@ -157,6 +157,9 @@ pub fn Route.first_closure(self, weekday: Weekday, start: IslandTime) -> (Int, C
   none
 }
 
+// What follows says what the hours and the marks mean, and is only for proofs. It mustn't call the
+// code above, or one slip would change both.
+
 // Every stop is open from the group's arrival until it leaves. A stop opens on the visit's date,
 // and stays open until the clock first shows its closing time.
 pub spec fn Route.is_open(self, weekday: Weekday, start: IslandTime) -> Bool {
@@ -170,3 +173,30 @@ pub spec fn Route.is_open(self, weekday: Weekday, start: IslandTime) -> Bool {
     }
   }
 }
+
+// Each drive keeps its minutes. It needs a check just if it did before, or if it now starts from
+// somewhere else. A drive back of 0 is let off, since nothing can be handed in with one.
+pub spec fn marks_follow(route: Route, before: Route) -> Bool {
+  has_new_last = start_of(route, route.stops.size) != start_of(before, before.stops.size)
+  route.drive_back == before.drive_back
+    and route.drive_back_needs_check
+      == (before.drive_back_needs_check or (before.drive_back > 0 and has_new_last))
+    and every position, stop in route.stops {
+      every was_at, was in before.stops {
+        has_new_start = start_of(route, position) != start_of(before, was_at)
+        if stop.id == was.id {
+          stop.drive == was.drive
+            and stop.drive_needs_check == (was.drive_needs_check or has_new_start)
+        }
+      }
+    }
+}
+
+// The id of the stop before this position, or none for the pier.
+spec fn start_of(route: Route, position: Int) -> Int? {
+  require 0 <= position <= route.stops.size
+
+  if position == 0 { none } else { route.stops[position - 1].id }
+}
+
+pub spec fn unmarked(stop: Stop) -> Stop { Stop { ..stop, drive_needs_check: false } }

@@ -67,3 +67,10 @@ pub fn on_ships_clock(take form: Application, letter: u8, hour: Int, minute: Int
   form.update_departure(Departure { ..departure, start })
   form
 }
+
+// An exception for each of the example's departures.
+pub const one_each: List<Exception> = [
+  own_start('A', june(29), 8, 45),
+  not_running('B', may(8)),
+  own_start('C', may(8), 12, 45),
+]

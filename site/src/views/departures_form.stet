@@ -2,6 +2,7 @@ import ../draft
 import ../rules/application { Departure, letter }
 import ../rules/clock { WhoseClock }
 import ../rules/exceptions { Exception }
+import ../rules/overlap { rival_of }
 import ../rules/port
 import ../rules/trip { Run }
 import ../wording
@@ -94,7 +95,7 @@ view DepartureFields(run: Run) {
 }
 
 view Overlap(run: Run) {
-  (rival, visits) = draft.current.rival_of(run) else return
+  (rival, visits) = rival_of(run, draft.current, port.season) else return
   other = letter(rival.departure)
 
   <p class="whole hint warning overlap">

@@ -9,6 +9,7 @@ import widgets/toasts
 import ../draft
 import ../rules/application { Application }
 import ../rules/example { example }
+import ../rules/saving
 import ../screens
 import ../undoing
 
@@ -40,7 +41,7 @@ action start_from(next: Application) {
 action open_copy(file: File) {
   queue if running
 
-  if await Files.read_text(file) is some(text) and application.read(text) is some(opened) {
+  if await Files.read_text(file) is some(text) and saving.read(text) is some(opened) {
     await replace_with(opened)
   } else {
     toasts.show("That file isn't a saved application, so nothing has changed.", kind: :error)
