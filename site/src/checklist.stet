@@ -1,7 +1,7 @@
 // What an application still needs before it can be handed in.
 import unicode
 import ./rules/application { Application, Vehicle, letter }
-import ./rules/season
+import ./rules/totals { count_for }
 import ./rules/trip { Trip }
 import ./screens { Part }
 import ./wording
@@ -78,7 +78,7 @@ pub fn gaps(application: Application, offers: [Trip]) -> List<Gap> {
         }
     }
 
-    if stops.is_empty() or season.count_for(offers, departure.id) > 0 { continue }
+    if stops.is_empty() or count_for(offers, departure.id) > 0 { continue }
     request = "Move or remove departure {letter(departure.id)}, which serves no visit"
     found.push(Gap { request, part: :departures })
   }

@@ -4,6 +4,7 @@ import ./rules/clock
 import ./rules/example { example }
 import ./rules/port
 import ./rules/samples { may, not_running, own_start, with_exceptions }
+import ./rules/season
 
 fn gaps_in(form: Application) -> List<(Text, Part)> {
   gaps(form, season.offers(form, port.season)).map(gap => (gap.request, gap.part))

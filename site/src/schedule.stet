@@ -1,8 +1,8 @@
 // The offers as a spreadsheet, to hand in with the application.
 import csv
 import ./rules/application { Application, letter }
+import ./rules/findings { Finding, findings_for }
 import ./rules/port
-import ./rules/season { Finding }
 import ./rules/trip { Trip }
 import ./wording
 
@@ -13,7 +13,7 @@ const headings: List<Text> = [
 ]
 
 pub fn as_csv(application: Application) -> Text {
-  findings = application.departures.flat_map(it => season.findings(application, it.id, port.season))
+  findings = application.departures.flat_map(it => findings_for(application, it.id, port.season))
   offered = findings.filter_map(finding => finding.offer().map(trip => (finding, trip)))
   var out = csv.Writer.for_people(',')
   out.write_row(headings)

@@ -3,9 +3,9 @@ import widgets/toasts
 import ./draft
 import ./rules/application { Application, letter }
 import ./rules/exceptions { Exception }
+import ./rules/findings { Finding }
 import ./rules/moves { DateMove, SeasonMove }
 import ./rules/port
-import ./rules/season { Finding }
 import ./wording
 
 pub table Reach | label: Str {

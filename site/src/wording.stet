@@ -3,9 +3,9 @@ import time
 import ./rules/application { Vehicle, letter }
 import ./rules/clock { glue, span }
 import ./rules/day_plan { Obstacle }
+import ./rules/findings { Finding }
 import ./rules/moves { Effect }
 import ./rules/route { Route, weekday_of }
-import ./rules/season { Finding }
 import ./rules/visit { Landing, Visit }
 
 // Such as "Tue 4 May".

@@ -4,11 +4,13 @@ import ../wording
 import ./clock { glue }
 import ./example { example }
 import ./ferry { Direction }
+import ./findings { Finding, findings_for }
 import ./moves
 import ./port
 import ./route
-import ./season { Finding }
+import ./season
 import ./slow_model { Ruling }
+import ./totals { count_for, count_seats, count_visits }
 import ./trip { Trip }
 import ./worlds { World, world_from }
 
@@ -46,7 +48,7 @@ fn compare(finding: Finding, ruling: Ruling, world: World) {
 fn compare_findings(world: World) -> List<Text> {
   var said = List<Text>()
   for run in world.form.runs() {
-    findings = season.findings(world.form, run.departure, world.season)
+    findings = findings_for(world.form, run.departure, world.season)
     expected = slow_model.rulings(world.form, run.departure, world.season)
     expect findings.size == expected.size
     for position, finding in findings {
@@ -93,7 +95,7 @@ fn compare_totals(world: World) {
   served = slow_model.served(form, form.departures, days)
   expect offers.map(offer => (offer.run.departure, offer.visit.id)) == served
   for departure in form.departures {
-    expect season.count_for(offers, departure.id) == served.count(pair => pair.0 == departure.id)
+    expect count_for(offers, departure.id) == served.count(pair => pair.0 == departure.id)
   }
 
   var visits = 0, seats = 0
@@ -107,7 +109,7 @@ fn compare_totals(world: World) {
     }
   }
 
-  expect (season.count_visits(offers), season.count_seats(form, days)) == (visits, seats)
+  expect (count_visits(offers), count_seats(form, days)) == (visits, seats)
 }
 
 // Tries each shift that the page would list, and the chart's bar at the same start.
@@ -117,7 +119,7 @@ fn compare_moves(world: World) {
   for run in runs {
     id = run.departure
     without = slow_model.served(form, form.departures.filter(it => it.id != id), days)
-    for minutes in moves.shifts_needed(season.findings(form, id, days)) {
+    for minutes in moves.shifts_needed(findings_for(form, id, days)) {
       start = run.start.minutes + minutes
       after = slow_model.served(form, slow_model.moved(form.departures, id, start), days)
       move = moves.move_for_season(minutes, run, form, days)

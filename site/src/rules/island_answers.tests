@@ -5,17 +5,19 @@ import codec
 import sha256
 import ../wording
 import ./example { example }
+import ./findings { findings_for }
 import ./moves
 import ./port
 import ./rescue_dates { rescue_dates }
 import ./season
+import ./totals { count_seats }
 import ./worlds { World, island_world_from }
 
 fn answers(world: World) -> Text {
   (form, days, runs) = (world.form, world.season, world.form.runs())
-  var said = "{season.offers(form, days).size} offers, {season.count_seats(form, days)} seats\n"
+  var said = "{season.offers(form, days).size} offers, {count_seats(form, days)} seats\n"
   for run in runs {
-    findings = season.findings(form, run.departure, days)
+    findings = findings_for(form, run.departure, days)
     for finding in findings {
       said.add("{wording.result(finding)}. {wording.why_not(form.route, finding)}\n")
       trip = finding.verdict?.trip else continue

@@ -5,9 +5,11 @@ import ./application { Application, Vehicle }
 import ./clock { IslandTime, StatedTime }
 import ./day_plan { plan_day }
 import ./exceptions { Exception, Instead, run_on }
+import ./findings { Finding }
 import ./promises
 import ./rescue { with_start }
-import ./season { Finding, count_for, offers }
+import ./season { offers }
+import ./totals { count_for }
 import ./trip { Run, Trip }
 import ./visit { PortDay, Visit }
 

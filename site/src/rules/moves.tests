@@ -1,6 +1,7 @@
 // The answers here come from a separate simulation of the example, and not from this code.
 import ./clock { island_time }
 import ./example { example }
+import ./findings { findings_for }
 import ./port
 
 test "a move's losses include those of the other departures" {
@@ -10,7 +11,7 @@ test "a move's losses include those of the other departures" {
 }
 
 test "the shifts are listed from the smallest, in either direction" {
-  found = season.findings(example, 0, port.season)
+  found = findings_for(example, 0, port.season)
   expect shifts_needed(found) == [10, -15, -30, 175, 215]
 }
 

@@ -5,11 +5,12 @@ import ./application { Application }
 import ./clock { IslandTime, StatedTime }
 import ./day_plan { plan_day }
 import ./exceptions { Exception }
+import ./findings { findings_for }
 import ./moves { is_among }
 import ./promises
 import ./rescue { with_start }
 import ./route { Route }
-import ./season { findings, offers }
+import ./season { offers }
 import ./trip { Run }
 import ./visit { PortDay }
 
@@ -121,7 +122,7 @@ fn first_rescue(form: Application, limit: Limit, day: PortDay) -> (Run, IslandTi
   that_day = [day]
   for run in form.runs_on(day.date).sorted_by(it => it.departure) {
     if form.exception_on(day.date, run.departure) is not none { continue }
-    for finding in findings(form, run.departure, that_day) {
+    for finding in findings_for(form, run.departure, that_day) {
       :shift(minutes) = finding.remedy else continue
       if minutes.abs() > limit { continue }
       move = moves.move_for_date(minutes, run, finding.visit, form, day)

@@ -2,8 +2,9 @@
 import ./example { example }
 import ./port
 import ./route { Stop }
-import ./samples { august, july, june, may, not_running, own_start, with_exceptions }
-import ./season { count_seats }
+import ./samples {
+  august, july, june, may, not_running, offers_and_seats, own_start, with_exceptions,
+}
 import ./slow_model
 import ./worlds { world_from }
 
@@ -18,10 +19,6 @@ const at_30: List<Exception> = [
   own_start('C', june(23), 12, 55),
 ]
 
-fn totals(form: Application) -> (Int, Int) {
-  (offers(form, port.season).size, count_seats(form, port.season))
-}
-
 fn in_order(exceptions: [Exception]) -> List<Exception> {
   exceptions.sorted_by(it => (it.departure, it.date.day_number()))
 }
@@ -29,7 +26,7 @@ fn in_order(exceptions: [Exception]) -> List<Exception> {
 test "the example gains eight offers, and then has nothing to rescue" {
   var form = copy example
   expect rescue_dates(edit form, 30, port.season) == Rescued { own_starts: 8, offers_gained: 8 }
-  expect in_order(form.exceptions) == at_30 and totals(form) == (54, 1348)
+  expect in_order(form.exceptions) == at_30 and offers_and_seats(form) == (54, 1348)
   expect rescue_dates(edit form, 30, port.season) == Rescued { own_starts: 0, offers_gained: 0 }
   expect in_order(form.exceptions) == at_30
 }
@@ -38,7 +35,7 @@ test "a shift may be as large as the limit, and no larger" {
   (limit, count) = each((29, 53), (5, 47), (4, 46))
   var form = copy example
   _ = rescue_dates(edit form, limit, port.season)
-  expect totals(form).0 == count
+  expect offers_and_seats(form).0 == count
 }
 
 test "an exception is left as it is, even one that equals the usual start" {
@@ -46,14 +43,14 @@ test "an exception is left as it is, even one that equals the usual start" {
   var form = with_exceptions(example, kept)
   expect rescue_dates(edit form, 30, port.season).own_starts == 8
   expect in_order(form.exceptions) == in_order(kept + at_30[1..] + [own_start('C', may(8), 12, 45)])
-  expect totals(form) == (53, 1304)
+  expect offers_and_seats(form) == (53, 1304)
 }
 
 test "a shift that would lose the day's other ship isn't taken" {
   var form = copy example
   for departure in [1, 2] { form.remove_departure(departure) }
   form.update_stop(Stop { ..example.route.stops[2], stay: 70 })
-  expect totals(form).0 == 15
+  expect offers_and_seats(form).0 == 15
   _ = rescue_dates(edit form, 480, port.season)
   expect form.exceptions == [
     own_start('A', may(28), 8, 55),
@@ -61,7 +58,7 @@ test "a shift that would lose the day's other ship isn't taken" {
     own_start('A', june(17), 12, 10),
     own_start('A', august(5), 9, 25),
   ]
-  expect totals(form) == (19, 792)
+  expect offers_and_seats(form) == (19, 792)
 }
 
 // Returns what was rescued.

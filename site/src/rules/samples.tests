@@ -3,7 +3,10 @@ import time
 import ./application { Application, Departure }
 import ./clock { IslandTime, Offset, StatedTime, island_time, ship_time }
 import ./exceptions { Exception }
+import ./port
 import ./route { Route, Stop }
+import ./season { offers }
+import ./totals { count_seats }
 import ./trip { Run }
 import ./visit { Landing, PortDay, Seats, Shuttle, Visit }
 
@@ -74,3 +77,8 @@ pub const one_each: List<Exception> = [
   not_running('B', may(8)),
   own_start('C', may(8), 12, 45),
 ]
+
+// The totals for the port's season.
+pub fn offers_and_seats(form: Application) -> (Int, Int) {
+  (offers(form, port.season).size, count_seats(form, port.season))
+}

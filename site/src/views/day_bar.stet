@@ -1,6 +1,6 @@
 // Draws a trip against its ship's day, in island time.
 import ../rules/clock { IslandTime }
-import ../rules/season { Finding }
+import ../rules/findings { Finding }
 import ./scale { whole_day }
 
 // A departure that isn't running has no trip, which leaves just the ship's day.

@@ -3,8 +3,8 @@ import fields
 import icons { Icon }
 import time
 import extra/data_table
+import ../rules/findings { Finding }
 import ../rules/route { Route }
-import ../rules/season { Finding }
 import ../wording
 import ./day_bar { DayBar, Legend }
 import ./scale { Ruler, whole_day }

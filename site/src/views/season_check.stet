@@ -2,8 +2,9 @@
 import widgets/tabs
 import ../draft
 import ../rules/application { letter }
+import ../rules/findings { findings_for }
 import ../rules/port
-import ../rules/season
+import ../rules/totals { count_for }
 import ../rules/trip { Run }
 import ../wording
 import ./findings_table { FindingsTable }
@@ -51,7 +52,7 @@ view Summary(run: Run) {
     <small>{wording.vehicle_name(draft.current.vehicle(run.vehicle))}</small>
   </span>
   <span class="two-lines score">
-    <strong>"{season.count_for(draft.offers, run.departure)}"</strong>
+    <strong>"{count_for(draft.offers, run.departure)}"</strong>
     <small>"of {port.visit_count}"</small>
   </span>
   <Strip departure={run.departure}/>
@@ -71,7 +72,7 @@ view Strip(departure: Int) {
 }
 
 view Season(run: Run) {
-  live findings = season.findings(draft.current, run.departure, port.season)
+  live findings = findings_for(draft.current, run.departure, port.season)
 
   <div class="what-if">
     <StartChart run={run}/>

@@ -6,7 +6,7 @@ import ../draft
 import ../rules/clock { glue, span }
 import ../rules/port
 import ../rules/route { Hours, Route }
-import ../rules/season
+import ../rules/totals { count_seats, count_visits }
 import ../rules/visit { safety_margin }
 import ../schedule
 import ../screens
@@ -84,12 +84,12 @@ view Heading(is_complete: Bool) {
 view Totals() {
   <dl class="stats">
     <div>
-      <dt>"Visits served"</dt><dd>"{season.count_visits(draft.offers)} of {port.visit_count}"</dd>
+      <dt>"Visits served"</dt><dd>"{count_visits(draft.offers)} of {port.visit_count}"</dd>
     </div>
     <div><dt>"Offers to ships"</dt><dd>"{draft.offers.size}"</dd></div>
     <div>
       <dt>"Seats to sell"</dt>
-      <dd>{season.count_seats(draft.current, port.season).with_commas()}</dd>
+      <dd>{count_seats(draft.current, port.season).with_commas()}</dd>
     </div>
     <div><dt>"Pier to pier"</dt><dd>{span(draft.current.route.duration())}</dd></div>
   </dl>

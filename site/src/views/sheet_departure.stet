@@ -4,9 +4,9 @@ import extra/data_table
 import ../draft
 import ../rules/application { letter }
 import ../rules/clock { span }
+import ../rules/findings { Finding, findings_for }
 import ../rules/moves { Effect }
 import ../rules/port
-import ../rules/season { Finding }
 import ../rules/trip { Run, Trip }
 import ../shifts { Reach, Ways }
 import ../wording
@@ -16,7 +16,7 @@ data Line { position: Int }
 Line is fields.Fields
 
 pub view SheetDeparture(run: Run) {
-  live findings = season.findings(draft.current, run.departure, port.season)
+  live findings = findings_for(draft.current, run.departure, port.season)
   live offered = @findings.filter(finding => finding.is_offered())
   live missed = @findings.filter(finding => not finding.is_offered())
 

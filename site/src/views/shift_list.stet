@@ -1,9 +1,9 @@
 // The shifts that would rescue a departure's missed visits, and what each would cost.
 import ../draft
 import ../rules/clock { glue }
+import ../rules/findings { Finding }
 import ../rules/moves
 import ../rules/port
-import ../rules/season { Finding }
 import ../rules/trip { Run }
 import ../shifts
 import ../wording

@@ -6,9 +6,9 @@ import widgets/dialog { Dialog }
 import ../draft
 import ../rules/application { letter }
 import ../rules/clock { Offset, span }
+import ../rules/findings { Finding }
 import ../rules/moves { Effect }
 import ../rules/route { Route, weekday_of }
-import ../rules/season { Finding }
 import ../rules/visit { safety_margin }
 import ../shifts { Reach, Ways }
 import ../timetable { Event }

@@ -1,16 +1,18 @@
 // The answers here come from a separate simulation of the example, and not from this code.
 import ../wording
+import ./application
 import ./clock { island_time, ship_time }
 import ./example { example }
 import ./port
 import ./route { Hours, Route, Stop }
 import ./samples {
-  august, day_of, july, june, may, not_running, on_ships_clock, own_start, visit_of,
-  with_exceptions,
+  august, day_of, july, june, may, not_running, offers_and_seats, on_ships_clock, own_start,
+  visit_of, with_exceptions,
 }
+import ./totals { count_seats }
 import ./worlds { world_from }
 
-fn findings_of(departure: Int) -> List<Finding> { findings(example, departure, port.season) }
+fn findings_of(departure: Int) -> List<Finding> { findings_for(example, departure, port.season) }
 
 // A character for each visit, which is a dot if it's missed.
 fn pattern(departure: Int) -> Text {
@@ -34,19 +36,9 @@ test "each missed visit has its smallest shift, or the reason that there's none"
     == [:shift(10), :shift(25), :hopeless, :crowded_out, :crowded_out, :crowded_out, :hopeless]
 }
 
-test "the season's totals count a shared visit, or a shared departure, once" {
-  expect offers(example, port.season).size == 46
-  expect count_visits(offers(example, port.season)) == 22
-  expect count_seats(example, port.season) == 1136
-}
-
-fn totals(form: Application) -> (Int, Int) {
-  (offers(form, port.season).size, count_seats(form, port.season))
-}
-
 // When a departure is back aboard for each ship on a date, or else why it isn't offered.
 fn fate(form: Application, letter: u8, date: time.Date) -> List<Text> {
-  on_date = findings(form, letter - 'A', port.season).filter(it => it.date == date)
+  on_date = findings_for(form, letter - 'A', port.season).filter(it => it.date == date)
   on_date.map(it => it.offer()?.back.done.text() else wording.why_not(form.route, it))
 }
 
@@ -59,7 +51,7 @@ test "an own start takes its place in the queue for a vehicle" {
   first = with_exceptions(example, [own_start('C', may(4), 8, 35)])
   expect fate(first, 'C', may(4)) == ["12:35 island time"]
   expect fate(first, 'B', may(4)) == ["Vehicle is busy with departure C"]
-  expect totals(first) == (45, 1120)
+  expect offers_and_seats(first) == (45, 1120)
 }
 
 test "an own start takes its place in the queue for the boats" {
@@ -74,15 +66,16 @@ test "an own start applies to both of the day's ships" {
   form = with_exceptions(example, [own_start('A', june(11), 10, 0)])
   expect fate(form, 'A', june(11))
     == ["Misses the safety margin by 45\u{a0}min", "14:30 island time"]
-  expect not findings(form, 0, port.season).any(finding => finding.is_shared)
-  expect totals(form) == (45, 1136)
+  expect not findings_for(form, 0, port.season).any(finding => finding.is_shared)
+  expect offers_and_seats(form) == (45, 1136)
 }
 
 test "a departure that isn't running leaves its vehicle to the others" {
   form = with_exceptions(example, [not_running('B', may(8))])
-  expect fate(form, 'B', may(8)) == ["Not running this date"] and totals(form) == (45, 1120)
+  expect fate(form, 'B', may(8)) == ["Not running this date"]
+    and offers_and_seats(form) == (45, 1120)
   expect findings_of(2)[1].remedy == :crowded_out
-  expect findings(form, 2, port.season)[1].remedy == :shift(-30)
+  expect findings_for(form, 2, port.season)[1].remedy == :shift(-30)
 }
 
 test "removing a date's exceptions changes nothing on the other date" (seed: u32) {
@@ -93,14 +86,14 @@ test "removing a date's exceptions changes nothing on the other date" (seed: u32
   }
 
   for departure in world.form.departures {
-    expect findings(form, departure.id, world.season[1..])
-      == findings(world.form, departure.id, world.season[1..])
+    expect findings_for(form, departure.id, world.season[1..])
+      == findings_for(world.form, departure.id, world.season[1..])
   }
 }
 
 test "on the ship's clock, a departure leaves at the same digits for every ship" {
   form = on_ships_clock(example, 'A', 9, 15)
-  trips = findings(form, 0, port.season).filter_map(it => it.verdict?.trip)
+  trips = findings_for(form, 0, port.season).filter_map(it => it.verdict?.trip)
   expect trips.map(it => it.start.on_ship(it.visit.offset).text())
     == List.filled(24, "09:15 ship time")
   expect [may(4), may(19), june(2)].flat_map(date => fate(form, 'A', date))
@@ -131,11 +124,11 @@ test "a vehicle that's back in time takes both ships' tours, each with seats of 
   form = on_ships_clock(short, 'A', 10, 0)
   that_day = port.season.filter(day => day.date == june(11))
   expect count_seats(form, that_day) == seats
-  expect not findings(form, 0, that_day).any(finding => finding.is_shared)
+  expect not findings_for(form, 0, that_day).any(finding => finding.is_shared)
 }
 
 test "a visit that's missed for the other ship's tour fits as an own start, and not for the season" {
-  finding = findings(on_ships_clock(example, 'A', 9, 45), 0, port.season)[9]
+  finding = findings_for(on_ships_clock(example, 'A', 9, 45), 0, port.season)[9]
   expect (finding.remedy, finding.season_shift) == (Remedy.shift(0), none)
 }
 
@@ -146,6 +139,6 @@ test "no shift for the season puts the usual start on another day" {
   route = Route { stops: [Stop { id: 0, name: "Stars", drive: 0, stay: 10, hours }] }
   late = application.filled_in(route, example.vehicles, example.departures[..1])
     else panic("the ids don't fit together")
-  finding = findings(on_ships_clock(late, 'A', 23, 30), 0, [day_of([visit])])[0]
+  finding = findings_for(on_ships_clock(late, 'A', 23, 30), 0, [day_of([visit])])[0]
   expect (finding.remedy, finding.season_shift) == (Remedy.shift(60), none)
 }
