@@ -22,8 +22,7 @@ pub fn gaps(application: Application, offers: [Trip]) -> List<Gap> {
   // The vehicle rule is proved of ids, and the port sees only names. So what's handed in has no
   // name that stands for two vehicles.
   claim if result.is_empty() {
-    application.vehicles.all_distinct(vehicle => wording.vehicle_name(vehicle))
-      and application.vehicles.all_distinct(vehicle => as_read(wording.vehicle_name(vehicle)))
+    application.vehicles.all_distinct(vehicle => as_read(wording.vehicle_name(vehicle)))
   }
 
   // Nothing is handed in while a drive has the minutes of another road.
@@ -88,8 +87,7 @@ pub fn gaps(application: Application, offers: [Trip]) -> List<Gap> {
 
 fn have_own_names(vehicles: [Vehicle]) -> Bool {
   claim if result {
-    vehicles.all_distinct(vehicle => wording.vehicle_name(vehicle))
-      and vehicles.all_distinct(vehicle => as_read(wording.vehicle_name(vehicle)))
+    vehicles.all_distinct(vehicle => as_read(wording.vehicle_name(vehicle)))
   }
 
   names = vehicles.map(vehicle => as_read(wording.vehicle_name(vehicle)))
