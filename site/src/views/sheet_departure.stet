@@ -7,10 +7,20 @@ import ../rules/clock { span }
 import ../rules/findings { Finding, findings_for }
 import ../rules/moves { Effect }
 import ../rules/port
-import ../rules/trip { Run, Trip }
+import ../rules/trip { Run }
 import ../shifts { Reach, Ways }
 import ../wording
 import ./times { AsStated, OnShip, OwnStart }
+
+table Column | heading: Str {
+  date | "Date"
+  ship | "Ship"
+  leaves | "Leaves"
+  back_aboard | "Back aboard"
+  all_aboard | "All aboard"
+  why_not | "Why not"
+  smallest_shift | "Smallest shift"
+}
 
 data Line { position: Int }
 Line is fields.Fields
@@ -38,7 +48,7 @@ pub view SheetDeparture(run: Run) {
         class="offered"
         label="{name}, offered"
         findings={@offered}
-        headings={["Leaves", "Back aboard", "All aboard"]}
+        columns={[:date, :ship, :leaves, :back_aboard, :all_aboard]}
       />
     }
     if not @missed.is_empty() {
@@ -47,57 +57,48 @@ pub view SheetDeparture(run: Run) {
         class="missed"
         label="{name}, not offered"
         findings={@missed}
-        headings={["Why not", "Smallest shift"]}
+        columns={[:date, :ship, :why_not, :smallest_shift]}
       />
     }
   </section>
 }
 
-// `headings` are the columns that follow the date and the ship.
-view Visits(label: Str, findings: List<Finding>, headings: List<Text>, ...div) {
-  live columns = (["Date", "Ship"] + headings).map(
-    heading => data_table.column(heading, heading, cell_class: "wrap", has_data: false)
-  )
+view Visits(label: Str, findings: List<Finding>, columns: List<Column>, ...div) {
+  live described =
+    columns.map(it => data_table.column(it.name, it.heading, cell_class: "wrap", has_data: false))
   live lines = List.filled_by(findings.size, position => Line { position })
-  live table = data_table.table(@lines, line => "{line.position}", @columns)
+  live table = data_table.table(@lines, line => "{line.position}", @described)
 
   <div ...>
     <data_table.Table table={@table} label={label}>
-      view cell(line, heading) {
-        if findings.get(line.position) is some(finding) {
-          <Cell finding={finding} heading={heading}/>
+      view cell(line, field) {
+        if findings.get(line.position) is some(finding) and Column.from_name(field) is some(column) {
+          <Cell finding={finding} column={column}/>
         }
       }
     </data_table.Table>
   </div>
 }
 
-view Cell(finding: Finding, heading: Str) {
+view Cell(finding: Finding, column: Column) {
   visit = finding.visit
 
-  match heading {
-    "Date" => <span class="date">{wording.short_date(finding.date)}</span>
-    "Ship" => <div class="two-lines">
+  match column {
+    :date => <span class="date">{wording.short_date(finding.date)}</span>
+    :ship => <div class="two-lines">
       {visit.ship} if finding.is_shared { <small>"Seats shared with another ship"</small> }
       <OwnStart exception={finding.exception}/>
     </div>
-    "Why not" => "{wording.why_not(draft.current.route, finding)}"
-    else => if finding.verdict?.trip is some(trip) {
-      <TripCell finding={finding} trip={trip} heading={heading}/>
-    } else {
-      "None"
+    :leaves => if finding.offer() is some(trip) {
+      <OnShip time={trip.start.on_ship(visit.offset)}/>
     }
-  }
-}
-
-view TripCell(finding: Finding, trip: Trip, heading: Str) {
-  visit = trip.visit
-
-  match heading {
-    "Leaves" => <OnShip time={trip.start.on_ship(visit.offset)}/>
-    "Back aboard" => <OnShip time={trip.back.done.on_ship(visit.offset)}/>
-    "All aboard" => <OnShip time={visit.all_aboard}/>
-    else => <div class="two-lines">
+    :back_aboard => if finding.offer() is some(trip) {
+      <OnShip time={trip.back.done.on_ship(visit.offset)}/>
+    }
+    :all_aboard => <OnShip time={visit.all_aboard}/>
+    :why_not => "{wording.why_not(draft.current.route, finding)}"
+    :smallest_shift if finding.remedy == :not_running => "None"
+    :smallest_shift => <div class="two-lines">
       {wording.result(finding)}
       if finding.remedy is :shift(_) { <Effects finding={finding}/> }
     </div>

@@ -131,14 +131,17 @@ view Way(reach: Reach, effect: Effect, on.choose) {
 data Line { position: Int }
 Line is fields.Fields
 
+// A table shows one page of its rows, and this one has no buttons to turn to the next. So its page
+// has room for any timetable, even one with a boat each way for each of 120 passengers.
+const one_page = Query { page_size: 1000 }
+
 view Timetable(events: List<Event>, offset: Offset) {
   live columns = [
     data_table.column("what", "What happens", cell_class: "wrap", has_data: false),
     data_table.column("when", "When", has_data: false),
   ]
   live lines = List.filled_by(events.size, position => Line { position })
-  live table =
-    data_table.table(@lines, line => "{line.position}", @columns, Query { page_size: 1000 })
+  live table = data_table.table(@lines, line => "{line.position}", @columns, one_page)
 
   <data_table.Table table={@table} label="Timetable" cards={false} class="timetable">
     view cell(line, field) {
