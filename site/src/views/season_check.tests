@@ -1,5 +1,5 @@
 import test_tabs { css, open_tab }
-import ../steps { date_in_words }
+import ../steps { choose, date_in_words }
 
 with test_tabs
 
@@ -28,7 +28,7 @@ test "each missed visit has its reason, and its smallest shift" {
 test "choosing another departure shows its season" {
   tab = open_tab("/")
   expect tab.texts(css(".result"))[0] == "Offered Aboard by 13:15 island time"
-  tab.click(css(".departures [role=tab]:nth-child(2)"))
+  choose(tab, 1)
   expect tab.texts(css(".result"))[0] == "Offered Aboard by 12:45 island time"
   expect tab.count(css(".result strong", text: "Other departures in the way")) == 3
 }
@@ -79,7 +79,7 @@ test "each row says how its ship's clock differs, and which way" {
 
 test "a visit is marked as one that a shift would rescue only if it has a shift" {
   tab = open_tab("/")
-  tab.click(css(".departures [role=tab]:nth-child(2)"))
+  choose(tab, 1)
   expect tab.texts(css("[data-outcome=rescuable] strong"))
     == ["Fits 10 min later", "Fits 25 min later"]
   expect tab.count(css("[data-outcome=out_of_reach]")) == 5
@@ -107,7 +107,7 @@ test "each choice in the filter shows the results that it names" {
 
 test "the chart's handle has the chosen departure's letter" {
   tab = open_tab("/")
-  tab.click(css(".departures [role=tab]:nth-child(3)"))
+  choose(tab, 2)
   expect tab.texts(css(".explorer .handle")) == ["C · 13:15 island time"]
 }
 

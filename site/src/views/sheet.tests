@@ -1,5 +1,5 @@
 import csv
-import test_tabs { css, open_tab }
+import test_tabs { BrowserTab, css, open_tab }
 import ../rules/application { Application }
 import ../rules/example { example }
 import ../rules/port
@@ -10,6 +10,14 @@ import ../steps {
 }
 
 with test_tabs
+
+fn download_csv(tab: BrowserTab) -> Text {
+  tab.click("Application")
+  tab.click("Download the offers as CSV")
+  tab.downloads()[0].text()
+}
+
+fn csv_rows(tab: BrowserTab) -> List<List<Text>> { csv.rows(download_csv(tab), ',') }
 
 test "the application totals the season, and gives the route" {
   tab = open_tab("/")
@@ -48,9 +56,7 @@ test "the application lists each departure's visits, and the shifts for the rest
 
 test "the spreadsheet has a line for each offer, in the order that they leave" {
   tab = open_tab("/")
-  tab.click("Application")
-  tab.click("Download the offers as CSV")
-  lines = tab.downloads()[0].text().trim().lines()
+  lines = download_csv(tab).trim().lines()
   expect lines.size == 47
 
   // On 11 June both ships have A and B, and on 21 July both have C.
@@ -124,9 +130,7 @@ test "every cell of the spreadsheet is the model's, under the right heading" {
     tab.click("Remove departure L")
   }
 
-  tab.click("Application")
-  tab.click("Download the offers as CSV")
-  rows = csv.rows(tab.downloads()[0].text(), ',')
+  rows = csv_rows(tab)
   expect rows[0] == [
     "Date", "Ship", "Departure", "Vehicle", "Seats", "Shared with another ship", "Leaves the pier",
     "Leaves, by the ship's clock", "Back aboard", "Back aboard, by the ship's clock", "All aboard",
@@ -143,12 +147,9 @@ test "every cell of the spreadsheet is the model's, under the right heading" {
 
 test "a shuttle's line in the spreadsheet allows for the boats and the ship's clock" {
   tab = open_tab("/")
-  tab.click("Application")
-  tab.click("Download the offers as CSV")
 
   // The coach is at the boats by 13:15 island time, and fills three, the last of which is at 13:55.
-  expect tab.downloads()[0]
-    .text()
+  expect download_csv(tab)
     .lines()
     .has(
       "2027-05-28,Sapphire Tern,A,Blue coach,44,no,09:15 island time,11:15 ship time,14:05 island time,16:05 ship time,17:00 ship time,no"
@@ -159,9 +160,7 @@ test "a vehicle's name can't become a formula in the spreadsheet" {
   tab = open_tab("/")
   tab.click("Vehicles")
   tab.type("Name, Minibus", "=1+1")
-  tab.click("Application")
-  tab.click("Download the offers as CSV")
-  expect csv.rows(tab.downloads()[0].text(), ',')[1][3] == "'=1+1"
+  expect csv_rows(tab)[1][3] == "'=1+1"
 }
 
 test "each departure's section has its own vehicle, and each offer its ship and any sharing" {
@@ -330,9 +329,7 @@ test "the application marks each own start, offered or not, and says when a depa
 
 test "the spreadsheet has a date's offers in the order of that date's starts, and marks own starts" {
   tab = open_with(with_exceptions(example, [own_start('C', may(4), 8, 35)]))
-  tab.click("Application")
-  tab.click("Download the offers as CSV")
-  rows = csv.rows(tab.downloads()[0].text(), ',').filter(row => row[0] == "2027-05-04")
+  rows = csv_rows(tab).filter(row => row[0] == "2027-05-04")
   expect rows.map(row => "{row[2]} {row[6]} {row[row.size - 1]}")
     == ["C 08:35 island time yes", "A 09:15 island time no"]
 }
@@ -354,9 +351,7 @@ test "each of a shift's counts has one line, on paper and on any screen, and the
 test "the spreadsheet has a start on the ship's clock on both clocks, and not as an own start" {
   tab = open_tab("/")
   keep_ships_clock(tab, "A", start: "10:45")
-  tab.click("Application")
-  tab.click("Download the offers as CSV")
-  lines = tab.downloads()[0].text().lines().filter(line => line.contains(",A,"))
+  lines = download_csv(tab).lines().filter(line => line.contains(",A,"))
   expect lines.filter(line => line.starts_with("2027-05-28")) == [
     "2027-05-28,Sapphire Tern,A,Blue coach,44,no,08:45 island time,10:45 ship time,13:35 island time,15:35 ship time,17:00 ship time,no",
   ]
@@ -375,8 +370,7 @@ test "a vehicle with no name is given its number, and a name loses the spaces ar
     "C Leaves at 13:15 island time · Vehicle 2, 16 seats, 15 min turnaround",
   ]
 
-  tab.click("Download the offers as CSV")
-  rows = csv.rows(tab.downloads()[0].text(), ',')[1..]
+  rows = csv_rows(tab)[1..]
   expect Set.of(rows.map(row => "{row[2]}: {row[3]}")).keys().sorted()
     == ["A: Blue coach", "B: Vehicle 2", "C: Vehicle 2"]
 }

@@ -3,7 +3,9 @@ import ../rules/application
 import ../rules/example { example }
 import ../rules/route { Route, Stop }
 import ../rules/samples { on_ships_clock }
-import ../steps { call_off, enter, give_own_start, keep_ships_clock, open_with, result_at, scores }
+import ../steps {
+  call_off, choose, enter, give_own_start, keep_ships_clock, open_with, result_at, scores,
+}
 
 with test_tabs
 
@@ -22,7 +24,7 @@ test "each shift says what it would gain and lose" {
 
 test "taking a shift does what it said, and can be undone" {
   tab = open_tab("/")
-  tab.click(css(".departures [role=tab]:nth-child(3)"))
+  choose(tab, 2)
   expect tab.texts(css(".shift"))[2]
     == "20 min earlier 12:55 island time Gains 3 offers Loses none Move"
   tab.click("Move 20 min earlier")
@@ -35,7 +37,7 @@ test "taking a shift does what it said, and can be undone" {
 
 test "a double click takes only one shift" {
   tab = open_tab("/")
-  tab.click(css(".departures [role=tab]:nth-child(3)"))
+  choose(tab, 2)
   tab.double_click("Move 5 min earlier")
   expect scores(tab) == ["17", "17", "13"]
 }

@@ -11,7 +11,7 @@ with test_tabs
 
 test "a bar is as high as the visits that its start would serve" {
   tab = open_tab("/")
-  tab.click(css(".departures [role=tab]:nth-child(2)"))
+  choose(tab, 1)
 
   // Each bar begins two minutes before its start. These are 08:30, 08:45 and 09:15.
   expect tab.count(css("rect[x='508']")) == 0
@@ -56,7 +56,7 @@ test "the ruler's labels stand at their times on the chart's own scale" {
 
 test "every bar is as high as the slow model says, among competing departures" {
   tab = open_with(awkward)
-  tab.click(css(".departures [role=tab]:nth-child(4)"))
+  choose(tab, 3)
   without = slow_model.served(awkward, awkward.departures.filter(it => it.id != 7), port.season)
   for start in 6 * 60..22 * 60 by 35 {
     after = slow_model.served(awkward, slow_model.moved(awkward.departures, 7, start), port.season)

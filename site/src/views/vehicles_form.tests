@@ -1,5 +1,5 @@
 import test_tabs { css, open_tab }
-import ../steps { enter, result_at, scores }
+import ../steps { choose, enter, result_at, scores }
 
 with test_tabs
 
@@ -28,7 +28,7 @@ test "a longer turnaround keeps the vehicle from its next departure" {
   enter(tab, "Turnaround, Minibus", "40")
   expect scores(tab) == ["17", "17", "12"]
   enter(tab, "Turnaround, Minibus", "41")
-  tab.click(css(".departures [role=tab]:nth-child(3)"))
+  choose(tab, 2)
   expect result_at(tab, 6) == "Fits 1 min later Vehicle is busy with departure B"
 }
 
