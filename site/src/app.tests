@@ -1,5 +1,6 @@
 import json
 import test_tabs { BrowserTab, css, open_tab }
+import ./form_fields
 import ./rules/application { Application, Departure, Vehicle }
 import ./rules/clock { island_time }
 import ./rules/example { example }
@@ -122,21 +123,10 @@ test "a scroll changes nothing, whichever control the finger starts on" {
 
 test "leaving a field changes nothing that's drawn, so a click elsewhere can't miss" {
   set_time_limit(120s)
-  (part, field, text) = each(
-    ("Tour", "Name of the tour", "Vines"),
-    ("Stops", "Drive here, Ember Crater", "90"),
-    ("Stops", "Stay, Old Wall Vineyard", "400"),
-    ("Stops", "Stay, Old Wall Vineyard", "4000"),
-    ("Stops", "Closes (island time), Old Wall Vineyard", "10:30"),
-    ("Stops", "Drive back, to the pier", "0"),
-    ("Vehicles", "Passenger seats, Blue coach", "120"),
-    ("Vehicles", "Turnaround, Minibus", "90"),
-    ("Departures", "Leaves (island time), departure C", "09:00"),
-  )
-
+  (field, text) = each(form_fields.entries)
   tab = open_tab("/")
-  tab.click(part)
-  tab.type(field, text)
+  tab.click(field.part)
+  tab.type(field.target, text)
   drawn = tab.texts(css(".desk"))
   tab.focus("Save a copy")
   expect tab.texts(css(".desk")) == drawn

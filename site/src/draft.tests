@@ -1,5 +1,6 @@
 import json
 import test_tabs { BrowserTab, css, open_blank_tab, open_tab, role, wait }
+import ./form_fields
 import ./steps { awkward, call_off, enter }
 
 with test_tabs
@@ -75,28 +76,14 @@ test "a number that's still being typed is there after a reload" {
 
 test "whichever field the page is left from, its entry is kept" {
   set_time_limit(120s)
-  (part, field, text) = each(
-    ("Tour", "Name of the tour", "Vines"),
-    ("Tour", "Operator", "Ana"),
-    ("Tour", "Phone or e-mail", "555"),
-    ("Stops", "Name, Ember Crater", "Ember Crater "),
-    ("Stops", "Drive here, Ember Crater", "36"),
-    ("Stops", "Stay, Ember Crater", "31"),
-    ("Stops", "Opens (island time), Old Wall Vineyard", "10:01"),
-    ("Stops", "Closes (island time), Old Wall Vineyard", "16:01"),
-    ("Vehicles", "Name, Minibus", "Minibus "),
-    ("Vehicles", "Passenger seats, Minibus", "17"),
-    ("Vehicles", "Turnaround, Minibus", "16"),
-    ("Departures", "Leaves (island time), departure A", "09:16"),
-  )
-
+  (field, text) = each(form_fields.typed.flat_map(it => it.accepted.map(entry => (it, entry))))
   tab = open_tab("/")
-  tab.click(part)
-  tab.type(field, text)
+  tab.click(field.part)
+  tab.type(field.target, text)
   tab.close()
   next = open_tab("/")
-  next.click(part)
-  expect next.value(field) == text
+  next.click(field.part)
+  expect next.value(field.target) == text
 }
 
 test "a number that's too large leaves none of its digits behind at a reload" {

@@ -1,6 +1,7 @@
-// Undo and Redo by key, wherever the focus is. The browser's own are in test/browser_undo.py.
+// Undo and Redo, by button and by key. The browser's own are in test/browser_undo.py.
 import random
 import test_tabs { BrowserTab, css, open_tab }
+import ./form_fields
 import ./rules/application { Application }
 import ./rules/example { example }
 import ./steps { enter, open_without_departures, saved, scores }
@@ -13,6 +14,81 @@ const drive_back = "Drive back, to the pier"
 // This leaves the focus where it is.
 fn offers(tab: BrowserTab) -> Int {
   scores(tab).sum(score => score.to_int() else panic("a score isn't a number"))
+}
+
+test "changes are undone and redone one at a time, by button or by key" {
+  tab = open_tab("/")
+  expect tab.is_disabled("Undo")
+  enter(tab, "Stay, Ember Crater", "40")
+  tab.click("Remove Black Sand Cove")
+  tab.click("Undo")
+  expect tab.texts(css(".total strong")) == ["4 h"]
+  tab.press("ctrl+z")
+  expect tab.value("Stay, Ember Crater") == "30" and tab.is_disabled("Undo")
+  tab.click("Redo")
+  expect tab.value("Stay, Ember Crater") == "40"
+}
+
+test "a change is redone by key too" {
+  tab = open_tab("/")
+  tab.click("Remove Ember Crater")
+  tab.click("Undo")
+  tab.press("ctrl+shift+z")
+  expect tab.texts(css(".total strong")) == ["2 h 45 min"]
+}
+
+test "the typing in one field is one step" {
+  tab = open_tab("/")
+  tab.click("Tour")
+  for text in ["A", "An", "Ana"] { tab.type("Operator", text) }
+  tab.type("Phone or e-mail", "555")
+  tab.click("Undo")
+  expect tab.value("Operator") == "Ana"
+  tab.click("Undo")
+  expect tab.value("Operator") == "Duarte & Daughters"
+}
+
+test "an entry that's typed key by key is one step, in every kind of field" {
+  set_time_limit(120s)
+  field = each(form_fields.typed)
+  tab = open_tab("/")
+  tab.click(field.part)
+  before = tab.value(field.target)
+  tab.press_in(field.target, "ctrl+a")
+
+  // 137 would be too large for some numbers.
+  for digit in (if field.kind == :number { "037" } else { "0137" }).chars { tab.press("{digit}") }
+  tab.click(field.part)
+  tab.click("Undo")
+  expect tab.value(field.target) == before and tab.is_disabled("Undo")
+}
+
+test "two times that are entered one after the other are two steps" {
+  tab = open_tab("/")
+  tab.type("Opens (island time), Old Wall Vineyard", "09:00")
+  tab.type("Closes (island time), Old Wall Vineyard", "17:00")
+  tab.click("Undo")
+  expect tab.value("Opens (island time), Old Wall Vineyard") == "09:00"
+  expect tab.value("Closes (island time), Old Wall Vineyard") == "16:00"
+}
+
+test "a number that's refused leaves no step to undo, and keeps the one to redo" {
+  tab = open_tab("/")
+  enter(tab, "Stay, Ember Crater", "40")
+  tab.click("Undo")
+  enter(tab, "Stay, Ember Crater", "500")
+  expect tab.value("Stay, Ember Crater") == "30" and tab.is_disabled("Undo")
+  tab.click("Redo")
+  expect tab.value("Stay, Ember Crater") == "40"
+}
+
+test "two tabs keep each other's changes, and neither can undo the other's" {
+  first = open_tab("/")
+  second = open_tab("/")
+  enter(first, "Stay, Ember Crater", "40")
+  enter(second, "Stay, Black Sand Cove", "60")
+  expect first.texts(css(".total strong")) == ["4 h 20 min"]
+  expect first.is_disabled("Undo")
 }
 
 test "a typed drive is undone and redone whole, whether or not its field has been left" {
@@ -62,36 +138,21 @@ test "a time is undone from its own field, and the drive that was typed before i
   expect (tab.value(opens), tab.value(cove_drive)) == ("10:00", "30")
 }
 
-// The second text is refused, or is what the field had.
-const entries: List<(Text, Text, Text, Text)> = [
-  ("Tour", "Name of the tour", "Vines", example.tour),
-  ("Tour", "Operator", "Ana", example.operator),
-  ("Tour", "Phone or e-mail", "555", example.contact),
-  ("Stops", css("#stop-0"), "Ash Hill", "Ember Crater"),
-  ("Stops", "Drive here, Old Wall Vineyard", "36", "500"),
-  ("Stops", "Stay, Old Wall Vineyard", "31", ""),
-  ("Stops", drive_back, "45", "500"),
-  ("Stops", "Opens (island time), Old Wall Vineyard", "11:15", "10:00"),
-  ("Stops", "Closes (island time), Old Wall Vineyard", "15:45", "16:00"),
-  ("Vehicles", css("#vehicle-1"), "Van", "Minibus"),
-  ("Vehicles", "Passenger seats, Minibus", "17", "0"),
-  ("Vehicles", "Turnaround, Minibus", "16", "91"),
-  ("Departures", "Leaves (island time), departure A", "10:30", "09:30"),
-  ("Departures", "Vehicle, departure A", "Minibus", "Blue coach"),
-  ("Departures", css(".rescue input"), "45", "30"),
-]
-
 test "in every field, the keys do just what the buttons do" {
   set_time_limit(120s)
-  (part, field, accepted, idle) = each(entries)
-  text = each(accepted, idle)
-  (by_key, by_button) = (open_without_departures(), open_without_departures(browser: "laptop"))
-  for tab in [by_key, by_button] {
+  (field, text) = each(form_fields.entries)
+  tabs = ["tab", "laptop"].map(name => if field.part == "Departures" {
+    open_tab("/", browser: name)
+  } else {
+    open_without_departures(browser: name)
+  })
+
+  (by_key, by_button) = (tabs[0], tabs[1])
+  for tab in tabs {
     // This marks the drive back, and gives Undo something earlier to reach.
     tab.click("Remove Black Sand Cove")
-    tab.click(part)
-    if part == "Departures" { tab.click("Add a departure") }
-    tab.type(field, text)
+    tab.click(field.part)
+    tab.type(field.target, text)
   }
 
   for (keys, button) in [("ctrl+z", "Undo"), ("ctrl+shift+z", "Redo")] {
