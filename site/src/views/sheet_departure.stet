@@ -12,13 +12,13 @@ import ../shifts { Reach, Ways }
 import ../wording
 import ./times { AsStated, OnShip, OwnStart }
 
-table Column | heading: Str {
-  date | "Date"
-  ship | "Ship"
-  leaves | "Leaves"
-  back_aboard | "Back aboard"
-  all_aboard | "All aboard"
-  why_not | "Why not"
+table Column     | heading: Str {
+  date           | "Date"
+  ship           | "Ship"
+  leaves         | "Leaves"
+  back_aboard    | "Back aboard"
+  all_aboard     | "All aboard"
+  why_not        | "Why not"
   smallest_shift | "Smallest shift"
 }
 
@@ -72,7 +72,8 @@ view Visits(label: Str, findings: List<Finding>, columns: List<Column>, ...div) 
   <div ...>
     <data_table.Table table={@table} label={label}>
       view cell(line, field) {
-        if findings.get(line.position) is some(finding) and Column.from_name(field) is some(column) {
+        if findings.get(line.position) is some(finding)
+            and Column.from_name(field) is some(column) {
           <Cell finding={finding} column={column}/>
         }
       }
