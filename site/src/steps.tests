@@ -10,7 +10,7 @@ import ./rules/samples {
   august, july, june, may, not_running, on_ships_clock, own_start, with_exceptions,
 }
 import ./rules/saving
-import ./rules/slow_model
+import ./rules/season_model
 
 // Types an entry and finishes it.
 pub fn enter(tab: BrowserTab, field: Str, text: Str) {
@@ -109,7 +109,7 @@ pub fn effect_in_words(gained: Int, lost: Int) -> Text {
 // How the page should write a day of the season, which runs from May to September.
 pub fn date_in_words(date: time.Date) -> Text {
   month = ["May", "Jun", "Jul", "Aug", "Sep"][date.month - 5]
-  "{slow_model.weekday(date).label[..3]} {date.day} {month}"
+  "{season_model.weekday(date).label[..3]} {date.day} {month}"
 }
 
 // A short tour whose departures tie, overlap and fill the boats. One is just after midnight and one

@@ -9,7 +9,7 @@ import ./moves
 import ./port
 import ./route
 import ./season
-import ./slow_model { Ruling }
+import ./season_model { Ruling }
 import ./totals { count_for, count_seats, count_visits }
 import ./trip { Trip }
 import ./worlds { World, world_from }
@@ -29,7 +29,7 @@ fn compare(finding: Finding, ruling: Ruling, world: World) {
   outcome = ruling.outcome
   expect (finding.date, finding.visit) == (outcome.date, outcome.visit)
   expect finding.exception
-    == slow_model.exception_for(world.form, outcome.departure.id, outcome.date)
+    == season_model.exception_for(world.form, outcome.departure.id, outcome.date)
   expect as_read(wording.result(finding)) == ruling.result
   expect finding.season_shift == if ruling.is_for_season { ruling.shift } else { none }
   expect (finding.verdict is none) == (ruling.result == "Not running this date")
@@ -49,7 +49,7 @@ fn compare_findings(world: World) -> List<Text> {
   var said = List<Text>()
   for run in world.form.runs() {
     findings = findings_for(world.form, run.departure, world.season)
-    expected = slow_model.rulings(world.form, run.departure, world.season)
+    expected = season_model.rulings(world.form, run.departure, world.season)
     expect findings.size == expected.size
     for position, finding in findings {
       compare(finding, expected[position], world)
@@ -92,7 +92,7 @@ test "the findings of 1,000 worlds are the model's, and have every kind of answe
 fn compare_totals(world: World) {
   (form, days) = (world.form, world.season)
   offers = season.offers(form, days)
-  served = slow_model.served(form, form.departures, days)
+  served = season_model.served(form, form.departures, days)
   expect offers.map(offer => (offer.run.departure, offer.visit.id)) == served
   for departure in form.departures {
     expect count_for(offers, departure.id) == served.count(pair => pair.0 == departure.id)
@@ -101,7 +101,7 @@ fn compare_totals(world: World) {
   var visits = 0, seats = 0
   for day in days {
     visits += day.visits.count(visit => served.any(pair => pair.1 == visit.id))
-    outcomes = slow_model.plan(form, slow_model.on_date(form, form.departures, day.date), day)
+    outcomes = season_model.plan(form, season_model.on_date(form, form.departures, day.date), day)
     for departure in form.departures {
       offered = outcomes.filter(it => it.is_offered() and it.departure.id == departure.id)
       tours = Set.of(offered.map(it => it.start())).size
@@ -115,13 +115,13 @@ fn compare_totals(world: World) {
 // Tries each shift that the page would list, and the chart's bar at the same start.
 fn compare_moves(world: World) {
   (form, days, runs) = (world.form, world.season, world.form.runs())
-  before = slow_model.served(form, form.departures, days)
+  before = season_model.served(form, form.departures, days)
   for run in runs {
     id = run.departure
-    without = slow_model.served(form, form.departures.filter(it => it.id != id), days)
+    without = season_model.served(form, form.departures.filter(it => it.id != id), days)
     for minutes in moves.shifts_needed(findings_for(form, id, days)) {
       start = run.start.minutes + minutes
-      after = slow_model.served(form, slow_model.moved(form.departures, id, start), days)
+      after = season_model.served(form, season_model.moved(form.departures, id, start), days)
       move = moves.move_for_season(minutes, run, form, days)
       expect move.start.minutes == start and move.effect.gained >= 1
       expect move.effect.gained == after.count(pair => not before.has(pair))
@@ -144,9 +144,9 @@ test "what each shift gains and loses for its date is the model's" (seed: u32) {
   World { form, season: days } = world_from(seed)
   for day in days {
     for run in form.runs_on(day.date) {
-      for ruling in slow_model.rulings(form, run.departure, [day]) {
+      for ruling in season_model.rulings(form, run.departure, [day]) {
         move = moves.move_for_date(ruling.shift else continue, run, ruling.outcome.visit, form, day)
-        expect (move.effect.gained, move.effect.lost) == slow_model.effects(ruling, form, days)[0]
+        expect (move.effect.gained, move.effect.lost) == season_model.effects(ruling, form, days)[0]
       }
     }
   }
@@ -158,5 +158,5 @@ test "the example's totals and shifts are the model's" {
 }
 
 test "a date's weekday is the model's" (date: time.Date) {
-  expect route.weekday_of(date) == slow_model.weekday(date)
+  expect route.weekday_of(date) == season_model.weekday(date)
 }

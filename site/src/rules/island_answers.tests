@@ -1,6 +1,6 @@
-// An application with every departure on the island's clock has to get the answers that it did
-// before there was a choice of clock. The digests here were taken from that program, so a change
-// that's made to both the rules and the slow model still shows.
+// Digests of the answers for applications that are wholly on the island's clock. A mistake that's
+// made in both the rules and the slow model still shows here, so take a new digest only when a rule
+// is meant to change.
 import codec
 import sha256
 import ../wording

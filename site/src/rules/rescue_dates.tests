@@ -1,11 +1,11 @@
-// The answers for the example are the ticket's.
+// The answers for the example were given by the project's owner, and don't come from this code.
 import ./example { example }
 import ./port
 import ./route { Stop }
 import ./samples {
   august, july, june, may, not_running, offers_and_seats, own_start, with_exceptions,
 }
-import ./slow_model
+import ./season_model
 import ./worlds { world_from }
 
 const at_30: List<Exception> = [
@@ -67,15 +67,15 @@ fn compare_with_model(seed: Int, limit: Limit) -> Rescued {
   var form = copy world.form
   rescued = rescue_dates(edit form, limit, world.season)
   for day in world.season {
-    was = slow_model.on_date(world.form, world.form.departures, day.date)
-    now = slow_model.on_date(form, form.departures, day.date)
-    expect slow_model.furthest_move(form, was, now, day) <= limit
+    was = season_model.on_date(world.form, world.form.departures, day.date)
+    now = season_model.on_date(form, form.departures, day.date)
+    expect season_model.furthest_move(form, was, now, day) <= limit
   }
 
-  expect form == slow_model.rescued(world.form, limit, world.season)
+  expect form == season_model.rescued(world.form, limit, world.season)
 
-  before = slow_model.served(world.form, world.form.departures, world.season)
-  after = slow_model.served(form, form.departures, world.season)
+  before = season_model.served(world.form, world.form.departures, world.season)
+  after = season_model.served(form, form.departures, world.season)
   expect before.all(pair => after.has(pair))
   expect world.form.exceptions.all(exception => form.exceptions.has(exception))
   expect rescued.own_starts == form.exceptions.count(it => not world.form.exceptions.has(it))

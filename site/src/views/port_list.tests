@@ -1,5 +1,5 @@
 import test_tabs { css, open_tab }
-import ../rules/slow_model { in_words }
+import ../rules/season_model { in_words }
 import ../steps { date_in_words }
 
 test "the port's list gives each time on both clocks" with test_tabs {

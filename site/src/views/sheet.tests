@@ -4,7 +4,7 @@ import ../rules/application { Application }
 import ../rules/example { example }
 import ../rules/port
 import ../rules/samples { june, may, not_running, own_start, with_exceptions }
-import ../rules/slow_model { Ruling }
+import ../rules/season_model { Ruling }
 import ../steps {
   awkward, date_in_words, enter, irregular, keep_ships_clock, open_with, time_on, two_clocks,
 }
@@ -103,7 +103,7 @@ fn line_for(ruling: Ruling, form: Application) -> List<Text> {
   [
     "{offer.date}",
     offer.visit.ship,
-    slow_model.letter_of(offer.departure),
+    season_model.letter_of(offer.departure),
     offer.vehicle.name,
     "{offer.vehicle.seats}",
     if ruling.result == "Offered" { "no" } else { "yes" },
@@ -112,7 +112,7 @@ fn line_for(ruling: Ruling, form: Application) -> List<Text> {
     time_on("island", offer.aboard - offer.visit.offset),
     time_on("ship", offer.aboard),
     time_on("ship", offer.visit.all_aboard.reading),
-    if slow_model.exception_for(form, offer.departure.id, offer.date) is none {
+    if season_model.exception_for(form, offer.departure.id, offer.date) is none {
       "no"
     } else {
       "yes"
@@ -137,7 +137,7 @@ test "every cell of the spreadsheet is the model's, under the right heading" {
     "Own start",
   ]
 
-  rulings = form.departures.flat_map(it => slow_model.rulings(form, it.id, port.season))
+  rulings = form.departures.flat_map(it => season_model.rulings(form, it.id, port.season))
   offered = rulings.filter(it => it.outcome.is_offered())
   expect offered.count(it => it.outcome.visit.landing is :anchor(_)) >= 17
   expect rows[1..] == offered
@@ -171,7 +171,7 @@ test "each departure's section has its own vehicle, and each offer its ship and 
     "C Leaves at 13:15 island time · Minibus, 16 seats, 15 min turnaround",
   ]
 
-  rulings = example.departures.flat_map(it => slow_model.rulings(example, it.id, port.season))
+  rulings = example.departures.flat_map(it => season_model.rulings(example, it.id, port.season))
   expect tab.texts(css(".offered td:nth-child(2)")) == rulings.filter_map(it => match it.result {
     "Offered" => some("{it.outcome.visit.ship}")
     "Offered, seats shared" => some("{it.outcome.visit.ship} Seats shared with another ship")
@@ -256,7 +256,7 @@ test "the application gives every day that a stop is shut" {
 test "each row of the application has its own visit's date and ship" {
   tab = open_with(awkward)
   tab.click("Application")
-  rulings = awkward.departures.flat_map(it => slow_model.rulings(awkward, it.id, port.season))
+  rulings = awkward.departures.flat_map(it => season_model.rulings(awkward, it.id, port.season))
   (missed, offered) = (
     rulings.filter(it => not it.outcome.is_offered()),
     rulings.filter(it => it.outcome.is_offered()),

@@ -1,7 +1,7 @@
 import test_tabs { BrowserTab, css, open_tab }
 import ../rules/example { example }
 import ../rules/samples { on_ships_clock }
-import ../rules/slow_model
+import ../rules/season_model
 import ../steps {
   awkward, choose, enter, give_own_start, irregular, keep_ships_clock, open_on_phone, open_with,
   scores,
@@ -57,9 +57,10 @@ test "the ruler's labels stand at their times on the chart's own scale" {
 test "every bar is as high as the slow model says, among competing departures" {
   tab = open_with(awkward)
   choose(tab, 3)
-  without = slow_model.served(awkward, awkward.departures.filter(it => it.id != 7), port.season)
+  without = season_model.served(awkward, awkward.departures.filter(it => it.id != 7), port.season)
   for start in 6 * 60..22 * 60 by 35 {
-    after = slow_model.served(awkward, slow_model.moved(awkward.departures, 7, start), port.season)
+    after =
+      season_model.served(awkward, season_model.moved(awkward.departures, 7, start), port.season)
     served = after.count(pair => pair.0 == 7)
     displaced = min(served, without.count(pair => not after.has(pair)))
     expect [bar_height(tab, "served", start), bar_height(tab, "displaced", start)]
@@ -71,11 +72,11 @@ test "every bar counts with the exceptions in place" {
   tab = open_with(irregular)
   choose(tab, 0)
   departures = irregular.departures
-  without = slow_model.served(irregular, departures.filter(it => it.id != 1), port.season)
+  without = season_model.served(irregular, departures.filter(it => it.id != 1), port.season)
   slider = css("input[type=range]")
   expect (tab.attribute(slider, "min"), tab.attribute(slider, "max")) == (some("480"), some("780"))
   for start in 8 * 60..=13 * 60 by 20 {
-    after = slow_model.served(irregular, slow_model.moved(departures, 1, start), port.season)
+    after = season_model.served(irregular, season_model.moved(departures, 1, start), port.season)
     served = after.count(pair => pair.0 == 1)
     displaced = min(served, without.count(pair => not after.has(pair)))
     expect [bar_height(tab, "served", start), bar_height(tab, "displaced", start)]
@@ -149,7 +150,7 @@ test "on the ship's clock, the chart is in ship time, and moving along it keeps 
     == ["08:00 ship time", "10:00 ship time", "12:00 ship time", "14:00 ship time"]
   form = on_ships_clock(example, 'A', 9, 15)
   for start in 6 * 60..22 * 60 by 25 {
-    after = slow_model.served(form, slow_model.moved(form.departures, 0, start), port.season)
+    after = season_model.served(form, season_model.moved(form.departures, 0, start), port.season)
     expect bar_height(tab, "served", start) == after.count(pair => pair.0 == 0)
   }
 

@@ -1,7 +1,7 @@
 import test_tabs { css, open_tab }
 import ../rules/example { example }
 import ../rules/port
-import ../rules/slow_model { Ruling }
+import ../rules/season_model { Ruling }
 import ../steps {
   call_off, choose, effect_in_words, enter, give_own_start, irregular, keep_ships_clock, open_with,
   result_at, scores, time_on, totals, two_clocks,
@@ -86,7 +86,7 @@ test "two ships that share a departure are told that they share its seats" {
 // What the dialog should say, paragraph by paragraph.
 fn paragraphs_for(ruling: Ruling) -> List<Text> {
   outcome = ruling.outcome
-  name = "Departure {slow_model.letter_of(outcome.departure)}"
+  name = "Departure {season_model.letter_of(outcome.departure)}"
   if outcome.is_offered() {
     seats = if ruling.result == "Offered" {
       "All {outcome.vehicle.seats} seats can be sold."
@@ -94,7 +94,7 @@ fn paragraphs_for(ruling: Ruling) -> List<Text> {
       "Its {outcome.vehicle.seats} seats are shared with the day's other ship."
     }
 
-    spare = slow_model.in_words(outcome.visit.all_aboard.reading - outcome.aboard)
+    spare = season_model.in_words(outcome.visit.all_aboard.reading - outcome.aboard)
     return [
       "{name} is offered. {seats} Everyone is back {spare} before all aboard, and the port asks for 45 min.",
     ]
@@ -120,10 +120,10 @@ test "each visit's ruling is the slow model's" {
   (form, position) = each((example, 1), (irregular, 1), (two_clocks, 2))
   tab = open_with(form)
   choose(tab, position)
-  for row, ruling in slow_model.rulings(form, form.departures[position].id, port.season) {
+  for row, ruling in season_model.rulings(form, form.departures[position].id, port.season) {
     tab.click(css(".findings tbody tr:nth-child({row + 1}) .ship-name"))
     expect tab.texts(css(".ruling p")) == paragraphs_for(ruling)
-    effects = slow_model.effects(ruling, form, port.season)
+    effects = season_model.effects(ruling, form, port.season)
     labels: List<Text> = ["For this date", "For the season"]
     expect tab.texts(css(".way button")) == labels[..effects.size]
     expect tab.texts(css(".way span")) == effects.map(it => effect_in_words(it.0, it.1))

@@ -1,5 +1,5 @@
-// Compares the day's plan with a slow model, which keeps a list of boats and puts the passengers
-// into them one at a time.
+// Compares a day's plan with a slow model of one ship's boats, which keeps a list of them and puts
+// the passengers in one at a time. season_model.tests is a separate model, of a whole season.
 import ./clock { Offset, StatedTime }
 import ./day_plan { plan_day }
 import ./route { Route, Stop }

@@ -3,7 +3,7 @@ import test_tabs { BrowserTab, css }
 import ./rules/application { Application, Departure }
 import ./rules/example { example }
 import ./rules/port
-import ./rules/slow_model { Outcome, Ruling, in_words, letter_of }
+import ./rules/season_model { Outcome, Ruling, in_words, letter_of }
 import ./steps { awkward, choose, effect_in_words, irregular, open_with, time_on, two_clocks }
 
 with test_tabs
@@ -52,7 +52,7 @@ fn expect_times(tab: BrowserTab, whole: Str, regions: [(Text, List<Text>)]) {
 
 // The time that marks an own start, if that's what the outcome has.
 fn own_start_of(outcome: Outcome, form: Application) -> List<Text> {
-  exception = slow_model.exception_for(form, outcome.departure.id, outcome.date)
+  exception = season_model.exception_for(form, outcome.departure.id, outcome.date)
   if exception is some(:own_start(start)) { [island(start.minutes)] } else { [] }
 }
 
@@ -99,7 +99,7 @@ test "each departure's season is on the right clocks, and has the model's result
   for position, departure in form.departures {
     choose(tab, position)
     if tab.count(css(".shifts .link"), showing: "Show all") > 0 { tab.click(css(".shifts .link")) }
-    rulings = slow_model.rulings(form, departure.id, port.season)
+    rulings = season_model.rulings(form, departure.id, port.season)
     returns = (".title .hint", form.departures.map(it => stated(it, it.start.minutes + tour)))
     expect_times(tab, "body", season_times(tab, form, departure, rulings) + [returns, listed])
     expect tab.texts(css(".result strong")) == rulings.map(it => it.result)
@@ -171,7 +171,7 @@ test "every visit's timetable has the model's steps, each on the right two clock
   tab = open_with(form)
   choose(tab, position)
   departure = form.departures[position]
-  for row, ruling in slow_model.rulings(form, departure.id, port.season) {
+  for row, ruling in season_model.rulings(form, departure.id, port.season) {
     tab.click(css(".findings tbody tr:nth-child({row + 1}) .ship-name"))
     story = if ruling.result == "Not running this date" {
       []
@@ -215,7 +215,7 @@ test "the finished application has each offer in its ship's time, and the rest o
   form = each(example, awkward, irregular, two_clocks)
   tab = open_with(form)
   tab.click("Application")
-  rulings = form.departures.flat_map(it => slow_model.rulings(form, it.id, port.season))
+  rulings = form.departures.flat_map(it => season_model.rulings(form, it.id, port.season))
   offered = rulings.map(it => it.outcome).filter(it => it.is_offered())
   missed = rulings.filter(it => not it.outcome.is_offered())
   hours = form.route.stops.filter_map(stop => stop.hours)
@@ -240,7 +240,7 @@ fn with_its_cost(ruling: Ruling, form: Application) -> Text {
   if ruling.result == "Not running this date" { return "None" }
 
   var cell = ruling.result
-  for way, (gained, lost) in slow_model.effects(ruling, form, port.season) {
+  for way, (gained, lost) in season_model.effects(ruling, form, port.season) {
     cell.add(" {["For this date", "For the season"][way]}: {effect_in_words(gained, lost)}")
   }
 
