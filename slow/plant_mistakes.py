@@ -32,8 +32,7 @@ MISTAKES = [
 
     # A departure's result at each visit, and the totals
     ("the findings leave out a day with two ships", "prove", "rules/findings.stet",
-     "found.append(findings_on(",
-     "if day.visits.size > 1 { continue }\n    found.append(findings_on("),
+     "for day in season { found", "for day in season.filter(it => it.visits.size <= 1) { found"),
     ("seats are shared only among three ships", "prove", "rules/findings.stet",
      "(verdict.trip)) > 1", "(verdict.trip)) > 2"),
     ("a ship that's alone is told that it shares", "test rules/agreement.tests",

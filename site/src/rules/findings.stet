@@ -50,15 +50,7 @@ pub fn findings_for(application: Application, departure: Int, season: [PortDay])
   }
 
   var found = List<Finding>()
-  for days_done, day in season {
-    invariant found.map(finding => (finding.date, finding.visit))
-      == season[..days_done].flat_map(it => it.visits.map(visit => (it.date, visit)))
-    invariant every finding in found {
-      any it in season { is_true(finding, application, it) }
-    }
-
-    found.append(findings_on(day, application, departure))
-  }
+  for day in season { found.append(findings_on(day, application, departure)) }
 
   found
 }
